@@ -61,8 +61,12 @@ fn add_teacher(officer: Staff<Text>, request: Request, form: TeacherForm) -> Res
 }
 
 fn remove_teacher(officer: Staff<Text>, request: Request, id: Str) -> Response {
-  database.write(request, officer, (_, tx) => {
+  database.write(request, officer, (state, tx) => {
     members.remove_account(edit tx, id, members.as_staff(officer), database)
+    for class_id in state.classes_where(class => class.teachers.has(id)) {
+      _ = state.classes.update(class_id, class => class.teachers.retain(teacher => teacher != id))
+    }
+
     http.empty(204)
   })
 }

@@ -11,12 +11,16 @@ import server/members
 import server/saved_state
 import ./access
 import ./accounts
+import ./classes
+import ./pupils
 import ./rooms
 import ./state { database }
 
 fn add_routes(edit router: http.Router<Text>) {
   accounts.add_routes(edit router)
   rooms.add_routes(edit router)
+  pupils.add_routes(edit router)
+  classes.add_routes(edit router)
   router.health("/healthz", () => true)
 }
 

@@ -3,7 +3,7 @@
 import json
 import server/access_test { Customer }
 import server/request_search
-import server/scenarios { TestClient, anonymous, as_user, kill, start }
+import server/scenarios { Reply, TestClient, anonymous, as_user, kill, start }
 
 fn with_server(scene: fn()) {
   scenarios.run(
@@ -54,16 +54,57 @@ test "a teacher is added, changes their password and is removed" with scenarios 
   })
 }
 
+fn put_pupil(officer: TestClient, id: Str, extra_time_percent: Int = 0) -> Reply {
+  officer.put(
+    "/pupils/{id}",
+    json.object().put("name", id).put("extra_time_percent", extra_time_percent).finish(),
+  )
+}
+
+fn put_class(officer: TestClient, id: Str, teachers: List<Text>, pupil_ids: List<Text>) -> Reply {
+  officer.put(
+    "/classes/{id}",
+    json.object().put("teachers", teachers).put("pupils", pupil_ids).finish(),
+  )
+}
+
+test "a class lists known pupils and teachers once each, until they leave" with scenarios {
+  with_server(() => {
+    officer = log_in("officer")
+    tess = add_teacher(officer, "tess")
+    for id in ["ann", "bo"] { expect put_pupil(officer, id).status() == 200 }
+    expect put_pupil(officer, "cy", -25).status() == 400
+    expect put_class(officer, "maths", [tess], ["ann", "cy"]).text_at("field") == "pupils[1]"
+    expect put_class(officer, "maths", ["nobody"], []).text_at("field") == "teachers[0]"
+    expect put_class(officer, "maths", [tess], ["ann", "bo", "ann"]).int_at("pupils.size") == 2
+    expect put_class(officer, "art", [], ["ann"]).status() == 200
+    expect log_in("tess").get("/classes").json_at("classes") == `["maths"]`
+
+    expect officer.delete("/pupils/ann").status() == 204
+    expect officer.delete("/teachers/{tess}").status() == 204
+    expect officer.get("/classes/maths").body == `{"id":"maths","teachers":[],"pupils":["bo"]}`
+  })
+}
+
 // Here a customer is one teacher.
 fn set_up_customer(name: Str) -> Customer {
   officer = log_in("officer")
-  _ = add_teacher(officer, name)
+  id = add_teacher(officer, name)
   (teacher, spare) = (log_in(name), log_in(name))
   _ = officer.put("/rooms/hall", `{"seats":2}`)
+  _ = put_pupil(officer, "{name}-1")
+  _ = put_pupil(officer, "{name}-2", 25)
+  _ = put_class(officer, "{name}-class", [id], ["{name}-1", "{name}-2"])
   Customer {
     people: [teacher],
     staff: [officer],
-    staff_only: ["/teachers/*", "PUT DELETE /rooms/*"],
+    staff_only: [
+      "/teachers/*",
+      "/pupils",
+      "PUT DELETE /rooms/*",
+      "PUT DELETE /pupils/*",
+      "PUT DELETE /classes/*",
+    ],
     leavers: [(spare, spare.new_request("POST", "/logout", ""))],
   }
 }

@@ -10,3 +10,13 @@ fn is_code(text: Str) -> Bool {
 pub type Seats = Int where 1 <= it <= 2_000
 
 pub data Room { seats: Seats }
+
+pub type Name = Text
+  where not it.is_blank() and it.size <= 200, "must be 1 to 200 bytes, and not blank"
+
+pub type ExtraPercent = Int where 0 <= it <= 1_000
+
+pub data Pupil { name: Name, extra_time_percent: ExtraPercent }
+
+// Both lists hold ids.
+pub data Class { teachers: List<Text>, pupils: List<Text> }

@@ -9,16 +9,32 @@ fn broken_rule(before: State, role: Int, make_edit: fn(edit State)) -> Text {
   if tx.broken_rule is some(broken) { "{broken.text()}" } else { "" }
 }
 
-fn add_rooms(edit state: State, count: Int) {
-  for number in 0..count { state.rooms.put("r{number}", Room { seats: 1 }) }
+table Record | quota: Int {
+  room       | 200
+  pupil      | 5_000
+  class      | 2_000
+}
+
+fn add_records(edit state: State, record: Record, count: Int) {
+  for number in 0..count {
+    match record {
+      :room => state.rooms.put("{number}", Room { seats: 1 })
+      :pupil => state.pupils.put("{number}", Pupil { name: "Ann", extra_time_percent: 0 })
+      :class => state.classes.put("{number}", Class { teachers: [], pupils: [] })
+    }
+  }
 }
 
 test "only the exams officer changes the school's records" {
-  expect broken_rule(State {}, 1, state => add_rooms(edit state, 1)) == ""
-  expect broken_rule(State {}, 0, state => add_rooms(edit state, 1)).contains("exams officer")
+  record = each(Record.all)
+  expect broken_rule(State {}, 1, state => add_records(edit state, record, 1)) == ""
+  expect broken_rule(State {}, 0, state => add_records(edit state, record, 1))
+    .contains("exams officer")
 }
 
-test "a school has at most 200 rooms" {
-  expect broken_rule(State {}, 1, state => add_rooms(edit state, 200)) == ""
-  expect broken_rule(State {}, 1, state => add_rooms(edit state, 201)).contains("200 rooms")
+test "each table has a quota" {
+  record = each(Record.all)
+  expect broken_rule(State {}, 1, state => add_records(edit state, record, record.quota)) == ""
+  over = broken_rule(State {}, 1, state => add_records(edit state, record, record.quota + 1))
+  expect over.contains("The limit is {record.quota.with_commas()} {record.name}")
 }

@@ -1,0 +1,48 @@
+// The routes for pupils and their extra time.
+import error
+import json { Json }
+import server/http { Request, Response, Staff }
+import server/verbs { Verbs }
+import ./school { Code, ExtraPercent, Name, Pupil }
+import ./state { database }
+
+pub fn add_routes(edit router: http.Router<Text>) {
+  router.read("GET /pupils", list)
+  router.write("PUT /pupils/:id", save)
+  router.write("DELETE /pupils/:id", remove)
+}
+
+// The percentage has no default, or correcting a name could take a pupil's extra time away.
+data PupilForm is Json { name: Name, extra_time_percent: ExtraPercent }
+data PupilView is Json { id: Text, name: Text, extra_time_percent: Int }
+data PupilList is Json { pupils: List<PupilView> }
+
+fn view(id: Str, pupil: Pupil) -> PupilView {
+  PupilView { id, name: pupil.name, extra_time_percent: pupil.extra_time_percent }
+}
+
+fn list(_: Staff<Text>, request: Request) -> PupilList {
+  database.read(request, state => {
+    PupilList { pupils: state.pupils.all().map(row => view(row.key(), row.value())) }
+  })
+}
+
+fn save(officer: Staff<Text>, request: Request, id: Code, form: PupilForm) -> Response {
+  pupil = Pupil { name: form.name, extra_time_percent: form.extra_time_percent }
+  database.write(request, officer, (state, _) => {
+    state.pupils.put(id, pupil)
+    http.json_of(200, view(id, pupil))
+  })
+}
+
+fn remove(officer: Staff<Text>, request: Request, id: Code) -> Response {
+  database.write(request, officer, (state, _) => {
+    if not state.pupils.has(id) { fail error.not_found() }
+    state.pupils.remove(id)
+    for class_id in state.classes_where(class => class.pupils.has(id)) {
+      _ = state.classes.update(class_id, class => class.pupils.retain(pupil => pupil != id))
+    }
+
+    http.empty(204)
+  })
+}
