@@ -4,6 +4,8 @@
 import cores
 import settings
 import system
+import tzdata
+import zone
 import server/auth
 import server/config
 import server/http
@@ -12,6 +14,7 @@ import server/saved_state
 import ./access
 import ./accounts
 import ./classes
+import ./days
 import ./pupils
 import ./rooms
 import ./state { database }
@@ -21,6 +24,7 @@ fn add_routes(edit router: http.Router<Text>) {
   rooms.add_routes(edit router)
   pupils.add_routes(edit router)
   classes.add_routes(edit router)
+  days.add_routes(edit router)
   router.health("/healthz", () => true)
 }
 
@@ -32,11 +36,13 @@ fn main() {
   system.private_file_modes()  // so that this machine's other users can't read what it saves
   host = settings.host("HOST") else "127.0.0.1"
   port = settings.port("PORT") else 8080
+  school_zone = settings.parsed("SCHOOL_ZONE", tzdata.load, "a time zone such as Europe/London")
+    else zone.Zone.new_utc()
   http_config = http.Config { max_body: 262_144, staff_role: access.officer_role }
 
   // Check the settings first, since opening the data may upgrade it, and that can't be undone.
   http_config.validate(host)
-  with saved_state.Store = database.open() {
+  with saved_state.Store = database.open(), settings.Given = settings.give(school_zone) {
     members.add_admin_from_env("OFFICER_NAME", "OFFICER_PASSWORD", database, access.officer_role)
     cores.each(config.core_count(port), _ => {
       http.serve(

@@ -3,12 +3,16 @@
 import json
 import server/access_test { Customer }
 import server/request_search
-import server/scenarios { Reply, TestClient, anonymous, as_user, kill, start }
+import server/scenarios { Reply, TestClient, anonymous, as_user, kill, start, wait }
 
 fn with_server(scene: fn()) {
   scenarios.run(
     main,
-    settings: ["OFFICER_NAME=officer", "OFFICER_PASSWORD=officer password"],
+    settings: [
+      "OFFICER_NAME=officer",
+      "OFFICER_PASSWORD=officer password",
+      "SCHOOL_ZONE=Europe/London",
+    ],
     scene,
   )
 }
@@ -86,12 +90,33 @@ test "a class lists known pupils and teachers once each, until they leave" with 
   })
 }
 
+fn put_day(officer: TestClient, date: Str, opens: Str = "09:00", closes: Str = "16:00") -> Reply {
+  officer.put("/days/{date}", json.object().put("opens", opens).put("closes", closes).finish())
+}
+
+test "a day's hours can be set until it opens on the school's clock" with scenarios {
+  with_server(() => {
+    var officer = log_in("officer")
+    expect put_day(officer, "2027-03-01").text_at("error") == "day_has_opened"
+    expect put_day(officer, "2027-03-29", "16:00", "09:00").text_at("field") == "closes"
+    expect put_day(officer, "2027-03-28", "00:30", "03:00").contains("clocks change")
+    expect put_day(officer, "2027-03-29", "09:30").status() == 200
+    expect officer.get("/days").json_at("days")
+      == `[{"date":"2027-03-29","opens":"09:30","closes":"16:00"}]`
+
+    wait(24h * 28)  // Summer time has begun, so it's 10:00 in London.
+    officer = log_in("officer")
+    expect put_day(officer, "2027-03-29", "13:00").text_at("error") == "day_has_opened"
+  })
+}
+
 // Here a customer is one teacher.
 fn set_up_customer(name: Str) -> Customer {
   officer = log_in("officer")
   id = add_teacher(officer, name)
   (teacher, spare) = (log_in(name), log_in(name))
   _ = officer.put("/rooms/hall", `{"seats":2}`)
+  _ = put_day(officer, "2027-03-02")
   _ = put_pupil(officer, "{name}-1")
   _ = put_pupil(officer, "{name}-2", 25)
   _ = put_class(officer, "{name}-class", [id], ["{name}-1", "{name}-2"])
@@ -104,6 +129,7 @@ fn set_up_customer(name: Str) -> Customer {
       "PUT DELETE /rooms/*",
       "PUT DELETE /pupils/*",
       "PUT DELETE /classes/*",
+      "/days/:date",
     ],
     leavers: [(spare, spare.new_request("POST", "/logout", ""))],
   }

@@ -1,13 +1,16 @@
 // The stored data, and the rules that every change to it has to pass.
+import time { Date }
 import server/saved_state { Tx }
 import server/store
 import ./access
 import ./school { Class, Pupil, Room }
+import ./timetable { Day }
 
 pub type State {
   pub rooms: store.Table<Text, Room> = store.Table(),
   pub pupils: store.Table<Text, Pupil> = store.Table(),
   pub classes: store.Table<Text, Class> = store.Table(),
+  pub days: store.Table<Date, Frozen<Day>> = store.Table(),
 }
 
 pub State is store.Tables
@@ -23,18 +26,32 @@ pub State is saved_state.Stored {
   keeps_members = true
 
   fn rules(before: State, after: State, edit tx: Tx) {
-    State { rooms, pupils, classes } = after  // A new table won't compile until it's listed here.
+    // A new table won't compile until it's listed here.
+    State { rooms, pupils, classes, days } = after
 
     is_school_unchanged = rooms.all_changes(before.rooms, (_, _, _) => false)
       and pupils.all_changes(before.pupils, (_, _, _) => false)
       and classes.all_changes(before.classes, (_, _, _) => false)
+      and days.all_changes(before.days, (_, was, now) => was?.hours == now?.hours)
     tx.guard_rule(
       "only the exams officer changes the school's records",
       access.is_officer(tx.role) or is_school_unchanged,
     )
 
+    is_past_kept = days.all_changes(before.days, (_, was, now) => may_change(was, now, tx.now))
+    tx.guard_rule("a day doesn't change once it has opened", is_past_kept)
+
     tx.guard_rule("room quota", rooms.size() <= 200, message: "The limit is 200 rooms.")
     tx.guard_rule("pupil quota", pupils.size() <= 5_000, message: "The limit is 5,000 pupils.")
     tx.guard_rule("class quota", classes.size() <= 2_000, message: "The limit is 2,000 classes.")
+    tx.guard_rule("day quota", days.size() <= 1_000, message: "The limit is 1,000 days.")
+  }
+}
+
+// A day that's over may be erased, but not rewritten.
+fn may_change(before: Frozen<Day>?, after: Frozen<Day>?, now: Moment) -> Bool {
+  match (before.map(day => day.phase(now)), after.map(day => day.phase(now))) {
+    (none | some(:upcoming), none | some(:upcoming)) | (some(:over), none) => true
+    else => false
   }
 }

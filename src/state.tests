@@ -1,5 +1,6 @@
 // These tests break each rule in `State.rules` on purpose. The routes never do, so nothing else
 // would notice if a rule were weakened or removed.
+import ./spans { Span }
 
 // Returns the rule that this edit breaks, or "" if it's allowed.
 fn broken_rule(before: State, role: Int, make_edit: fn(edit State)) -> Text {
@@ -9,10 +10,18 @@ fn broken_rule(before: State, role: Int, make_edit: fn(edit State)) -> Text {
   if tx.broken_rule is some(broken) { "{broken.text()}" } else { "" }
 }
 
+fn date_after(days: Int) -> Date { time.date(Moment.epoch() + 24h * days) }
+
+fn day_opening_in(wait: Duration) -> Day {
+  opens_at = Moment.epoch() + wait
+  Day { hours: Span { start: 540, end: 960 }, opens_at, closes_at: opens_at + 7h }
+}
+
 table Record | quota: Int {
   room       | 200
   pupil      | 5_000
   class      | 2_000
+  day        | 1_000
 }
 
 fn add_records(edit state: State, record: Record, count: Int) {
@@ -21,6 +30,7 @@ fn add_records(edit state: State, record: Record, count: Int) {
       :room => state.rooms.put("{number}", Room { seats: 1 })
       :pupil => state.pupils.put("{number}", Pupil { name: "Ann", extra_time_percent: 0 })
       :class => state.classes.put("{number}", Class { teachers: [], pupils: [] })
+      :day => state.days.put(date_after(number), Frozen.of(day_opening_in(1h)))
     }
   }
 }
@@ -37,4 +47,13 @@ test "each table has a quota" {
   expect broken_rule(State {}, 1, state => add_records(edit state, record, record.quota)) == ""
   over = broken_rule(State {}, 1, state => add_records(edit state, record, record.quota + 1))
   expect over.contains("The limit is {record.quota.with_commas()} {record.name}")
+}
+
+test "a day doesn't change once it has opened, and can be erased once it's over" {
+  (wait, may_edit, may_erase) = each((1s, true, true), (0s, false, false), (-7h, false, true))
+  var before = State {}
+  before.days.put(date_after(0), Frozen.of(day_opening_in(wait)))
+  later = Frozen.of(day_opening_in(2h))
+  expect (broken_rule(before, 1, state => state.days.put(date_after(0), later)) == "") == may_edit
+  expect (broken_rule(before, 1, state => state.days.remove(date_after(0))) == "") == may_erase
 }

@@ -1,0 +1,53 @@
+// The routes for the days on which exams may be held.
+import error
+import json { Json }
+import settings
+import time { Date }
+import zone
+import server/http { Request, Response, SignedIn, Staff }
+import server/verbs { Verbs }
+import ./spans { ClockTime, Span }
+import ./state { database, State }
+import ./timetable { Day }
+
+pub fn add_routes(edit router: http.Router<Text>) {
+  router.read("GET /days", list)
+  router.write("PUT /days/:date", save)
+}
+
+data DayForm is Json { opens: ClockTime, closes: ClockTime }
+data DayView is Json { date: Date, opens: ClockTime, closes: ClockTime }
+data DayList is Json { days: List<DayView> }
+
+fn view(date: Date, hours: Span) -> DayView {
+  DayView { date, opens: ClockTime(hours.start), closes: ClockTime(hours.end) }
+}
+
+fn list(_: SignedIn<Text>, request: Request) -> DayList {
+  database.read(request, state => {
+    DayList { days: state.days.all().map(row => view(row.key(), row.value().hours)) }
+  })
+}
+
+fn save(officer: Staff<Text>, request: Request, date: Date, form: DayForm) -> Response {
+  hours = error.check_field(
+    "closes",
+    Span.between(form.opens.minute, form.closes.minute),
+    "must be later than opens",
+  )
+  day = Day.of(date, hours, settings.Given<zone.Zone>.get())
+    else fail error.bad_request("The clocks change during those hours.")
+  database.write(request, officer, (state, tx) => {
+    if day.phase(tx.now) is not :upcoming or has_opened(state, date, tx.now) { fail too_late() }
+    state.days.put(date, Frozen.of(day))
+    http.json_of(200, view(date, hours))
+  })
+}
+
+fn has_opened(state: State, date: Date, now: Moment) -> Bool {
+  state.days.get(date) is some(day) and day.phase(now) is not :upcoming
+}
+
+fn too_late() -> error.Error {
+  error.conflict("A day can only be set up or changed before it opens.", code: "day_has_opened")
+}
