@@ -14,6 +14,13 @@ pub fn Span.between(start: Int, end: Int) -> Span? {
 
 pub fn Span.minutes(self) -> Int { @end - @start }
 
+pub fn Span.has(self, minute: Int) -> Bool { @start <= minute < @end }
+
+// Returns the part that both spans cover.
+pub fn Span.intersection(self, other: Span) -> Span? {
+  Span.between(max(@start, other.start), min(@end, other.end))
+}
+
 // A minute as the API reads and writes it, such as "09:30".
 pub data ClockTime { minute: Minute }
 

@@ -3,6 +3,7 @@ import time { Date }
 import server/saved_state { Tx }
 import server/store
 import ./access
+import ./leaks
 import ./school { Class, Pupil, Room }
 import ./timetable { Day }
 
@@ -41,6 +42,8 @@ pub State is saved_state.Stored {
     is_past_kept = days.all_changes(before.days, (_, was, now) => may_change(was, now, tx.now))
     tx.guard_rule("a day doesn't change once it has opened", is_past_kept)
 
+    tx.guard_rule("no paper can leak", all_saved_days(before, after, leaks.is_leak_free))
+
     tx.guard_rule("room quota", rooms.size() <= 200, message: "The limit is 200 rooms.")
     tx.guard_rule("pupil quota", pupils.size() <= 5_000, message: "The limit is 5,000 pupils.")
     tx.guard_rule("class quota", classes.size() <= 2_000, message: "The limit is 2,000 classes.")
@@ -54,4 +57,9 @@ fn may_change(before: Frozen<Day>?, after: Frozen<Day>?, now: Moment) -> Bool {
     (none | some(:upcoming), none | some(:upcoming)) | (some(:over), none) => true
     else => false
   }
+}
+
+// Tests each day that a change has added or edited.
+fn all_saved_days(before: State, after: State, holds: fn(Day) -> Bool) -> Bool {
+  after.days.all_changes(before.days, (_, _, saved) => holds(saved else return true))
 }

@@ -1,5 +1,6 @@
 // These tests break each rule in `State.rules` on purpose. The routes never do, so nothing else
 // would notice if a rule were weakened or removed.
+import ./samples { day_of, sits }
 import ./spans { Span }
 
 // Returns the rule that this edit breaks, or "" if it's allowed.
@@ -56,4 +57,14 @@ test "a day doesn't change once it has opened, and can be erased once it's over"
   later = Frozen.of(day_opening_in(2h))
   expect (broken_rule(before, 1, state => state.days.put(date_after(0), later)) == "") == may_edit
   expect (broken_rule(before, 1, state => state.days.remove(date_after(0))) == "") == may_erase
+}
+
+fn rule_broken_by(pupils: [List<timetable.Booking>]) -> Text {
+  broken_rule(State {}, 1, state => state.days.put(date_after(0), Frozen.of(day_of(pupils))))
+}
+
+test "a day on which a paper can leak isn't saved" {
+  early = sits("09:00-10:00", "hall", "maths")
+  expect rule_broken_by([[early], [sits("14:00-15:00", "hall", "maths", 2)]]) == ""
+  expect rule_broken_by([[early], [sits("14:00-15:00", "hall", "maths")]]).contains("leak")
 }

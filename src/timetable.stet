@@ -3,9 +3,19 @@ import time
 import zone
 import ./spans { Minute, Span }
 
-// `hours` is when rooms and supervision are available. The two moments are the same times, as
-// instants.
-pub data Day { hours: Span, opens_at: Moment, closes_at: Moment }
+// One version of one exam. Versions count from 1.
+pub data Paper { exam: Text, version: Int }
+
+// Time that a pupil spends under supervision. It's a sitting if it has a paper, and otherwise a
+// wait.
+pub data Booking { span: Span, room: Text, paper: Paper? }
+
+pub data Day {
+  hours: Span,  // when rooms and supervision are available
+  opens_at: Moment,
+  closes_at: Moment,
+  bookings: Map<Text, List<Booking>> = Map(),  // by pupil, in order of time
+}
 
 // Returns none if the clocks change within these hours, since a sitting could then be shorter than
 // its times say.
@@ -25,4 +35,34 @@ pub type Phase = upcoming | under_way | over
 
 pub fn Day.phase(self, now: Moment) -> Phase {
   if now < @opens_at { :upcoming } else if now < @closes_at { :under_way } else { :over }
+}
+
+// A paper's seal is the time when all who sit it are under supervision together: those who have
+// sat it haven't been let go, and those who will sit it have already been called in.
+pub fn Day.seals(self) -> Map<Paper, Span> {
+  var seals = Map<Paper, Span>()
+  for _, bookings in @bookings { narrow_seals(edit seals, bookings) }
+  seals
+}
+
+// Narrows the seal of each paper that this pupil sits to the time when they're supervised too.
+pub fn narrow_seals(edit seals: Map<Paper, Span>, bookings: [Booking]) {
+  for at, booking in bookings {
+    paper = booking.paper else continue
+    stretch = unbroken_stretch(bookings, at)
+
+    // If nothing is left the paper leaks, which is for leaks.stet to find.
+    if stretch.intersection(seals.get(paper) else stretch) is some(seal) { seals[paper] = seal }
+  }
+}
+
+// Returns the time around one booking during which the pupil is never unsupervised.
+fn unbroken_stretch(bookings: [Booking], at: Size) -> Span {
+  var first = at, last = at
+  while first > 0 and bookings[first - 1].span.end == bookings[first].span.start { first -= 1 }
+  while last + 1 < bookings.size and bookings[last].span.end == bookings[last + 1].span.start {
+    last += 1
+  }
+
+  Span { start: bookings[first].span.start, end: bookings[last].span.end }
 }
