@@ -3,6 +3,7 @@ import time { Date }
 import server/saved_state { Tx }
 import server/store
 import ./access
+import ./audit
 import ./leaks
 import ./school { Class, Pupil, Room }
 import ./timetable { Day }
@@ -21,6 +22,11 @@ pub const database = saved_state.Database<State>.new()
 // Returns the ids of the classes that match.
 pub fn State.classes_where(self, matches: fn(Class) -> Bool) -> List<Text> {
   @classes.all().keys().filter(id => @classes.read(id, class => matches(class)) == true)
+}
+
+// Returns the number of seats in each room.
+pub fn State.seats(self) -> Map<Text, Int> {
+  Map.of(@rooms.all().to_list(), ((id, room)) => (id, Int(room.seats)))
 }
 
 pub State is saved_state.Stored {
@@ -43,6 +49,24 @@ pub State is saved_state.Stored {
     tx.guard_rule("a day doesn't change once it has opened", is_past_kept)
 
     tx.guard_rule("no paper can leak", all_saved_days(before, after, leaks.is_leak_free))
+    tx.guard_rule(
+      "pupils who have seen a paper don't meet those who have yet to",
+      all_saved_days(before, after, audit.keeps_pupils_apart),
+    )
+    tx.guard_rule(
+      "nobody is in two places at once",
+      all_saved_days(before, after, audit.has_no_double_booking),
+    )
+
+    are_rooms_kept = rooms.all_old_rows(before.rooms, _ => false)
+    is_everyone_seated = all_affected_days(
+      before,
+      after,
+      tx.now,
+      are_rooms_kept,
+      day => audit.fits_rooms(day, after.seats()),
+    )
+    tx.guard_rule("every booking has a seat", is_everyone_seated)
 
     tx.guard_rule("room quota", rooms.size() <= 200, message: "The limit is 200 rooms.")
     tx.guard_rule("pupil quota", pupils.size() <= 5_000, message: "The limit is 5,000 pupils.")
@@ -62,4 +86,17 @@ fn may_change(before: Frozen<Day>?, after: Frozen<Day>?, now: Moment) -> Bool {
 // Tests each day that a change has added or edited.
 fn all_saved_days(before: State, after: State, holds: fn(Day) -> Bool) -> Bool {
   after.days.all_changes(before.days, (_, _, saved) => holds(saved else return true))
+}
+
+// The same, for a rule that also reads another table. Unless that table's rows were all kept as
+// they were, this tests every day that isn't over.
+fn all_affected_days(
+  before: State,
+  after: State,
+  now: Moment,
+  are_rows_kept: Bool,
+  holds: fn(Day) -> Bool,
+) -> Bool {
+  if are_rows_kept { return all_saved_days(before, after, holds) }
+  after.days.all().values().all(day => day.phase(now) is :over or holds(day))
 }

@@ -1,7 +1,8 @@
 // These tests break each rule in `State.rules` on purpose. The routes never do, so nothing else
 // would notice if a rule were weakened or removed.
-import ./samples { day_of, sits }
+import ./samples { day_of, sits, waits }
 import ./spans { Span }
+import ./timetable { Booking }
 
 // Returns the rule that this edit breaks, or "" if it's allowed.
 fn broken_rule(before: State, role: Int, make_edit: fn(edit State)) -> Text {
@@ -59,12 +60,30 @@ test "a day doesn't change once it has opened, and can be erased once it's over"
   expect (broken_rule(before, 1, state => state.days.remove(date_after(0))) == "") == may_erase
 }
 
-fn rule_broken_by(pupils: [List<timetable.Booking>]) -> Text {
-  broken_rule(State {}, 1, state => state.days.put(date_after(0), Frozen.of(day_of(pupils))))
+fn rule_broken_by(pupils: [List<Booking>]) -> Text {
+  var before = State {}
+  for room in ["hall", "lab"] { before.rooms.put(room, Room { seats: 2 }) }
+  broken_rule(before, 1, state => state.days.put(date_after(0), Frozen.of(day_of(pupils))))
 }
 
 test "a day on which a paper can leak isn't saved" {
   early = sits("09:00-10:00", "hall", "maths")
   expect rule_broken_by([[early], [sits("14:00-15:00", "hall", "maths", 2)]]) == ""
   expect rule_broken_by([[early], [sits("14:00-15:00", "hall", "maths")]]).contains("leak")
+}
+
+test "a day that can't be carried out isn't saved" {
+  maths = sits("09:00-10:00", "hall", "maths")
+  expect rule_broken_by([[maths, waits("09:30-10:30", "lab")]]).contains("two places")
+  expect rule_broken_by([[maths], [maths], [maths]]).contains("seat")
+
+  late: List<Booking> = [waits("09:55-10:00", "lab"), sits("10:00-11:00", "hall", "maths")]
+  expect rule_broken_by([[maths], late]).contains("meet")
+}
+
+test "a room can't be taken from under a booking" {
+  var before = State {}
+  before.rooms.put("hall", Room { seats: 2 })
+  before.days.put(date_after(0), Frozen.of(day_of([[sits("09:00-10:00", "hall", "maths")]])))
+  expect broken_rule(before, 1, state => state.rooms.remove("hall")).contains("seat")
 }
