@@ -1,5 +1,6 @@
 // Checks that a day's bookings can really be carried out. Like leaks.stet, these judge the
 // planner's work before it's saved, so keep them apart from its code.
+import ./school { Seats }
 import ./timetable { Booking, Day, Paper }
 
 pub fn has_no_double_booking(day: Day) -> Bool {
@@ -37,7 +38,7 @@ fn holds_at_every_door(day: Day, holds: fn(Str, Int, [Visit]) -> Bool) -> Bool {
 }
 
 // A room has a seat for everyone in it, and holds either one sitting or pupils who are waiting.
-pub fn fits_rooms(day: Day, seats: Map<Text, Int>) -> Bool {
+pub fn fits_rooms(day: Day, seats: Map<Text, Seats>) -> Bool {
   holds_at_every_door(day, (room, minute, present) => {
     seat_count = seats.get(room) else return false
     seated = present.filter(visit => minute < visit.booking.span.end)

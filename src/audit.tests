@@ -7,7 +7,7 @@ test "a pupil's bookings may touch, but not overlap" {
 }
 
 // Returns whether this booking fits beside another pupil's sitting of maths in the hall at nine.
-fn fits(seats: Int, take booking: Booking) -> Bool {
+fn fits(seats: Seats, take booking: Booking) -> Bool {
   fits_rooms(
     day_of([[sits("09:00-10:00", "hall", "maths")], [booking]]),
     Map.of_pairs([("hall", seats)]),

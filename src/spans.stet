@@ -21,6 +21,24 @@ pub fn Span.intersection(self, other: Span) -> Span? {
   Span.between(max(@start, other.start), min(@end, other.end))
 }
 
+pub fn Span.overlaps(self, other: Span) -> Bool { @start < other.end and other.start < @end }
+
+pub fn Span.contains(self, other: Span) -> Bool { @start <= other.start and other.end <= @end }
+
+// Returns the parts of this span that `other` doesn't cover.
+pub fn Span.without(self, other: Span) -> List<Span> {
+  parts = [Span.between(@start, min(@end, other.start)), Span.between(max(@start, other.end), @end)]
+  parts.filter_map(part => part)
+}
+
+// Returns the times from `first` through `last` that the service picks from when it has the choice,
+// which are those such as 09:00 and 09:05.
+pub fn round_times(first: Int, last: Int) -> List<Int> {
+  var times = List<Int>()
+  for minute in first.round_up(5)..=last by 5 { times.push(minute) }
+  times
+}
+
 // A minute as the API reads and writes it, such as "09:30".
 pub data ClockTime { minute: Minute }
 

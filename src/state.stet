@@ -5,7 +5,7 @@ import server/store
 import ./access
 import ./audit
 import ./leaks
-import ./school { Class, Pupil, Room }
+import ./school { Class, Pupil, Room, Seats }
 import ./timetable { Day }
 
 pub type State {
@@ -25,8 +25,8 @@ pub fn State.classes_where(self, matches: fn(Class) -> Bool) -> List<Text> {
 }
 
 // Returns the number of seats in each room.
-pub fn State.seats(self) -> Map<Text, Int> {
-  Map.of(@rooms.all().to_list(), ((id, room)) => (id, Int(room.seats)))
+pub fn State.seats(self) -> Map<Text, Seats> {
+  Map.of(@rooms.all().to_list(), ((id, room)) => (id, room.seats))
 }
 
 pub State is saved_state.Stored {

@@ -37,6 +37,17 @@ pub fn Day.phase(self, now: Moment) -> Phase {
   if now < @opens_at { :upcoming } else if now < @closes_at { :under_way } else { :over }
 }
 
+pub fn Day.bookings_of(self, pupil: Str) -> [Booking] {
+  if @bookings.get(pupil) is some(bookings) { bookings } else { [] }
+}
+
+// Returns whether the pupil has time for a sitting. They can sit an exam while they'd be waiting.
+pub fn Day.is_free(self, pupil: Str, span: Span) -> Bool {
+  @hours.contains(span)
+    and not @bookings_of(pupil)
+      .any(booking => booking.paper is not none and booking.span.overlaps(span))
+}
+
 // A paper's seal is the time when all who sit it are under supervision together: those who have
 // sat it haven't been let go, and those who will sit it have already been called in.
 pub fn Day.seals(self) -> Map<Paper, Span> {

@@ -1,0 +1,156 @@
+// A day that's being planned. It books one sitting at a time, with the rooms and the supervised
+// waiting that make it safe. planner.stet chooses which sittings to try.
+import ./room_use { RoomUse, Use }
+import ./school { Seats }
+import ./spans { Span }
+import ./timetable { Booking, Day, Paper }
+
+// Those who sit a paper later are called in this long before the others are let go, so that the two
+// can't meet in a corridor.
+const handover_minutes = 5
+
+pub type Draft { pub readonly day: Day, seals: Map<Paper, Span>, rooms: Map<Text, RoomUse> }
+
+// Returns a draft with this day's hours, and no bookings.
+pub fn Draft.empty(day: Day, seats: Map<Text, Seats>) -> Draft {
+  Draft {
+    day: Day { hours: day.hours, opens_at: day.opens_at, closes_at: day.closes_at },
+    seals: Map(),
+    rooms: Map.of_pairs(seats.map((id, count) => (copy id, RoomUse(count)))),
+  }
+}
+
+// A sitting to be booked. `party` is how many pupils may need the same, which guides the choice of
+// rooms.
+pub data Sitting { pupil: Str, paper: read Paper, span: Span, party: Int = 1 }
+
+// Returns false, and changes nothing, if the sitting or its waiting can't be arranged.
+pub fn Draft.book(edit self, sitting: Sitting) -> Bool {
+  if not @day.is_free(sitting.pupil, sitting.span) { return false }
+  waits = @waits_needed(sitting)
+
+  // The pupil is taken out first, so that their own waiting doesn't block a room.
+  before = @release(sitting.pupil)
+  after = @arrange(before, sitting, waits) else {
+    @hold(sitting.pupil, before)
+    return false
+  }
+
+  @hold(sitting.pupil, after)
+  true
+}
+
+// Returns the waiting that would join this sitting to its paper's seal. Time that the pupil already
+// spends in other sittings or waits counts as supervised.
+pub fn Draft.waits_needed(self, sitting: Sitting) -> List<Span> {
+  seal = @seals.get(sitting.paper) else return []
+  overlap = min(handover_minutes, seal.minutes())
+  supervised = Span {
+    start: min(sitting.span.start, seal.end - overlap),
+    end: max(sitting.span.end, seal.start + overlap),
+  }
+
+  var gaps = supervised.without(sitting.span)
+  for booking in @day.bookings_of(sitting.pupil) {
+    gaps = gaps.flat_map(gap => gap.without(booking.span))
+  }
+
+  gaps
+}
+
+// Returns the pupil's whole day, with rooms for the new sitting and its waits.
+fn Draft.arrange(self, before: [Booking], sitting: Sitting, waits: [Span]) -> List<Booking>? {
+  use = Use { span: sitting.span, paper: sitting.paper }
+  sittings = before.filter(booking => booking.paper is not none).map(use_of) + [use]
+  room = try @find_room(use, sittings, sitting.party)
+
+  // The sitting replaces any waiting that it overlaps.
+  var after = before.flat_map(booking => {
+    booking.span.without(sitting.span).map(span => Booking { ..booking, span })
+  })
+
+  // The new paper also limits whom the pupil may be with for the rest of the day.
+  if after.any(booking => @would_meet(@room(booking.room), booking.span, sittings)) { return none }
+  after.push(Booking { span: sitting.span, room, paper: sitting.paper })
+  for wait in waits {
+    after.append(try @find_waiting(wait, sittings, sitting.party))
+  }
+
+  after.sorted_by(booking => booking.span.start)
+}
+
+// If no one room is free for the whole wait, the pupil stays in each for as long as they can.
+fn Draft.find_waiting(self, wait: Span, sittings: [Use], party: Int) -> List<Booking>? {
+  var stays = List<Booking>(), start = wait.start
+  while start < wait.end {
+    ends = spans.round_times(start + 1, wait.end - 1) + [wait.end]
+    choices = ends.map(end => Use { span: Span { start, end }, paper: none })
+    possible = choices.partition_point(use => @find_room(use, sittings, party) is not none)
+    longest = try choices[..possible].last()
+    stays.push(Booking {
+      span: longest.span,
+      room: try @find_room(longest, sittings, party),
+      paper: none,
+    })
+
+    start = longest.span.end
+  }
+
+  stays
+}
+
+// Prefers a room that's already in this use, then the smallest that holds the party, and then the
+// largest.
+fn Draft.find_room(self, use: Use, sittings: [Use], party: Int) -> Text? {
+  var ranked = List<(Bool, Bool, Int, Str)>()
+  for id, room in @rooms {
+    if room.has_seat(use) {
+      ranked.push(
+        (room.is_empty_during(use.span), room.seats < party, (room.seats - party).abs(), id)
+      )
+    }
+  }
+
+  ranked.sort()
+  (try ranked.first_where(((_, _, _, id)) => not @would_meet(@room(id), use.span, sittings))).3
+}
+
+// Returns whether a pupil with these sittings would meet someone in the room, or at its door, at a
+// time when just one of them has seen a paper that both sit.
+fn Draft.would_meet(self, room: RoomUse, span: Span, sittings: [Use]) -> Bool {
+  room.groups.any((use, others) => {
+    (first, last) = (max(span.start, use.span.start), min(span.end, use.span.end))
+    first <= last and others.any(other => {
+      for theirs in @day.bookings_of(other) {
+        for own in sittings {
+          (early, late) =
+            (min(own.span.start, theirs.span.start), max(own.span.start, theirs.span.start))
+          if early < min(late, last) and first <= late and own.paper == theirs.paper { return true }
+        }
+      }
+
+      false
+    })
+  })
+}
+
+fn use_of(booking: Booking) -> Use { Use { span: booking.span, paper: booking.paper } }
+
+fn Draft.room(self, id: Str) -> edit RoomUse {
+  @rooms.get(id) else panic("a draft only holds bookings in its own rooms")
+}
+
+// Adds all of a pupil's bookings.
+fn Draft.hold(edit self, pupil: Str, take bookings: List<Booking>) {
+  if bookings.is_empty() { return }
+  for booking in bookings { @room(booking.room).add(use_of(booking), pupil) }
+  timetable.narrow_seals(edit @seals, bookings)
+  @day.bookings[pupil] = bookings
+}
+
+// Removes and returns all of a pupil's bookings.
+fn Draft.release(edit self, pupil: Str) -> List<Booking> {
+  bookings = @day.bookings.swap_remove(pupil) else return []
+  for booking in bookings { @room(booking.room).remove(use_of(booking), pupil) }
+  bookings
+}

@@ -1,0 +1,45 @@
+// Who is in one room, and when, on a day that's being planned.
+import ./school { Seats }
+import ./spans { Span }
+import ./timetable { Paper }
+
+// A sitting of a paper, or a wait if there's none.
+pub data Use { span: Span, paper: Paper? }
+
+// Pupils with the same use are grouped, so that looking for a seat doesn't visit each of them.
+pub type RoomUse { pub readonly seats: Seats, pub readonly groups: Map<Use, Set<Text>> }
+
+pub fn RoomUse.new(seats: Seats) -> RoomUse { RoomUse { seats, groups: Map() } }
+
+pub fn RoomUse.add(edit self, use: Use, pupil: Str) { @groups.get_or_insert(use, Set()).add(pupil) }
+
+pub fn RoomUse.remove(edit self, use: Use, pupil: Str) {
+  edit group = @groups.get(use) else panic("only a use that was added is removed")
+  _ = group.swap_remove(pupil)
+  if group.is_empty() { _ = @groups.swap_remove(use) }
+}
+
+pub fn RoomUse.is_empty_during(self, span: Span) -> Bool {
+  not @groups.any((use, _) => use.span.overlaps(span))
+}
+
+pub fn RoomUse.has_seat(self, wanted: Use) -> Bool {
+  @groups.all((use, _) => {
+    if not use.span.overlaps(wanted.span) { return true }
+    can_share(use, wanted) and @count_at(max(use.span.start, wanted.span.start)) < @seats
+  })
+}
+
+// Pupils with extra time start with the others, and stay on.
+fn can_share(one: Use, other: Use) -> Bool {
+  one.paper == other.paper and (one.paper is none or one.span.start == other.span.start)
+}
+
+fn RoomUse.count_at(self, minute: Int) -> Int {
+  var count = 0
+  for use, pupils in @groups {
+    if use.span.has(minute) { count += pupils.size }
+  }
+
+  count
+}
