@@ -154,3 +154,22 @@ fn Draft.release(edit self, pupil: Str) -> List<Booking> {
   for booking in bookings { @room(booking.room).remove(use_of(booking), pupil) }
   bookings
 }
+
+// What's needed to undo a trial that books sittings for some pupils, without copying the whole day.
+pub type SavePoint { seals: Map<Paper, Span>, bookings: Map<Text, List<Booking>> }
+
+pub fn Draft.save_point(self, pupils: [Text]) -> SavePoint {
+  SavePoint {
+    seals: @seals,
+    bookings: Map.of(pupils, pupil => (pupil, copy @day.bookings_of(pupil))),
+  }
+}
+
+pub fn Draft.roll_back(edit self, point: SavePoint) {
+  for pupil, bookings in point.bookings {
+    _ = @release(pupil)
+    @hold(pupil, bookings)
+  }
+
+  @seals = point.seals
+}

@@ -1,4 +1,7 @@
 // What the exams officer and the teachers enter.
+import json { Json }
+import time { Date }
+import ./spans { ClockTime, Minute }
 
 // The school's own code for a pupil, a class or a room, which is also safe in a path.
 pub type Code = Text where is_code(it), "must be 1 to 40 letters, digits, hyphens or underscores"
@@ -20,3 +23,29 @@ pub data Pupil { name: Name, extra_time_percent: ExtraPercent }
 
 // Both lists hold ids.
 pub data Class { teachers: List<Text>, pupils: List<Text> }
+
+// When a teacher would like a class to sit an exam.
+pub data SittingRequest is Json { class: Code, date: Date, start: ClockTime }
+
+pub type Requests = List<SittingRequest> where 1 <= it.size <= 100
+pub type ExamMinutes = Int where 1 <= it < 1_440
+
+pub data Exam {
+  title: Name,
+  minutes: ExamMinutes,
+  requests: Requests,
+  last_day: Date,             // the latest date for an alternative sitting
+  max_wait_minutes: Minute?,  // the most waiting that this exam may add to a pupil's day
+}
+
+pub fn Exam.first_day(self) -> Date {
+  @requests.map(request => request.date).min() else panic("an exam has a request")
+}
+
+// Returns the exam's length with the pupil's extra time, which is rounded up to a whole minute.
+pub fn Exam.minutes_for(self, pupil: Pupil) -> Int {
+  claim (result - @minutes) * 100 >= @minutes * pupil.extra_time_percent
+  claim (result - @minutes - 1) * 100 < @minutes * pupil.extra_time_percent
+
+  (@minutes * (100 + pupil.extra_time_percent)).ceil_div(100)
+}

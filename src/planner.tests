@@ -1,0 +1,89 @@
+import ./samples { day_of, minute }
+import ./school { Seats, SittingRequest }
+import ./spans { ClockTime }
+
+// Days count from 0, and each is open from 09:00 to 16:00.
+type Week { drafts: Map<Date, Draft> }
+
+fn date_of(day: Int) -> Date { time.date(Moment.epoch() + 24h * day) }
+
+fn Week.new(days: Size, rooms: [Seats]) -> Week {
+  seats = Map.of_pairs(List.filled_by(rooms.size, at => ("room{at}", rooms[at])))
+  Week {
+    drafts: Map.of_pairs(
+      List.filled_by(days, day => (date_of(day), Draft.empty(day_of([]), seats)))
+    ),
+  }
+}
+
+fn wants(pupil: Str, start: Str, minutes: Int = 60, day: Int = 0) -> Candidate {
+  Candidate { pupil, minutes, date: date_of(day), start: minute(start) }
+}
+
+fn Week.book(
+  edit self,
+  exam_id: Str,
+  candidates: [Candidate],
+  max_wait: Minute? = none,
+  last_day: Int = 7,
+) {
+  exam = Exam {
+    title: "An exam",
+    minutes: 60,
+    requests: candidates.map(each => SittingRequest {
+      class: "class",
+      date: each.date,
+      start: ClockTime(each.start),
+    }),
+    last_day: date_of(last_day),
+    max_wait_minutes: max_wait,
+  }
+
+  var planner = Planner { exam_id, exam, versions: Map() }
+  planner.place(edit @drafts, candidates)
+}
+
+// Returns lines such as "0 09:00-10:00 maths 1", which begin with the day and end with the version.
+fn Week.of(self, pupil: Str) -> List<Text> {
+  var lines = List<Text>()
+  for date, draft in @drafts {
+    for booking in draft.day.bookings_of(pupil) {
+      what = if booking.paper is some(paper) { "{paper.exam} {paper.version}" } else { "wait" }
+      times = "{ClockTime(booking.span.start)}-{ClockTime(booking.span.end)}"
+      lines.push("{time.days_between(date_of(0), date)} {times} {what}")
+    }
+  }
+
+  lines
+}
+
+// Ann's class is asked for at nine, and a larger one at eleven.
+fn two_classes() -> List<Candidate> {
+  [wants("ann", "09:00"), wants("bo", "11:00"), wants("cy", "11:00", 75)]
+}
+
+test "two classes on one day share a version, and the smaller one waits" {
+  var week = Week(1, [9, 9])
+  week.book("maths", two_classes(), max_wait: each(none, some(65)))
+  expect week.of("ann") == ["0 09:00-10:00 maths 1", "0 10:00-11:05 wait"]
+  expect week.of("bo") == ["0 11:00-12:00 maths 1"]
+  expect week.of("cy") == ["0 11:00-12:15 maths 1"]
+}
+
+test "a class gets another version if there's nowhere to wait" {
+  var week = Week(1, [9])
+  week.book("maths", two_classes())
+  expect week.of("ann") == ["0 09:00-10:00 maths 2"] and week.of("bo") == ["0 11:00-12:00 maths 1"]
+}
+
+test "a class gets another version if the wait would be over the exam's limit" {
+  var week = Week(1, [9, 9])
+  week.book("maths", two_classes(), max_wait: 64)
+  expect week.of("ann") == ["0 09:00-10:00 maths 2"]
+}
+
+test "classes on different days get different versions" {
+  var week = Week(2, [9, 9])
+  week.book("maths", [wants("ann", "09:00"), wants("bo", "09:00", day: 1)])
+  expect week.of("ann") == ["0 09:00-10:00 maths 1"] and week.of("bo") == ["1 09:00-10:00 maths 2"]
+}
