@@ -20,6 +20,28 @@ pub fn Draft.empty(day: Day, seats: Map<Text, Seats>) -> Draft {
   }
 }
 
+// A time when there may be a seat. It's shared if others start the same paper then.
+pub data Opening { span: Span, is_shared: Bool }
+
+// Returns the times worth trying for a sitting of this length, whoever it's for.
+pub fn Draft.openings(self, paper: Paper, minutes: Int) -> List<Opening> {
+  var shared_starts = Set<Int>()
+  for _, room in @rooms {
+    for use, _ in room.groups {
+      if use.paper == paper { shared_starts.add(use.span.start) }
+    }
+  }
+
+  var starts = copy shared_starts
+  starts.add(@day.hours.start)
+  starts.extend(spans.round_times(@day.hours.start, @day.hours.end - minutes))
+  starts.filter_map(start => {
+    use = Use { span: try Span.between(start, start + minutes), paper }
+    if not @rooms.any((_, room) => room.may_have_seat(use)) { return none }
+    Opening { span: use.span, is_shared: shared_starts.has(start) }
+  })
+}
+
 // A sitting to be booked. `party` is how many pupils may need the same, which guides the choice of
 // rooms.
 pub data Sitting { pupil: Str, paper: read Paper, span: Span, party: Int = 1 }

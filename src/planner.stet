@@ -1,6 +1,6 @@
 // Chooses sittings and versions for one exam's pupils, around whatever is booked already.
 import time { Date }
-import ./draft { Draft, Sitting }
+import ./draft { Draft, Opening, Sitting }
 import ./school { Exam }
 import ./spans { Minute, Span }
 import ./timetable { Paper }
@@ -17,12 +17,21 @@ pub data Planner { exam_id: Str, exam: read Exam, versions: Map<Int, Date> }
 
 // Books as many of the candidates as it can. `drafts` has the days that can still be changed.
 pub fn Planner.place(edit self, edit drafts: Map<Date, Draft>, candidates: [Candidate]) {
+  var left = List<Candidate>()
+
   // The largest group goes first, so that it's the smaller ones that wait.
   groups = candidates.group_by(candidate => (candidate.date, candidate.start)).values()
   for group in groups.sorted_by(each => -each.size) {
-    edit draft = drafts.get(group[0].date) else continue
-    _ = @place_as_requested(edit draft, group[0].date, longest_first(group))
+    date = group[0].date
+    if edit drafts.get(date) is some(draft) {
+      left.append(@place_as_requested(edit draft, date, longest_first(group)))
+    } else {
+      left.extend(group)
+    }
   }
+
+  left = @place_on_versions_in_use(edit drafts, longest_first(left))
+  @place_on_new_versions(edit drafts, left)
 }
 
 // A room that's free for the longest sitting is free for the others too.
@@ -69,6 +78,126 @@ fn Planner.seat_as_requested(
   }
 
   left
+}
+
+// Looks for alternative sittings that need no new paper, and returns those who are left.
+fn Planner.place_on_versions_in_use(
+  self,
+  edit drafts: Map<Date, Draft>,
+  candidates: [Candidate],
+) -> List<Candidate> {
+  var left = List<Candidate>()
+  for requested, group in candidates.group_by(candidate => candidate.date) {
+    var unseated = copy group
+    for used in @versions.entry_list()
+        .sorted_by(used => (distance(requested, used.value), used.key)) {
+      edit draft = drafts.get(used.value) else continue
+      unseated = @seat_at_any_time(edit draft, used.key, unseated)
+    }
+
+    left.append(unseated)
+  }
+
+  left
+}
+
+// Adds one version at a time, each on the day where it seats the most pupils.
+fn Planner.place_on_new_versions(
+  edit self,
+  edit drafts: Map<Date, Draft>,
+  candidates: [Candidate],
+) {
+  requested = candidates.first()?.date else return
+  dates = drafts.keys().filter(date => @exam.first_day() <= date <= @exam.last_day)
+
+  // Each day's count from its last trial. Days only fill up, so one that's behind needn't be tried
+  // again until the others have fallen to its count.
+  var prospects = dates
+    .sorted_by(date => distance(requested, date))
+    .map(date => Prospect { date, seated: candidates.size })
+  var left = copy candidates
+  while best_prospect(prospects, left.size) is some(at) {
+    date = prospects[at].date
+    edit draft = drafts.get(date) else panic("the dates came from the drafts")
+    untouched = draft.save_point(left.map(candidate => candidate.pupil))
+    version = @unused_version()
+    unseated = @seat_at_any_time(edit draft, version, left)
+    prospects[at].seated = left.size - unseated.size
+    if best_prospect(prospects, left.size) == at {
+      @versions[version] = date
+      left = unseated
+    } else {
+      draft.roll_back(untouched)
+    }
+  }
+}
+
+type Prospect { date: Date, seated: Int }
+
+// Returns the position of the first day that may seat the most pupils, unless none may seat any.
+fn best_prospect(prospects: [Prospect], pupils_left: Int) -> Int? {
+  at = try prospects.find_min_by(prospect => -min(prospect.seated, pupils_left))
+  if min(prospects[at].seated, pupils_left) > 0 { at } else { none }
+}
+
+// Orders days from the requested one onward, and then backward, since an earlier day cuts the
+// pupil's time to revise.
+fn distance(requested: Date, date: Date) -> (Bool, Int) {
+  (date < requested, time.days_between(requested, date).abs())
+}
+
+// Gives each pupil the best sitting of one version that the day has, and returns those who are
+// left.
+fn Planner.seat_at_any_time(
+  self,
+  edit draft: Draft,
+  version: Int,
+  group: [Candidate],
+) -> List<Candidate> {
+  paper = Paper { exam: @exam_id, version }
+  var left = List<Candidate>()
+
+  // These are by length, and are kept until someone is seated. Without them, every pupil who can't
+  // be placed would search every room of a full day.
+  var openings = Map<Int, List<Opening>>()
+  for at, candidate in group {
+    choices =
+      openings.get_or_insert_by(candidate.minutes, () => draft.openings(paper, candidate.minutes))
+    if @book_best(edit draft, candidate, paper, choices, group.size - at) {
+      openings.clear()
+    } else {
+      left.push(candidate)
+    }
+  }
+
+  left
+}
+
+// Prefers the least waiting, then a sitting that others are in, and then the first time from the
+// requested one onward.
+fn Planner.book_best(
+  self,
+  edit draft: Draft,
+  candidate: Candidate,
+  paper: Paper,
+  openings: [Opening],
+  party: Int,
+) -> Bool {
+  pupil = candidate.pupil
+  var ranked = List<((Int, Bool, Bool, Int), Span)>()
+  for opening in openings {
+    span = opening.span
+    if not draft.day.is_free(pupil, span) { continue }
+    waiting = waiting_minutes(draft, Sitting { pupil, paper, span })
+    delay = span.start - candidate.start
+    ranked.push(((waiting, not opening.is_shared, delay < 0, delay.abs()), span))
+  }
+
+  for (_, span) in ranked.sorted_by(((rank, _)) => rank) {
+    if @book(edit draft, Sitting { pupil, paper, span, party }) { return true }
+  }
+
+  false
 }
 
 fn Planner.book(self, edit draft: Draft, sitting: Sitting) -> Bool {

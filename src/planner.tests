@@ -87,3 +87,59 @@ test "classes on different days get different versions" {
   week.book("maths", [wants("ann", "09:00"), wants("bo", "09:00", day: 1)])
   expect week.of("ann") == ["0 09:00-10:00 maths 1"] and week.of("bo") == ["1 09:00-10:00 maths 2"]
 }
+
+test "a pupil with a clash goes from one exam to the other under supervision" {
+  var week = Week(2, [9, 9])
+  week.book("maths", [wants("ann", "09:00", 73)])
+  week.book("art", [wants("ann", "09:00", 73), wants("bo", "09:00")])
+  expect week.of("ann") == ["0 09:00-10:13 maths 1", "0 10:13-10:15 wait", "0 10:15-11:28 art 1"]
+  expect week.of("bo") == ["0 09:00-10:00 art 1"]
+}
+
+test "a clash at the end of the day is sat beforehand" {
+  var week = Week(2, [9, 9])
+  week.book("maths", [wants("ann", "15:00")])
+  week.book("art", [wants("ann", "15:00"), wants("bo", "15:00")])
+  expect week.of("ann") == ["0 14:00-15:00 art 1", "0 15:00-16:00 maths 1"]
+}
+
+test "extra time that would run past closing starts earlier" {
+  var week = Week(1, [9, 9])
+  week.book("maths", [wants("ann", "15:00", 75), wants("bo", "15:00")])
+  expect week.of("ann") == ["0 14:45-16:00 maths 1"]
+}
+
+test "a clash that the day can't hold gets another version, or no sitting after the last day" {
+  last_day = each(0, 1)
+  var week = Week(2, [9, 9])
+  week.book("maths", [wants("ann", "09:00", 240)])
+  week.book("art", [wants("ann", "09:00", 240), wants("bo", "09:00", 240)], last_day: last_day)
+  expect week.of("ann")[1..].join(", ") == if last_day == 1 { "1 09:00-13:00 art 2" } else { "" }
+}
+
+test "a pupil joins another class's sitting before a version is written for them" {
+  var week = Week(3, [9, 9])
+  week.book("maths", [wants("ann", "09:00", 420)])
+  week.book("art", [wants("ann", "09:00"), wants("bo", "09:00"), wants("cy", "11:03", day: 2)])
+  expect week.of("ann")[1..] == week.of("cy") and week.of("cy") == ["2 11:03-12:03 art 2"]
+}
+
+test "a new version goes on the day that suits the most pupils" {
+  var week = Week(3, [9, 9])
+  week.book("maths", [wants("ann", "09:00", 420), wants("bo", "09:00", 420)])
+  week.book("music", [wants("bo", "09:00", 420, day: 1)])
+  week.book("art", [wants("ann", "09:00"), wants("bo", "09:00"), wants("cy", "09:00")])
+  for pupil in ["ann", "bo"] { expect week.of(pupil).last() == "2 09:00-10:00 art 2" }
+}
+
+test "a class that's too big for the only room sits in turns, with a version for each" {
+  var week = Week(1, [2])
+  week.book("maths", [wants("ann", "09:00"), wants("bo", "09:00"), wants("cy", "09:00")])
+  expect week.of("cy") == ["0 10:00-11:00 maths 2"]
+}
+
+test "a pupil whose extra time fits no day isn't given less" {
+  var week = Week(2, [9, 9])
+  week.book("art", [wants("ann", "09:00", each(421, 2_000))])
+  expect week.of("ann").is_empty()
+}

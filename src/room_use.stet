@@ -30,6 +30,13 @@ pub fn RoomUse.has_seat(self, wanted: Use) -> Bool {
   })
 }
 
+// Like `has_seat`, but allows for a pupil who is waiting here alone, and could sit here instead.
+pub fn RoomUse.may_have_seat(self, wanted: Use) -> Bool {
+  @has_seat(wanted) or @groups.all((use, pupils) => {
+    not use.span.overlaps(wanted.span) or (use.paper is none and pupils.size == 1)
+  })
+}
+
 // Pupils with extra time start with the others, and stay on.
 fn can_share(one: Use, other: Use) -> Bool {
   one.paper == other.paper and (one.paper is none or one.span.start == other.span.start)
