@@ -1,6 +1,7 @@
 // Checks that a day's bookings can really be carried out. Like leaks.stet, these judge the
 // planner's work before it's saved, so keep them apart from its code.
 import ./school { Seats }
+import ./state { State }
 import ./timetable { Booking, Day, Paper }
 
 pub fn has_no_double_booking(day: Day) -> Bool {
@@ -9,6 +10,24 @@ pub fn has_no_double_booking(day: Day) -> Bool {
       every earlier in 0..at { bookings[earlier].span.end <= later.span.start }
     }
   }
+}
+
+pub fn has_no_second_sitting(day: Day) -> Bool {
+  day.bookings.all((_, bookings) => {
+    exams = bookings.filter_map(booking => copy booking.paper?.exam)
+    Set.of(exams).size == exams.size
+  })
+}
+
+pub fn gives_full_time(day: Day, state: State) -> Bool {
+  day.bookings.all((pupil_id, bookings) => {
+    percent = state.pupils.read(pupil_id, pupil => pupil.extra_time_percent) else return false
+    bookings.all(booking => {
+      paper = booking.paper else return true
+      minutes = state.exams.read(paper.exam, exam => exam.minutes) else return false
+      (booking.span.minutes() - minutes) * 100 >= minutes * percent
+    })
+  })
 }
 
 // One pupil's time in a room, and all of that pupil's bookings.

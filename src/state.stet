@@ -5,17 +5,40 @@ import server/store
 import ./access
 import ./audit
 import ./leaks
-import ./school { Class, Pupil, Room, Seats }
-import ./timetable { Day }
+import ./school { Class, Exam, Pupil, Room, Seats }
+import ./timetable { Day, Paper }
 
 pub type State {
   pub rooms: store.Table<Text, Room> = store.Table(),
   pub pupils: store.Table<Text, Pupil> = store.Table(),
   pub classes: store.Table<Text, Class> = store.Table(),
-  pub days: store.Table<Date, Frozen<Day>> = store.Table(),
+  pub days: store.Table<Date, Frozen<Day>, store.InMemory, DayIndexes> = store.Table(),
+  pub exams: store.Table<Text, Exam> = store.Table(),  // in the order that they were requested
 }
 
 pub State is store.Tables
+
+pub data DayIndexes {
+  sitting: store.Index<(Text, Text)>,  // by pupil and exam
+  paper: store.Index<(Text, Int)>,     // by exam and version
+}
+
+// The keys are unique, so a pupil can't sit an exam on two days, and a version can't be used on
+// two.
+pub DayIndexes is store.Indexes<Date, Frozen<Day>> {
+  fn add_keys(edit self, _date: Date, day: Frozen<Day>) {
+    var papers = Set<Paper>()
+    for pupil, bookings in day.bookings {
+      for booking in bookings {
+        paper = booking.paper else continue
+        @sitting.add_unique((pupil, paper.exam))
+        papers.add(paper)
+      }
+    }
+
+    for paper in papers { @paper.add_unique((paper.exam, paper.version)) }
+  }
+}
 
 pub const database = saved_state.Database<State>.new()
 
@@ -34,7 +57,7 @@ pub State is saved_state.Stored {
 
   fn rules(before: State, after: State, edit tx: Tx) {
     // A new table won't compile until it's listed here.
-    State { rooms, pupils, classes, days } = after
+    State { rooms, pupils, classes, days, exams } = after
 
     is_school_unchanged = rooms.all_changes(before.rooms, (_, _, _) => false)
       and pupils.all_changes(before.pupils, (_, _, _) => false)
@@ -68,10 +91,27 @@ pub State is saved_state.Stored {
     )
     tx.guard_rule("every booking has a seat", is_everyone_seated)
 
+    tx.guard_rule(
+      "nobody sits an exam twice",
+      all_saved_days(before, after, audit.has_no_second_sitting),
+    )
+
+    are_lengths_kept = pupils.all_old_rows(before.pupils, _ => false)
+      and exams.all_old_rows(before.exams, _ => false)
+    has_full_time = all_affected_days(
+      before,
+      after,
+      tx.now,
+      are_lengths_kept,
+      day => audit.gives_full_time(day, after),
+    )
+    tx.guard_rule("extra time is never shortened", has_full_time)
+
     tx.guard_rule("room quota", rooms.size() <= 200, message: "The limit is 200 rooms.")
     tx.guard_rule("pupil quota", pupils.size() <= 5_000, message: "The limit is 5,000 pupils.")
     tx.guard_rule("class quota", classes.size() <= 2_000, message: "The limit is 2,000 classes.")
     tx.guard_rule("day quota", days.size() <= 1_000, message: "The limit is 1,000 days.")
+    tx.guard_rule("exam quota", exams.size() <= 5_000, message: "The limit is 5,000 exams.")
   }
 }
 

@@ -1,7 +1,8 @@
 // These tests break each rule in `State.rules` on purpose. The routes never do, so nothing else
 // would notice if a rule were weakened or removed.
 import ./samples { day_of, sits, waits }
-import ./spans { Span }
+import ./school { SittingRequest }
+import ./spans { ClockTime, Span }
 import ./timetable { Booking }
 
 // Returns the rule that this edit breaks, or "" if it's allowed.
@@ -19,11 +20,23 @@ fn day_opening_in(wait: Duration) -> Day {
   Day { hours: Span { start: 540, end: 960 }, opens_at, closes_at: opens_at + 7h }
 }
 
+fn hour_long_exam() -> Exam {
+  request = SittingRequest { class: "class", date: date_after(0), start: ClockTime(540) }
+  Exam {
+    title: "An exam",
+    minutes: 60,
+    requests: [request],
+    last_day: date_after(1),
+    max_wait_minutes: none,
+  }
+}
+
 table Record | quota: Int {
   room       | 200
   pupil      | 5_000
   class      | 2_000
   day        | 1_000
+  exam       | 5_000
 }
 
 fn add_records(edit state: State, record: Record, count: Int) {
@@ -33,12 +46,13 @@ fn add_records(edit state: State, record: Record, count: Int) {
       :pupil => state.pupils.put("{number}", Pupil { name: "Ann", extra_time_percent: 0 })
       :class => state.classes.put("{number}", Class { teachers: [], pupils: [] })
       :day => state.days.put(date_after(number), Frozen.of(day_opening_in(1h)))
+      :exam => state.exams.put("{number}", hour_long_exam())
     }
   }
 }
 
 test "only the exams officer changes the school's records" {
-  record = each(Record.all)
+  record = each(Record.all.filter(kind => kind is not :exam))
   expect broken_rule(State {}, 1, state => add_records(edit state, record, 1)) == ""
   expect broken_rule(State {}, 0, state => add_records(edit state, record, 1))
     .contains("exams officer")
@@ -60,10 +74,26 @@ test "a day doesn't change once it has opened, and can be erased once it's over"
   expect (broken_rule(before, 1, state => state.days.remove(date_after(0))) == "") == may_erase
 }
 
+fn small_school() -> State {
+  var state = State {}
+  for id in ["hall", "lab"] { state.rooms.put(id, Room { seats: 2 }) }
+  for id in ["p0", "p1", "p2"] {
+    state.pupils.put(id, Pupil { name: "Ann", extra_time_percent: 0 })
+  }
+
+  state.exams.put("maths", hour_long_exam())
+  state
+}
+
+// The same, with p0 booked for maths in the hall at nine.
+fn booked_school() -> State {
+  var state = small_school()
+  state.days.put(date_after(0), Frozen.of(day_of([[sits("09:00-10:00", "hall", "maths")]])))
+  state
+}
+
 fn rule_broken_by(pupils: [List<Booking>]) -> Text {
-  var before = State {}
-  for room in ["hall", "lab"] { before.rooms.put(room, Room { seats: 2 }) }
-  broken_rule(before, 1, state => state.days.put(date_after(0), Frozen.of(day_of(pupils))))
+  broken_rule(small_school(), 1, state => state.days.put(date_after(0), Frozen.of(day_of(pupils))))
 }
 
 test "a day on which a paper can leak isn't saved" {
@@ -82,8 +112,22 @@ test "a day that can't be carried out isn't saved" {
 }
 
 test "a room can't be taken from under a booking" {
-  var before = State {}
-  before.rooms.put("hall", Room { seats: 2 })
-  before.days.put(date_after(0), Frozen.of(day_of([[sits("09:00-10:00", "hall", "maths")]])))
-  expect broken_rule(before, 1, state => state.rooms.remove("hall")).contains("seat")
+  expect broken_rule(booked_school(), 1, state => state.rooms.remove("hall")).contains("seat")
+}
+
+test "a sitting can't be short, or be left short by new extra time" {
+  expect rule_broken_by([[sits("09:00-09:59", "hall", "maths")]]).contains("extra time")
+  slower = Pupil { name: "Ann", extra_time_percent: 1 }
+  expect broken_rule(booked_school(), 1, state => state.pupils.put("p0", slower))
+    .contains("extra time")
+}
+
+test "nobody sits an exam twice, and no version is used on two days" {
+  (first, second) = (sits("09:00-10:00", "hall", "maths"), sits("11:00-12:00", "hall", "maths", 2))
+  expect rule_broken_by([[first, second]]).contains("twice")
+
+  days = booked_school().days
+  expect days.has_conflict(date_after(1), Frozen.of(day_of([[second]])))
+  expect days.has_conflict(date_after(1), Frozen.of(day_of([[], [first]])))
+  expect not days.has_conflict(date_after(1), Frozen.of(day_of([[], [second]])))
 }
