@@ -20,6 +20,30 @@ pub fn Draft.empty(day: Day, seats: Map<Text, Seats>) -> Draft {
   }
 }
 
+// Takes over all of a pupil's bookings from the saved day, or returns false if one no longer has a
+// seat within the day's hours. Part of a safe day is safe, so call this before any `book`.
+pub fn Draft.keep(edit self, pupil: Str, bookings: [Booking]) -> Bool {
+  if not bookings.all(booking => @still_fits(booking)) { return false }
+  @hold(pupil, bookings)
+  true
+}
+
+// Like `keep`, for one sitting, if it needs no waiting. Pass a pupil's sittings in order of time.
+pub fn Draft.keep_if_safe(edit self, pupil: Str, booking: Booking) {
+  paper = booking.paper else return
+  if @still_fits(booking)
+      and @waits_needed(Sitting { pupil, paper, span: booking.span }).is_empty() {
+    earlier = @release(pupil)
+    @hold(pupil, earlier + [booking])
+  }
+}
+
+fn Draft.still_fits(self, booking: Booking) -> Bool {
+  @day.hours.contains(booking.span)
+    and @rooms.get(booking.room) is some(room)
+    and room.has_seat(use_of(booking))
+}
+
 // A time when there may be a seat. It's shared if others start the same paper then.
 pub data Opening { span: Span, is_shared: Bool }
 

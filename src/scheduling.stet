@@ -1,0 +1,201 @@
+// Keeps the timetable in step with the school's records. Each route that edits those calls `update`
+// in the same change, so a saved timetable is never out of date.
+import error
+import time { Date }
+import ./draft { Draft }
+import ./planner { Candidate, Planner }
+import ./school { Exam }
+import ./state { State }
+import ./timetable { Booking, Day }
+
+// An entry is one pupil enrolled for one exam. Every update visits those of all current exams.
+const max_entries = 100_000
+
+// Returns everyone who is enrolled for an exam, by id. A pupil who is in several of its classes
+// goes with the one that's listed first.
+pub fn enrolled(state: State, exam: Exam) -> Map<Text, Candidate> {
+  var candidates = Map<Text, Candidate>()
+  for request in exam.requests {
+    // A class that has been removed has no pupils.
+    class = state.classes.get(request.class) else continue
+    for id in class.pupils {
+      if candidates.has(id) { continue }
+      pupil = state.pupils.get(id) else panic("a pupil who is removed leaves their classes")
+      candidates[id] = Candidate {
+        pupil: id,
+        minutes: exam.minutes_for(pupil),
+        date: request.date,
+        start: request.start.minute,
+      }
+    }
+  }
+
+  candidates
+}
+
+// An exam that could have a sitting on a day that isn't over.
+type CurrentExam { exam: Exam, enrolled: Map<Text, Candidate> }
+
+// Cancels the bookings that the records no longer allow, and books everyone who lacks a sitting.
+// `afresh` names an exam whose bookings are all to be made again.
+pub fn update(edit state: State, now: Moment, afresh: Str? = none) {
+  days = state.days.all().to_list()
+  (first_open, _) = days.first_where(((_, day)) => day.phase(now) is not :over) else return
+  exams = current_exams(state, first_open)
+  earliest =
+    exams.map((_, current) => min(current.exam.first_day(), first_open)).min() else first_open
+  seats = state.seats()
+
+  var drafts = Map<Date, Draft>(), had = Booked {}, kept = Booked {}
+  for (date, day) in days {
+    if date < earliest { continue }
+    if day.phase(now) is :over {
+      kept.add(date, day)
+      continue
+    }
+
+    var draft = Draft.empty(day, seats)
+    carry_over(day, date, exams, afresh, edit draft)
+    had.add(date, day)
+    kept.add(date, draft.day)
+    if day.phase(now) is :upcoming {
+      drafts[date] = draft
+    } else if draft.day != day.value {
+      fail error.conflict(
+        "That would change today's sittings. Try again once the day has closed.",
+        code: "day_under_way",
+      )
+    }
+  }
+
+  // Those who have just lost a sitting go first, so that their seat isn't given to someone else.
+  book_missing(
+    edit drafts,
+    edit kept,
+    exams,
+    (exam, pupil) => exam != afresh and had.has(exam, pupil),
+  )
+  book_missing(
+    edit drafts,
+    edit kept,
+    exams,
+    (exam, pupil) => exam == afresh or not had.has(exam, pupil),
+  )
+
+  for (date, day) in days {
+    draft = drafts.get(date) else continue
+    if draft.day != day.value { state.days.put(date, Frozen.of(draft.day)) }
+  }
+}
+
+fn current_exams(state: State, first_open: Date) -> Map<Text, CurrentExam> {
+  var exams = Map<Text, CurrentExam>(), entries = 0
+  for (id, exam) in state.exams.all().to_list() {
+    if exam.last_day < first_open { continue }
+    candidates = enrolled(state, exam)
+    entries += candidates.size
+    if entries > max_entries {
+      fail error.conflict(
+        "The limit is 100,000 entries for exams that aren't over.",
+        code: "over_quota",
+      )
+    }
+
+    exams[id] = CurrentExam { exam, enrolled: candidates }
+  }
+
+  exams
+}
+
+// Copies into the draft the bookings that can stay as they are.
+fn carry_over(
+  day: Day,
+  date: Date,
+  exams: Map<Text, CurrentExam>,
+  afresh: Str?,
+  edit draft: Draft,
+) {
+  var disturbed = List<Str>()
+  for pupil, bookings in day.bookings {
+    is_intact = bookings.all(booking => standing(booking, pupil, date, exams, afresh) is not :stale)
+    if not (is_intact and draft.keep(pupil, bookings)) { disturbed.push(pupil) }
+  }
+
+  // A lost booking may have been the supervision for another, so these pupils keep only the
+  // requested sittings that are safe by themselves.
+  for pupil in disturbed {
+    for booking in day.bookings_of(pupil) {
+      if standing(booking, pupil, date, exams, afresh) is :as_requested {
+        draft.keep_if_safe(pupil, booking)
+      }
+    }
+  }
+}
+
+// A booking that's `arranged` is a wait or an alternative sitting.
+type Standing = as_requested | arranged | stale
+
+fn standing(
+  booking: Booking,
+  pupil: Str,
+  date: Date,
+  exams: Map<Text, CurrentExam>,
+  afresh: Str?,
+) -> Standing {
+  paper = booking.paper else return :arranged
+  current = exams.get(paper.exam) else return :stale
+  candidate = current.enrolled.get(pupil) else return :stale
+  if paper.exam == afresh
+      or date > current.exam.last_day
+      or booking.span.minutes() != candidate.minutes {
+    return :stale
+  }
+
+  if date == candidate.date and booking.span.start == candidate.start {
+    :as_requested
+  } else {
+    :arranged
+  }
+}
+
+// Who has a sitting, and the date of each version. Both are by exam.
+type Booked { pupils: Map<Text, Set<Text>> = Map(), versions: Map<Text, Map<Int, Date>> = Map() }
+
+fn Booked.add(edit self, date: Date, day: Day) {
+  for pupil, bookings in day.bookings {
+    for booking in bookings {
+      paper = booking.paper else continue
+      @pupils.get_or_insert(paper.exam, Set()).add(pupil)
+      @versions.get_or_insert(paper.exam, Map()).put(paper.version, date)
+    }
+  }
+}
+
+fn Booked.has(self, exam: Str, pupil: Str) -> Bool {
+  @pupils.get(exam) is some(pupils) and pupils.has(pupil)
+}
+
+// Goes through the exams in the order that they were requested, and books the chosen pupils, unless
+// they kept a sitting. It adds any new versions to `kept`.
+fn book_missing(
+  edit drafts: Map<Date, Draft>,
+  edit kept: Booked,
+  exams: Map<Text, CurrentExam>,
+  is_chosen: fn(Str, Str) -> Bool,
+) {
+  for exam_id, current in exams {
+    var missing = List<Candidate>()
+    for pupil, candidate in current.enrolled {
+      if not kept.has(exam_id, pupil) and is_chosen(exam_id, pupil) { missing.push(candidate) }
+    }
+
+    var planner = Planner {
+      exam_id,
+      exam: current.exam,
+      versions: kept.versions.swap_remove(exam_id) else Map(),
+    }
+
+    planner.place(edit drafts, missing)
+    kept.versions[exam_id] = planner.versions
+  }
+}
