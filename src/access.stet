@@ -1,5 +1,7 @@
 // Who may do what. A route that takes `Staff` is for the exams officer alone.
+import error
 import server/http { SignedIn }
+import ./school { Exam }
 import ./state { State }
 
 pub const officer_role = 1
@@ -10,4 +12,15 @@ pub fn is_officer(role: Int) -> Bool { role >= officer_role }
 pub fn may_use_class(state: State, caller: SignedIn<Text>, class_id: Str) -> Bool {
   is_officer(caller.role)
     or state.classes.read(class_id, class => class.teachers.has(caller.id)) == true
+}
+
+pub fn may_see_exam(state: State, caller: SignedIn<Text>, exam: Exam) -> Bool {
+  exam.requests.any(request => may_use_class(state, caller, request.class))
+}
+
+// Someone else's exam gets 404, as if it didn't exist.
+pub fn exam_to_see(state: State, caller: SignedIn<Text>, id: Str) -> Exam {
+  exam = error.found(state.exams.get(id))
+  if not may_see_exam(state, caller, exam) { fail error.not_found() }
+  exam
 }

@@ -4,6 +4,7 @@ import json { Json }
 import server/http { Request, Response, SignedIn, Staff }
 import server/verbs { Verbs }
 import ./access
+import ./scheduling
 import ./school { Class, Code }
 import ./state { database }
 
@@ -52,14 +53,16 @@ fn save(officer: Staff<Text>, request: Request, id: Code, form: ClassForm) -> Re
 
     class = Class { teachers: Set.of(form.teachers).keys(), pupils: pupils.keys() }
     state.classes.put(id, class)
+    scheduling.update(edit state, tx.now)
     http.json_of(200, view(id, class))
   })
 }
 
 fn remove(officer: Staff<Text>, request: Request, id: Code) -> Response {
-  database.write(request, officer, (state, _) => {
+  database.write(request, officer, (state, tx) => {
     if not state.classes.has(id) { fail error.not_found() }
     state.classes.remove(id)
+    scheduling.update(edit state, tx.now)
     http.empty(204)
   })
 }

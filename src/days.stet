@@ -6,6 +6,7 @@ import time { Date }
 import zone
 import server/http { Request, Response, SignedIn, Staff }
 import server/verbs { Verbs }
+import ./scheduling
 import ./spans { ClockTime, Span }
 import ./state { database, State }
 import ./timetable { Day }
@@ -39,7 +40,9 @@ fn save(officer: Staff<Text>, request: Request, date: Date, form: DayForm) -> Re
     else fail error.bad_request("The clocks change during those hours.")
   database.write(request, officer, (state, tx) => {
     if day.phase(tx.now) is not :upcoming or has_opened(state, date, tx.now) { fail too_late() }
-    state.days.put(date, Frozen.of(day))
+    bookings = state.days.get(date)?.bookings else Map()
+    state.days.put(date, Frozen.of(Day { ..day, bookings }))
+    scheduling.update(edit state, tx.now)
     http.json_of(200, view(date, hours))
   })
 }

@@ -15,17 +15,24 @@ import ./access
 import ./accounts
 import ./classes
 import ./days
+import ./exams
 import ./pupils
 import ./rooms
 import ./state { database }
 
 fn add_routes(edit router: http.Router<Text>) {
   accounts.add_routes(edit router)
-  rooms.add_routes(edit router)
-  pupils.add_routes(edit router)
-  classes.add_routes(edit router)
-  days.add_routes(edit router)
   router.health("/healthz", () => true)
+
+  // Any of these writes may rebook a whole exam season. With a time limit of their own, they share
+  // the core while they do, and aren't stopped after a second.
+  router.with(http.Options { time_limit: 2m }, group => {
+    rooms.add_routes(edit group)
+    pupils.add_routes(edit group)
+    classes.add_routes(edit group)
+    days.add_routes(edit group)
+    exams.add_routes(edit group)
+  })
 }
 
 fn sign_in(request: http.SignInRequest) -> auth.SignIn<Text> {

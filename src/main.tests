@@ -110,6 +110,83 @@ test "a day's hours can be set until it opens on the school's clock" with scenar
   })
 }
 
+fn exam_form(class: Str, at: Str = "09:00", minutes: Int = 60, date: Str = "2027-03-02") -> Text {
+  wanted = json.object().put("class", class).put("date", date).put("start", at).finish()
+  "\{\"title\":\"{class} test\",\"minutes\":{minutes},\"requests\":[{wanted}]}"
+}
+
+// Returns the officer and Tess, who teaches maths to Ann and Bo, and art to Ann and Cy. Ann has 20%
+// extra time. There are two rooms, and exams can be held on Tuesday and Wednesday.
+fn set_up_school() -> (TestClient, TestClient) {
+  officer = log_in("officer")
+  tess = add_teacher(officer, "tess")
+  for room in ["hall", "lab"] { _ = officer.put("/rooms/{room}", `{"seats":2}`) }
+  for date in ["2027-03-02", "2027-03-03"] { _ = put_day(officer, date) }
+  for (id, percent) in [("ann", 20), ("bo", 0), ("cy", 0)] { _ = put_pupil(officer, id, percent) }
+  _ = put_class(officer, "maths", [tess], ["ann", "bo"])
+  _ = put_class(officer, "art", [tess], ["ann", "cy"])
+  (officer, log_in("tess"))
+}
+
+test "a teacher learns of a clash, and that one version is enough" with scenarios {
+  with_server(() => {
+    (_, tess) = set_up_school()
+    expect tess.post("/exams", exam_form("maths")).status() == 201
+    art = tess.post("/exams", exam_form("art"))
+    expect art.json_at("versions") == `[{"version":1,"copies":2}]`
+    expect art.json_at("clashes")
+      == `[{"pupil":"ann","date":"2027-03-02","start":"09:00","end":"10:12"}]`
+    expect art.json_at("sittings.1")
+      == `{"pupil":"ann","date":"2027-03-02","start":"10:15","end":"11:27","room":"hall","version":1}`
+
+    kill()
+    start([])
+    expect tess.get("/exams/{art.text_at("id")}").body == art.body
+  })
+}
+
+test "a clash that runs into the next day takes a second version" with scenarios {
+  with_server(() => {
+    (_, tess) = set_up_school()
+    _ = tess.post("/exams", exam_form("maths", minutes: 180))
+    art = tess.post("/exams", exam_form("art", minutes: 180))
+    expect art.int_at("versions_needed") == 2 and art.int_at("copies_needed") == 2
+    expect art.json_at("versions") == `[{"version":1,"copies":1},{"version":2,"copies":1}]`
+  })
+}
+
+test "a pupil is unplaced until a day is long enough for their extra time" with scenarios {
+  with_server(() => {
+    (officer, tess) = set_up_school()
+    maths = tess.post("/exams", exam_form("maths", minutes: 400))
+    expect maths.json_at("unplaced") == `[{"pupil":"ann","reason":"no_free_time"}]`
+
+    _ = put_day(officer, "2027-03-02", closes: "17:00")
+    placed = tess.get("/exams/{maths.text_at("id")}")
+    expect placed.int_at("unplaced.size") == 0 and placed.text_at("sittings.0.end") == "17:00"
+  })
+}
+
+test "a request needs the teacher's own class, and a time within an exam day" with scenarios {
+  with_server(() => {
+    (officer, tess) = set_up_school()
+    _ = put_class(officer, "music", [], ["ann"])
+    for (form, field) in [
+      (exam_form("music"), "requests[0].class"),
+      (exam_form("art", date: "2027-03-04"), "requests[0].date"),
+      (exam_form("art", at: "08:59"), "requests[0].start"),
+      (exam_form("art", at: "15:01"), "requests[0].start"),
+      (exam_form("art", minutes: 0), "minutes"),
+      (exam_form("art").replace("]", `],"last_day":"2027-03-01"`), "last_day"),
+    ] {
+      expect tess.post("/exams", form).text_at("field") == field
+    }
+
+    wait(24h)
+    expect tess.post("/exams", exam_form("art", at: "14:00")).contains("already opened")
+  })
+}
+
 // Here a customer is one teacher.
 fn set_up_customer(name: Str) -> Customer {
   officer = log_in("officer")
@@ -120,6 +197,7 @@ fn set_up_customer(name: Str) -> Customer {
   _ = put_pupil(officer, "{name}-1")
   _ = put_pupil(officer, "{name}-2", 25)
   _ = put_class(officer, "{name}-class", [id], ["{name}-1", "{name}-2"])
+  _ = teacher.post("/exams", exam_form("{name}-class"))
   Customer {
     people: [teacher],
     staff: [officer],

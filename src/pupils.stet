@@ -3,6 +3,7 @@ import error
 import json { Json }
 import server/http { Request, Response, Staff }
 import server/verbs { Verbs }
+import ./scheduling
 import ./school { Code, ExtraPercent, Name, Pupil }
 import ./state { database }
 
@@ -29,20 +30,22 @@ fn list(_: Staff<Text>, request: Request) -> PupilList {
 
 fn save(officer: Staff<Text>, request: Request, id: Code, form: PupilForm) -> Response {
   pupil = Pupil { name: form.name, extra_time_percent: form.extra_time_percent }
-  database.write(request, officer, (state, _) => {
+  database.write(request, officer, (state, tx) => {
     state.pupils.put(id, pupil)
+    scheduling.update(edit state, tx.now)
     http.json_of(200, view(id, pupil))
   })
 }
 
 fn remove(officer: Staff<Text>, request: Request, id: Code) -> Response {
-  database.write(request, officer, (state, _) => {
+  database.write(request, officer, (state, tx) => {
     if not state.pupils.has(id) { fail error.not_found() }
     state.pupils.remove(id)
     for class_id in state.classes_where(class => class.pupils.has(id)) {
       _ = state.classes.update(class_id, class => class.pupils.retain(pupil => pupil != id))
     }
 
+    scheduling.update(edit state, tx.now)
     http.empty(204)
   })
 }

@@ -2,6 +2,7 @@
 import json { Json }
 import server/http { Request, Response, SignedIn, Staff }
 import server/verbs { Verbs }
+import ./scheduling
 import ./school { Code, Room, Seats }
 import ./state { database }
 
@@ -23,8 +24,9 @@ fn list(_: SignedIn<Text>, request: Request) -> RoomList {
 }
 
 fn save(officer: Staff<Text>, request: Request, id: Code, form: RoomForm) -> Response {
-  database.write(request, officer, (state, _) => {
+  database.write(request, officer, (state, tx) => {
     state.rooms.put(id, Room { seats: form.seats })
+    scheduling.update(edit state, tx.now)
     http.json_of(200, RoomView { id, seats: form.seats })
   })
 }

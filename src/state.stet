@@ -52,6 +52,11 @@ pub fn State.seats(self) -> Map<Text, Seats> {
   Map.of(@rooms.all().to_list(), ((id, room)) => (id, room.seats))
 }
 
+// Returns the days on which anyone sits this exam.
+pub fn State.days_of_exam(self, exam_id: Str) -> Map<Date, Frozen<Day>> {
+  @days.all_by(it => it.paper).under(exam_id).to_map()
+}
+
 pub State is saved_state.Stored {
   keeps_members = true
 

@@ -1,0 +1,132 @@
+// What a teacher is told about an exam. It's worked out from the saved bookings each time.
+import json { Json }
+import time { Date }
+import ./planner { Candidate }
+import ./scheduling
+import ./school { Exam, SittingRequest }
+import ./spans { ClockTime }
+import ./state { State }
+import ./timetable { Booking }
+
+pub data ExamReport is Json {
+  id: Text,
+  title: Text,
+  minutes: Int,
+  requests: List<SittingRequest>,
+  last_day: Date,
+  max_wait_minutes: Int?,
+  versions_needed: Int,
+  copies_needed: Int,
+  versions: List<VersionReport>,
+  sittings: List<SittingReport>,
+  clashes: List<Clash>,
+  unplaced: List<Unplaced>,
+}
+
+pub data VersionReport { version: Int, copies: Int }
+
+pub data SittingReport {
+  pupil: Text,
+  date: Date,
+  start: ClockTime,
+  end: ClockTime,
+  room: Text,
+  version: Int,
+}
+
+// The pupil is sitting another exam during the time that was requested for this one.
+pub data Clash { pupil: Text, date: Date, start: ClockTime, end: ClockTime }
+
+pub data Unplaced { pupil: Text, reason: UnplacedReason }
+pub type UnplacedReason = no_day_left | no_free_time | no_room
+
+pub fn exam_report(state: State, id: Str, exam: Exam, now: Moment) -> ExamReport {
+  enrolled = scheduling.enrolled(state, exam)
+  sittings = sittings_of(state, id)
+  versions = count_copies(sittings)
+  ExamReport {
+    id,
+    title: exam.title,
+    minutes: exam.minutes,
+    requests: exam.requests,
+    last_day: exam.last_day,
+    max_wait_minutes: exam.max_wait_minutes,
+    versions_needed: versions.size,
+    copies_needed: sittings.size,
+    versions,
+    sittings,
+    clashes: enrolled.values().flat_map(candidate => clashes_of(state, id, candidate)),
+    unplaced: without_sitting(enrolled.values(), sittings).map(candidate => {
+      Unplaced { pupil: candidate.pupil, reason: why_unplaced(state, exam, candidate, now) }
+    }),
+  }
+}
+
+fn sittings_of(state: State, exam_id: Str) -> List<SittingReport> {
+  var sittings = List<SittingReport>()
+  for date, day in state.days_of_exam(exam_id) {
+    for pupil, bookings in day.bookings {
+      for Booking { span, room, paper } in bookings {
+        if paper is some(sat) and sat.exam == exam_id {
+          (start, end) = (ClockTime(span.start), ClockTime(span.end))
+          sittings.push(SittingReport { pupil, date, start, end, room, version: sat.version })
+        }
+      }
+    }
+  }
+
+  sittings.sorted_by(each => (each.date, each.start.minute, each.room[..], each.pupil[..]))
+}
+
+fn clashes_of(state: State, exam_id: Str, candidate: Candidate) -> List<Clash> {
+  day = state.days.get(candidate.date) else return []
+  requested = candidate.span_from(candidate.start) else return []
+  day.bookings_of(candidate.pupil).filter_map(booking => {
+    if (try booking.paper).exam == exam_id or not booking.span.overlaps(requested) { return none }
+    (start, end) = (ClockTime(booking.span.start), ClockTime(booking.span.end))
+    Clash { pupil: candidate.pupil, date: candidate.date, start, end }
+  })
+}
+
+fn count_copies(sittings: [SittingReport]) -> List<VersionReport> {
+  claim every sitting in sittings {
+    any line in result { line.version == sitting.version }
+  }
+
+  claim every line in result {
+    line.copies > 0 and line.copies == sittings.count(sitting => sitting.version == line.version)
+  }
+
+  versions = Set.of(sittings.map(sitting => sitting.version)).keys().sorted()
+  versions.map(version => VersionReport {
+    version,
+    copies: sittings.count(sitting => sitting.version == version),
+  })
+}
+
+fn without_sitting(enrolled: [Candidate], sittings: [SittingReport]) -> List<Candidate> {
+  claim every candidate in enrolled {
+    result.has(candidate) != sittings.any(sitting => sitting.pupil == candidate.pupil)
+  }
+
+  seated = Set.of(sittings.map(sitting => sitting.pupil))
+  enrolled.filter(candidate => not seated.has(candidate.pupil))
+}
+
+// A new version needs no waiting, so a pupil who has the time can only be lacking a room.
+fn why_unplaced(state: State, exam: Exam, candidate: Candidate, now: Moment) -> UnplacedReason {
+  days = state.days.all()
+    .from(exam.first_day())
+    .through(exam.last_day)
+    .values()
+    .filter(day => day.phase(now) is :upcoming)
+  if days.is_empty() { return :no_day_left }
+  has_time = days.any(day => {
+    starts = [day.hours.start] + day.bookings_of(candidate.pupil).map(booking => booking.span.end)
+    starts.any(
+      start => candidate.span_from(start) is some(span) and day.is_free(candidate.pupil, span)
+    )
+  })
+
+  if has_time { :no_room } else { :no_free_time }
+}
