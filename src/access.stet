@@ -24,3 +24,13 @@ pub fn exam_to_see(state: State, caller: SignedIn<Text>, id: Str) -> Exam {
   if not may_see_exam(state, caller, exam) { fail error.not_found() }
   exam
 }
+
+// A change affects every class in the exam, so teaching one of them isn't enough.
+pub fn exam_to_change(state: State, caller: SignedIn<Text>, id: Str) -> Exam {
+  exam = exam_to_see(state, caller, id)
+  if not exam.requests.all(request => may_use_class(state, caller, request.class)) {
+    fail error.forbidden("This exam has a class that you don't teach.")
+  }
+
+  exam
+}

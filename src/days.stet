@@ -14,6 +14,7 @@ import ./timetable { Day }
 pub fn add_routes(edit router: http.Router<Text>) {
   router.read("GET /days", list)
   router.write("PUT /days/:date", save)
+  router.write("DELETE /days/:date", remove)
 }
 
 data DayForm is Json { opens: ClockTime, closes: ClockTime }
@@ -44,6 +45,30 @@ fn save(officer: Staff<Text>, request: Request, date: Date, form: DayForm) -> Re
     state.days.put(date, Frozen.of(Day { ..day, bookings }))
     scheduling.update(edit state, tx.now)
     http.json_of(200, view(date, hours))
+  })
+}
+
+fn remove(officer: Staff<Text>, request: Request, date: Date) -> Response {
+  database.write(request, officer, (state, tx) => {
+    day = error.found(state.days.get(date))
+    match day.phase(tx.now) {
+      :upcoming => {}
+      :under_way => fail too_late()
+      // The day is the only record of who has sat these exams, and of which versions are out.
+      :over => if has_remaining_exam(state, day) {
+        fail error.conflict("Remove the exams that were sat on that day first.", code: "day_in_use")
+      }
+    }
+
+    state.days.remove(date)
+    scheduling.update(edit state, tx.now)
+    http.empty(204)
+  })
+}
+
+fn has_remaining_exam(state: State, day: Day) -> Bool {
+  day.bookings.any((_, bookings) => {
+    bookings.any(booking => booking.paper is some(paper) and state.exams.has(paper.exam))
   })
 }
 

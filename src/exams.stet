@@ -14,6 +14,9 @@ import ./state { database, State }
 pub fn add_routes(edit router: http.Router<Text>) {
   router.write("POST /exams", create)
   router.read("GET /exams/:id", show)
+  router.read("GET /exams", list)
+  router.write("PUT /exams/:id", revise)
+  router.write("DELETE /exams/:id", cancel)
 }
 
 data ExamForm is Json {
@@ -76,4 +79,54 @@ fn show(caller: SignedIn<Text>, request: Request, id: Str) -> ExamReport {
     request,
     state => reports.exam_report(state, id, access.exam_to_see(state, caller, id), now),
   )
+}
+
+data ExamSummary is Json { id: Text, title: Text, first_day: Date }
+data ExamList is Json { exams: List<ExamSummary> }
+
+fn list(caller: SignedIn<Text>, request: Request) -> ExamList {
+  database.read(request, state => {
+    visible =
+      state.exams.all().to_list().filter(((_, exam)) => access.may_see_exam(state, caller, exam))
+    ExamList {
+      exams: visible.map(((id, exam)) => ExamSummary {
+        id,
+        title: exam.title,
+        first_day: exam.first_day(),
+      }),
+    }
+  })
+}
+
+fn revise(caller: SignedIn<Text>, request: Request, id: Str, form: ExamForm) -> Response {
+  exam = form.exam()
+  database.write(request, caller, (state, tx) => {
+    before = access.exam_to_change(state, caller, id)
+
+    // A new title or last day leaves the bookings alone, so it can follow the first sitting.
+    is_rebooked = exam != Exam { ..before, title: exam.title, last_day: exam.last_day }
+    if is_rebooked {
+      if state.days_of_exam(id).any((_, day) => day.phase(tx.now) is not :upcoming) {
+        fail error.conflict(
+          "Only the title and the last day can change now.",
+          code: "exam_has_begun",
+        )
+      }
+
+      check_requests(state, caller, exam, tx.now)
+    }
+
+    state.exams.put(id, exam)
+    scheduling.update(edit state, tx.now, afresh: if is_rebooked { id } else { none })
+    http.json_of(200, reports.exam_report(state, id, exam, tx.now))
+  })
+}
+
+fn cancel(caller: SignedIn<Text>, request: Request, id: Str) -> Response {
+  database.write(request, caller, (state, tx) => {
+    _ = access.exam_to_change(state, caller, id)
+    state.exams.remove(id)
+    scheduling.update(edit state, tx.now)
+    http.empty(204)
+  })
 }

@@ -187,6 +187,70 @@ test "a request needs the teacher's own class, and a time within an exam day" wi
   })
 }
 
+test "an exam is moved, and then canceled" with scenarios {
+  with_server(() => {
+    (_, tess) = set_up_school()
+    path = "/exams/{tess.post("/exams", exam_form("art")).text_at("id")}"
+    moved = tess.put(path, exam_form("art", "13:00", date: "2027-03-03"))
+    expect moved.text_at("sittings.0.start") == "13:00" and moved.int_at("copies_needed") == 2
+    expect tess.get("/exams").text_at("exams.0.first_day") == "2027-03-03"
+    expect tess.delete(path).status() == 204 and tess.get(path).status() == 404
+  })
+}
+
+test "an exam that two teachers share is seen by both, and changed by neither" with scenarios {
+  with_server(() => {
+    (officer, tess) = set_up_school()
+    _ = put_class(officer, "music", [add_teacher(officer, "mo")], ["ann", "bo"])
+    form = exam_form("art").replace("]", `,{"class":"music","date":"2027-03-02","start":"11:00"}]`)
+    path = "/exams/{officer.post("/exams", form).text_at("id")}"
+    for teacher in [tess, log_in("mo")] {
+      expect teacher.get(path).json_at("versions") == `[{"version":1,"copies":3}]`
+      expect teacher.put(path, exam_form("art")).status() == 403
+      expect teacher.delete(path).status() == 403
+    }
+  })
+}
+
+test "pupils move as days and rooms are removed, until they're unplaced" with scenarios {
+  with_server(() => {
+    (officer, tess) = set_up_school()
+    path = "/exams/{tess.post("/exams", exam_form("art")).text_at("id")}"
+    for (removed, field, value) in [
+      ("/rooms/hall", "sittings.1.room", "lab"),
+      ("/days/2027-03-02", "sittings.1.date", "2027-03-03"),
+      ("/rooms/lab", "unplaced.1.reason", "no_room"),
+      ("/days/2027-03-03", "unplaced.1.reason", "no_day_left"),
+    ] {
+      expect officer.delete(removed).status() == 204
+      expect tess.get(path).text_at(field) == value
+    }
+  })
+}
+
+test "a version that has been sat is never used again" with scenarios {
+  with_server(() => {
+    (officer, tess) = set_up_school()
+    one_day_only = exam_form("art").replace("]", `],"last_day":"2027-03-02"`)
+    path = "/exams/{tess.post("/exams", one_day_only).text_at("id")}"
+    wait(24h)
+    expect tess.delete(path).text_at("error") == "day_under_way"
+    expect officer.delete("/rooms/hall").text_at("error") == "day_under_way"
+    expect officer.delete("/days/2027-03-02").text_at("error") == "day_has_opened"
+
+    wait(8h)
+    expect officer.delete("/days/2027-03-02").text_at("error") == "day_in_use"
+    expect tess.put(path, exam_form("art", date: "2027-03-03")).text_at("error") == "exam_has_begun"
+    _ = put_class(officer, "art", [], ["ann", "bo", "cy"])
+    expect officer.get(path).json_at("unplaced") == `[{"pupil":"bo","reason":"no_day_left"}]`
+    extended = officer.put(path, exam_form("art"))
+    expect extended.json_at("versions") == `[{"version":1,"copies":2},{"version":2,"copies":1}]`
+
+    expect officer.delete(path).status() == 204
+    expect officer.delete("/days/2027-03-02").status() == 204
+  })
+}
+
 // Here a customer is one teacher.
 fn set_up_customer(name: Str) -> Customer {
   officer = log_in("officer")

@@ -1,4 +1,5 @@
 // The routes for the rooms in which pupils sit exams and wait.
+import error
 import json { Json }
 import server/http { Request, Response, SignedIn, Staff }
 import server/verbs { Verbs }
@@ -9,6 +10,7 @@ import ./state { database }
 pub fn add_routes(edit router: http.Router<Text>) {
   router.read("GET /rooms", list)
   router.write("PUT /rooms/:id", save)
+  router.write("DELETE /rooms/:id", remove)
 }
 
 data RoomForm is Json { seats: Seats }
@@ -28,5 +30,14 @@ fn save(officer: Staff<Text>, request: Request, id: Code, form: RoomForm) -> Res
     state.rooms.put(id, Room { seats: form.seats })
     scheduling.update(edit state, tx.now)
     http.json_of(200, RoomView { id, seats: form.seats })
+  })
+}
+
+fn remove(officer: Staff<Text>, request: Request, id: Code) -> Response {
+  database.write(request, officer, (state, tx) => {
+    if not state.rooms.has(id) { fail error.not_found() }
+    state.rooms.remove(id)
+    scheduling.update(edit state, tx.now)
+    http.empty(204)
   })
 }
