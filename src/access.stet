@@ -1,7 +1,7 @@
 // Who may do what. A route that takes `Staff` is for the exams officer alone.
 import error
 import server/http { SignedIn }
-import ./school { Exam }
+import ./school { Exam, Pupil }
 import ./state { State }
 
 pub const officer_role = 1
@@ -33,4 +33,11 @@ pub fn exam_to_change(state: State, caller: SignedIn<Text>, id: Str) -> Exam {
   }
 
   exam
+}
+
+pub fn pupil_to_see(state: State, caller: SignedIn<Text>, id: Str) -> Pupil {
+  shared_classes =
+    state.classes_where(class => class.teachers.has(caller.id) and class.pupils.has(id))
+  if shared_classes.is_empty() and not is_officer(caller.role) { fail error.not_found() }
+  error.found(state.pupils.get(id))
 }

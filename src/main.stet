@@ -16,12 +16,14 @@ import ./accounts
 import ./classes
 import ./days
 import ./exams
+import ./printouts
 import ./pupils
 import ./rooms
 import ./state { database }
 
 fn add_routes(edit router: http.Router<Text>) {
   accounts.add_routes(edit router)
+  printouts.add_routes(edit router)
   router.health("/healthz", () => true)
 
   // Any of these writes may rebook a whole exam season. With a time limit of their own, they share

@@ -1,6 +1,8 @@
 // These tests run the real server on a simulated network, disk and clock. Each scene begins on
 // Monday 2027-03-01, just after 09:00 UTC.
+import arrays
 import json
+import tasks
 import server/access_test { Customer }
 import server/request_search
 import server/scenarios { Reply, TestClient, anonymous, as_user, kill, start, wait }
@@ -251,6 +253,70 @@ test "a version that has been sat is never used again" with scenarios {
   })
 }
 
+// Returns lines such as "09:00-10:00 hall sitting".
+fn lines_of(timetable: Reply) -> List<Text> {
+  List.filled_by(timetable.int_at("entries.size"), at => {
+    [from, to, room, activity] = arrays.map(
+      ["start", "end", "room", "activity"],
+      name => timetable.text_at("entries.{at}.{name}"),
+    )
+    "{from}-{to} {room} {activity}"
+  })
+}
+
+test "timetables show each sitting and supervised wait" with scenarios {
+  with_server(() => {
+    (officer, tess) = set_up_school()
+    for class in ["maths", "art"] { _ = tess.post("/exams", exam_form(class)) }
+    ann = tess.get("/pupils/ann/timetable")
+    expect lines_of(ann) == [
+      "09:00-10:12 hall sitting",
+      "10:12-10:15 hall supervised_wait",
+      "10:15-11:27 hall sitting",
+    ]
+    expect ann.text_at("entries.2.title") == "art test" and ann.int_at("entries.2.version") == 1
+
+    day = officer.get("/days/2027-03-02/timetable")
+    expect day.int_at("entries.size") == 5 and day.json_at("entries.2.pupils") == `["cy"]`
+
+    _ = add_teacher(officer, "mo")
+    expect log_in("mo").get("/pupils/ann/timetable").status() == 404
+  })
+}
+
+fn request_once(teacher: TestClient, class: Str) -> Reply {
+  teacher.with_header("idempotency-key", class).post("/exams", exam_form(class))
+}
+
+// This runs many times, with other orders of the two requests, and with crashes and disk failures.
+test "whatever fails, two exams requested at once are each booked once" with scenarios {
+  set_time_limit(5m)
+  with_server(() => {
+    (_, tess) = set_up_school()
+    subjects = ["maths", "art"]
+    replies = simulate(() => tasks.map_index(2, at => request_once(tess, subjects[at])))
+    for reply in replies {
+      if reply.end is :status(201) { expect tess.get("/exams").contains(reply.text_at("id")) }
+    }
+
+    for class in subjects { expect request_once(tess, class).status() == 201 }
+    expect tess.get("/exams").int_at("exams.size") == 2
+    times = lines_of(tess.get("/pupils/ann/timetable")).map(line => copy line[..11])
+    expect times == ["09:00-10:12", "10:12-10:15", "10:15-11:27"]
+  })
+}
+
+test "extra time that's entered while an exam is being requested is given" with scenarios {
+  with_server(() => {
+    (officer, tess) = set_up_school()
+    _ = simulate(only: [], () => tasks.map_index(2, at => {
+      if at == 0 { request_once(tess, "maths") } else { put_pupil(officer, "bo", 50) }
+    }))
+
+    expect lines_of(tess.get("/pupils/bo/timetable")) == ["09:00-10:30 hall sitting"]
+  })
+}
+
 // Here a customer is one teacher.
 fn set_up_customer(name: Str) -> Customer {
   officer = log_in("officer")
@@ -271,7 +337,7 @@ fn set_up_customer(name: Str) -> Customer {
       "PUT DELETE /rooms/*",
       "PUT DELETE /pupils/*",
       "PUT DELETE /classes/*",
-      "/days/:date",
+      "/days/:date/*",
     ],
     leavers: [(spare, spare.new_request("POST", "/logout", ""))],
   }

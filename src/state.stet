@@ -57,6 +57,13 @@ pub fn State.days_of_exam(self, exam_id: Str) -> Map<Date, Frozen<Day>> {
   @days.all_by(it => it.paper).under(exam_id).to_map()
 }
 
+// Returns the days on which this pupil sits anything, in order.
+pub fn State.days_of_pupil(self, pupil_id: Str) -> Map<Date, Frozen<Day>> {
+  Map.of_pairs(
+    @days.all_by(it => it.sitting).under(pupil_id).to_list().sorted_by(((date, _)) => date)
+  )
+}
+
 pub State is saved_state.Stored {
   keeps_members = true
 
