@@ -112,9 +112,17 @@ test "a day's hours can be set until it opens on the school's clock" with scenar
   })
 }
 
+fn request_form(class: Str, at: Str, date: Str = "2027-03-02") -> Text {
+  json.object().put("class", class).put("date", date).put("start", at).finish()
+}
+
 fn exam_form(class: Str, at: Str = "09:00", minutes: Int = 60, date: Str = "2027-03-02") -> Text {
-  wanted = json.object().put("class", class).put("date", date).put("start", at).finish()
-  "\{\"title\":\"{class} test\",\"minutes\":{minutes},\"requests\":[{wanted}]}"
+  "\{\"title\":\"{class} test\",\"minutes\":{minutes},\"requests\":[{request_form(class, at, date)}]}"
+}
+
+// One exam, for one class at nine and another at eleven.
+fn form_for_two(early: Str, late: Str) -> Text {
+  exam_form(early).replace("]", ",{request_form(late, "11:00")}]")
 }
 
 // Returns the officer and Tess, who teaches maths to Ann and Bo, and art to Ann and Cy. Ann has 20%
@@ -204,7 +212,7 @@ test "an exam that two teachers share is seen by both, and changed by neither" w
   with_server(() => {
     (officer, tess) = set_up_school()
     _ = put_class(officer, "music", [add_teacher(officer, "mo")], ["ann", "bo"])
-    form = exam_form("art").replace("]", `,{"class":"music","date":"2027-03-02","start":"11:00"}]`)
+    form = form_for_two("art", "music")
     path = "/exams/{officer.post("/exams", form).text_at("id")}"
     for teacher in [tess, log_in("mo")] {
       expect teacher.get(path).json_at("versions") == `[{"version":1,"copies":3}]`
@@ -327,7 +335,10 @@ fn set_up_customer(name: Str) -> Customer {
   _ = put_pupil(officer, "{name}-1")
   _ = put_pupil(officer, "{name}-2", 25)
   _ = put_class(officer, "{name}-class", [id], ["{name}-1", "{name}-2"])
-  _ = teacher.post("/exams", exam_form("{name}-class"))
+  _ = put_class(officer, "{name}-set", [id], ["{name}-2"])
+  exam = teacher.post("/exams", exam_form("{name}-set")).text_at("id")
+  _ = teacher.put("/exams/{exam}", form_for_two("{name}-set", "{name}-class"))
+  _ = teacher.post("/exams", form_for_two("{name}-set", "{name}-class"))
   Customer {
     people: [teacher],
     staff: [officer],

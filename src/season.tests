@@ -1,0 +1,210 @@
+// Plays random exam seasons in a small, crowded school. After each step it walks through the days a
+// minute at a time, as the spec describes them, and uses none of the planner's or the audit's code.
+import random
+import time { Date }
+import server/saved_state
+import ./reports
+import ./scheduling
+import ./school { Class, Exam, Pupil, Room, SittingRequest }
+import ./spans { ClockTime, Span }
+import ./state { State }
+import ./timetable { Booking, Day, Paper }
+
+const pupil_ids: List<Text> = ["a", "b", "c", "d", "e", "f", "g", "h"]
+
+type Season {
+  rng: random.Rng,
+  state: State = State {},
+  now: Moment = Moment.epoch(),
+  exams_made: Int = 0,
+}
+
+fn date_of(day: Int) -> Date { time.date(Moment.epoch() + 24h * day) }
+
+fn Season.set_pupil(edit self, id: Str) {
+  @state.pupils.put(id, Pupil {
+    name: id,
+    extra_time_percent: [0, 0, 0, 10, 25, 100][@rng.below(6)],
+  })
+}
+
+fn Season.set_room(edit self, number: Int) {
+  @state.rooms.put("{number}", Room { seats: 1 + @rng.below(5) })
+}
+
+fn Season.set_class(edit self, number: Int) {
+  var pupils = copy pupil_ids
+  @rng.shuffle(edit pupils)
+  @state.classes.put("{number}", Class { teachers: [], pupils: pupils[..@rng.below(7)] })
+}
+
+fn Season.set_day(edit self, number: Int) {
+  hours = Span { start: 540 + @rng.below(3), end: 660 + @rng.below(150) }
+  midnight = Moment.epoch() + 24h * number
+  if midnight + 9h <= @now { return }
+  bookings = @state.days.get(date_of(number))?.bookings else Map()
+  (opens_at, closes_at) = (midnight + 1m * hours.start, midnight + 1m * hours.end)
+  @state.days.put(date_of(number), Frozen.of(Day { hours, opens_at, closes_at, bookings }))
+}
+
+fn Season.set_exam(edit self, id: Str) {
+  var requests = List<SittingRequest>()
+  for _ in 0..=@rng.below(3) {
+    start = ClockTime([540, 540, 570, 598, 600, 660][@rng.below(6)])
+    requests.push(SittingRequest { class: "{@rng.below(4)}", date: date_of(@rng.below(2)), start })
+  }
+
+  minutes = [3, 30, 45, 60, 90][@rng.below(5)]
+  limit = if @rng.below(4) == 0 { some(20) } else { none }
+  @state.exams.put(id, Exam {
+    title: id,
+    minutes,
+    requests,
+    last_day: date_of(1 + @rng.below(2)),
+    max_wait_minutes: limit,
+  })
+}
+
+fn Season.step(edit self) {
+  before = copy @state
+  exam_id = @rng.below(@exams_made + 1).zero_pad(3)
+  choice = @rng.below(12)
+  var afresh: Text? = none
+  match choice {
+    0 => @set_pupil(pupil_ids[@rng.below(8)])
+    1 => @set_class(@rng.below(4))
+    2 => @set_room(@rng.below(4))
+    3 => @state.rooms.remove("{@rng.below(4)}")
+    4 => @set_day(@rng.below(3))
+    5 => @now += 1h * @rng.below(12)
+    6 => @state.exams.remove(exam_id)
+    7 => if @state.exams.has(exam_id) and @now < Moment.epoch() + 9h {
+      @set_exam(exam_id)
+      afresh = exam_id
+    }
+    else => {
+      @set_exam(@exams_made.zero_pad(3))
+      @exams_made += 1
+    }
+  }
+
+  scheduling.update(edit @state, @now, afresh) catch e {
+    // Time passing or a new exam is never a reason to refuse.
+    expect e.client_code() == "day_under_way" and choice is not 5 | 8..=11
+    @state = before
+    return
+  }
+
+  var tx = saved_state.fake_tx("officer", @now, 1)
+  saved_state.run_rules(before, @state, edit tx)
+  expect tx.broken_rule is none
+
+  // A new exam never moves a sitting that's booked.
+  if choice >= 8 {
+    expect Set.of(all_sittings(@state)).has_all(Set.of(all_sittings(before)))
+  }
+}
+
+fn all_sittings(state: State) -> List<(Date, Text, Booking)> {
+  var sittings = List<(Date, Text, Booking)>()
+  for (date, day) in state.days.all().to_list() {
+    for pupil, bookings in day.bookings {
+      for booking in bookings {
+        if booking.paper is not none { sittings.push((date, pupil, booking)) }
+      }
+    }
+  }
+
+  sittings
+}
+
+// Unsupervised pupils tell all that they know to a chat that never forgets, and read all that's in
+// it.
+fn expect_no_gossip_helps(state: State) {
+  var chat = Set<Paper>(), knows = Map.of(pupil_ids, id => (id, Set<Paper>()))
+  for day in state.days.all().values() {
+    for minute in 538..815 {
+      for pupil in pupil_ids {
+        if not day.bookings_of(pupil).any(each => each.span.start <= minute < each.span.end) {
+          chat.add_all(knows.get_or_insert(pupil, Set()))
+        }
+      }
+
+      for pupil in pupil_ids {
+        edit known = knows.get_or_insert(pupil, Set())
+        match day.bookings_of(pupil).filter(each => each.span.start <= minute < each.span.end) {
+          [] => if known.size < chat.size { known.add_all(chat) }
+          [booking] => if booking.paper is some(paper) and booking.span.start == minute {
+            expect not known.has(paper)
+            known.add(paper)
+          }
+          else => panic("a pupil is in two places")
+        }
+      }
+    }
+  }
+}
+
+fn Season.expect_true_report(self, id: Str, exam: Exam) {
+  report = reports.exam_report(@state, id, exam, @now)
+  sittings = all_sittings(@state).filter(((_, _, booking)) => booking.paper?.exam == id)
+  expect report.versions.sum(line => line.copies) == sittings.size == report.copies_needed
+  expect report.versions_needed
+    == Set.of(sittings.filter_map(((_, _, booking)) => booking.paper)).size
+  for (pupil, record) in @state.pupils.all().to_list() {
+    own = sittings.filter(((_, sitter, _)) => sitter == pupil)
+    listed = report.unplaced.count(line => line.pupil == pupil)
+    is_enrolled =
+      exam.requests.any(request => @state.classes.get(request.class)?.pupils.has(pupil) == true)
+    if is_enrolled { expect own.size + listed == 1 } else { expect listed == 0 }
+
+    minutes = (exam.minutes * (100 + record.extra_time_percent) + 99) / 100
+    for (date, day) in @state.days.all().to_list() {
+      if day.opens_at <= @now { continue }
+      is_in_time = exam.requests.any(request => request.date <= date) and date <= exam.last_day
+      if listed == 1 and is_in_time { expect not @has_empty_room(day, pupil, minutes) }
+      if own is [(sat_on, _, booking)] and sat_on == date {
+        expect is_enrolled and is_in_time and booking.span.end - booking.span.start == minutes
+        expect day.hours.start <= booking.span.start and booking.span.end <= day.hours.end
+      }
+    }
+  }
+}
+
+// Returns whether some room stands empty at a time when the pupil could sit an exam.
+fn Season.has_empty_room(self, day: Day, pupil: Str, minutes: Int) -> Bool {
+  everyone = day.bookings.values().flat_map(bookings => bookings)
+  own = day.bookings_of(pupil).filter(each => each.paper is not none)
+  for start in 545..=day.hours.end - minutes by 5 {
+    end = start + minutes
+    if own.any(each => each.span.start < end and start < each.span.end) { continue }
+    for room in @state.rooms.all().keys() {
+      if everyone.all(each => each.room != room or each.span.end < start or end < each.span.start) {
+        return true
+      }
+    }
+  }
+
+  false
+}
+
+fn play(seed: Int) {
+  var season = Season { rng: random.new(seed) }
+  for id in pupil_ids { season.set_pupil(id) }
+  for number in 0..4 {
+    season.set_room(number)
+    season.set_class(number)
+  }
+
+  for number in 0..3 { season.set_day(number) }
+  for _ in 0..25 {
+    season.step()
+    expect_no_gossip_helps(season.state)
+    for (id, exam) in season.state.exams.all().to_list() { season.expect_true_report(id, exam) }
+  }
+}
+
+test "every rule holds through a season of changes" (seed: Int) {
+  set_time_limit(5m)
+  play(seed)
+}
