@@ -26,9 +26,9 @@ fn add_routes(edit router: http.Router<Text>) {
   printouts.add_routes(edit router)
   router.health("/healthz", () => true)
 
-  // Any of these writes may rebook a whole exam season. With a time limit of their own, they share
-  // the core while they do, and aren't stopped after a second.
-  router.with(http.Options { time_limit: 2m }, group => {
+  // Any of these writes may rebook a whole exam season. With a time limit of their own they share
+  // the core while they do, and a change may use 40 times `cpu` in all.
+  router.with(http.Options { time_limit: 2m, cpu: 2s }, group => {
     rooms.add_routes(edit group)
     pupils.add_routes(edit group)
     classes.add_routes(edit group)

@@ -3,7 +3,7 @@ import time { Date }
 import ./draft { Draft, Opening, Sitting }
 import ./school { Exam }
 import ./spans { Minute, Span }
-import ./timetable { Paper }
+import ./timetable { Booking, Paper }
 
 // A pupil who needs a sitting. `minutes` includes their extra time, and `date` and `start` are what
 // their teacher asked for.
@@ -157,15 +157,20 @@ fn Planner.seat_at_any_time(
   paper = Paper { exam: @exam_id, version }
   var left = List<Candidate>()
 
-  // These are by length, and are kept until someone is seated. Without them, every pupil who can't
-  // be placed would search every room of a full day.
-  var openings = Map<Int, List<Opening>>()
+  // Both of these hold until someone is seated, and keep a full day from being searched again for
+  // each pupil. Openings are by length, and a dead end is a length with a pupil's other bookings.
+  var openings = Map<Int, List<Opening>>(), dead_ends = Set<(Int, List<Booking>)>()
   for at, candidate in group {
-    choices =
-      openings.get_or_insert_by(candidate.minutes, () => draft.openings(paper, candidate.minutes))
-    if @book_best(edit draft, candidate, paper, choices, group.size - at) {
+    minutes = candidate.minutes
+    situation = (minutes, copy draft.day.bookings_of(candidate.pupil))
+    choices = openings.get_or_insert_by(minutes, () => draft.openings(paper, minutes))
+    is_seated = not dead_ends.has(situation)
+      and @book_best(edit draft, candidate, paper, choices, group.size - at)
+    if is_seated {
       openings.clear()
+      dead_ends.clear()
     } else {
+      dead_ends.add(situation)
       left.push(candidate)
     }
   }

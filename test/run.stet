@@ -1,5 +1,6 @@
-// Tries the built server, with real sockets and files. It's run in an empty folder, with the
-// program's path in PROGRAM, a free port in PORT, and its address in URL.
+// Books the largest season that the quotas allow on the built server, and checks that it's still
+// there after a kill. It's run in an empty folder, with the program's path in PROGRAM, a free port
+// in PORT, and its address in URL.
 import exec
 import json { Json }
 import settings
@@ -7,8 +8,13 @@ import web
 
 data Login is Json { name: Text, password: Text }
 data Session is Json { token: Text }
+data Class is Json { teachers: List<Text>, pupils: List<Text> }
+data Request { class: Text, date: Text, start: Text }
+data Exam is Json { title: Text, minutes: Int, requests: List<Request> }
+data Report is Json { versions_needed: Int, copies_needed: Int }
 
 const password = "a long password"
+const pupil_count = 5_000
 
 // Starts the server, and waits until it says that it's ready.
 fn start() -> exec.Child {
@@ -32,16 +38,57 @@ fn put(api: web.Client, path: Url, body: Str) {
   _ = api.request(path, web.Request { method: "PUT", body: :bytes("application/json", body) })
 }
 
+fn set_up_school(api: web.Client) {
+  for room in 0..200 {
+    put(api, "/rooms/{room}", if room < 3 { `{"seats":2000}` } else { `{"seats":30}` })
+  }
+
+  for day in 10..20 {
+    put(api, "/days/2199-06-{day}", `{"opens":"09:00","closes":"16:00"}`)
+  }
+
+  for pupil in 0..pupil_count {
+    percent = if pupil % 10 == 0 { 25 } else { 0 }
+    put(
+      api,
+      "/pupils/{pupil}",
+      json.object().put("name", "Ann").put("extra_time_percent", percent).finish(),
+    )
+  }
+
+  put(api, "/classes/all", json.encode(Class {
+    teachers: [],
+    pupils: List.filled_by(pupil_count, pupil => "{pupil}"),
+  }))
+}
+
+// Every day gets two exams at the same time, so every pupil has ten clashes.
+fn request_exam(api: web.Client, number: Int) -> Report {
+  request = Request { class: "all", date: "2199-06-{10 + number / 2}", start: "09:00" }
+  api.post_json<Report>("/exams", json.encode(Exam {
+    title: "Paper {number}",
+    minutes: 90,
+    requests: [request],
+  }))
+}
+
 fn main() {
   url = settings.url("URL") else panic("URL isn't set")
-  var api = web.Client { site: web.site(url) }, server = start()
+  var api = web.Client { site: web.site(url), timeout: 2m }, server = start()
   token = api.post_json<Session>("/login", json.encode(Login { name: "officer", password })).token
   api.auth = web.bearer_from_secret(copy token, url)
-  put(api, "/rooms/hall", `{"seats":30}`)
-  saved = api.get("/rooms").body
 
+  set_up_school(api)
+  for number in 0..20 {
+    report = request_exam(api, number)
+    if report.versions_needed != 1 or report.copies_needed != pupil_count {
+      panic("one version should be enough for everyone")
+    }
+  }
+
+  timetable = api.get("/pupils/0/timetable").body
   _ = exec.stop(server, :kill, 0s)
   server = start()
-  if api.get("/rooms").body != saved { panic("the room is lost") }
+  if api.get("/pupils/0/timetable").body != timetable { panic("the timetable has changed") }
   if exec.stop(server, :term, 10s) is not :exited(0) { panic("the server didn't stop cleanly") }
 }
