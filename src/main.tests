@@ -1,6 +1,5 @@
 // These tests run the real server on a simulated network, disk and clock. Each scene begins on
 // Monday 2027-03-01, just after 09:00 UTC.
-import arrays
 import json
 import tasks
 import server/access_test { Customer }
@@ -261,15 +260,13 @@ test "a version that has been sat is never used again" with scenarios {
   })
 }
 
+data Printout is json.Json { entries: List<PrintedEntry> }
+data PrintedEntry { start: Text, end: Text, room: Text, activity: Text }
+
 // Returns lines such as "09:00-10:00 hall sitting".
 fn lines_of(timetable: Reply) -> List<Text> {
-  List.filled_by(timetable.int_at("entries.size"), at => {
-    [from, to, room, activity] = arrays.map(
-      ["start", "end", "room", "activity"],
-      name => timetable.text_at("entries.{at}.{name}"),
-    )
-    "{from}-{to} {room} {activity}"
-  })
+  entries = json.decode<Printout>(timetable.body).entries
+  entries.map(entry => "{entry.start}-{entry.end} {entry.room} {entry.activity}")
 }
 
 test "timetables show each sitting and supervised wait" with scenarios {
