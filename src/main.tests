@@ -176,6 +176,17 @@ test "a pupil is unplaced until a day is long enough for their extra time" with 
   })
 }
 
+test "a gap that only fits from an odd minute isn't blamed on the rooms" with scenarios {
+  with_server(() => {
+    (officer, tess) = set_up_school()
+    _ = officer.delete("/days/2027-03-03")
+    _ = put_pupil(officer, "ann", 0)
+    _ = tess.post("/exams", exam_form("maths", minutes: 213))
+    art = tess.post("/exams", exam_form("art", minutes: 207))
+    expect art.json_at("unplaced") == `[{"pupil":"ann","reason":"no_free_time"}]`
+  })
+}
+
 test "a request needs the teacher's own class, and a time within an exam day" with scenarios {
   with_server(() => {
     (officer, tess) = set_up_school()

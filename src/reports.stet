@@ -122,7 +122,7 @@ fn why_unplaced(state: State, exam: Exam, candidate: Candidate, now: Moment) -> 
     .filter(day => day.phase(now) is :upcoming)
   if days.is_empty() { return :no_day_left }
   has_time = days.any(day => {
-    starts = [day.hours.start] + day.bookings_of(candidate.pupil).map(booking => booking.span.end)
+    starts = spans.round_times(day.hours.start, day.hours.end) + [day.hours.start, candidate.start]
     starts.any(
       start => candidate.span_from(start) is some(span) and day.is_free(candidate.pupil, span)
     )
