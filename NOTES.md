@@ -4,6 +4,12 @@
 - **How far can news of a paper travel?** The spec doesn't say, so the service assumes the worst:
   once anyone who has seen a version is unsupervised, every unsupervised pupil may hear of it.
 - **Can pupils be supervised overnight?** Assumed not, so a version is used on one day only.
+- **Do pupils need breaks, or a daily limit?** None is given, so one exam may follow another at once,
+  and a wait may take hours unless the exam has `max_wait_minutes`.
+- **Are there enough supervisors?** Assumed so, for every room during a day's hours, and to escort
+  pupils between rooms. That walk is taken to need no time.
+- **What about changes on the day, and absences?** A day is fixed once it opens, and a booked pupil
+  counts as having sat the exam. A resit has to be requested as a new exam, with a new paper.
 
 ## What must always hold
 1. Nobody sits a version after unsupervised time in which they could have heard about it.
@@ -13,3 +19,28 @@
 5. Nobody is booked into two places at once, and no room holds more pupils than it has seats.
 6. The copies of each version add up to one for every pupil who sits it.
 7. Once an exam day has opened, its timetable doesn't change.
+
+## Other rules
+- Exams are booked in the order that they're requested, and a new one never moves a booked sitting.
+- A class's requested time comes before saving a version. Where two classes share one, the smaller
+  class waits.
+- An alternative sitting falls between the exam's first requested day and its last day, so it may be
+  earlier than the pupil's class. It starts on a multiple of five minutes, as the day opens, or with
+  another sitting of that paper. On each day, the time with the least waiting is chosen.
+- Late sitters are called in five minutes before the early ones are let go, or as long before as a
+  shorter exam allows.
+- A room holds one sitting (one version with one start time), or else pupils who are waiting.
+- A pupil who is in several of an exam's classes goes with the first one listed.
+- If a change cancels one of a pupil's bookings, their others that day may move too. Other pupils keep
+  theirs, even a wait or a version that's no longer needed.
+- A version keeps its number, so the numbers can have a gap once a version is no longer needed.
+- Changing more than an exam's title or last day books it afresh. That's refused with
+  `exam_has_begun` once a day with one of its sittings has opened.
+- While a day is open, a change that would affect its bookings is refused with `day_under_way`.
+- A day's hours can't include a change of the clocks.
+- A past day keeps the ids of removed pupils and exams. It can be erased once its exams are removed.
+- Removing a pupil or a teacher takes them out of their classes, and removing a class withdraws its
+  pupils from its exams.
+- The quotas are 200 rooms of up to 2,000 seats, 5,000 pupils with up to 1,000% extra time, 2,000
+  classes of up to 50 teachers, 1,000 days, 5,000 exams of up to 100 classes, and 100,000 pupils'
+  entries for exams that aren't over.

@@ -1,5 +1,9 @@
 // An HTTP service that books one school's exams. NOTES.md lists the rules that must always hold,
 // and `State.rules` in state.stet refuses any change that would break one.
+//
+// A route edits the school's records, and then scheduling.stet finds who needs a sitting.
+// planner.stet chooses their times and versions, and draft.stet their rooms and waiting. Before the
+// result is saved, leaks.stet and audit.stet check it.
 
 import cores
 import settings
