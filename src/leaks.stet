@@ -48,6 +48,7 @@ fn is_supervised_through(bookings: [Booking], first: Int, last: Int) -> Bool {
 
   var reached = first
   while reached <= last {
+    // Each step jumps to the end of a booking that covers `reached`, so it leaves no gap behind.
     invariant every minute in first..reached { is_supervised(bookings, minute) }
 
     next = bookings.first_where(booking => booking.span.has(reached)) else return false
