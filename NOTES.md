@@ -19,6 +19,7 @@
 5. Nobody is booked into two places at once, and no room holds more pupils than it has seats.
 6. The copies of each version add up to one for every pupil who sits it.
 7. Once an exam day has opened, its timetable doesn't change.
+8. Every sitting and wait lies within its day's hours, outside which nobody supervises.
 
 ## Other rules
 - Exams are booked in the order that they're requested, and a new one never moves a booked sitting.

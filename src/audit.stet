@@ -4,6 +4,15 @@ import ./school { Seats }
 import ./state { State }
 import ./timetable { Booking, Day, Paper }
 
+// Nobody supervises outside these hours, and the leak check counts every booking as supervised.
+pub fn fits_hours(day: Day) -> Bool {
+  every _, bookings in day.bookings {
+    bookings.all(booking => {
+      day.hours.start <= booking.span.start and booking.span.end <= day.hours.end
+    })
+  }
+}
+
 pub fn has_no_double_booking(day: Day) -> Bool {
   every _, bookings in day.bookings {
     every at, later in bookings {

@@ -85,6 +85,10 @@ pub State is saved_state.Stored {
 
     tx.guard_rule("no paper can leak", all_saved_days(before, after, leaks.is_leak_free))
     tx.guard_rule(
+      "every booking is within its day's hours",
+      all_saved_days(before, after, audit.fits_hours),
+    )
+    tx.guard_rule(
       "pupils who have seen a paper don't meet those who have yet to",
       all_saved_days(before, after, audit.keeps_pupils_apart),
     )

@@ -1,6 +1,6 @@
 // These tests break each rule in `State.rules` on purpose. The routes never do, so nothing else
 // would notice if a rule were weakened or removed.
-import ./samples { day_of, sits, waits }
+import ./samples { day_of, sits, span, waits }
 import ./school { SittingRequest }
 import ./spans { ClockTime, Span }
 import ./timetable { Booking }
@@ -109,6 +109,22 @@ test "a day that can't be carried out isn't saved" {
 
   late: List<Booking> = [waits("09:55-10:00", "lab"), sits("10:00-11:00", "hall", "maths")]
   expect rule_broken_by([[maths], late]).contains("meet")
+}
+
+test "a sitting or a wait may fill its day's hours, but not go outside them" {
+  (first, last) = (sits("09:00-10:00", "hall", "maths"), sits("15:00-16:00", "hall", "maths"))
+  expect rule_broken_by([[first, waits("10:00-16:00", "lab")]]) == ""
+  expect rule_broken_by([[waits("09:00-15:00", "lab"), last]]) == ""
+  expect rule_broken_by([[first, waits("10:00-16:01", "lab")]]).contains("hours")
+  expect rule_broken_by([[waits("08:59-15:00", "lab"), last]]).contains("hours")
+  expect rule_broken_by([[sits(each("08:59-09:59", "15:01-16:01"), "hall", "maths")]])
+    .contains("hours")
+}
+
+test "a day's hours can't be taken from under a booking" {
+  day = Day { ..day_of([[sits("09:00-10:00", "hall", "maths")]]), hours: span("09:01-16:00") }
+  expect broken_rule(booked_school(), 1, state => state.days.put(date_after(0), Frozen.of(day)))
+    .contains("hours")
 }
 
 test "a room can't be taken from under a booking" {
