@@ -145,6 +145,44 @@ fn expect_no_gossip_helps(state: State) {
   }
 }
 
+// Looks into each room at every minute. A day that's over may have had rooms that are gone now.
+fn Season.expect_orderly_rooms(self, day: Day) {
+  var visits = List<(Text, Booking)>()
+  for pupil, bookings in day.bookings {
+    for booking in bookings {
+      expect day.hours.start <= booking.span.start and booking.span.end <= day.hours.end
+      visits.push((pupil, booking))
+    }
+  }
+
+  for room, in_room in visits.group_by(((_, booking)) => booking.room) {
+    for minute in day.hours.start..=day.hours.end {
+      at_door = in_room.filter(((_, each)) => each.span.start <= minute <= each.span.end)
+      expect_equally_informed(day, at_door.map(((pupil, _)) => pupil), minute)
+
+      seated = at_door.map(((_, each)) => each).filter(each => minute < each.span.end)
+      if @now < day.closes_at { expect seated.size <= (@state.rooms.get(room)?.seats else 0) }
+      for booking in seated {
+        expect booking.paper == seated[0].paper
+        if booking.paper is not none { expect booking.span.start == seated[0].span.start }
+      }
+    }
+  }
+}
+
+// Of these pupils, either all who sit a paper have seen it by this minute, or none has.
+fn expect_equally_informed(day: Day, pupils: [Text], minute: Int) {
+  var has_seen = Map<Paper, Bool>()
+  for pupil in pupils {
+    for booking in day.bookings_of(pupil) {
+      paper = booking.paper else continue
+      is_seen = booking.span.start < minute
+      others_have = has_seen.get_or_insert(paper, is_seen)
+      expect is_seen == others_have
+    }
+  }
+}
+
 fn Season.expect_true_report(self, id: Str, exam: Exam) {
   report = reports.exam_report(@state, id, exam, @now)
   sittings = all_sittings(@state).filter(((_, _, booking)) => booking.paper?.exam == id)
@@ -165,7 +203,6 @@ fn Season.expect_true_report(self, id: Str, exam: Exam) {
       if listed == 1 and is_in_time { expect not @has_empty_room(day, pupil, minutes) }
       if own is [(sat_on, _, booking)] and sat_on == date {
         expect is_enrolled and is_in_time and booking.span.end - booking.span.start == minutes
-        expect day.hours.start <= booking.span.start and booking.span.end <= day.hours.end
       }
     }
   }
@@ -200,6 +237,7 @@ fn play(seed: Int) {
   for _ in 0..25 {
     season.step()
     expect_no_gossip_helps(season.state)
+    for day in season.state.days.all().values() { season.expect_orderly_rooms(day) }
     for (id, exam) in season.state.exams.all().to_list() { season.expect_true_report(id, exam) }
   }
 }
