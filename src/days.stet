@@ -50,20 +50,25 @@ fn save(officer: Staff<Text>, request: Request, date: Date, form: DayForm) -> Re
 
 fn remove(officer: Staff<Text>, request: Request, date: Date) -> Response {
   database.write(request, officer, (state, tx) => {
-    day = error.found(state.days.get(date))
-    match day.phase(tx.now) {
-      :upcoming => {}
-      :under_way => fail too_late()
-      // The day is the only record of who has sat these exams, and of which versions are out.
-      :over => if has_remaining_exam(state, day) {
-        fail error.conflict("Remove the exams that were sat on that day first.", code: "day_in_use")
-      }
-    }
-
-    state.days.remove(date)
+    erase(edit state, date, tx.now)
     scheduling.update(edit state, tx.now)
     http.empty(204)
   })
+}
+
+// Removes a day with its bookings, or fails if it has to be kept.
+pub fn erase(edit state: State, date: Date, now: Moment) {
+  day = error.found(state.days.get(date))
+  match day.phase(now) {
+    :upcoming => {}
+    :under_way => fail too_late()
+    // The day is the only record of who has sat these exams, and of which versions are out.
+    :over => if has_remaining_exam(state, day) {
+      fail error.conflict("Remove the exams that were sat on that day first.", code: "day_in_use")
+    }
+  }
+
+  state.days.remove(date)
 }
 
 fn has_remaining_exam(state: State, day: Day) -> Bool {

@@ -248,6 +248,21 @@ test "pupils move as days and rooms are removed, until they're unplaced" with sc
   })
 }
 
+test "removing a pupil or a class cancels their sittings" with scenarios {
+  with_server(() => {
+    (officer, tess) = set_up_school()
+    path = "/exams/{tess.post("/exams", form_for_two("art", "maths")).text_at("id")}"
+    expect officer.delete("/pupils/ann").status() == 204
+    expect tess.get(path).int_at("copies_needed") == 2
+
+    expect officer.delete("/classes/art").status() == 204
+    left = tess.get(path)
+    expect left.int_at("copies_needed") == 1 and left.text_at("sittings.0.pupil") == "bo"
+    expect left.int_at("unplaced.size") == 0
+    expect officer.get("/pupils/cy/timetable").int_at("entries.size") == 0
+  })
+}
+
 test "a version that has been sat is never used again" with scenarios {
   with_server(() => {
     (officer, tess) = set_up_school()

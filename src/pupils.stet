@@ -5,7 +5,7 @@ import server/http { Request, Response, Staff }
 import server/verbs { Verbs }
 import ./scheduling
 import ./school { Code, ExtraPercent, Name, Pupil }
-import ./state { database }
+import ./state { database, State }
 
 pub fn add_routes(edit router: http.Router<Text>) {
   router.read("GET /pupils", list)
@@ -40,12 +40,16 @@ fn save(officer: Staff<Text>, request: Request, id: Code, form: PupilForm) -> Re
 fn remove(officer: Staff<Text>, request: Request, id: Code) -> Response {
   database.write(request, officer, (state, tx) => {
     if not state.pupils.has(id) { fail error.not_found() }
-    state.pupils.remove(id)
-    for class_id in state.classes_where(class => class.pupils.has(id)) {
-      _ = state.classes.update(class_id, class => class.pupils.retain(pupil => pupil != id))
-    }
-
+    erase(edit state, id)
     scheduling.update(edit state, tx.now)
     http.empty(204)
   })
+}
+
+// Removes a pupil from the school, and from their classes.
+pub fn erase(edit state: State, id: Str) {
+  state.pupils.remove(id)
+  for class_id in state.classes_where(class => class.pupils.has(id)) {
+    _ = state.classes.update(class_id, class => class.pupils.retain(pupil => pupil != id))
+  }
 }

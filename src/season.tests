@@ -3,6 +3,8 @@
 import random
 import time { Date }
 import server/saved_state
+import ./days
+import ./pupils as pupil_records
 import ./reports
 import ./scheduling
 import ./school { Class, Exam, Pupil, Room, SittingRequest }
@@ -17,6 +19,8 @@ type Season {
   state: State = State {},
   now: Moment = Moment.epoch(),
   exams_made: Int = 0,
+  // each day as it opened, even if it has been erased since
+  opened: Map<Date, Frozen<Day>> = Map(),
 }
 
 fn date_of(day: Int) -> Date { time.date(Moment.epoch() + 24h * day) }
@@ -33,9 +37,9 @@ fn Season.set_room(edit self, number: Int) {
 }
 
 fn Season.set_class(edit self, number: Int) {
-  var pupils = copy pupil_ids
+  var pupils = @state.pupils.all().keys()
   @rng.shuffle(edit pupils)
-  @state.classes.put("{number}", Class { teachers: [], pupils: pupils[..@rng.below(7)] })
+  @state.classes.put("{number}", Class { teachers: [], pupils: pupils.first_items(@rng.below(7)) })
 }
 
 fn Season.set_day(edit self, number: Int) {
@@ -65,32 +69,71 @@ fn Season.set_exam(edit self, id: Str) {
   })
 }
 
-fn Season.step(edit self) {
-  before = copy @state
+table Change    | weight: Size {
+  add_exam      | 8
+  rebook_exam   | 2
+  move_last_day | 1
+  remove_exam   | 2
+  set_pupil     | 2
+  remove_pupil  | 1
+  set_class     | 3
+  remove_class  | 1
+  set_room      | 2
+  remove_room   | 2
+  set_day       | 3
+  remove_day    | 1
+  let_time_pass | 3
+}
+
+// Edits the records as a route would, and returns any exam that has to be booked afresh.
+fn Season.make(edit self, change: Change) -> Text? {
   exam_id = @rng.below(@exams_made + 1).zero_pad(3)
-  choice = @rng.below(12)
-  var afresh: Text? = none
-  match choice {
-    0 => @set_pupil(pupil_ids[@rng.below(8)])
-    1 => @set_class(@rng.below(4))
-    2 => @set_room(@rng.below(4))
-    3 => @state.rooms.remove("{@rng.below(4)}")
-    4 => @set_day(@rng.below(3))
-    5 => @now += 1h * @rng.below(12)
-    6 => @state.exams.remove(exam_id)
-    7 => if @state.exams.has(exam_id) and @now < Moment.epoch() + 9h {
-      @set_exam(exam_id)
-      afresh = exam_id
-    }
-    else => {
+  match change {
+    :add_exam => {
       @set_exam(@exams_made.zero_pad(3))
       @exams_made += 1
     }
+    :rebook_exam => if @state.exams.has(exam_id) and @now < Moment.epoch() + 9h {
+      @set_exam(exam_id)
+      return exam_id
+    }
+    :move_last_day => {
+      last_day = date_of(1 + @rng.below(2))
+      _ = @state.exams.update(exam_id, exam => exam.last_day = last_day)
+    }
+    :remove_exam => @state.exams.remove(exam_id)
+    :set_pupil => @set_pupil(pupil_ids[@rng.below(8)])
+    :remove_pupil => pupil_records.erase(edit @state, pupil_ids[@rng.below(8)])
+    :set_class => @set_class(@rng.below(4))
+    :remove_class => @state.classes.remove("{@rng.below(4)}")
+    :set_room => @set_room(@rng.below(4))
+    :remove_room => @state.rooms.remove("{@rng.below(4)}")
+    :set_day => @set_day(@rng.below(3))
+    :remove_day => {
+      date = date_of(@rng.below(3))
+      days.erase(edit @state, date, @now) catch _ {
+        expect @opened.has(date) or not @state.days.has(date)
+      }
+    }
+    :let_time_pass => @now += 1h * @rng.below(12)
+  }
+
+  none
+}
+
+fn Season.step(edit self) {
+  before = copy @state
+  changes = Change.all.flat_map(change => List.filled(change.weight, change))
+  change = changes[@rng.below(changes.size)]
+  afresh = @make(change)
+  for (date, day) in before.days.all().to_list() {
+    if day.opens_at <= @now and not @opened.has(date) { @opened[date] = day }
   }
 
   scheduling.update(edit @state, @now, afresh) catch e {
     // Time passing or a new exam is never a reason to refuse.
-    expect e.client_code() == "day_under_way" and choice is not 5 | 8..=11
+    expect e.client_code() == "day_under_way" and change is not :let_time_pass | :add_exam
+    expect @opened.any((_, day) => @now < day.closes_at)
     @state = before
     return
   }
@@ -99,10 +142,24 @@ fn Season.step(edit self) {
   saved_state.run_rules(before, @state, edit tx)
   expect tx.broken_rule is none
 
+  for date, day in @opened {
+    if @state.days.get(date) is some(saved) {
+      expect saved == day
+    } else {
+      expect day.closes_at <= @now
+    }
+  }
+
   // A new exam never moves a sitting that's booked.
-  if choice >= 8 {
+  if change is :add_exam {
     expect Set.of(all_sittings(@state)).has_all(Set.of(all_sittings(before)))
   }
+}
+
+// Returns the days that have been held and those to come, in order. Erasing a day's record doesn't
+// make its pupils forget it.
+fn Season.whole_calendar(self) -> List<Frozen<Day>> {
+  [0, 1, 2].map(date_of).filter_map(date => @state.days.get(date) else copy @opened.get(date))
 }
 
 fn all_sittings(state: State) -> List<(Date, Text, Booking)> {
@@ -120,9 +177,9 @@ fn all_sittings(state: State) -> List<(Date, Text, Booking)> {
 
 // Unsupervised pupils tell all that they know to a chat that never forgets, and read all that's in
 // it.
-fn expect_no_gossip_helps(state: State) {
+fn expect_no_gossip_helps(calendar: [Frozen<Day>]) {
   var chat = Set<Paper>(), knows = Map.of(pupil_ids, id => (id, Set<Paper>()))
-  for day in state.days.all().values() {
+  for day in calendar {
     for minute in 538..815 {
       for pupil in pupil_ids {
         if not day.bookings_of(pupil).any(each => each.span.start <= minute < each.span.end) {
@@ -234,9 +291,9 @@ fn play(seed: Int) {
   }
 
   for number in 0..3 { season.set_day(number) }
-  for _ in 0..25 {
+  for _ in 0..35 {
     season.step()
-    expect_no_gossip_helps(season.state)
+    expect_no_gossip_helps(season.whole_calendar())
     for day in season.state.days.all().values() { season.expect_orderly_rooms(day) }
     for (id, exam) in season.state.exams.all().to_list() { season.expect_true_report(id, exam) }
   }
