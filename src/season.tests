@@ -59,7 +59,7 @@ fn Season.set_exam(edit self, id: Str) {
   }
 
   minutes = [3, 30, 45, 60, 90][@rng.below(5)]
-  limit = if @rng.below(4) == 0 { some(20) } else { none }
+  limit = if @rng.below(2) == 0 { some([0, 5, 20, 20, 45][@rng.below(5)]) } else { none }
   @state.exams.put(id, Exam {
     title: id,
     minutes,
@@ -153,6 +153,32 @@ fn Season.step(edit self) {
   // A new exam never moves a sitting that's booked.
   if change is :add_exam {
     expect Set.of(all_sittings(@state)).has_all(Set.of(all_sittings(before)))
+    @expect_waits_within_limits(since: before)
+  }
+
+  @expect_waits_within_limits(since: State {})
+}
+
+// The waiting that a pupil's day has gained is no more than its new sittings' exams allow together.
+fn Season.expect_waits_within_limits(self, since: State) {
+  for (date, day) in @state.days.all().to_list() {
+    if day.closes_at <= @now { continue }
+    for pupil, bookings in day.bookings {
+      had = if since.days.get(date) is some(was) { copy was.bookings_of(pupil) } else { [] }
+      var allowed = 0, added = 0
+      for booking in bookings.filter(each => not had.has(each)) {
+        if booking.paper is some(paper) {
+          allowed += @state.exams.get(paper.exam)?.max_wait_minutes else 1_440
+          continue
+        }
+
+        for minute in booking.span.start..booking.span.end {
+          if not had.any(each => each.span.start <= minute < each.span.end) { added += 1 }
+        }
+      }
+
+      expect added <= allowed
+    }
   }
 }
 
