@@ -8,17 +8,17 @@ import ./access
 import ./school { Code }
 import ./spans { ClockTime }
 import ./state { database, State }
-import ./timetable { Booking }
+import ./timetable { Booking, Day }
 
 pub fn add_routes(edit router: http.Router<Text>) {
   router.read("GET /pupils/:id/timetable", for_pupil)
   router.read("GET /days/:date/timetable", for_day)
 }
 
-type Activity = sitting | supervised_wait
+pub type Activity = sitting | supervised_wait
 
 // A wait has no exam. A past sitting has no title if its exam has been removed.
-data Entry {
+pub data Entry {
   date: Date,
   start: ClockTime,
   end: ClockTime,
@@ -48,32 +48,37 @@ data PupilTimetable is Json { pupil: Text, name: Text, entries: List<Entry> }
 fn for_pupil(caller: SignedIn<Text>, request: Request, id: Code) -> PupilTimetable {
   database.read(request, state => {
     pupil = access.pupil_to_see(state, caller, id)
-    var entries = List<Entry>()
-    for date, day in state.days_of_pupil(id) {
-      for booking in day.bookings_of(id) { entries.push(entry(state, date, booking)) }
-    }
-
-    PupilTimetable { pupil: id, name: pupil.name, entries }
+    PupilTimetable { pupil: id, name: pupil.name, entries: pupil_entries(state, id) }
   })
+}
+
+pub fn pupil_entries(state: State, id: Str) -> List<Entry> {
+  var entries = List<Entry>()
+  for date, day in state.days_of_pupil(id) {
+    for booking in day.bookings_of(id) { entries.push(entry(state, date, booking)) }
+  }
+
+  entries
 }
 
 data DayTimetable is Json { entries: List<Entry> }
 
 fn for_day(_: Staff<Text>, request: Request, date: Date) -> DayTimetable {
   database.read(request, state => {
-    day = error.found(state.days.get(date))
-    var groups = Map<Booking, List<Text>>()
-    for pupil, bookings in day.bookings {
-      for booking in bookings { groups.get_or_insert(booking, []).push(pupil) }
-    }
-
-    entries = groups.map((booking, pupils) => Entry {
-      ..entry(state, date, booking),
-      pupils: pupils.sorted(),
-    })
-
-    DayTimetable {
-      entries: entries.sorted_by(each => (each.start.minute, each.room[..], each.end.minute)),
-    }
+    DayTimetable { entries: day_entries(state, date, error.found(state.days.get(date))) }
   })
+}
+
+pub fn day_entries(state: State, date: Date, day: Day) -> List<Entry> {
+  var groups = Map<Booking, List<Text>>()
+  for pupil, bookings in day.bookings {
+    for booking in bookings { groups.get_or_insert(booking, []).push(pupil) }
+  }
+
+  entries = groups.map((booking, pupils) => Entry {
+    ..entry(state, date, booking),
+    pupils: pupils.sorted(),
+  })
+
+  entries.sorted_by(each => (each.start.minute, each.room[..], each.end.minute))
 }

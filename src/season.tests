@@ -4,8 +4,9 @@ import random
 import time { Date }
 import server/saved_state
 import ./days
+import ./printouts { Entry }
 import ./pupils as pupil_records
-import ./reports
+import ./reports { Clash }
 import ./scheduling
 import ./school { Class, Exam, Pupil, Room, SittingRequest }
 import ./spans { ClockTime, Span }
@@ -272,21 +273,91 @@ fn Season.expect_true_report(self, id: Str, exam: Exam) {
   expect report.versions.sum(line => line.copies) == sittings.size == report.copies_needed
   expect report.versions_needed
     == Set.of(sittings.filter_map(((_, _, booking)) => booking.paper)).size
+  expect_same_items(sittings, report.sittings.map(line => {
+    span = Span { start: line.start.minute, end: line.end.minute }
+    (
+      line.date,
+      line.pupil,
+      Booking { span, room: line.room, paper: Paper { exam: id, version: line.version } },
+    )
+  }))
+
+  var clashes = List<Clash>()
   for (pupil, record) in @state.pupils.all().to_list() {
     own = sittings.filter(((_, sitter, _)) => sitter == pupil)
     listed = report.unplaced.count(line => line.pupil == pupil)
-    is_enrolled =
-      exam.requests.any(request => @state.classes.get(request.class)?.pupils.has(pupil) == true)
+    request =
+      exam.requests.first_where(each => @state.classes.get(each.class)?.pupils.has(pupil) == true)
+    is_enrolled = request is not none
     if is_enrolled { expect own.size + listed == 1 } else { expect listed == 0 }
 
     minutes = (exam.minutes * (100 + record.extra_time_percent) + 99) / 100
+    if request is some(wanted) { clashes.append(@clashes_with(id, wanted, pupil, minutes)) }
     for (date, day) in @state.days.all().to_list() {
       if day.opens_at <= @now { continue }
-      is_in_time = exam.requests.any(request => request.date <= date) and date <= exam.last_day
+      is_in_time = exam.requests.any(each => each.date <= date) and date <= exam.last_day
       if listed == 1 and is_in_time { expect not @has_empty_room(day, pupil, minutes) }
       if own is [(sat_on, _, booking)] and sat_on == date {
         expect is_enrolled and is_in_time and booking.span.end - booking.span.start == minutes
       }
+    }
+  }
+
+  expect_same_items(clashes, report.clashes)
+}
+
+fn expect_same_items<T: Equal>(expected: [T], found: [T]) {
+  expect found.size == expected.size
+  for item in expected {
+    expect found.count(each => each == item) == expected.count(each => each == item)
+  }
+}
+
+// Returns the pupil's sittings of other exams that have a minute in the requested time.
+fn Season.clashes_with(
+  self,
+  id: Str,
+  wanted: SittingRequest,
+  pupil: Str,
+  minutes: Int,
+) -> List<Clash> {
+  var clashes = List<Clash>()
+  for (date, sitter, Booking { span, paper, .. }) in all_sittings(@state) {
+    if date != wanted.date or sitter != pupil or paper?.exam == id { continue }
+    if max(span.start, wanted.start.minute) < min(span.end, wanted.start.minute + minutes) {
+      clashes.push(Clash { pupil, date, start: ClockTime(span.start), end: ClockTime(span.end) })
+    }
+  }
+
+  clashes
+}
+
+// Reads a timetable's line as a pupil or a supervisor would.
+fn Season.booking_in(self, entry: Entry) -> Booking {
+  span = Span { start: entry.start.minute, end: entry.end.minute }
+  match (entry.activity, entry.exam, entry.version) {
+    (:supervised_wait, none, none) => Booking { span, room: entry.room, paper: none }
+    (:sitting, some(exam), some(version)) => {
+      expect entry.title == @state.exams.get(exam)?.title
+      Booking { span, room: entry.room, paper: Paper { exam, version } }
+    }
+    else => panic("a line is neither a sitting nor a wait")
+  }
+}
+
+fn Season.expect_true_timetables(self) {
+  calendar = @state.days.all().to_list()
+  for pupil in pupil_ids {
+    booked = calendar.flat_map(((date, day)) => day.bookings_of(pupil).map(each => (date, each)))
+    printed = printouts.pupil_entries(@state, pupil)
+    expect printed.map(entry => (entry.date, @booking_in(entry))) == booked
+  }
+
+  for (date, day) in calendar {
+    printed = printouts.day_entries(@state, date, day)
+    for pupil in pupil_ids {
+      own = printed.filter(entry => entry.date == date and entry.pupils?.has(pupil) == true)
+      expect own.map(entry => @booking_in(entry)) == day.bookings_of(pupil)
     }
   }
 }
@@ -322,6 +393,7 @@ fn play(seed: Int) {
     expect_no_gossip_helps(season.whole_calendar())
     for day in season.state.days.all().values() { season.expect_orderly_rooms(day) }
     for (id, exam) in season.state.exams.all().to_list() { season.expect_true_report(id, exam) }
+    season.expect_true_timetables()
   }
 }
 
