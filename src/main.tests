@@ -164,6 +164,17 @@ test "a clash that runs into the next day takes a second version" with scenarios
   })
 }
 
+test "a clash is reported even if extra time would run past midnight" with scenarios {
+  with_server(() => {
+    (officer, tess) = set_up_school()
+    _ = put_day(officer, "2027-03-02", "18:00", "23:55")
+    _ = tess.post("/exams", exam_form("maths", "22:00"))
+    art = tess.post("/exams", exam_form("art", "22:50"))
+    expect art.json_at("clashes")
+      == `[{"pupil":"ann","date":"2027-03-02","start":"22:00","end":"23:12"}]`
+  })
+}
+
 test "a pupil is unplaced until a day is long enough for their extra time" with scenarios {
   with_server(() => {
     (officer, tess) = set_up_school()

@@ -80,9 +80,12 @@ fn sittings_of(state: State, exam_id: Str) -> List<SittingReport> {
 
 fn clashes_of(state: State, exam_id: Str, candidate: Candidate) -> List<Clash> {
   day = state.days.get(candidate.date) else return []
-  requested = candidate.span_from(candidate.start) else return []
+
+  // With extra time this may be past midnight, so the requested time isn't always a Span.
+  requested_end = candidate.start + candidate.minutes
   day.bookings_of(candidate.pupil).filter_map(booking => {
-    if (try booking.paper).exam == exam_id or not booking.span.overlaps(requested) { return none }
+    overlaps = booking.span.start < requested_end and candidate.start < booking.span.end
+    if (try booking.paper).exam == exam_id or not overlaps { return none }
     (start, end) = (ClockTime(booking.span.start), ClockTime(booking.span.end))
     Clash { pupil: candidate.pupil, date: candidate.date, start, end }
   })

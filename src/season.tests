@@ -29,7 +29,11 @@ fn date_of(day: Int) -> Date { time.date(Moment.epoch() + 24h * day) }
 fn Season.set_pupil(edit self, id: Str) {
   @state.pupils.put(id, Pupil {
     name: id,
-    extra_time_percent: [0, 0, 0, 10, 25, 100][@rng.below(6)],
+    extra_time_percent: if @rng.below(12) == 0 {
+      1_000
+    } else {
+      [0, 0, 0, 10, 25, 100][@rng.below(6)]
+    },
   })
 }
 
