@@ -1,11 +1,14 @@
 // Checks that a day's bookings can really be carried out. Like leaks.stet, these judge the
 // planner's work before it's saved, so keep them apart from its code.
+import ./promises
 import ./school { Seats }
 import ./state { State }
 import ./timetable { Booking, Day, Paper }
 
 // Nobody supervises outside these hours, and the leak check counts every booking as supervised.
 pub fn fits_hours(day: Day) -> Bool {
+  claim if result { promises.is_within_hours(day) }
+
   every _, bookings in day.bookings {
     bookings.all(booking => {
       day.hours.start <= booking.span.start and booking.span.end <= day.hours.end
@@ -14,6 +17,8 @@ pub fn fits_hours(day: Day) -> Bool {
 }
 
 pub fn has_no_double_booking(day: Day) -> Bool {
+  claim if result { promises.is_in_one_place_at_a_time(day) }
+
   every _, bookings in day.bookings {
     every at, later in bookings {
       every earlier in 0..at { bookings[earlier].span.end <= later.span.start }
@@ -22,6 +27,8 @@ pub fn has_no_double_booking(day: Day) -> Bool {
 }
 
 pub fn has_no_second_sitting(day: Day) -> Bool {
+  claim result == promises.sits_each_exam_once(day)
+
   day.bookings.all((_, bookings) => {
     exams = bookings.filter_map(booking => copy booking.paper?.exam)
     Set.of(exams).size == exams.size
@@ -29,6 +36,11 @@ pub fn has_no_second_sitting(day: Day) -> Bool {
 }
 
 pub fn gives_full_time(day: Day, state: State) -> Bool {
+  claim if result { promises.has_full_time(day, state) }
+  claim if promises.has_full_time(day, state) {
+    result or any pupil_id, _ in day.bookings { state.pupils.row(pupil_id) is none }
+  }
+
   day.bookings.all((pupil_id, bookings) => {
     percent = state.pupils.read(pupil_id, pupil => pupil.extra_time_percent) else return false
     bookings.all(booking => {
