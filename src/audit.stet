@@ -1,5 +1,7 @@
 // Checks that a day's bookings can really be carried out. Like leaks.stet, these judge the
 // planner's work before it's saved, so keep them apart from its code.
+part proofs/audit
+
 import ./promises
 import ./school { Seats }
 import ./state { State }
@@ -52,38 +54,88 @@ pub fn gives_full_time(day: Day, state: State) -> Bool {
 }
 
 // One pupil's time in a room, and all of that pupil's bookings.
-type Visit { booking: read Booking, whole_day: [Booking] }
+type Visit { pupil: Str, booking: read Booking, whole_day: [Booking] }
 
-// Tests a room's visits at each minute when someone enters or leaves it. Those who are leaving at
-// that minute are included.
-fn holds_at_every_door(day: Day, holds: fn(Str, Int, [Visit]) -> Bool) -> Bool {
-  var by_room = Map<Text, List<Visit>>()
-  for _, whole_day in day.bookings {
-    for booking in whole_day {
-      by_room.get_or_insert(booking.room, []).push(Visit { booking, whole_day })
+fn visits_by_room(day: Day) -> Map<Text, List<Visit>> {
+  claim every pupil, whole_day in day.bookings {
+    every booking in whole_day {
+      result.get(booking.room) is some(visits) and any visit in visits {
+        visit.pupil == pupil and visit.booking == booking and visit.whole_day == whole_day
+      }
     }
   }
 
-  by_room.all((room, visits) => {
-    var minutes = Set<Int>()
-    for visit in visits {
-      minutes.extend([visit.booking.span.start, visit.booking.span.end])
+  var by_room = Map<Text, List<Visit>>()
+  for pupil, whole_day in day.bookings {
+    for booking in whole_day {
+      by_room.get_or_insert(booking.room, []).push(Visit { pupil, booking, whole_day })
     }
+  }
 
-    minutes.all(minute => {
-      present = visits.filter(visit => visit.booking.span.start <= minute <= visit.booking.span.end)
-      holds(room, minute, present)
-    })
-  })
+  by_room
+}
+
+// Returns the minutes at which someone enters or leaves a room. The checks only look at these, and
+// their claims show that this covers the minutes in between.
+fn door_minutes(visits: [Visit]) -> Set<Int> {
+  claim every visit in visits {
+    result.has(visit.booking.span.start) and result.has(visit.booking.span.end)
+  }
+
+  var minutes = Set<Int>()
+  for visit in visits {
+    minutes.add(visit.booking.span.start)
+    minutes.add(visit.booking.span.end)
+  }
+
+  minutes
 }
 
 // A room has a seat for everyone in it, and holds either one sitting or pupils who are waiting.
 pub fn fits_rooms(day: Day, seats: Map<Text, Seats>) -> Bool {
-  holds_at_every_door(day, (room, minute, present) => {
-    seat_count = seats.get(room) else return false
-    seated = present.filter(visit => minute < visit.booking.span.end)
-    seated.size <= seat_count and seated.all(visit => is_same_use(visit.booking, seated[0].booking))
-  })
+  claim if result { promises.has_enough_seats(day, seats) }
+  claim if result { promises.has_one_use_per_room(day) }
+
+  by_room = visits_by_room(day)
+  prove every room: Text {
+    every minute: Int {
+      promises.head_count(day, room, minute) <= seated_count(by_room.get(room) else [], minute)
+    }
+  } by {
+    everyone_is_counted(day, room, by_room.get(room) else [], minute)
+  }
+
+  by_room.all((room, visits) => fits_room(visits, seats.get(room) else return false))
+}
+
+fn fits_room(visits: [Visit], seat_count: Seats) -> Bool {
+  claim if result {
+    every minute: Int { seated_count(visits, minute) <= seat_count }
+  }
+
+  claim if result {
+    every one in visits {
+      every other in visits {
+        if one.booking.span.overlaps(other.booking.span) { is_same_use(one.booking, other.booking) }
+      }
+    }
+  }
+
+  fits = door_minutes(visits).all(minute => fits_room_at(visits, seat_count, minute))
+  prove every minute: Int {
+    if fits { seated_count(visits, minute) <= seat_count }
+  } by {
+    fullest_as_someone_enters(visits, seat_count, minute)
+  }
+
+  fits
+}
+
+fn fits_room_at(visits: [Visit], seat_count: Seats, minute: Int) -> Bool {
+  claim if result { seated_count(visits, minute) <= seat_count }
+
+  seated = visits.filter(visit => visit.booking.span.start <= minute < visit.booking.span.end)
+  seated.size <= seat_count and seated.all(visit => is_same_use(visit.booking, seated[0].booking))
 }
 
 fn is_same_use(one: Booking, other: Booking) -> Bool {
@@ -93,15 +145,58 @@ fn is_same_use(one: Booking, other: Booking) -> Bool {
 // A pupil who has seen a paper never shares a room with one who has yet to sit it, or passes them
 // in its doorway.
 pub fn keeps_pupils_apart(day: Day) -> Bool {
-  holds_at_every_door(day, (_, minute, present) => {
-    var seen = Set<Paper>(), unseen = Set<Paper>()
-    for visit in present {
-      for sitting in visit.whole_day {
-        paper = sitting.paper else continue
-        if sitting.span.start < minute { seen.add(paper) } else { unseen.add(paper) }
+  claim if result and promises.is_in_one_place_at_a_time(day) { promises.are_kept_apart(day) }
+
+  prove every _, whole_day in day.bookings {
+    every booking in whole_day {
+      if promises.is_in_one_place_at_a_time(day) { is_uninterrupted(booking, whole_day) }
+    }
+  } by {
+    one_place_is_uninterrupted(booking, whole_day)
+  }
+
+  visits_by_room(day).all((_, visits) => keeps_visitors_apart(visits))
+}
+
+fn keeps_visitors_apart(visits: [Visit]) -> Bool {
+  claim if result {
+    every teller in visits {
+      every hearer in visits {
+        if is_uninterrupted(hearer.booking, hearer.whole_day) {
+          every minute: Int { are_apart_at(teller, hearer, minute) }
+        }
       }
     }
+  }
 
-    not seen.has_any(unseen)
-  })
+  door_minutes(visits).all(minute => are_equally_informed(visits, minute))
+}
+
+fn are_equally_informed(visits: [Visit], minute: Int) -> Bool {
+  claim if result {
+    every teller in visits {
+      every hearer in visits { are_apart_at(teller, hearer, minute) }
+    }
+  }
+
+  var seen = Set<Paper>(), unseen = Set<Paper>()
+  present = visits.filter(visit => visit.booking.span.start <= minute <= visit.booking.span.end)
+  for done, visit in present {
+    invariant every each in present[..done] {
+      are_sorted_into(each.whole_day, minute, seen, unseen)
+    }
+
+    for at, sitting in visit.whole_day {
+      invariant every each in present[..done] {
+        are_sorted_into(each.whole_day, minute, seen, unseen)
+      }
+
+      invariant are_sorted_into(visit.whole_day[..at], minute, seen, unseen)
+
+      paper = sitting.paper else continue
+      if sitting.span.start < minute { seen.add(paper) } else { unseen.add(paper) }
+    }
+  }
+
+  not seen.has_any(unseen)
 }
