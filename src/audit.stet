@@ -93,7 +93,10 @@ fn door_minutes(visits: [Visit]) -> Set<Int> {
 
 // A room has a seat for everyone in it, and holds either one sitting or pupils who are waiting.
 pub fn fits_rooms(day: Day, seats: Map<Text, Seats>) -> Bool {
-  claim if result { promises.has_enough_seats(day, seats) }
+  claim if result {
+    promises.has_enough_seats(day, room => seats.get(room) else 0)
+  }
+
   claim if result { promises.has_one_use_per_room(day) }
 
   by_room = visits_by_room(day)

@@ -1,11 +1,32 @@
-// The rules in NOTES.md, written for proofs. The checks in audit.stet are proved to enforce these,
-// so they mustn't share any code with them.
-import ./school { Seats }
+// The rules in NOTES.md, written for proofs. The checks in leaks.stet and audit.stet are proved to
+// enforce these, so they mustn't share any code with them.
+import time { Date }
 import ./state { State }
-import ./timetable { Booking, Day }
+import ./timetable { Booking, Day, Paper }
 
 pub spec fn covers(booking: Booking, minute: Int) -> Bool {
   booking.span.start <= minute < booking.span.end
+}
+
+pub spec fn is_supervised(bookings: [Booking], minute: Int) -> Bool {
+  any booking in bookings { booking.span.start <= minute < booking.span.end }
+}
+
+// A leak takes two unsupervised minutes: one in which a pupil who has seen the paper tells anyone,
+// and that minute or a later one, in which a pupil who has yet to sit it hears. The two needn't
+// meet, since a friend or a message can carry the news.
+pub spec fn cannot_tell(teller: [Booking], hearer: [Booking]) -> Bool {
+  every seen in teller {
+    every later in hearer {
+      if seen.paper is not none and seen.paper == later.paper {
+        every told in seen.span.start..later.span.start {
+          every heard in told..later.span.start {
+            is_supervised(teller, told) or is_supervised(hearer, heard)
+          }
+        }
+      }
+    }
+  }
 }
 
 pub spec fn is_within_hours(day: Day) -> Bool {
@@ -58,9 +79,9 @@ pub spec fn head_count(day: Day, room: Str, minute: Int) -> Int {
   day.bookings.entry_list().count(pupil => is_in_room(pupil.value, room, minute))
 }
 
-pub spec fn has_enough_seats(day: Day, seats: Map<Text, Seats>) -> Bool {
+pub spec fn has_enough_seats(day: Day, seats_in: fn(Str) -> Int) -> Bool {
   every room: Text {
-    every minute: Int { head_count(day, room, minute) <= (seats.get(room) else 0) }
+    every minute: Int { head_count(day, room, minute) <= seats_in(room) }
   }
 }
 
@@ -110,4 +131,94 @@ pub spec fn are_kept_apart(day: Day) -> Bool {
       }
     }
   }
+}
+
+pub spec fn uses_paper(day: Day, paper: Paper) -> Bool {
+  any _, bookings in day.bookings {
+    any booking in bookings { booking.paper == paper }
+  }
+}
+
+pub spec fn has_sitting(day: Day, pupil: Str, exam: Str) -> Bool {
+  day.bookings.get(pupil) is some(bookings)
+    and any booking in bookings { booking.paper is some(paper) and paper.exam == exam }
+}
+
+pub spec fn on_every_day(state: State, holds: fn(Day) -> Bool) -> Bool {
+  every date: Date {
+    if state.days.row(date) is some(day) { holds(day) }
+  }
+}
+
+pub spec fn on_one_day_at_most(state: State, holds: fn(Day) -> Bool) -> Bool {
+  every date: Date {
+    every other_date: Date {
+      if state.days.row(date) is some(day) and state.days.row(other_date) is some(other) {
+        if holds(day) and holds(other) { date == other_date }
+      }
+    }
+  }
+}
+
+pub spec fn nobody_can_tell(day: Day) -> Bool {
+  every _, teller in day.bookings {
+    every _, hearer in day.bookings { cannot_tell(teller, hearer) }
+  }
+}
+
+// Nobody is supervised overnight, so two sittings of a paper on different days would be a leak.
+pub spec fn uses_papers_on_one_day(state: State) -> Bool {
+  every paper: Paper { on_one_day_at_most(state, day => uses_paper(day, paper)) }
+}
+
+pub spec fn has_no_leak(state: State) -> Bool {
+  on_every_day(state, nobody_can_tell) and uses_papers_on_one_day(state)
+}
+
+pub spec fn nobody_sits_twice(state: State) -> Bool {
+  on_every_day(state, day => sits_each_exam_once(day)) and every pupil: Text {
+    every exam: Text {
+      on_one_day_at_most(state, day => has_sitting(day, pupil, exam))
+    }
+  }
+}
+
+pub spec fn can_be_supervised(state: State) -> Bool {
+  on_every_day(state, is_within_hours)
+    and on_every_day(state, is_in_one_place_at_a_time)
+    and on_every_day(state, are_kept_apart)
+}
+
+// This and the next leave out days that are over, since the records may have changed since.
+pub spec fn gives_all_extra_time(state: State, now: Moment) -> Bool {
+  on_every_day(state, day => is_over(day, now) or has_full_time(day, state))
+}
+
+pub spec fn seats_everyone(state: State, now: Moment) -> Bool {
+  on_every_day(
+    state,
+    day => is_over(day, now)
+      or (has_enough_seats(day, room => state.rooms.row(room)?.seats else 0)
+        and has_one_use_per_room(day)),
+  )
+}
+
+pub spec fn is_over(day: Day, now: Moment) -> Bool { day.opens_at <= now and day.closes_at <= now }
+
+pub spec fn are_all_kept(state: State, now: Moment) -> Bool {
+  opaque
+  has_no_leak(state)
+    and nobody_sits_twice(state)
+    and can_be_supervised(state)
+    and gives_all_extra_time(state, now)
+    and seats_everyone(state, now)
+}
+
+// With the claim on `State.rules`, these two cover every season that the service can save.
+pub proof fn a_new_school_keeps_them(now: Moment) { claim are_all_kept(State {}, now) }
+
+pub proof fn time_keeps_them(state: State, now: Moment, later: Moment) {
+  require now <= later, are_all_kept(state, now)
+
+  claim are_all_kept(state, later)
 }

@@ -3,8 +3,8 @@ import time { Date }
 import server/saved_state { Tx }
 import server/store
 import ./access
-import ./audit
-import ./leaks
+import ./changes
+import ./promises
 import ./school { Class, Exam, Pupil, Room, Seats }
 import ./timetable { Day, Paper }
 
@@ -27,16 +27,37 @@ pub data DayIndexes {
 // two.
 pub DayIndexes is store.Indexes<Date, Frozen<Day>> {
   fn add_keys(edit self, _date: Date, day: Frozen<Day>) {
-    var papers = Set<Paper>()
-    for pupil, bookings in day.bookings {
-      for booking in bookings {
-        paper = booking.paper else continue
-        @sitting.add_unique((pupil, paper.exam))
-        papers.add(paper)
-      }
+    claim every key: (Text, Text) {
+      @sitting.has(key) == ((old @sitting).has(key) or promises.has_sitting(day, key.0, key.1))
     }
 
-    for paper in papers { @paper.add_unique((paper.exam, paper.version)) }
+    claim every key: (Text, Int) {
+      @paper.has(key)
+        == ((old @paper).has(key)
+          or promises.uses_paper(day, Paper { exam: key.0, version: key.1 }))
+    }
+
+    sitters = day.sitters()
+    for done, sitter in sitters {
+      invariant every key: (Text, Text) {
+        @sitting.has(key)
+          == ((old @sitting).has(key)
+            or any each in sitters[..done] { each.pupil == key.0 and each.paper.exam == key.1 })
+      }
+
+      @sitting.add_unique((sitter.pupil, sitter.paper.exam))
+    }
+
+    papers = Set.of(sitters.map(sitter => copy sitter.paper)).keys()
+    prove every paper: Paper { papers.has(paper) == promises.uses_paper(day, paper) }
+    for done, paper in papers {
+      invariant every key: (Text, Int) {
+        @paper.has(key)
+          == ((old @paper).has(key) or papers[..done].has(Paper { exam: key.0, version: key.1 }))
+      }
+
+      @paper.add_unique((paper.exam, paper.version))
+    }
   }
 }
 
@@ -49,6 +70,8 @@ pub fn State.classes_where(self, matches: fn(Class) -> Bool) -> List<Text> {
 
 // Returns the number of seats in each room.
 pub fn State.seats(self) -> Map<Text, Seats> {
+  claim every id: Text { result.get(id) == @rooms.row(id)?.seats }
+
   Map.of(@rooms.all().to_list(), ((id, room)) => (id, room.seats))
 }
 
@@ -68,6 +91,13 @@ pub State is saved_state.Stored {
   keeps_members = true
 
   fn rules(before: State, after: State, edit tx: Tx) {
+    // A change is only saved if it breaks no rule, so every saved season keeps the promises.
+    claim if tx.broken_rule is none
+        and changes.is_one_change(before, after)
+        and promises.are_all_kept(before, tx.now) {
+      promises.are_all_kept(after, tx.now)
+    }
+
     // A new table won't compile until it's listed here.
     State { rooms, pupils, classes, days, exams } = after
 
@@ -83,45 +113,7 @@ pub State is saved_state.Stored {
     is_past_kept = days.all_changes(before.days, (_, was, now) => may_change(was, now, tx.now))
     tx.guard_rule("a day doesn't change once it has opened", is_past_kept)
 
-    tx.guard_rule("no paper can leak", all_saved_days(before, after, leaks.is_leak_free))
-    tx.guard_rule(
-      "every booking is within its day's hours",
-      all_saved_days(before, after, audit.fits_hours),
-    )
-    tx.guard_rule(
-      "pupils who have seen a paper don't meet those who have yet to",
-      all_saved_days(before, after, audit.keeps_pupils_apart),
-    )
-    tx.guard_rule(
-      "nobody is in two places at once",
-      all_saved_days(before, after, audit.has_no_double_booking),
-    )
-
-    are_rooms_kept = rooms.all_old_rows(before.rooms, _ => false)
-    is_everyone_seated = all_affected_days(
-      before,
-      after,
-      tx.now,
-      are_rooms_kept,
-      day => audit.fits_rooms(day, after.seats()),
-    )
-    tx.guard_rule("every booking has a seat", is_everyone_seated)
-
-    tx.guard_rule(
-      "nobody sits an exam twice",
-      all_saved_days(before, after, audit.has_no_second_sitting),
-    )
-
-    are_lengths_kept = pupils.all_old_rows(before.pupils, _ => false)
-      and exams.all_old_rows(before.exams, _ => false)
-    has_full_time = all_affected_days(
-      before,
-      after,
-      tx.now,
-      are_lengths_kept,
-      day => audit.gives_full_time(day, after),
-    )
-    tx.guard_rule("extra time is never shortened", has_full_time)
+    changes.guard_timetable(before, after, edit tx)
 
     tx.guard_rule("room quota", rooms.size() <= 200, message: "The limit is 200 rooms.")
     tx.guard_rule("pupil quota", pupils.size() <= 5_000, message: "The limit is 5,000 pupils.")
@@ -137,22 +129,4 @@ fn may_change(before: Frozen<Day>?, after: Frozen<Day>?, now: Moment) -> Bool {
     (none | some(:upcoming), none | some(:upcoming)) | (some(:over), none) => true
     else => false
   }
-}
-
-// Tests each day that a change has added or edited.
-fn all_saved_days(before: State, after: State, holds: fn(Day) -> Bool) -> Bool {
-  after.days.all_changes(before.days, (_, _, saved) => holds(saved else return true))
-}
-
-// The same, for a rule that also reads another table. Unless that table's rows were all kept as
-// they were, this tests every day that isn't over.
-fn all_affected_days(
-  before: State,
-  after: State,
-  now: Moment,
-  are_rows_kept: Bool,
-  holds: fn(Day) -> Bool,
-) -> Bool {
-  if are_rows_kept { return all_saved_days(before, after, holds) }
-  after.days.all().values().all(day => day.phase(now) is :over or holds(day))
 }

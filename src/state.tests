@@ -147,3 +147,14 @@ test "nobody sits an exam twice, and no version is used on two days" {
   expect days.has_conflict(date_after(1), Frozen.of(day_of([[], [first]])))
   expect not days.has_conflict(date_after(1), Frozen.of(day_of([[], [second]])))
 }
+
+test "a day that repeats another day's version or sitting isn't saved" {
+  (first, second) = (sits("09:00-10:00", "hall", "maths"), sits("09:00-10:00", "hall", "maths", 2))
+  expect rule_broken_next_day([[], [second]]) == ""
+  expect rule_broken_next_day([[], [first]]).contains("two days")
+  expect rule_broken_next_day([[second]]).contains("twice")
+}
+
+fn rule_broken_next_day(pupils: [List<Booking>]) -> Text {
+  broken_rule(booked_school(), 1, state => state.days.put(date_after(1), Frozen.of(day_of(pupils))))
+}

@@ -41,6 +41,33 @@ pub fn Day.bookings_of(self, pupil: Str) -> [Booking] {
   if @bookings.get(pupil) is some(bookings) { bookings } else { [] }
 }
 
+pub data Sitter { pupil: Str, paper: read Paper }
+
+// Returns who sits which paper.
+pub fn Day.sitters(self) -> List<Sitter> {
+  claim every sitter in result {
+    @bookings.get(sitter.pupil) is some(bookings)
+      and any booking in bookings { booking.paper == sitter.paper }
+  }
+
+  claim every pupil, bookings in @bookings {
+    every booking in bookings {
+      if booking.paper is some(paper) {
+        any sitter in result { sitter.pupil == pupil and sitter.paper == paper }
+      }
+    }
+  }
+
+  var sitters = List<Sitter>()
+  for pupil, bookings in @bookings {
+    for booking in bookings {
+      if booking.paper is some(paper) { sitters.push(Sitter { pupil, paper }) }
+    }
+  }
+
+  sitters
+}
+
 // Returns whether the pupil has time for a sitting. They can sit an exam while they'd be waiting.
 pub fn Day.is_free(self, pupil: Str, span: Span) -> Bool {
   @hours.contains(span)
