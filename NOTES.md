@@ -20,6 +20,7 @@
 6. The copies of each version add up to one for every pupil who sits it.
 7. Once an exam day has opened, its timetable doesn't change.
 8. Every sitting and wait lies within its day's hours, outside which nobody supervises.
+9. A past day is kept for as long as its exams are, since it records which versions are out.
 
 ## Other rules
 - Exams are booked in the order that they're requested, and a new one never moves a booked sitting.
@@ -39,7 +40,7 @@
   `exam_has_begun` once a day with one of its sittings has opened.
 - While a day is open, a change that would affect its bookings is refused with `day_under_way`.
 - A day's hours can't include a change of the clocks.
-- A past day keeps the ids of removed pupils and exams. It can be erased once its exams are removed.
+- A past day keeps the ids of removed pupils and exams.
 - Removing a pupil or a teacher takes them out of their classes, and removing a class withdraws its
   pupils from its exams.
 - The quotas are 200 rooms of up to 2,000 seats, 5,000 pupils with up to 1,000% extra time, 2,000

@@ -113,6 +113,16 @@ pub State is saved_state.Stored {
     is_past_kept = days.all_changes(before.days, (_, was, now) => may_change(was, now, tx.now))
     tx.guard_rule("a day doesn't change once it has opened", is_past_kept)
 
+    // Otherwise its versions could be used again, and its pupils could sit those exams again.
+    is_record_kept = days.all_changes(before.days, (_, was, now) => {
+      erased = was else return true
+      now is not none
+        or erased.phase(tx.now) is :upcoming
+        or not erased.sitters().any(sitter => exams.has(sitter.paper.exam))
+    })
+
+    tx.guard_rule("a past day is kept for as long as its exams are", is_record_kept)
+
     changes.guard_timetable(before, after, edit tx)
 
     tx.guard_rule("room quota", rooms.size() <= 200, message: "The limit is 200 rooms.")

@@ -92,6 +92,18 @@ fn booked_school() -> State {
   state
 }
 
+test "a past day is only erased once its exams are gone" {
+  var before = booked_school()
+  expect broken_rule(before, 1, state => state.days.remove(date_after(0))) == ""
+
+  bookings = day_of([[sits("09:00-10:00", "hall", "maths")]]).bookings
+  before.days.put(date_after(0), Frozen.of(Day { ..day_opening_in(-7h), bookings }))
+  expect broken_rule(before, 1, state => state.days.remove(date_after(0))).contains("past day")
+
+  before.exams.remove("maths")
+  expect broken_rule(before, 1, state => state.days.remove(date_after(0))) == ""
+}
+
 fn rule_broken_by(pupils: [List<Booking>]) -> Text {
   broken_rule(small_school(), 1, state => state.days.put(date_after(0), Frozen.of(day_of(pupils))))
 }
