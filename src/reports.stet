@@ -1,4 +1,6 @@
 // What a teacher is told about an exam. It's worked out from the saved bookings each time.
+part proofs/reports
+
 import json { Json }
 import time { Date }
 import ./planner { Candidate }
@@ -40,7 +42,25 @@ pub data Clash { pupil: Text, date: Date, start: ClockTime, end: ClockTime }
 pub data Unplaced { pupil: Text, reason: UnplacedReason }
 pub type UnplacedReason = no_day_left | no_free_time | no_room
 
+spec fn lists_version(lines: [VersionReport], version: Int) -> Bool {
+  any line in lines { line.version == version }
+}
+
+// Each version that's sat has one line, with a copy for each of its sittings. No other has a line.
+spec fn has_line_per_version(lines: [VersionReport], sittings: [SittingReport]) -> Bool {
+  lines.all_distinct(line => line.version)
+    and every sitting in sittings { lists_version(lines, sitting.version) }
+    and every line in lines {
+      line.copies > 0 and line.copies == sittings.count(sitting => sitting.version == line.version)
+    }
+}
+
 pub fn exam_report(state: State, id: Str, exam: Exam, now: Moment) -> ExamReport {
+  // A teacher writes just the versions that are sat, and prints one copy for each sitting.
+  claim has_line_per_version(result.versions, result.sittings)
+  claim result.versions_needed == result.versions.size
+  claim result.copies_needed == result.versions.sum(line => line.copies) == result.sittings.size
+
   enrolled = scheduling.enrolled(state, exam)
   sittings = sittings_of(state, id)
   versions = count_copies(sittings)
@@ -92,19 +112,18 @@ fn clashes_of(state: State, exam_id: Str, candidate: Candidate) -> List<Clash> {
 }
 
 fn count_copies(sittings: [SittingReport]) -> List<VersionReport> {
-  claim every sitting in sittings {
-    any line in result { line.version == sitting.version }
-  }
-
-  claim every line in result {
-    line.copies > 0 and line.copies == sittings.count(sitting => sitting.version == line.version)
-  }
+  claim has_line_per_version(result, sittings)
+  claim result.sum(line => line.copies) == sittings.size
 
   versions = Set.of(sittings.map(sitting => sitting.version)).keys().sorted()
-  versions.map(version => VersionReport {
+  lines = versions.map(version => VersionReport {
     version,
     copies: sittings.count(sitting => sitting.version == version),
   })
+
+  proof copies_add_up(lines, sittings)
+  prove every sitting in sittings { lists_version(lines, sitting.version) }
+  lines
 }
 
 fn without_sitting(enrolled: [Candidate], sittings: [SittingReport]) -> List<Candidate> {
