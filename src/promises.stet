@@ -1,6 +1,7 @@
 // The rules in NOTES.md, written for proofs. The checks in leaks.stet and audit.stet are proved to
 // enforce these, so they mustn't share any code with them.
 import time { Date }
+import ./school { Exam }
 import ./state { State }
 import ./timetable { Booking, Day, Paper }
 
@@ -142,6 +143,14 @@ pub spec fn uses_paper(day: Day, paper: Paper) -> Bool {
 pub spec fn has_sitting(day: Day, pupil: Str, exam: Str) -> Bool {
   day.bookings.get(pupil) is some(bookings)
     and any booking in bookings { booking.paper is some(paper) and paper.exam == exam }
+}
+
+pub spec fn is_enrolled(state: State, exam: Exam, pupil: Str) -> Bool {
+  any request in exam.requests { is_in_class(state, request.class, pupil) }
+}
+
+pub spec fn is_in_class(state: State, class_id: Str, pupil: Str) -> Bool {
+  state.classes.row(class_id) is some(class) and class.pupils.has(pupil)
 }
 
 pub spec fn on_every_day(state: State, holds: fn(Day) -> Bool) -> Bool {

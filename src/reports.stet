@@ -4,6 +4,7 @@ part proofs/reports
 import json { Json }
 import time { Date }
 import ./planner { Candidate }
+import ./promises
 import ./scheduling
 import ./school { Exam, SittingRequest }
 import ./spans { ClockTime }
@@ -60,6 +61,14 @@ pub fn exam_report(state: State, id: Str, exam: Exam, now: Moment) -> ExamReport
   claim has_line_per_version(result.versions, result.sittings)
   claim result.versions_needed == result.versions.size
   claim result.copies_needed == result.versions.sum(line => line.copies) == result.sittings.size
+
+  // The unplaced are the enrolled pupils who have no sitting, once each.
+  claim every pupil: Text {
+    result.unplaced.count(line => line.pupil == pupil) == Int(
+      promises.is_enrolled(state, exam, pupil)
+        and not result.sittings.any(line => line.pupil == pupil)
+    )
+  }
 
   enrolled = scheduling.enrolled(state, exam)
   sittings = sittings_of(state, id)
@@ -130,6 +139,9 @@ fn without_sitting(enrolled: [Candidate], sittings: [SittingReport]) -> List<Can
   claim every candidate in enrolled {
     result.has(candidate) != sittings.any(sitting => sitting.pupil == candidate.pupil)
   }
+
+  claim every candidate in result { enrolled.has(candidate) }
+  claim if enrolled.all_distinct(each => each.pupil) { result.all_distinct(each => each.pupil) }
 
   seated = Set.of(sittings.map(sitting => sitting.pupil))
   enrolled.filter(candidate => not seated.has(candidate.pupil))

@@ -4,6 +4,7 @@ import error
 import time { Date }
 import ./draft { Draft }
 import ./planner { Candidate, Planner }
+import ./promises
 import ./school { Exam }
 import ./state { State }
 import ./timetable { Booking, Day }
@@ -14,6 +15,9 @@ const max_entries = 100_000
 // Returns everyone who is enrolled for an exam, by id. A pupil who is in several of its classes
 // goes with the one that's listed first.
 pub fn enrolled(state: State, exam: Exam) -> Map<Text, Candidate> {
+  claim every id: Text { result.has(id) == promises.is_enrolled(state, exam, id) }
+  claim every id, candidate in result { candidate.pupil == id }
+
   var candidates = Map<Text, Candidate>()
   for request in exam.requests {
     // A class that has been removed has no pupils.
