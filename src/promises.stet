@@ -140,6 +140,10 @@ pub spec fn uses_paper(day: Day, paper: Paper) -> Bool {
   }
 }
 
+pub spec fn holds_exam(day: Day, exam: Str) -> Bool {
+  any pupil, _ in day.bookings { has_sitting(day, pupil, exam) }
+}
+
 pub spec fn has_sitting(day: Day, pupil: Str, exam: Str) -> Bool {
   day.bookings.get(pupil) is some(bookings)
     and any booking in bookings { booking.paper is some(paper) and paper.exam == exam }

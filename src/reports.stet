@@ -9,7 +9,7 @@ import ./scheduling
 import ./school { Exam, SittingRequest }
 import ./spans { ClockTime }
 import ./state { State }
-import ./timetable { Booking }
+import ./timetable { Booking, Day }
 
 pub data ExamReport is Json {
   id: Text,
@@ -56,6 +56,40 @@ spec fn has_line_per_version(lines: [VersionReport], sittings: [SittingReport]) 
     }
 }
 
+spec fn describes(line: SittingReport, exam_id: Str, booking: Booking) -> Bool {
+  booking.paper is some(paper)
+    and paper.exam == exam_id
+    and paper.version == line.version
+    and booking.room == line.room
+    and booking.span.start == line.start.minute
+    and booking.span.end == line.end.minute
+}
+
+spec fn is_booked(line: SittingReport, exam_id: Str, day: Day) -> Bool {
+  day.bookings.get(line.pupil) is some(bookings)
+    and any booking in bookings { describes(line, exam_id, booking) }
+}
+
+spec fn lists_pupil(lines: [SittingReport], pupil: Str, date: Date) -> Bool {
+  any line in lines { line.pupil == pupil and line.date == date }
+}
+
+spec fn lists_everyone(lines: [SittingReport], exam_id: Str, date: Date, day: Day) -> Bool {
+  every pupil: Text {
+    if promises.has_sitting(day, pupil, exam_id) { lists_pupil(lines, pupil, date) }
+  }
+}
+
+// Each line is a saved sitting of the exam, and everyone who has such a sitting has a line.
+spec fn matches_bookings(lines: [SittingReport], exam_id: Str, state: State) -> Bool {
+  every line in lines {
+    state.days.row(line.date) is some(day) and is_booked(line, exam_id, day)
+  }
+    and every date: Date {
+      if state.days.row(date) is some(day) { lists_everyone(lines, exam_id, date, day) }
+    }
+}
+
 pub fn exam_report(state: State, id: Str, exam: Exam, now: Moment) -> ExamReport {
   // A teacher writes just the versions that are sat, and prints one copy for each sitting.
   claim has_line_per_version(result.versions, result.sittings)
@@ -68,6 +102,16 @@ pub fn exam_report(state: State, id: Str, exam: Exam, now: Moment) -> ExamReport
       promises.is_enrolled(state, exam, pupil)
         and not result.sittings.any(line => line.pupil == pupil)
     )
+  }
+
+  // Every enrolled pupil gets exactly one sitting, or is listed as unplaced.
+  claim matches_bookings(result.sittings, id, state)
+  claim every pupil: Text {
+    if promises.nobody_sits_twice(state) and promises.is_enrolled(state, exam, pupil) {
+      result.sittings.count(line => line.pupil == pupil)
+          + result.unplaced.count(line => line.pupil == pupil)
+        == 1
+    }
   }
 
   enrolled = scheduling.enrolled(state, exam)
@@ -85,26 +129,94 @@ pub fn exam_report(state: State, id: Str, exam: Exam, now: Moment) -> ExamReport
     versions,
     sittings,
     clashes: enrolled.values().flat_map(candidate => clashes_of(state, id, candidate)),
-    unplaced: without_sitting(enrolled.values(), sittings).map(candidate => {
-      Unplaced { pupil: candidate.pupil, reason: why_unplaced(state, exam, candidate, now) }
-    }),
+    unplaced: list_unplaced(state, exam, enrolled, sittings, now),
   }
 }
 
 fn sittings_of(state: State, exam_id: Str) -> List<SittingReport> {
+  claim matches_bookings(result, exam_id, state)
+  claim if promises.nobody_sits_twice(state) { result.all_distinct(line => line.pupil) }
+
   var sittings = List<SittingReport>()
-  for date, day in state.days_of_exam(exam_id) {
-    for pupil, bookings in day.bookings {
-      for Booking { span, room, paper } in bookings {
-        if paper is some(sat) and sat.exam == exam_id {
-          (start, end) = (ClockTime(span.start), ClockTime(span.end))
-          sittings.push(SittingReport { pupil, date, start, end, room, version: sat.version })
-        }
+  days = state.days_of_exam(exam_id)
+  for date, day in days {
+    invariant every line in sittings {
+      not _rest.has(line.date)
+        and days.get(line.date) is some(done)
+        and is_booked(line, exam_id, done)
+    }
+
+    invariant every other_date, other in days {
+      _rest.has(other_date) or lists_everyone(sittings, exam_id, other_date, other)
+    }
+
+    invariant if promises.nobody_sits_twice(state) { sittings.all_distinct(line => line.pupil) }
+
+    more = sittings_on(date, day, exam_id)
+    prove every line in more { promises.has_sitting(day, line.pupil, exam_id) }
+    prove every line in sittings {
+      state.days.row(line.date) is some(done)
+        and line.date != date
+        and promises.has_sitting(done, line.pupil, exam_id)
+    }
+
+    prove if promises.nobody_sits_twice(state) {
+      every line in sittings { not promises.has_sitting(day, line.pupil, exam_id) }
+    }
+
+    sittings.append(more)
+  }
+
+  prove matches_bookings(sittings, exam_id, state)
+  sittings.sorted_by(each => (each.date, each.start.minute, each.room[..], each.pupil[..]))
+}
+
+fn sittings_on(date: Date, day: Day, exam_id: Str) -> List<SittingReport> {
+  claim every line in result { line.date == date and is_booked(line, exam_id, day) }
+  claim lists_everyone(result, exam_id, date, day)
+  claim if promises.sits_each_exam_once(day) { result.all_distinct(line => line.pupil) }
+
+  var sittings = List<SittingReport>()
+  for pupil, bookings in day.bookings {
+    invariant every line in sittings { not _rest.has(line.pupil) }
+    invariant every other: Text {
+      if promises.has_sitting(day, other, exam_id) and not _rest.has(other) {
+        lists_pupil(sittings, other, date)
       }
+    }
+
+    invariant if promises.sits_each_exam_once(day) { sittings.all_distinct(line => line.pupil) }
+
+    sittings.append(sittings_among(bookings, pupil, date, exam_id))
+  }
+
+  sittings
+}
+
+fn sittings_among(
+  bookings: [Booking],
+  pupil: Str,
+  date: Date,
+  exam_id: Str,
+) -> List<SittingReport> {
+  claim every line in result {
+    line.pupil == pupil
+      and line.date == date
+      and any booking in bookings { describes(line, exam_id, booking) }
+  }
+
+  claim result.size
+    == bookings.count(booking => booking.paper is some(paper) and paper.exam == exam_id)
+
+  var sittings = List<SittingReport>()
+  for Booking { span, room, paper } in bookings {
+    if paper is some(sat) and sat.exam == exam_id {
+      (start, end) = (ClockTime(span.start), ClockTime(span.end))
+      sittings.push(SittingReport { pupil, date, start, end, room, version: sat.version })
     }
   }
 
-  sittings.sorted_by(each => (each.date, each.start.minute, each.room[..], each.pupil[..]))
+  sittings
 }
 
 fn clashes_of(state: State, exam_id: Str, candidate: Candidate) -> List<Clash> {
@@ -133,6 +245,24 @@ fn count_copies(sittings: [SittingReport]) -> List<VersionReport> {
   proof copies_add_up(lines, sittings)
   prove every sitting in sittings { lists_version(lines, sitting.version) }
   lines
+}
+
+fn list_unplaced(
+  state: State,
+  exam: Exam,
+  enrolled: Map<Text, Candidate>,
+  sittings: [SittingReport],
+  now: Moment,
+) -> List<Unplaced> {
+  proved require every id, candidate in enrolled { candidate.pupil == id }
+  claim every pupil: Text {
+    result.count(line => line.pupil == pupil)
+      == Int(enrolled.has(pupil) and not sittings.any(line => line.pupil == pupil))
+  }
+
+  without_sitting(enrolled.values(), sittings).map(candidate => {
+    Unplaced { pupil: candidate.pupil, reason: why_unplaced(state, exam, candidate, now) }
+  })
 }
 
 fn without_sitting(enrolled: [Candidate], sittings: [SittingReport]) -> List<Candidate> {

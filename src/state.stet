@@ -21,10 +21,11 @@ pub State is store.Tables
 pub data DayIndexes {
   sitting: store.Index<(Text, Text)>,  // by pupil and exam
   paper: store.Index<(Text, Int)>,     // by exam and version
+  exam: store.Index<Text>,
 }
 
-// The keys are unique, so a pupil can't sit an exam on two days, and a version can't be used on
-// two.
+// The first two keys are unique, so a pupil can't sit an exam on two days, and a version can't be
+// used on two.
 pub DayIndexes is store.Indexes<Date, Frozen<Day>> {
   fn add_keys(edit self, _date: Date, day: Frozen<Day>) {
     claim every key: (Text, Text) {
@@ -35,6 +36,10 @@ pub DayIndexes is store.Indexes<Date, Frozen<Day>> {
       @paper.has(key)
         == ((old @paper).has(key)
           or promises.uses_paper(day, Paper { exam: key.0, version: key.1 }))
+    }
+
+    claim every id: Text {
+      @exam.has(id) == ((old @exam).has(id) or promises.holds_exam(day, id))
     }
 
     sitters = day.sitters()
@@ -58,6 +63,16 @@ pub DayIndexes is store.Indexes<Date, Frozen<Day>> {
 
       @paper.add_unique((paper.exam, paper.version))
     }
+
+    exams = Set.of(papers.map(paper => paper.exam)).keys()
+    prove every id: Text { exams.has(id) == promises.holds_exam(day, id) }
+    for done, exam in exams {
+      invariant every id: Text {
+        @exam.has(id) == ((old @exam).has(id) or exams[..done].has(id))
+      }
+
+      @exam.add(exam)
+    }
   }
 }
 
@@ -77,7 +92,12 @@ pub fn State.seats(self) -> Map<Text, Seats> {
 
 // Returns the days on which anyone sits this exam.
 pub fn State.days_of_exam(self, exam_id: Str) -> Map<Date, Frozen<Day>> {
-  @days.all_by(it => it.paper).under(exam_id).to_map()
+  claim every date, day in result { identical(@days.row(date), some(day)) }
+  claim every date: Date {
+    if @days.row(date) is some(day) { result.has(date) == promises.holds_exam(day, exam_id) }
+  }
+
+  @days.all_with_key(it => it.exam, exam_id).to_map()
 }
 
 // Returns the days on which this pupil sits anything, in order.
