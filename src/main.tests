@@ -5,6 +5,7 @@ import tasks
 import server/access_test { Customer }
 import server/request_search
 import server/scenarios { Reply, TestClient, anonymous, as_user, kill, start, wait }
+import server/two_worlds
 
 fn with_server(scene: fn()) {
   scenarios.run(
@@ -391,6 +392,61 @@ fn set_up_customer(name: Str) -> Customer {
 test "each route keeps teachers to their own classes" with scenarios {
   set_time_limit(5m)
   access_test.run(with_server, set_up_customer)
+}
+
+// Returns the officer, Tess and Mo. Mo teaches only Di, who has an exam at nine on Tuesday.
+fn set_up_outsider() -> (TestClient, TestClient, TestClient) {
+  (officer, tess) = set_up_school()
+  _ = put_pupil(officer, "di")
+  _ = put_class(officer, "music", [add_teacher(officer, "mo")], ["di"])
+  mo = log_in("mo")
+  expect mo.post("/exams", exam_form("music")).status() == 201
+  (officer, tess, mo)
+}
+
+// Bo sits an exam, and is Bo Green with no extra time in one world, and this in the other.
+fn change_bo_secretly(edit worlds: two_worlds.Worlds, form: Str) {
+  (officer, tess, mo) = set_up_outsider()
+  _ = tess.post("/exams", exam_form("maths", date: "2027-03-03"))
+  _ = worlds.secretly_either(
+    owner: officer,
+    outsiders: [mo, anonymous()],
+    () => officer.put("/pupils/bo", `{"name":"Bo Green","extra_time_percent":0}`),
+    () => officer.put("/pupils/bo", form),
+  )
+  worlds.also_get(["/pupils/bo/timetable", "/days/2027-03-03/timetable"])
+}
+
+test "a teacher can't learn the name of a pupil they don't teach" with scenarios {
+  set_time_limit(5m)
+  two_worlds.run(
+    with_server,
+    worlds => change_bo_secretly(edit worlds, `{"name":"Bo White","extra_time_percent":0}`),
+  )
+}
+
+// Rooms are shared, so the room that a teacher's exam is given shows when another is still in use.
+test "a teacher can't learn of another pupil's extra time, except by competing for a room"
+    with scenarios {
+  set_time_limit(5m)
+  two_worlds.run(
+    with_server,
+    worlds => change_bo_secretly(edit worlds, `{"name":"Bo Green","extra_time_percent":50}`),
+    except: ["POST /exams", "PUT /exams/:id"],
+  )
+}
+
+test "a teacher can't learn the title of an exam that none of their pupils sits" with scenarios {
+  set_time_limit(5m)
+  two_worlds.run(with_server, worlds => {
+    (_, tess, mo) = set_up_outsider()
+    _ = worlds.secretly_either(
+      owner: tess,
+      outsiders: [mo, anonymous()],
+      () => tess.post("/exams", exam_form("maths").replace("maths test", "Fractions")),
+      () => tess.post("/exams", exam_form("maths").replace("maths test", "Triangles")),
+    )
+  })
 }
 
 // This fails if a generated request breaks a rule in state.stet, causes a panic or gets a 500.
