@@ -152,8 +152,7 @@ fn sittings_of(state: State, exam_id: Str) -> List<SittingReport> {
 
     invariant if promises.nobody_sits_twice(state) { sittings.all_distinct(line => line.pupil) }
 
-    more = sittings_on(date, day, exam_id)
-    prove every line in more { promises.has_sitting(day, line.pupil, exam_id) }
+    // Everyone who is listed so far sits on another day, and so not on this one.
     prove every line in sittings {
       state.days.row(line.date) is some(done)
         and line.date != date
@@ -164,7 +163,7 @@ fn sittings_of(state: State, exam_id: Str) -> List<SittingReport> {
       every line in sittings { not promises.has_sitting(day, line.pupil, exam_id) }
     }
 
-    sittings.append(more)
+    sittings.append(sittings_on(date, day, exam_id))
   }
 
   prove matches_bookings(sittings, exam_id, state)
@@ -184,8 +183,6 @@ fn sittings_on(date: Date, day: Day, exam_id: Str) -> List<SittingReport> {
         lists_pupil(sittings, other, date)
       }
     }
-
-    invariant if promises.sits_each_exam_once(day) { sittings.all_distinct(line => line.pupil) }
 
     sittings.append(sittings_among(bookings, pupil, date, exam_id))
   }

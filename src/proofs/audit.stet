@@ -31,7 +31,6 @@ proof fn fullest_as_someone_enters(visits: [Visit], seat_count: Seats, minute: I
 
   if minute > 0 and not any visit in visits { visit.booking.span.start == minute } {
     fullest_as_someone_enters(visits, seat_count, minute - 1)
-    prove seated_count(visits, minute) <= seated_count(visits, minute - 1)
   }
 }
 

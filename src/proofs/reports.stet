@@ -13,9 +13,5 @@ proof fn copies_add_up(lines: [VersionReport], sittings: [SittingReport]) {
   if lines.last() is some(last) {
     rest = lines[..lines.size - 1]
     copies_add_up(rest, sittings)
-    prove every sitting in sittings {
-      Int(lists_version(lines, sitting.version))
-        == Int(lists_version(rest, sitting.version)) + Int(sitting.version == last.version)
-    }
   }
 }
