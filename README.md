@@ -76,27 +76,51 @@ NOTES.md has the finer rules.
 
 ## What's proved, checked and tested
 
-**Proved**
+The planner isn't proved. Its work is checked on every change, which isn't saved if a check fails.
 
-- A day that passes the leak check has no leak: after a pupil starts a version, no unsupervised
-  minute of theirs comes at or before an unsupervised minute of a pupil who has yet to start it.
-- The length that's worked out for a pupil has all their extra time, and under a minute more.
-- Given an exam's enrolled pupils and its sittings, a pupil is listed as unplaced exactly when they
-  have no sitting, and each version's copies equal its sittings. Gathering those two lists is only
-  tested.
+**Checked on every change, by checks that are proved.** These rules hold of a new school, and any
+change that passes the checks keeps them true of the whole saved season. src/promises.stet has their
+exact wording.
 
-**Checked on every change,** which isn't saved if a check fails. The planner itself isn't proved.
+- No paper leaks. A version is used on one day only. After a pupil starts it, no unsupervised minute
+  of theirs comes at or before an unsupervised minute of a pupil who has yet to start it.
+- A pupil who has seen a paper is never in a room, or at its door, with one who has yet to sit it.
+- Every sitting and wait is within its day's hours.
+- Nobody sits an exam twice, or is in two places at once.
+- On days that aren't over, every sitting has the pupil's full extra time. No room holds more pupils
+  than it has seats, or mixes a sitting with another or with pupils who are waiting.
 
-- Each changed day passes the leak check, and no version is used on two days.
-- A pupil who has seen a paper shares no room or doorway with one who has yet to sit it.
-- No sitting that's still to come is short of the pupil's extra time, and nobody sits an exam twice.
-- Nobody is in two places at once, and everyone has a seat.
-- A day that has opened isn't rewritten.
+That proof trusts the store to run the checks, compare a change's rows and keep its indexes, and the
+clock not to go back. It doesn't cover erased days, or bookings saved before a check was added.
+
+**Proved of an exam's report,** from the saved records up to its encoding as JSON:
+
+- Each sitting that it lists is a saved one, and everyone who has a saved sitting is listed.
+- `unplaced` has just the enrolled pupils who have no sitting, once each. So in a season that keeps
+  the rules above, every enrolled pupil is listed exactly once, with a sitting or as unplaced.
+- `versions` has one line for each version that's sat, and `versions_needed` is how many there are.
+  A line has one copy for each sitting of its version, and they add up to `copies_needed`.
+
+It's also proved that the length worked out for a pupil has all their extra time, and under a minute
+more.
+
+**Checked on every change, by checks that are only tested**
+
+- A day that has opened isn't rewritten, and isn't erased until it's over and its exams are removed.
+- Only the officer changes the school's records, and they stay within their quotas.
 
 **Only tested**
 
-- Which sittings are chosen, and that nobody is unplaced while a room stands empty at a time that
-  suits them. Random seasons are played against a minute-by-minute model of gossip. The planner is
-  greedy, so in a crowded season it may use more versions, or place fewer pupils, than the best plan.
-- Who may see and change what, and that bookings survive crashes and simultaneous requests.
+- That the planner's work passes the checks, so that a valid request is accepted.
+- Which sittings are chosen, that only enrolled pupils are given one, that `max_wait_minutes` is
+  kept, and that nobody is unplaced while a room stands empty at a time that suits them. The planner
+  is greedy, so a crowded season may use more versions, or place fewer pupils, than the best plan.
+- The clashes, the reasons for being unplaced, and the personal and daily timetables.
+- Who may see and change what. No reply tells a teacher the name of a pupil they don't teach, or the
+  title of an exam that none of their pupils sits.
+- That bookings survive crashes and simultaneous requests.
 - The largest season: 5,000 pupils with 20 exams each.
+
+The tests include random seasons, which add, change and remove rooms, days, pupils, classes and exams.
+After each step, a minute-by-minute model of gossip and rooms judges the bookings, and the reports and
+timetables are compared with them.

@@ -3,7 +3,8 @@
 //
 // A route edits the school's records, and then scheduling.stet finds who needs a sitting.
 // planner.stet chooses their times and versions, and draft.stet their rooms and waiting. Before the
-// result is saved, leaks.stet and audit.stet check it.
+// result is saved, changes.stet has leaks.stet and audit.stet check it, which is proved to keep the
+// rules in promises.stet.
 
 import cores
 import settings
