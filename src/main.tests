@@ -298,6 +298,17 @@ test "a version that has been sat is never used again" with scenarios {
   })
 }
 
+// The days were entered on London's clock. At 06:00 there on Tuesday, it's 17:00 in Sydney.
+test "an exam that has been sat can't be moved, even if SCHOOL_ZONE was corrected" with scenarios {
+  with_server(() => {
+    (_, tess) = set_up_school()
+    path = "/exams/{tess.post("/exams", exam_form("art")).text_at("id")}"
+    start(["SCHOOL_ZONE=Australia/Sydney"])
+    wait(21h)
+    expect tess.put(path, exam_form("art", date: "2027-03-03")).contains("exam_has_begun")
+  })
+}
+
 data Printout is json.Json { entries: List<PrintedEntry> }
 data PrintedEntry { start: Text, end: Text, room: Text, activity: Text }
 
