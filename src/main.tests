@@ -309,6 +309,41 @@ test "an exam that has been sat can't be moved, even if SCHOOL_ZONE was correcte
   })
 }
 
+type HoursAhead = Int where -12 <= it <= 14
+
+// These zones' names have the opposite sign.
+fn restart_in_zone(hours: HoursAhead) {
+  start(["SCHOOL_ZONE=Etc/GMT{if hours > 0 { "-" } else { "+" }}{hours.abs()}"])
+}
+
+// Either setting may be the mistaken one, so the day has to be safe on both clocks.
+test "a day is fixed through its hours, in the zone it was entered in and in a later one" (
+  entered_in: HoursAhead,
+  restarted_in: HoursAhead,
+) with scenarios {
+  set_time_limit(5m)
+  with_server(() => {
+    restart_in_zone(entered_in)
+    (officer, tess) = set_up_school()
+    path = "/exams/{tess.post("/exams", exam_form("art")).text_at("id")}"
+    restart_in_zone(restarted_in)
+
+    // This counts the hours to and from the start of Tuesday, in UTC.
+    for hour in -15..30 {
+      clocks = [hour + entered_in, hour + restarted_in]
+      if clocks.all(local => local < 9) {
+        expect tess.put(path, exam_form("art", minutes: 80 + hour)).status() == 200
+      } else {
+        expect tess.put(path, exam_form("art", date: "2027-03-03")).contains("exam_has_begun")
+        extra_time = put_pupil(officer, "cy", 50)
+        expect extra_time.status() == if clocks.any(local => local < 16) { 409 } else { 200 }
+      }
+
+      wait(1h)
+    }
+  })
+}
+
 data Printout is json.Json { entries: List<PrintedEntry> }
 data PrintedEntry { start: Text, end: Text, room: Text, activity: Text }
 
