@@ -39,7 +39,10 @@
 - Changing more than an exam's title or last day books it afresh. That's refused with
   `exam_has_begun` once a day with one of its sittings has opened.
 - While a day is open, a change that would affect its bookings is refused with `day_under_way`.
-- A day's hours can't include a change of the clocks.
+- A day's hours can't include a change of the clocks. The server won't start in a zone where those of
+  a day that isn't over would.
+- After a start with another `SCHOOL_ZONE`, a day that wasn't over counts as open whenever it's open on
+  either clock. Saving it again before then puts it on the new clock alone.
 - A past day keeps the ids of removed pupils and exams.
 - Removing a pupil or a teacher takes them out of their classes, and removing a class withdraws its
   pupils from its exams.

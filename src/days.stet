@@ -56,6 +56,18 @@ fn remove(officer: Staff<Text>, request: Request, date: Date) -> Response {
   })
 }
 
+// The school's zone, or its rules, may have changed since a day was entered. Either clock could be
+// the mistaken one, so from now on the day is under way whenever either says so.
+pub fn allow_for_zone(edit state: State, school_zone: zone.Zone, now: Moment) {
+  for (date, day) in state.days.all().to_list() {
+    if day.phase(now) is :over { continue }
+    retimed = Day.of(date, day.hours, school_zone)
+      else fail error.conflict("In SCHOOL_ZONE, the clocks change during an exam day's hours.")
+    stretched = day.stretched_over(retimed)
+    if stretched != day.value { state.days.put(date, Frozen.of(stretched)) }
+  }
+}
+
 // Removes a day with its bookings, or fails if it has to be kept.
 pub fn erase(edit state: State, date: Date, now: Moment) {
   day = error.found(state.days.get(date))

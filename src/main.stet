@@ -15,6 +15,7 @@ import server/auth
 import server/config
 import server/http
 import server/members
+import server/rules
 import server/saved_state
 import ./access
 import ./accounts
@@ -58,6 +59,10 @@ fn main() {
   http_config.validate(host)
   with saved_state.Store = database.open(), settings.Given = settings.give(school_zone) {
     members.add_admin_from_env("OFFICER_NAME", "OFFICER_PASSWORD", database, access.officer_role)
+    database.change(
+      rules.no_caller(),
+      (state, tx) => days.allow_for_zone(edit state, school_zone, tx.now),
+    )
     cores.each(config.core_count(port), _ => {
       http.serve(
         host,

@@ -153,8 +153,12 @@ pub State is saved_state.Stored {
   }
 }
 
-// A day that's over may be erased, but not rewritten.
+// A day that's over may be erased, but not rewritten. Until then it may be kept fixed for longer.
 fn may_change(before: Frozen<Day>?, after: Frozen<Day>?, now: Moment) -> Bool {
+  if before is some(was) and after is some(day) and was.phase(now) is not :over {
+    if day.value == was.stretched_over(day) { return true }
+  }
+
   match (before.map(day => day.phase(now)), after.map(day => day.phase(now))) {
     (none | some(:upcoming), none | some(:upcoming)) | (some(:over), none) => true
     else => false

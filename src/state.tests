@@ -74,6 +74,21 @@ test "a day doesn't change once it has opened, and can be erased once it's over"
   expect (broken_rule(before, 1, state => state.days.remove(date_after(0))) == "") == may_erase
 }
 
+test "a day that isn't over may be fixed for longer, if nothing else about it changes" {
+  (wait, may_stretch) = each((1s, true), (0s, true), (-7h, false))
+  day = day_opening_in(wait)
+  var before = State {}
+  before.days.put(date_after(0), Frozen.of(day))
+  longer = Day { ..day, opens_at: day.opens_at - 1h, closes_at: day.closes_at + 1h }
+  (changed, is_allowed) = each(
+    (longer, may_stretch),
+    (Day { ..longer, closes_at: day.closes_at - 1s }, false),
+    (Day { ..longer, hours: span("09:00-17:00") }, false),
+  )
+  broken = broken_rule(before, 1, state => state.days.put(date_after(0), Frozen.of(changed)))
+  expect (broken == "") == is_allowed
+}
+
 fn small_school() -> State {
   var state = State {}
   for id in ["hall", "lab"] { state.rooms.put(id, Room { seats: 2 }) }

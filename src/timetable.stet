@@ -12,6 +12,7 @@ pub data Booking { span: Span, room: Text, paper: Paper? }
 
 pub data Day {
   hours: Span,  // when rooms and supervision are available
+  // The bookings are fixed from the first of these moments, and past from the second.
   opens_at: Moment,
   closes_at: Moment,
   bookings: Map<Text, List<Booking>> = Map(),  // by pupil, in order of time
@@ -29,6 +30,15 @@ pub fn Day.of(date: time.Date, hours: Span, school_zone: zone.Zone) -> Day? {
 fn moment_of(date: time.Date, minute: Minute, school_zone: zone.Zone) -> Moment? {
   local = zone.LocalTime { date, time: time.TimeOfDay.from_ms_since_midnight(minute * 60_000) }
   if school_zone.to_moment(local) is :unique(moment) { moment } else { none }
+}
+
+// Returns this day, with its bookings, under way for the whole time that either day is.
+pub fn Day.stretched_over(self, other: Day) -> Day {
+  Day {
+    ..self,
+    opens_at: min(@opens_at, other.opens_at),
+    closes_at: max(@closes_at, other.closes_at),
+  }
 }
 
 pub type Phase = upcoming | under_way | over
