@@ -199,6 +199,36 @@ test "a gap that only fits from an odd minute isn't blamed on the rooms" with sc
   })
 }
 
+// Ann and Bo sit an exam in the hall at nine. There's nowhere for both Cy and Di to wait, so they
+// get a second version there at eleven.
+fn set_up_two_versions() -> TestClient {
+  (officer, _) = set_up_school()
+  _ = officer.put("/rooms/hall", `{"seats":30}`)
+  _ = officer.put("/rooms/lab", `{"seats":1}`)
+  _ = put_pupil(officer, "di")
+  _ = put_class(officer, "art", [], ["cy", "di"])
+  expect officer.post("/exams", form_for_two("maths", "art")).int_at("versions_needed") == 2
+  officer
+}
+
+test "a pupil who is given extra time stays with their class, and doesn't wait" with scenarios {
+  with_server(() => {
+    officer = set_up_two_versions()
+    _ = put_pupil(officer, "di", 25)
+    expect lines_of(officer.get("/pupils/di/timetable")) == ["11:00-12:15 hall sitting"]
+  })
+}
+
+test "a pupil who enrolls late sits with their class, though no room is empty" with scenarios {
+  with_server(() => {
+    officer = set_up_two_versions()
+    _ = officer.delete("/rooms/lab")
+    _ = put_pupil(officer, "ed")
+    _ = put_class(officer, "art", [], ["cy", "di", "ed"])
+    expect lines_of(officer.get("/pupils/ed/timetable")) == ["11:00-12:00 hall sitting"]
+  })
+}
+
 test "a request needs the teacher's own class, and a time within an exam day" with scenarios {
   with_server(() => {
     (officer, tess) = set_up_school()

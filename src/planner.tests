@@ -124,6 +124,15 @@ test "a pupil joins another class's sitting before a version is written for them
   expect week.of("ann")[1..] == week.of("cy") and week.of("cy") == ["2 11:03-12:03 art 2"]
 }
 
+test "an alternative sitting is on the day's version that needs the least waiting" {
+  var week = Week(1, [9, 1])
+  week.book("music", [wants("ed", "09:00")])
+  week.book("art", [wants("ed", "14:03")])
+  early = ["ann", "bo", "ed"].map(pupil => wants(pupil, "09:00"))
+  week.book("maths", early + ["cy", "di", "flo", "gus"].map(pupil => wants(pupil, "14:00")))
+  expect week.of("ed") == ["0 09:00-10:00 music 1", "0 10:00-11:00 maths 2", "0 14:03-15:03 art 1"]
+}
+
 test "a new version goes on the day that suits the most pupils" {
   var week = Week(3, [9, 9])
   week.book("maths", [wants("ann", "09:00", 420), wants("bo", "09:00", 420)])
