@@ -1,3 +1,4 @@
+import random
 import ./samples { day_of, minute }
 import ./school { Seats, SittingRequest }
 import ./spans { ClockTime }
@@ -39,7 +40,14 @@ fn Week.book(
     max_wait_minutes: max_wait,
   }
 
-  var planner = Planner { exam_id, exam, versions: Map() }
+  var versions = Map<Int, Date>()
+  for date, draft in @drafts {
+    for sitter in draft.day.sitters() {
+      if sitter.paper.exam == exam_id { versions[sitter.paper.version] = date }
+    }
+  }
+
+  var planner = Planner { exam_id, exam, versions }
   planner.place(edit @drafts, candidates)
 }
 
@@ -151,4 +159,51 @@ test "a pupil whose extra time fits no day isn't given less" {
   var week = Week(2, [9, 9])
   week.book("art", [wants("ann", "09:00", each(421, 2_000))])
   expect week.of("ann").is_empty()
+}
+
+fn minutes_waited(bookings: [Booking]) -> Int {
+  bookings.filter(booking => booking.paper is none).sum(wait => wait.span.minutes())
+}
+
+fn has_spare_seat(day: timetable.Day, booking: Booking, seats: Seats) -> Bool {
+  everyone = day.bookings.values().flat_map(bookings => bookings)
+  in_room = everyone.filter(other => other.room == booking.room)
+  every minute in booking.span.start..booking.span.end {
+    in_room.count(other => other.span.has(minute)) < seats
+  }
+}
+
+// A latecomer could copy the day of anyone who sits only this exam and has spare seats beside them.
+test "a latecomer does no worse than by following another pupil" (seed: Int) {
+  var rng = random.new(seed)
+  rooms = List.filled_by(1 + rng.below(3), _ => Seats(1 + rng.below(6)))
+  starts = ["09:00", "09:30", "11:03", "14:00"]
+  max_wait = [none, none, some(0), some(70)][rng.below(4)]
+  var week = Week(1, rooms)
+  week.book("art", List.filled_by(1 + rng.below(3), at => wants("a{at}", starts[rng.below(4)])))
+  pupils = List.filled_by(rng.below(12), at => wants("m{at}", starts[rng.below(4)]))
+  week.book("maths", pupils + [wants("m", "09:00")], max_wait)
+  day = copy (week.drafts.get(date_of(0)) else panic("the week has a day")).day
+
+  // Nobody can sit at 15:30, so that request always gets an alternative.
+  for start in starts[..] + ["15:30"] {
+    var later = copy week
+    later.book("maths", [wants("late", start)], max_wait)
+    own = (later.drafts.get(date_of(0)) else panic("the week has a day")).day.bookings_of("late")
+    own_start = own.first_where(booking => booking.paper is not none)?.span.start
+    for pupil, bookings in day.bookings {
+      can_follow = pupil.starts_with("m") and bookings.all(booking => {
+        has_spare_seat(day, booking, rooms[booking.room[4..].to_int() else panic("it's room0")])
+      })
+
+      if not can_follow { continue }
+      expect own_start is not none
+      is_classmate =
+        bookings.any(each => each.paper is not none and each.span.start == minute(start))
+      if is_classmate { expect own_start == minute(start) }
+      if is_classmate or own_start != minute(start) {
+        expect minutes_waited(own) <= minutes_waited(bookings)
+      }
+    }
+  }
 }
