@@ -45,7 +45,7 @@ fn Draft.still_fits(self, booking: Booking) -> Bool {
 }
 
 // A time when there may be a seat. It's shared if others start the same paper then.
-pub data Opening { span: Span, is_shared: Bool }
+pub data Opening { paper: Paper, span: Span, is_shared: Bool }
 
 // Returns the times worth trying for a sitting of this length, whoever it's for.
 pub fn Draft.openings(self, paper: Paper, minutes: Int) -> List<Opening> {
@@ -62,7 +62,7 @@ pub fn Draft.openings(self, paper: Paper, minutes: Int) -> List<Opening> {
   starts.filter_map(start => {
     use = Use { span: try Span.between(start, start + minutes), paper }
     if not @rooms.any((_, room) => room.may_have_seat(use)) { return none }
-    Opening { span: use.span, is_shared: shared_starts.has(start) }
+    Opening { paper, span: use.span, is_shared: shared_starts.has(start) }
   })
 }
 

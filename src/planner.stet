@@ -39,28 +39,29 @@ fn longest_first(candidates: [Candidate]) -> List<Candidate> {
   candidates.sorted_by(candidate => -candidate.minutes)
 }
 
-// Seats a group at the time that they share, and returns those who are left. They get a new version
-// only if that seats more of them than any version in use would.
+// Seats a group at the time that they share, and returns those who are left. Prefers the version
+// that seats the most of them, then one that's in use, and then the least waiting.
 fn Planner.place_as_requested(
   edit self,
   edit draft: Draft,
   date: Date,
   group: [Candidate],
 ) -> List<Candidate> {
-  untouched = draft.save_point(group.map(candidate => candidate.pupil))
+  pupils = group.map(candidate => candidate.pupil)
+  untouched = draft.save_point(pupils)
   new_version = @unused_version()
-  fewest_left = @seat_as_requested(edit draft, new_version, group).size
-  draft.roll_back(untouched)
-  if fewest_left == group.size { return group }
-
-  for version in @versions_on(date) {
+  var trials = List<(Int, Bool, Int, Int)>()
+  for version in @versions_on(date) + [new_version] {
     left = @seat_as_requested(edit draft, version, group)
-    if left.size <= fewest_left { return left }
+    waiting = pupils.sum(pupil => draft.day.minutes_waited(pupil))
+    trials.push((left.size, version == new_version, waiting, version))
     draft.roll_back(untouched)
   }
 
-  @versions[new_version] = date
-  @seat_as_requested(edit draft, new_version, group)
+  (fewest_left, _, _, best) = trials.min() else panic("the new version was tried")
+  if fewest_left == group.size { return group }
+  @versions[best] = date
+  @seat_as_requested(edit draft, best, group)
 }
 
 fn Planner.seat_as_requested(
@@ -89,10 +90,9 @@ fn Planner.place_on_versions_in_use(
   var left = List<Candidate>()
   for requested, group in candidates.group_by(candidate => candidate.date) {
     var unseated = copy group
-    for used in @versions.entry_list()
-        .sorted_by(used => (distance(requested, used.value), used.key)) {
-      edit draft = drafts.get(used.value) else continue
-      unseated = @seat_at_any_time(edit draft, used.key, unseated)
+    for date in Set.of(@versions.values()).keys().sorted_by(date => distance(requested, date)) {
+      edit draft = drafts.get(date) else continue
+      unseated = @seat_at_any_time(edit draft, @versions_on(date), unseated)
     }
 
     left.append(unseated)
@@ -121,7 +121,7 @@ fn Planner.place_on_new_versions(
     edit draft = drafts.get(date) else panic("the dates came from the drafts")
     untouched = draft.save_point(left.map(candidate => candidate.pupil))
     version = @unused_version()
-    unseated = @seat_at_any_time(edit draft, version, left)
+    unseated = @seat_at_any_time(edit draft, [version], left)
     prospects[at].seated = left.size - unseated.size
     if best_prospect(prospects, left.size) == at {
       @versions[version] = date
@@ -146,15 +146,15 @@ fn distance(requested: Date, date: Date) -> (Bool, Int) {
   (date < requested, time.days_between(requested, date).abs())
 }
 
-// Gives each pupil the best sitting of one version that the day has, and returns those who are
+// Gives each pupil the best sitting of these versions that the day has, and returns those who are
 // left.
 fn Planner.seat_at_any_time(
   self,
   edit draft: Draft,
-  version: Int,
+  versions: [Int],
   group: [Candidate],
 ) -> List<Candidate> {
-  paper = Paper { exam: @exam_id, version }
+  papers = versions.map(version => Paper { exam: @exam_id, version })
   var left = List<Candidate>()
 
   // Both of these hold until someone is seated, and keep a full day from being searched again for
@@ -163,9 +163,12 @@ fn Planner.seat_at_any_time(
   for at, candidate in group {
     minutes = candidate.minutes
     situation = (minutes, copy draft.day.bookings_of(candidate.pupil))
-    choices = openings.get_or_insert_by(minutes, () => draft.openings(paper, minutes))
-    is_seated = not dead_ends.has(situation)
-      and @book_best(edit draft, candidate, paper, choices, group.size - at)
+    choices = openings.get_or_insert_by(
+      minutes,
+      () => papers.flat_map(paper => draft.openings(paper, minutes)),
+    )
+    is_seated =
+      not dead_ends.has(situation) and @book_best(edit draft, candidate, choices, group.size - at)
     if is_seated {
       openings.clear()
       dead_ends.clear()
@@ -184,22 +187,21 @@ fn Planner.book_best(
   self,
   edit draft: Draft,
   candidate: Candidate,
-  paper: Paper,
   openings: [Opening],
   party: Int,
 ) -> Bool {
   pupil = candidate.pupil
-  var ranked = List<((Int, Bool, Bool, Int), Span)>()
+  var ranked = List<((Int, Bool, Bool, Int), Sitting)>()
   for opening in openings {
-    span = opening.span
-    if not draft.day.is_free(pupil, span) { continue }
-    waiting = waiting_minutes(draft, Sitting { pupil, paper, span })
-    delay = span.start - candidate.start
-    ranked.push(((waiting, not opening.is_shared, delay < 0, delay.abs()), span))
+    sitting = Sitting { pupil, paper: opening.paper, span: opening.span, party }
+    if not draft.day.is_free(pupil, sitting.span) { continue }
+    waiting = waiting_minutes(draft, sitting)
+    delay = sitting.span.start - candidate.start
+    ranked.push(((waiting, not opening.is_shared, delay < 0, delay.abs()), sitting))
   }
 
-  for (_, span) in ranked.sorted_by(((rank, _)) => rank) {
-    if @book(edit draft, Sitting { pupil, paper, span, party }) { return true }
+  for (_, sitting) in ranked.sorted_by(((rank, _)) => rank) {
+    if @book(edit draft, sitting) { return true }
   }
 
   false

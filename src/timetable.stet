@@ -51,6 +51,10 @@ pub fn Day.bookings_of(self, pupil: Str) -> [Booking] {
   if @bookings.get(pupil) is some(bookings) { bookings } else { [] }
 }
 
+pub fn Day.minutes_waited(self, pupil: Str) -> Int {
+  @bookings_of(pupil).sum(booking => if booking.paper is none { booking.span.minutes() } else { 0 })
+}
+
 pub data Sitter { pupil: Str, paper: read Paper }
 
 // Returns who sits which paper.
