@@ -305,6 +305,27 @@ test "removing a pupil or a class cancels their sittings" with scenarios {
   })
 }
 
+test "a pupil who changes class sits with the new one" with scenarios {
+  is_old_class_removed = each(false, true)
+  with_server(() => {
+    (officer, _) = set_up_school()
+    _ = put_class(officer, "art", [], ["cy"])
+    on_wednesday = request_form("art", "11:00", "2027-03-03")
+    _ = officer.post("/exams", exam_form("maths").replace("]", ",{on_wednesday}]"))
+
+    _ = put_class(officer, "art", [], ["bo", "cy"])
+    _ = if is_old_class_removed {
+      officer.delete("/classes/maths")
+    } else {
+      put_class(officer, "maths", [], ["ann"])
+    }
+
+    bo = officer.get("/pupils/bo/timetable")
+    expect bo.text_at("entries.0.date") == "2027-03-03"
+    expect lines_of(bo) == ["11:00-12:00 hall sitting"]
+  })
+}
+
 test "a version that has been sat is never used again" with scenarios {
   with_server(() => {
     (officer, tess) = set_up_school()
