@@ -162,6 +162,27 @@ fn Season.step(edit self) {
   }
 
   @expect_waits_within_limits(since: State {})
+  @expect_requests_met(since: before)
+}
+
+fn requested_time(state: State, exam_id: Str, pupil: Str) -> (Date, Int)? {
+  exam = try state.exams.get(exam_id)
+  request =
+    try exam.requests.first_where(each => state.classes.get(each.class)?.pupils.has(pupil) == true)
+  (request.date, request.start.minute)
+}
+
+// Whatever gave a pupil a new requested time, they don't sit at another while a room is empty then.
+fn Season.expect_requests_met(self, since: State) {
+  for (sat_on, pupil, booking) in all_sittings(@state) {
+    exam_id = booking.paper?.exam else panic("a sitting has a paper")
+    requested = requested_time(@state, exam_id, pupil) else continue
+    if requested == requested_time(since, exam_id, pupil) or @opened.has(sat_on) { continue }
+    (date, start) = requested
+    day = @state.days.get(date) else continue
+    if @opened.has(date) or requested == (sat_on, booking.span.start) { continue }
+    expect not @has_empty_room_at(day, pupil, start, start + booking.span.end - booking.span.start)
+  }
 }
 
 // The waiting that a pupil's day has gained is no more than its new sittings' exams allow together.
@@ -368,19 +389,21 @@ fn Season.expect_true_timetables(self) {
 
 // Returns whether some room stands empty at a time when the pupil could sit an exam.
 fn Season.has_empty_room(self, day: Day, pupil: Str, minutes: Int) -> Bool {
-  everyone = day.bookings.values().flat_map(bookings => bookings)
-  own = day.bookings_of(pupil).filter(each => each.paper is not none)
   for start in 545..=day.hours.end - minutes by 5 {
-    end = start + minutes
-    if own.any(each => each.span.start < end and start < each.span.end) { continue }
-    for room in @state.rooms.all().keys() {
-      if everyone.all(each => each.room != room or each.span.end < start or end < each.span.start) {
-        return true
-      }
-    }
+    if @has_empty_room_at(day, pupil, start, start + minutes) { return true }
   }
 
   false
+}
+
+fn Season.has_empty_room_at(self, day: Day, pupil: Str, start: Int, end: Int) -> Bool {
+  if start < day.hours.start or day.hours.end < end { return false }
+  own = day.bookings_of(pupil).filter(each => each.paper is not none)
+  if own.any(each => each.span.start < end and start < each.span.end) { return false }
+  everyone = day.bookings.values().flat_map(bookings => bookings)
+  @state.rooms.all().keys().any(room => {
+    everyone.all(each => each.room != room or each.span.end < start or end < each.span.start)
+  })
 }
 
 fn play(seed: Int) {
