@@ -32,7 +32,8 @@
 - Late sitters are called in five minutes before the early ones are let go, or as long before as a
   shorter exam allows.
 - A room holds one sitting (one version with one start time), or else pupils who are waiting.
-- A pupil who is in several of an exam's classes goes with the first one listed.
+- A pupil who is in several of an exam's classes goes with the first one listed. If a change of
+  class gives them another requested time, they're booked again, unless their day is over.
 - If a change cancels one of a pupil's bookings, their others that day may move too. Other pupils keep
   theirs, even a wait or a version that's no longer needed.
 - A version keeps its number, so the numbers can have a gap once a version is no longer needed.

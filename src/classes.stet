@@ -52,8 +52,9 @@ fn save(officer: Staff<Text>, request: Request, id: Code, form: ClassForm) -> Re
     }
 
     class = Class { teachers: Set.of(form.teachers).keys(), pupils: pupils.keys() }
+    before = copy state
     state.classes.put(id, class)
-    scheduling.update(edit state, tx.now)
+    scheduling.update(edit state, tx.now, before: before)
     http.json_of(200, view(id, class))
   })
 }
@@ -61,8 +62,9 @@ fn save(officer: Staff<Text>, request: Request, id: Code, form: ClassForm) -> Re
 fn remove(officer: Staff<Text>, request: Request, id: Code) -> Response {
   database.write(request, officer, (state, tx) => {
     if not state.classes.has(id) { fail error.not_found() }
+    before = copy state
     state.classes.remove(id)
-    scheduling.update(edit state, tx.now)
+    scheduling.update(edit state, tx.now, before: before)
     http.empty(204)
   })
 }

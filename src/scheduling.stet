@@ -37,15 +37,18 @@ pub fn enrolled(state: State, exam: Exam) -> Map<Text, Candidate> {
   candidates
 }
 
-// An exam that could have a sitting on a day that isn't over.
-type CurrentExam { exam: Exam, enrolled: Map<Text, Candidate> }
+// An exam that could have a sitting on a day that isn't over. `moved` has the pupils whom a change
+// of class has just given another requested time.
+type CurrentExam { exam: Exam, enrolled: Map<Text, Candidate>, moved: Set<Text> = Set() }
 
 // Cancels the bookings that the records no longer allow, and books everyone who lacks a sitting.
-// `afresh` names an exam whose bookings are all to be made again.
-pub fn update(edit state: State, now: Moment, afresh: Str? = none) {
+// `afresh` names an exam whose bookings are all to be made again. A change to a class has to pass
+// the state from `before` it, since a sitting with the old class looks like any alternative one.
+pub fn update(edit state: State, now: Moment, afresh: Str? = none, before: read State? = none) {
   days = state.days.all().to_list()
   (first_open, _) = days.first_where(((_, day)) => day.phase(now) is not :over) else return
-  exams = current_exams(state, first_open)
+  var exams = current_exams(state, first_open)
+  if before is some(earlier) { find_moved(edit exams, earlier) }
   earliest =
     exams.map((_, current) => min(current.exam.first_day(), first_open)).min() else first_open
   seats = state.seats()
@@ -111,6 +114,15 @@ fn current_exams(state: State, first_open: Date) -> Map<Text, CurrentExam> {
   exams
 }
 
+fn find_moved(edit exams: Map<Text, CurrentExam>, before: State) {
+  for _, edit current in exams {
+    for pupil, was in enrolled(before, current.exam) {
+      candidate = current.enrolled.get(pupil) else continue
+      if (candidate.date, candidate.start) != (was.date, was.start) { current.moved.add(pupil) }
+    }
+  }
+}
+
 // Copies into the draft the bookings that can stay as they are.
 fn carry_over(
   day: Day,
@@ -150,6 +162,7 @@ fn standing(
   current = exams.get(paper.exam) else return :stale
   candidate = current.enrolled.get(pupil) else return :stale
   if paper.exam == afresh
+      or current.moved.has(pupil)
       or date > current.exam.last_day
       or booking.span.minutes() != candidate.minutes {
     return :stale

@@ -135,7 +135,7 @@ fn Season.step(edit self) {
     if day.opens_at <= @now and not @opened.has(date) { @opened[date] = day }
   }
 
-  scheduling.update(edit @state, @now, afresh) catch e {
+  scheduling.update(edit @state, @now, afresh, before) catch e {
     // Time passing or a new exam is never a reason to refuse.
     expect e.client_code() == "day_under_way" and change is not :let_time_pass | :add_exam
     expect @opened.any((_, day) => @now < day.closes_at)
