@@ -117,6 +117,16 @@ test "extra time that would run past closing starts earlier" {
   expect week.of("ann") == ["0 14:45-16:00 maths 1"]
 }
 
+test "a very short exam isn't moved to another day by a classmate's extra time" {
+  var week = Week(2, [9])
+  week.book(
+    "oral",
+    [wants("ann", "09:00", 6), wants("bo", "09:00", 3), wants("cy", "09:00", day: 1)],
+    0,
+  )
+  expect week.of("bo") == ["0 09:00-09:03 oral 1"]
+}
+
 test "a clash that the day can't hold gets another version, or no sitting after the last day" {
   last_day = each(0, 1)
   var week = Week(2, [9, 9])
