@@ -117,7 +117,7 @@ test "extra time that would run past closing starts earlier" {
   expect week.of("ann") == ["0 14:45-16:00 maths 1"]
 }
 
-test "a very short exam isn't moved to another day by a classmate's extra time" {
+test "a very short exam isn't moved by a classmate's extra time" {
   var week = Week(2, [9])
   week.book(
     "oral",
@@ -125,6 +125,16 @@ test "a very short exam isn't moved to another day by a classmate's extra time" 
     0,
   )
   expect week.of("bo") == ["0 09:00-09:03 oral 1"]
+}
+
+type Length = Int where 1 <= it <= 420
+
+test "pupils who start together share a version and don't wait" (lengths: [Length; 3]) {
+  var week = Week(1, [9, 9])
+  week.book("oral", List.filled_by(3, at => wants("{at}", "09:00", lengths[at])))
+  for at, length in lengths {
+    expect week.of("{at}") == ["0 09:00-{ClockTime(540 + length)} oral 1"]
+  }
 }
 
 test "a clash that the day can't hold gets another version, or no sitting after the last day" {
