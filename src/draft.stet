@@ -90,7 +90,7 @@ pub fn Draft.book(edit self, sitting: Sitting) -> Bool {
 // spends in other sittings or waits counts as supervised.
 pub fn Draft.waits_needed(self, sitting: Sitting) -> List<Span> {
   seal = @seals.get(sitting.paper) else return []
-  overlap = min(handover_minutes, seal.minutes())
+  overlap = min(handover_minutes, min(seal.minutes(), sitting.span.minutes()))
   supervised = Span {
     start: min(sitting.span.start, seal.end - overlap),
     end: max(sitting.span.end, seal.start + overlap),
