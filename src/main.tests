@@ -199,6 +199,17 @@ test "a gap that only fits from an odd minute isn't blamed on the rooms" with sc
   })
 }
 
+test "the rooms aren't blamed if that odd minute was requested for another day" with scenarios {
+  with_server(() => {
+    (officer, tess) = set_up_school()
+    _ = put_pupil(officer, "ann", 0)
+    _ = tess.post("/exams", exam_form("maths", minutes: 420))
+    _ = tess.post("/exams", exam_form("maths", minutes: 213, date: "2027-03-03"))
+    art = tess.post("/exams", exam_form("art", "12:33", minutes: 207))
+    expect art.json_at("unplaced") == `[{"pupil":"ann","reason":"no_free_time"}]`
+  })
+}
+
 // Ann and Bo sit an exam in the hall at nine. There's nowhere for both Cy and Di to wait, so they
 // get a second version there at eleven.
 fn set_up_two_versions() -> TestClient {
