@@ -1,0 +1,49 @@
+import ./samples { day_of }
+import ./school { Class, Pupil, Room }
+
+const first = time.date(Moment.epoch())
+const second = time.date(Moment.epoch() + 24h)
+
+fn State.request(edit self, id: Str, minutes: Int, take requests: List<SittingRequest>) -> Exam {
+  exam = Exam { title: id, minutes, requests, last_day: second, max_wait_minutes: none }
+  @exams.put(id, exam)
+  scheduling.update(edit self, Moment.epoch())
+  exam
+}
+
+fn asks(class: Str, date: Date, start: Int) -> SittingRequest {
+  SittingRequest { class, date, start: ClockTime(start) }
+}
+
+type FewMinutes = Int where 0 <= it < 5
+
+// Ann is busy until just after noon on the second day, and all three times are a little after that.
+test "the reason is no_room just if another room would get the pupil a sitting" (
+  free_from: FewMinutes,
+  own: FewMinutes,
+  other: FewMinutes,
+  spare: FewMinutes,
+) {
+  var state = State {}
+  state.rooms.put("hall", Room { seats: 1 })
+  for id in ["ann", "bo"] {
+    state.pupils.put(id, Pupil { name: id, extra_time_percent: 0 })
+    state.classes.put(id, Class { teachers: [], pupils: [id] })
+  }
+
+  for date in [first, second] { state.days.put(date, Frozen.of(day_of([]))) }
+  _ = state.request("1", 420, [asks("ann", first, 540)])
+  _ = state.request("2", 180 + free_from, [asks("ann", second, 540)])
+  exam = state.request("3", 240 - max(own, other) - spare, [
+    asks("bo", each(first, second), 720 + other),
+    asks("ann", each(first, second), 720 + own),
+  ])
+
+  before = exam_report(state, "3", exam, Moment.epoch())
+  for id in ["lab", "office"] { state.rooms.put(id, Room { seats: 2 }) }
+  scheduling.update(edit state, Moment.epoch())
+  after = exam_report(state, "3", exam, Moment.epoch())
+  for line in before.unplaced {
+    expect (line.reason is :no_room) == after.sittings.any(sitting => sitting.pupil == line.pupil)
+  }
+}
