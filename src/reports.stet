@@ -257,8 +257,12 @@ fn list_unplaced(
       == Int(enrolled.has(pupil) and not sittings.any(line => line.pupil == pupil))
   }
 
+  starts_in_use = starts_by_date(sittings)
   without_sitting(enrolled.values(), sittings).map(candidate => {
-    Unplaced { pupil: candidate.pupil, reason: why_unplaced(state, exam, candidate, now) }
+    Unplaced {
+      pupil: candidate.pupil,
+      reason: why_unplaced(state, exam, candidate, starts_in_use, now),
+    }
   })
 }
 
@@ -274,16 +278,34 @@ fn without_sitting(enrolled: [Candidate], sittings: [SittingReport]) -> List<Can
   enrolled.filter(candidate => not seated.has(candidate.pupil))
 }
 
-// A new version needs no waiting, so a pupil who has the time can only be lacking a room.
-fn why_unplaced(state: State, exam: Exam, candidate: Candidate, now: Moment) -> UnplacedReason {
+fn starts_by_date(sittings: [SittingReport]) -> Map<Date, Set<Int>> {
+  var starts = Map<Date, Set<Int>>()
+  for sitting in sittings {
+    starts.get_or_insert(sitting.date, Set()).add(sitting.start.minute)
+  }
+
+  starts
+}
+
+// A new version needs no waiting, so a pupil who has the time can only be lacking a room. The times
+// that count are those that the planner tries.
+fn why_unplaced(
+  state: State,
+  exam: Exam,
+  candidate: Candidate,
+  starts_in_use: Map<Date, Set<Int>>,
+  now: Moment,
+) -> UnplacedReason {
   days = state.days.all()
     .from(exam.first_day())
     .through(exam.last_day)
-    .values()
-    .filter(day => day.phase(now) is :upcoming)
+    .to_list()
+    .filter(((_, day)) => day.phase(now) is :upcoming)
   if days.is_empty() { return :no_day_left }
-  has_time = days.any(day => {
-    starts = spans.round_times(day.hours.start, day.hours.end) + [day.hours.start, candidate.start]
+  has_time = days.any(((date, day)) => {
+    var starts = spans.round_times(day.hours.start, day.hours.end) + [day.hours.start]
+    if date == candidate.date { starts.push(candidate.start) }
+    if starts_in_use.get(date) is some(shared) { starts.append(shared.keys()) }
     starts.any(
       start => candidate.span_from(start) is some(span) and day.is_free(candidate.pupil, span)
     )
