@@ -285,6 +285,15 @@ test "an exam that two teachers share is seen by both, and changed by neither" w
   })
 }
 
+test "a teacher can still move their exam once one of its classes is removed" with scenarios {
+  with_server(() => {
+    (officer, tess) = set_up_school()
+    path = "/exams/{tess.post("/exams", form_for_two("art", "maths")).text_at("id")}"
+    _ = officer.delete("/classes/maths")
+    expect tess.put(path, exam_form("art", "13:00")).status() == 200
+  })
+}
+
 test "pupils move as days and rooms are removed, until they're unplaced" with scenarios {
   with_server(() => {
     (officer, tess) = set_up_school()
