@@ -294,6 +294,35 @@ test "a teacher can still move their exam once one of its classes is removed" wi
   })
 }
 
+type ClassFate = kept | given_away | removed
+
+test "a teacher may change an exam just if they teach all of the classes that it still has"
+    with scenarios {
+  fates = [each(ClassFate.all), each(ClassFate.all)]
+  with_server(() => {
+    (officer, tess) = set_up_school()
+    form = form_for_two("art", "maths")
+    path = "/exams/{tess.post("/exams", form).text_at("id")}"
+    for at, class in ["art", "maths"] {
+      match fates[at] {
+        :kept => {}
+        :given_away => _ = put_class(officer, class, [], ["ann"])
+        :removed => _ = officer.delete("/classes/{class}")
+      }
+    }
+
+    statuses = [tess.put(path, form).status(), tess.delete(path).status()]
+    expect statuses
+      == if not fates.has(:kept) {
+        [404, 404]
+      } else if fates.has(:given_away) {
+        [403, 403]
+      } else {
+        [200, 204]
+      }
+  })
+}
+
 test "pupils move as days and rooms are removed, until they're unplaced" with scenarios {
   with_server(() => {
     (officer, tess) = set_up_school()
