@@ -46,7 +46,7 @@
   either clock. Saving it again before then puts it on the new clock alone.
 - A past day keeps the ids of removed pupils and exams.
 - Removing a pupil or a teacher takes them out of their classes, and removing a class withdraws its
-  pupils from its exams.
+  pupils from its exams. Those can then be changed by a teacher of all their remaining classes.
 - A teacher sees their pupils' whole timetables, with other teachers' exams. Rooms are shared, so
   the room that their exam is given can show that another is in use, as for someone's extra time.
 - The quotas are 200 rooms of up to 2,000 seats, 5,000 pupils with up to 1,000% extra time, 2,000

@@ -25,10 +25,12 @@ pub fn exam_to_see(state: State, caller: SignedIn<Text>, id: Str) -> Exam {
   exam
 }
 
-// A change affects every class in the exam, so teaching one of them isn't enough.
+// A change affects every class in the exam, so teaching one of them isn't enough. A class that
+// has been removed is no longer in it.
 pub fn exam_to_change(state: State, caller: SignedIn<Text>, id: Str) -> Exam {
   exam = exam_to_see(state, caller, id)
-  if not exam.requests.all(request => may_use_class(state, caller, request.class)) {
+  remaining = exam.requests.filter(request => state.classes.has(request.class))
+  if not remaining.all(request => may_use_class(state, caller, request.class)) {
     fail error.forbidden("This exam has a class that you don't teach.")
   }
 
