@@ -63,7 +63,12 @@ pub fn allow_for_zone(edit state: State, school_zone: zone.Zone, now: Moment) {
     if day.phase(now) is :over { continue }
     retimed = Day.of(date, day.hours, school_zone)
       else fail error.conflict("In SCHOOL_ZONE, the clocks change during an exam day's hours.")
-    stretched = day.stretched_over(retimed)
+    stretched = Day {
+      ..day.value,
+      opens_at: min(day.opens_at, retimed.opens_at),
+      closes_at: max(day.closes_at, retimed.closes_at),
+    }
+
     if stretched != day.value { state.days.put(date, Frozen.of(stretched)) }
   }
 }

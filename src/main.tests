@@ -409,6 +409,16 @@ test "an exam that has been sat can't be moved, even if SCHOOL_ZONE was correcte
   })
 }
 
+test "a start in the same zone saves nothing, so it works on a full disk" with scenarios {
+  with_server(() => {
+    (officer, _) = set_up_school()
+    kill()
+    scenarios.set_disk_fault(:full)
+    start([])
+    expect officer.get("/days").int_at("days.size") == 2
+  })
+}
+
 type HoursAhead = Int where -12 <= it <= 14
 
 // These zones' names have the opposite sign.

@@ -156,7 +156,8 @@ pub State is saved_state.Stored {
 // A day that's over may be erased, but not rewritten. Until then it may be kept fixed for longer.
 fn may_change(before: Frozen<Day>?, after: Frozen<Day>?, now: Moment) -> Bool {
   if before is some(was) and after is some(day) and was.phase(now) is not :over {
-    if day.value == was.stretched_over(day) { return true }
+    is_longer = day.opens_at <= was.opens_at and was.closes_at <= day.closes_at
+    if is_longer and day.hours == was.hours and day.bookings == was.bookings { return true }
   }
 
   match (before.map(day => day.phase(now)), after.map(day => day.phase(now))) {

@@ -77,13 +77,14 @@ test "a day doesn't change once it has opened, and can be erased once it's over"
 test "a day that isn't over may be fixed for longer, if nothing else about it changes" {
   (wait, may_stretch) = each((1s, true), (0s, true), (-7h, false))
   day = day_opening_in(wait)
-  var before = State {}
+  var before = small_school()
   before.days.put(date_after(0), Frozen.of(day))
   longer = Day { ..day, opens_at: day.opens_at - 1h, closes_at: day.closes_at + 1h }
   (changed, is_allowed) = each(
     (longer, may_stretch),
     (Day { ..longer, closes_at: day.closes_at - 1s }, false),
     (Day { ..longer, hours: span("09:00-17:00") }, false),
+    (Day { ..longer, bookings: day_of([[sits("09:00-10:00", "hall", "maths")]]).bookings }, false),
   )
   broken = broken_rule(before, 1, state => state.days.put(date_after(0), Frozen.of(changed)))
   expect (broken == "") == is_allowed

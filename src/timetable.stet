@@ -32,15 +32,6 @@ fn moment_of(date: time.Date, minute: Minute, school_zone: zone.Zone) -> Moment?
   if school_zone.to_moment(local) is :unique(moment) { moment } else { none }
 }
 
-// Returns this day, with its bookings, under way for the whole time that either day is.
-pub fn Day.stretched_over(self, other: Day) -> Day {
-  Day {
-    ..self,
-    opens_at: min(@opens_at, other.opens_at),
-    closes_at: max(@closes_at, other.closes_at),
-  }
-}
-
 pub type Phase = upcoming | under_way | over
 
 pub fn Day.phase(self, now: Moment) -> Phase {
