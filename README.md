@@ -72,6 +72,7 @@ It may have a `last_day` for alternative sittings (by default a week after the l
 - `unplaced`: who has no sitting, because of `no_day_left`, `no_free_time` or `no_room`.
 
 A change to the school's records rebooks the pupils it affects, and tries the unplaced ones again.
+It doesn't improve on other bookings, so enter the rooms and days before any exams.
 NOTES.md has the finer rules.
 
 ## What's proved, checked and tested
@@ -91,7 +92,9 @@ exact wording.
   than it has seats, or mixes a sitting with another or with pupils who are waiting.
 
 That proof trusts the store to run the checks, compare a change's rows and keep its indexes, and the
-clock not to go back. It doesn't cover erased days, or bookings saved before a check was added.
+clock not to go back. It doesn't cover erased days, or bookings saved before a check was added. It's
+about the timetable as it's saved, so it only speaks for what pupils really sat if a day is fixed once
+it opens. That, and working out when a day opens and closes in `SCHOOL_ZONE`, are only tested.
 
 **Proved of an exam's report,** from the saved records up to its encoding as JSON:
 
