@@ -1,36 +1,12 @@
 # Notes
 
 ## Open questions
-- **How far can news of a paper travel?** The spec doesn't say, so the service assumes the worst:
-  once anyone who has seen a version is unsupervised, every unsupervised pupil may hear of it.
-  But pupils under supervision are taken not to talk, so one who is waiting for a paper may share a
-  room with another who was free after its first sitting. Keeping those apart would take more rooms.
 - **May an exam be removed once it has been sat?** A teacher may do so, and if they then request it
   again, it starts from version 1, with no warning that this paper is out. Removal could be left to
   the officer.
 - **Should a better plan replace a booked one?** Assumed not, since timetables may have been handed
   out. So a class of 30 that's booked while the only room has 2 seats keeps its 15 versions when a
   hall is added. Only a change that books the exam afresh brings that down to one.
-- **May different sittings share a room?** Assumed not, so one pupil's alternative sitting takes a
-  whole room. In a trial of 500 exams at random times, for 1,500 pupils in 30 rooms over 10 days,
-  nearly half of the sittings had three pupils or fewer, and 17% of entries were unplaced.
-- **Is extra time private from other teachers?** Assumed not. A teacher of one of an exam's classes
-  sees the ids, times and clashes of all its pupils. Rooms are shared, so the room that a teacher's
-  exam is given can also show that another is still in use.
-- **Are ids ever given to someone else?** Assumed not. A new pupil with an old id inherits its past
-  sittings. A new class with an old id is entered for its exams, which its teachers can then see.
-- **Does each teacher need a quota?** Assumed not, so one can use up the school's rooms or quotas.
-  Every change tries the unplaced again, and 400 exams that fit nowhere in a year's days slow each
-  one to about a second.
-- **Can the machine's clock be trusted?** Assumed so. If it's set back to before a day opened, that
-  day's exams can be moved, and their versions used again.
-- **Can pupils be supervised overnight?** Assumed not, so a version is used on one day only.
-- **Do pupils need breaks, or a daily limit?** None is given, so one exam may follow another at once,
-  and a wait may take hours unless the exam has `max_wait_minutes`.
-- **Are there enough supervisors?** Assumed so, for every room during a day's hours, and to escort
-  pupils between rooms. That walk is taken to need no time.
-- **What about changes on the day, and absences?** A day is fixed once it opens, and a booked pupil
-  counts as having sat the exam. A resit has to be requested as a new exam, with a new paper.
 
 ## What must always hold
 1. Nobody sits a version after unsupervised time in which they could have heard about it.
@@ -72,3 +48,18 @@
 - The quotas are 200 rooms of up to 2,000 seats, 5,000 pupils with up to 1,000% extra time, 2,000
   classes of up to 50 teachers, 1,000 days, 5,000 exams of up to 100 classes, and 100,000 pupils'
   entries for exams that aren't over.
+
+### Assumptions that the owner has settled
+- Once anyone who has seen a version is unsupervised, every unsupervised pupil may hear of it. Pupils
+  under supervision don't talk, so one who is waiting may share a room with one who has been free.
+- Nobody is supervised overnight, so a version is used on one day only.
+- There are supervisors for every room and every walk between rooms, and a walk takes no time.
+- Different sittings never share a room, even if that leaves pupils unplaced.
+- Pupils need no breaks or daily limit, and a wait may take hours unless `max_wait_minutes` is set.
+- A day is fixed once it opens, and a booked pupil counts as having sat the exam. A resit is a new
+  exam, with a new paper.
+- Extra time isn't private. A teacher of one of an exam's classes sees the ids, times and clashes of
+  all its pupils, and the room that an exam is given can show that another is still in use.
+- Ids aren't given to anyone else. A pupil or a class with an old id inherits its sittings or exams.
+- Teachers have no quotas of their own, so one can use up the school's, or slow down every change.
+- The machine's clock is right. If it's set back, a day that had opened can be changed again.
