@@ -2,10 +2,12 @@
 // Monday 2027-03-01, just after 09:00 UTC.
 import json
 import tasks
+import time
 import server/access_test { Customer }
 import server/request_search
 import server/scenarios { Reply, TestClient, anonymous, as_user, kill, start, wait }
 import server/two_worlds
+import ./reports
 
 fn with_server(scene: fn()) {
   scenarios.run(
@@ -395,6 +397,78 @@ test "a version that has been sat is never used again" with scenarios {
 
     expect officer.delete(path).status() == 204
     expect officer.delete("/days/2027-03-02").status() == 204
+  })
+}
+
+const monday = "2035-06-04"
+const tuesday = "2035-06-05"
+const wednesday = "2035-06-06"
+
+// Sets the school's clock to this long after the start of that Monday, and logs in the officer and
+// Tess.
+fn skip_to(since_midnight: Duration) -> (TestClient, TestClient) {
+  midnight = time.parse("2035-06-04T00:00:00+01:00") else panic("that isn't a time")
+  scenarios.move_clock(midnight + since_midnight - Clock.now())
+  (log_in("officer"), log_in("tess"))
+}
+
+fn form_of(requests: [Text], minutes: Int = 60) -> Text {
+  "\{\"title\":\"A test\",\"minutes\":{minutes},\"requests\":[{requests.join(",")}]}"
+}
+
+fn at_nine(class: Str, date: Str) -> Text { request_form(class, "09:00", date) }
+
+// Tess teaches the classes x (pupil a), y (b) and z (a and c). Returns the officer, and the path of
+// her exam, which is for x on Monday and y on Tuesday.
+fn set_up_week() -> (TestClient, Text) {
+  officer = log_in("officer")
+  tess = add_teacher(officer, "tess")
+  _ = officer.put("/rooms/hall", `{"seats":100}`)
+  for date in [monday, tuesday, wednesday] { _ = put_day(officer, date) }
+  for id in ["a", "b", "c"] { _ = put_pupil(officer, id) }
+  _ = put_class(officer, "x", [tess], ["a"])
+  _ = put_class(officer, "y", [tess], ["b"])
+  _ = put_class(officer, "z", [tess], ["a", "c"])
+  exam = log_in("tess").post("/exams", form_of([at_nine("x", monday), at_nine("y", tuesday)]))
+  (officer, "/exams/{exam.text_at("id")}")
+}
+
+// Returns lines such as "a 2035-06-04 09:00-10:00 v1".
+fn sittings_in(report: Reply) -> List<Text> {
+  json.decode<reports.ExamReport>(report.body).sittings
+    .map(line => "{line.pupil} {line.date} {line.start}-{line.end} v{line.version}")
+}
+
+fn versions_and_copies(report: Reply) -> (Int, Int) {
+  expect report.status() == 200
+  (report.int_at("versions_needed"), report.int_at("copies_needed"))
+}
+
+fn says_begun(reply: Reply) -> Bool {
+  reply.status() == 409 and reply.text_at("error") == "exam_has_begun"
+}
+
+test "an exam that has begun is only removed by the officer, once it's over" with scenarios {
+  with_server(() => {
+    (_, path) = set_up_week()
+    (officer, tess) = skip_to(16h)
+    report = tess.get(path).body
+    expect says_begun(tess.delete(path)) and says_begun(officer.delete(path))
+    expect tess.get(path).body == report
+
+    wait(24h)
+    expect says_begun(tess.delete(path)) and officer.delete(path).status() == 204
+  })
+}
+
+test "a class is moved after another has sat the exam, and isn't given its version" with scenarios {
+  time_of_day = each(9h, 16h)
+  with_server(() => {
+    (_, path) = set_up_week()
+    (_, tess) = skip_to(time_of_day)
+    moved = tess.put(path, form_of([at_nine("x", monday), request_form("y", "10:00", wednesday)]))
+    expect versions_and_copies(moved) == (2, 2)
+    expect sittings_in(moved) == ["a {monday} 09:00-10:00 v1", "b {wednesday} 10:00-11:00 v2"]
   })
 }
 
