@@ -18,6 +18,8 @@
 7. Once an exam day has opened, its timetable doesn't change.
 8. Every sitting and wait lies within its day's hours, outside which nobody supervises.
 9. A past day is kept for as long as its exams are, since it records which versions are out.
+10. An exam that has begun is never removed by a teacher, or while one of its sittings is on a day
+    that isn't over. It has begun once a day with one of its sittings has opened.
 
 ## Other rules
 - Exams are booked in the order that they're requested, and a new one never moves a booked sitting.

@@ -1,6 +1,7 @@
 // Who may do what. A route that takes `Staff` is for the exams officer alone.
 import error
 import server/http { SignedIn }
+import ./promises
 import ./school { Exam, Pupil }
 import ./state { State }
 
@@ -35,6 +36,17 @@ pub fn exam_to_change(state: State, caller: SignedIn<Text>, id: Str) -> Exam {
   }
 
   exam
+}
+
+// Whether someone who may change an exam may also remove it. If it were requested again, it would
+// start from version 1, which may be out.
+pub fn may_remove_exam(state: State, role: Int, id: Str, now: Moment) -> Bool {
+  claim if result and promises.has_begun(state, id, now) {
+    role >= officer_role and promises.has_ended(state, id, now)
+  }
+
+  not state.has_begun(id, now)
+    or (is_officer(role) and state.days_of_exam(id).all((_, day) => day.phase(now) is :over))
 }
 
 pub fn pupil_to_see(state: State, caller: SignedIn<Text>, id: Str) -> Pupil {

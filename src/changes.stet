@@ -2,6 +2,7 @@
 // enough: if a rule held of the whole season before the change, it holds afterward.
 import time { Date }
 import server/saved_state { Tx }
+import ./access
 import ./audit
 import ./leaks
 import ./promises { on_every_day, on_one_day_at_most }
@@ -17,7 +18,8 @@ pub spec fn is_one_change(before: State, after: State) -> Bool {
 }
 
 pub fn guard_timetable(before: State, after: State, edit tx: Tx) {
-  claim tx.now == old tx.now
+  claim tx.now == old tx.now and tx.role == old tx.role
+  claim if tx.broken_rule is none { (old tx.broken_rule) is none }
   claim if tx.broken_rule is none
       and is_one_change(before, after)
       and promises.are_all_kept(before, tx.now) {
@@ -194,4 +196,14 @@ fn keeps_extra_time(before: State, after: State, now: Moment) -> Bool {
     and after.exams.all_old_rows(before.exams, _ => false)
   affected = if are_lengths_kept { saved_days(before, after) } else { days_not_over(after, now) }
   affected.all(day => audit.gives_full_time(day, after))
+}
+
+pub fn keeps_begun_exams(before: State, after: State, role: Int, now: Moment) -> Bool {
+  claim if result and is_one_change(before, after) {
+    promises.keeps_begun_exams(before, after, role, now)
+  }
+
+  is_none_removed = after.exams.all_changes(before.exams, (_, _, kept) => kept is not none)
+  affected = if is_none_removed { List<Text>() } else { before.exams.all().keys() }
+  affected.all(id => after.exams.has(id) or access.may_remove_exam(before, role, id, now))
 }

@@ -472,6 +472,114 @@ test "a class is moved after another has sat the exam, and isn't given its versi
   })
 }
 
+table Weekday | date: Str | opens: Duration {
+  mon         | monday    | 9h
+  tue         | tuesday   | 33h
+  wed         | wednesday | 57h
+}
+
+table Group | pupils: Str {
+  x         | "a"
+  y         | "b"
+  z         | "ac"
+}
+
+// `ask` puts a class's request first, or drops it. `next_bell` waits for a day to open or close.
+type WeekStep = ask(Group, Weekday?) | shorten | remove(by_officer: Bool) | next_bell
+type WeekSteps = List<WeekStep> where it.size <= 16
+
+// What the teacher knows of her exam, and the time since the start of Monday.
+type Week { requests: List<(Group, Weekday)>, sittings: List<Text>, clock: Duration }
+
+fn Week.opened(self) -> List<Weekday> { Weekday.all.filter(day => day.opens <= @clock) }
+
+fn Week.fixed_requests(self) -> Set<(Group, Weekday)> {
+  Set.of(@requests.filter(((_, day)) => @opened().has(day)))
+}
+
+fn Week.sat(self) -> List<Text> {
+  @sittings.filter(line => @opened().any(day => line.contains(day.date)))
+}
+
+fn Week.is_over(self) -> Bool {
+  Weekday.all.all(
+    day => day.opens + 7h <= @clock or not @sittings.any(line => line.contains(day.date))
+  )
+}
+
+fn Week.form(self, minutes: Int = 60) -> Text {
+  form_of(@requests.map(((group, day)) => at_nine(group.name, day.date)), minutes)
+}
+
+// Those who have sat the exam have no other sitting. The rest sit when their first class does, and
+// get a version that nobody has seen.
+fn Week.expect_fresh_papers(self) {
+  sat = @sat()
+  to_come = @sittings.filter(line => not sat.has(line))
+  for pupil in ["a", "b", "c"] {
+    own = to_come.filter(line => line.starts_with(pupil))
+    if @requests.first_where(((group, _)) => group.pupils.contains(pupil)) is some((_, day))
+        and not sat.any(line => line.starts_with(pupil)) {
+      expect own.size == 1 and own[0].contains(day.date)
+      expect not sat.any(line => line.ends_with(own[0].last_bytes(2)))
+    } else {
+      expect own.is_empty()
+    }
+  }
+}
+
+test "whatever is done to an exam that has begun, just the days to come change" (steps: WeekSteps)
+    with scenarios {
+  set_time_limit(5m)
+  with_server(() => {
+    (_, path) = set_up_week()
+    (officer, tess) = skip_to(9h)
+    var week = Week {
+      requests: [(:x, :mon), (:y, :tue)],
+      sittings: sittings_in(tess.get(path)),
+      clock: 9h,
+    }
+
+    for step in steps {
+      match step {
+        :ask(group, weekday) => {
+          var asked = copy week
+          asked.requests.retain(((other, _)) => other != group)
+          if weekday is some(day) { asked.requests.insert(0, (group, day)) }
+          reply = tess.put(path, asked.form())
+          if asked.requests.is_empty() {
+            expect reply.status() == 400
+          } else if asked.fixed_requests() != week.fixed_requests() {
+            expect says_begun(reply)
+          } else {
+            expect reply.status() == 200
+            asked.sittings = sittings_in(reply)
+            expect asked.sat() == week.sat()
+            week = asked
+          }
+        }
+        :shorten => expect says_begun(tess.put(path, week.form(45)))
+        :remove(by_officer) => {
+          reply = if by_officer { officer.delete(path) } else { tess.delete(path) }
+          if by_officer and week.is_over() {
+            expect reply.status() == 204
+            return
+          }
+
+          expect says_begun(reply)
+        }
+        :next_bell => {
+          week.clock += if Weekday.all.any(day => day.opens == week.clock) { 7h } else { 17h }
+          _ = skip_to(week.clock)
+        }
+      }
+
+      expect sittings_in(tess.get(path)) == week.sittings
+      week.expect_fresh_papers()
+    }
+  })
+}
+
 // The days were entered on London's clock. At 06:00 there on Tuesday, it's 17:00 in Sydney.
 test "an exam that has been sat can't be moved, even if SCHOOL_ZONE was corrected" with scenarios {
   with_server(() => {

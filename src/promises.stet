@@ -1,6 +1,7 @@
 // The rules in NOTES.md, written for proofs. The checks in leaks.stet and audit.stet are proved to
 // enforce these, so they mustn't share any code with them.
 import time { Date }
+import ./access { officer_role }
 import ./school { Exam }
 import ./state { State }
 import ./timetable { Booking, Day, Paper }
@@ -217,6 +218,23 @@ pub spec fn seats_everyone(state: State, now: Moment) -> Bool {
 }
 
 pub spec fn is_over(day: Day, now: Moment) -> Bool { day.opens_at <= now and day.closes_at <= now }
+
+pub spec fn has_begun(state: State, exam: Str, now: Moment) -> Bool {
+  not on_every_day(state, day => now < day.opens_at or not holds_exam(day, exam))
+}
+
+pub spec fn has_ended(state: State, exam: Str, now: Moment) -> Bool {
+  on_every_day(state, day => is_over(day, now) or not holds_exam(day, exam))
+}
+
+// Only the officer removes an exam that has begun, and only once it has ended.
+pub spec fn keeps_begun_exams(before: State, after: State, role: Int, now: Moment) -> Bool {
+  every exam: Text {
+    if before.exams.row(exam) is not none and has_begun(before, exam, now) {
+      after.exams.row(exam) is not none or (role >= officer_role and has_ended(before, exam, now))
+    }
+  }
+}
 
 pub spec fn are_all_kept(state: State, now: Moment) -> Bool {
   opaque

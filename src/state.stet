@@ -100,6 +100,12 @@ pub fn State.days_of_exam(self, exam_id: Str) -> Map<Date, Frozen<Day>> {
   @days.all_with_key(it => it.exam, exam_id).to_map()
 }
 
+pub fn State.has_begun(self, exam_id: Str, now: Moment) -> Bool {
+  claim result == promises.has_begun(self, exam_id, now)
+
+  @days_of_exam(exam_id).any((_, day) => day.phase(now) is not :upcoming)
+}
+
 // Returns the days on which this pupil sits anything, in order.
 pub fn State.days_of_pupil(self, pupil_id: Str) -> Map<Date, Frozen<Day>> {
   Map.of_pairs(
@@ -116,6 +122,10 @@ pub State is saved_state.Stored {
         and changes.is_one_change(before, after)
         and promises.are_all_kept(before, tx.now) {
       promises.are_all_kept(after, tx.now)
+    }
+
+    claim if tx.broken_rule is none and changes.is_one_change(before, after) {
+      promises.keeps_begun_exams(before, after, tx.role, tx.now)
     }
 
     // A new table won't compile until it's listed here.
@@ -142,6 +152,11 @@ pub State is saved_state.Stored {
     })
 
     tx.guard_rule("a past day is kept for as long as its exams are", is_record_kept)
+
+    tx.guard_rule(
+      "an exam that has begun is only removed by the officer, once it's over",
+      changes.keeps_begun_exams(before, after, tx.role, tx.now),
+    )
 
     changes.guard_timetable(before, after, edit tx)
 

@@ -120,6 +120,36 @@ test "a past day is only erased once its exams are gone" {
   expect broken_rule(before, 1, state => state.days.remove(date_after(0))) == ""
 }
 
+// Maths is sat on days that open after these waits.
+fn school_with_days(waits_to_open: [Duration]) -> State {
+  var state = small_school()
+  for at, wait in waits_to_open {
+    var day = day_opening_in(wait)
+    day.bookings["p{at}"] = [sits("09:00-10:00", "hall", "maths", at + 1)]
+    state.days.put(date_after(at), Frozen.of(day))
+  }
+
+  state
+}
+
+test "an exam that has begun is only removed by the officer, once it's over" {
+  (first, second, role) = (each(1s, 0s, -7h), each(1s, 0s, 1s - 7h, -7h), each(0, 1))
+  broken = broken_rule(school_with_days([first, second]), role, state => {
+    state.exams.remove("maths")
+    for at, wait in [first, second] {
+      if wait > 0s {
+        state.days.put(date_after(at), Frozen.of(day_opening_in(wait)))
+      }
+    }
+  })
+
+  if (first, second) == (1s, 1s) or (first, second, role) == (-7h, -7h, 1) {
+    expect broken == ""
+  } else {
+    expect broken.contains("has begun")
+  }
+}
+
 fn rule_broken_by(pupils: [List<Booking>]) -> Text {
   broken_rule(small_school(), 1, state => state.days.put(date_after(0), Frozen.of(day_of(pupils))))
 }
