@@ -1,9 +1,6 @@
 # Notes
 
 ## Open questions
-- **May an exam be removed once it has been sat?** A teacher may do so, and if they then request it
-  again, it starts from version 1, with no warning that this paper is out. Removal could be left to
-  the officer.
 - **Should a better plan replace a booked one?** Assumed not, since timetables may have been handed
   out. So a class of 30 that's booked while the only room has 2 seats keeps its 15 versions when a
   hall is added. Only a change that books the exam afresh brings that down to one.

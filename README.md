@@ -71,6 +71,12 @@ It may have a `last_day` for alternative sittings (by default a week after the l
 - `clashes`: who is in another exam at the requested time, and when.
 - `unplaced`: who has no sitting, because of `no_day_left`, `no_free_time` or `no_room`.
 
+An exam has begun once a day with one of its sittings has opened. From then on only the officer can
+remove it, once every day with one of its sittings is over. Other attempts get 409 `exam_has_begun`.
+
+**Each exam needs papers of its own.** Every exam's versions count from 1, and the service can't tell
+that a new exam reuses a paper that has been sat.
+
 A change to the school's records rebooks the pupils it affects, and tries the unplaced ones again.
 It doesn't improve on other bookings, so enter the rooms and days before any exams.
 NOTES.md has the finer rules.

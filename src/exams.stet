@@ -125,6 +125,13 @@ fn revise(caller: SignedIn<Text>, request: Request, id: Str, form: ExamForm) -> 
 fn cancel(caller: SignedIn<Text>, request: Request, id: Str) -> Response {
   database.write(request, caller, (state, tx) => {
     _ = access.exam_to_change(state, caller, id)
+    if not access.may_remove_exam(state, tx.role, id, tx.now) {
+      fail error.conflict(
+        "Only the exams officer can remove this exam, once all its days are over.",
+        code: "exam_has_begun",
+      )
+    }
+
     state.exams.remove(id)
     scheduling.update(edit state, tx.now)
     http.empty(204)

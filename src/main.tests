@@ -383,7 +383,7 @@ test "a version that has been sat is never used again" with scenarios {
     one_day_only = exam_form("art").replace("]", `],"last_day":"2027-03-02"`)
     path = "/exams/{tess.post("/exams", one_day_only).text_at("id")}"
     wait(24h)
-    expect tess.delete(path).text_at("error") == "day_under_way"
+    expect tess.delete(path).text_at("error") == "exam_has_begun"
     expect officer.delete("/rooms/hall").text_at("error") == "day_under_way"
     expect officer.delete("/days/2027-03-02").text_at("error") == "day_has_opened"
 
@@ -395,6 +395,8 @@ test "a version that has been sat is never used again" with scenarios {
     extended = officer.put(path, exam_form("art"))
     expect extended.json_at("versions") == `[{"version":1,"copies":2},{"version":2,"copies":1}]`
 
+    expect officer.delete(path).text_at("error") == "exam_has_begun"
+    wait(24h)
     expect officer.delete(path).status() == 204
     expect officer.delete("/days/2027-03-02").status() == 204
   })

@@ -3,6 +3,7 @@
 import random
 import time { Date }
 import server/saved_state
+import ./access
 import ./days
 import ./printouts { Entry }
 import ./pupils as pupil_records
@@ -106,7 +107,9 @@ fn Season.make(edit self, change: Change) -> Text? {
       last_day = date_of(1 + @rng.below(2))
       _ = @state.exams.update(exam_id, exam => exam.last_day = last_day)
     }
-    :remove_exam => @state.exams.remove(exam_id)
+    :remove_exam => if access.may_remove_exam(@state, access.officer_role, exam_id, @now) {
+      @state.exams.remove(exam_id)
+    }
     :set_pupil => @set_pupil(pupil_ids[@rng.below(8)])
     :remove_pupil => pupil_records.erase(edit @state, pupil_ids[@rng.below(8)])
     :set_class => @set_class(@rng.below(4))
