@@ -17,6 +17,8 @@
 9. A past day is kept for as long as its exams are, since it records which versions are out.
 10. An exam that has begun is never removed by a teacher, or while one of its sittings is on a day
     that isn't over. It has begun once a day with one of its sittings has opened.
+11. A version that was used on a day that has opened is never given to anyone on another day, however
+    its exam is changed or rebooked.
 
 ## Other rules
 - Exams are booked in the order that they're requested, and a new one never moves a booked sitting.
@@ -33,8 +35,11 @@
 - If a change cancels one of a pupil's bookings, their others that day may move too. Other pupils keep
   theirs, even a wait or a version that's no longer needed.
 - A version keeps its number, so the numbers can have a gap once a version is no longer needed.
-- Changing more than an exam's title or last day books it afresh. That's refused with
-  `exam_has_begun` once a day with one of its sittings has opened.
+- Changing more than an exam's title or last day books afresh its sittings on days that haven't opened.
+  A sitting on an opened day stays, even if that change leaves it outside the exam's dates.
+- Once an exam has begun, its requests may be reordered, and a new one for an opened day gets
+  `exam_has_begun`. A day that has been removed doesn't count as opened, so a change to the requests
+  has to move or drop any for that day.
 - While a day is open, a change that would affect its bookings is refused with `day_under_way`.
 - A day's hours can't include a change of the clocks. The server won't start in a zone where those of
   a day that isn't over would.

@@ -71,8 +71,14 @@ It may have a `last_day` for alternative sittings (by default a week after the l
 - `clashes`: who is in another exam at the requested time, and when.
 - `unplaced`: who has no sitting, because of `no_day_left`, `no_free_time` or `no_room`.
 
-An exam has begun once a day with one of its sittings has opened. From then on only the officer can
-remove it, once every day with one of its sittings is over. Other attempts get 409 `exam_has_begun`.
+An exam has begun once a day with one of its sittings has opened. From then on, only these are allowed,
+and any other change or removal gets 409 `exam_has_begun`:
+
+- Changing its title or last day.
+- Adding, moving or dropping requests for days that haven't opened, which books afresh its sittings on
+  such days. Send the other requests, `minutes` and `max_wait_minutes` unchanged. A pupil with a
+  sitting on an opened day keeps it, and gets no other.
+- Its removal by the officer, once every day with one of its sittings is over.
 
 **Each exam needs papers of its own.** Every exam's versions count from 1, and the service can't tell
 that a new exam reuses a paper that has been sat.

@@ -40,7 +40,7 @@ fn save(officer: Staff<Text>, request: Request, date: Date, form: DayForm) -> Re
   day = Day.of(date, hours, settings.Given<zone.Zone>.get())
     else fail error.bad_request("The clocks change during those hours.")
   database.write(request, officer, (state, tx) => {
-    if day.phase(tx.now) is not :upcoming or has_opened(state, date, tx.now) { fail too_late() }
+    if day.phase(tx.now) is not :upcoming or state.has_opened(date, tx.now) { fail too_late() }
     bookings = state.days.get(date)?.bookings else Map()
     state.days.put(date, Frozen.of(Day { ..day, bookings }))
     scheduling.update(edit state, tx.now)
@@ -92,10 +92,6 @@ fn has_remaining_exam(state: State, day: Day) -> Bool {
   day.bookings.any((_, bookings) => {
     bookings.any(booking => booking.paper is some(paper) and state.exams.has(paper.exam))
   })
-}
-
-fn has_opened(state: State, date: Date, now: Moment) -> Bool {
-  state.days.get(date) is some(day) and day.phase(now) is not :upcoming
 }
 
 fn too_late() -> error.Error {

@@ -7,7 +7,7 @@ import server/verbs { Verbs }
 import ./access
 import ./reports { ExamReport }
 import ./scheduling
-import ./school { Exam, ExamMinutes, Name, Requests }
+import ./school { Exam, ExamMinutes, Name, Requests, SittingRequest }
 import ./spans { Minute, Span }
 import ./state { database, State }
 
@@ -41,14 +41,22 @@ fn ExamForm.exam(self) -> Exam {
   }
 }
 
-fn check_requests(state: State, caller: SignedIn<Text>, exam: Exam, now: Moment) {
+// Requests that are `fixed` were checked when they were made, and their class may have gone since.
+fn check_requests(
+  state: State,
+  caller: SignedIn<Text>,
+  exam: Exam,
+  now: Moment,
+  fixed: Set<SittingRequest> = Set(),
+) {
   for at, wanted in exam.requests {
     field = "requests[{at}]"
+    is_repeat = exam.requests[..at].any(earlier => earlier.class == wanted.class)
+    require_field("{field}.class", not is_repeat, "is listed twice")
+    if fixed.has(wanted) { continue }
     is_theirs =
       state.classes.has(wanted.class) and access.may_use_class(state, caller, wanted.class)
     require_field("{field}.class", is_theirs, "isn't one of your classes")
-    is_repeat = exam.requests[..at].any(earlier => earlier.class == wanted.class)
-    require_field("{field}.class", not is_repeat, "is listed twice")
 
     day = error.check_field("{field}.date", state.days.get(wanted.date), "isn't an exam day")
     require_field("{field}.date", day.phase(now) is :upcoming, "has already opened")
@@ -56,6 +64,24 @@ fn check_requests(state: State, caller: SignedIn<Text>, exam: Exam, now: Moment)
     fits = Span.between(start, start + exam.minutes) is some(span) and day.hours.contains(span)
     require_field("{field}.start", fits, "puts the exam outside that day's hours")
   }
+}
+
+fn check_begun_exam(state: State, caller: SignedIn<Text>, before: Exam, exam: Exam, now: Moment) {
+  fixed = opened_requests(state, before, now)
+  if opened_requests(state, exam, now) != fixed
+      or exam.minutes != before.minutes
+      or exam.max_wait_minutes != before.max_wait_minutes {
+    fail error.conflict(
+      "Only the title, the last day and requests for days that haven't opened can change now.",
+      code: "exam_has_begun",
+    )
+  }
+
+  check_requests(state, caller, exam, now, fixed)
+}
+
+fn opened_requests(state: State, exam: Exam, now: Moment) -> Set<SittingRequest> {
+  Set.of(exam.requests.filter(wanted => state.has_opened(wanted.date, now)))
 }
 
 fn require_field(field: Str, is_valid: Bool, problem: Literal) {
@@ -103,16 +129,16 @@ fn revise(caller: SignedIn<Text>, request: Request, id: Str, form: ExamForm) -> 
   database.write(request, caller, (state, tx) => {
     before = access.exam_to_change(state, caller, id)
 
-    // A new title or last day leaves the bookings alone, so it can follow the first sitting.
+    // A new title or last day leaves the bookings alone, except for those that are now too late.
     is_rebooked = exam != Exam { ..before, title: exam.title, last_day: exam.last_day }
-    if is_rebooked {
-      if state.days_of_exam(id).any((_, day) => day.phase(tx.now) is not :upcoming) {
-        fail error.conflict(
-          "Only the title and the last day can change now.",
-          code: "exam_has_begun",
-        )
-      }
-
+    if not is_rebooked {
+      cuts_off_today = state.days_of_exam(id).any(
+        (date, day) => exam.last_day < date <= before.last_day and day.phase(tx.now) is :under_way
+      )
+      if cuts_off_today { fail scheduling.day_under_way() }
+    } else if state.has_begun(id, tx.now) {
+      check_begun_exam(state, caller, before, exam, tx.now)
+    } else {
       check_requests(state, caller, exam, tx.now)
     }
 

@@ -474,6 +474,100 @@ test "a class is moved after another has sat the exam, and isn't given its versi
   })
 }
 
+test "once an exam has begun, only requests for the days to come can change" with scenarios {
+  with_server(() => {
+    (_, path) = set_up_week()
+    (officer, tess) = skip_to(16h)
+    (x, y) = (at_nine("x", monday), at_nine("y", tuesday))
+    for form in [
+      form_of([x, y], minutes: 45),
+      form_of([x, y]).replace("]", `],"max_wait_minutes":30`),
+      form_of([at_nine("x", wednesday), y]),
+      form_of([request_form("x", "10:00", monday), y]),
+      form_of([y]),
+      form_of([x, at_nine("y", monday)]),
+    ] {
+      expect says_begun(tess.put(path, form))
+    }
+
+    expect versions_and_copies(tess.put(path, form_of([x]))) == (1, 1)
+    expect officer.delete(path).status() == 204
+  })
+}
+
+test "a class that's added once an exam has begun leaves out those who have sat it" with scenarios {
+  time_of_day = each(9h, 16h)
+  with_server(() => {
+    (_, path) = set_up_week()
+    (_, tess) = skip_to(time_of_day)
+    added =
+      tess.put(path, form_of([at_nine("z", tuesday), at_nine("x", monday), at_nine("y", tuesday)]))
+    expect versions_and_copies(added) == (2, 3)
+    expect sittings_in(added)
+      == ["a {monday} 09:00-10:00 v1", "b {tuesday} 09:00-10:00 v2", "c {tuesday} 09:00-10:00 v2"]
+  })
+}
+
+test "the usual checks apply to requests for the days to come, and not to the others"
+    with scenarios {
+  with_server(() => {
+    (_, path) = set_up_week()
+    (officer, tess) = skip_to(16h)
+    x = at_nine("x", monday)
+    for (added, field) in [
+      (at_nine("music", tuesday), "requests[0].class"),
+      (at_nine("x", tuesday), "requests[1].class"),
+      (at_nine("y", "2035-06-07"), "requests[0].date"),
+      (request_form("y", "15:01", tuesday), "requests[0].start"),
+    ] {
+      expect tess.put(path, form_of([added, x])).text_at("field") == field
+    }
+
+    _ = officer.delete("/classes/x")
+    expect versions_and_copies(tess.put(path, form_of([x, at_nine("y", wednesday)]))) == (2, 2)
+  })
+}
+
+test "a sitting and its version still count once every request is for a later day" with scenarios {
+  with_server(() => {
+    (officer, path) = set_up_week()
+    _ = officer.put(path, form_of([at_nine("x", monday)]))
+    _ = officer.delete("/days/{monday}")
+    (_, tess) = skip_to(24h + 16h)
+    expect sittings_in(tess.put(path, form_of([at_nine("z", wednesday)])))
+      == ["a {tuesday} 09:00-10:00 v1", "c {wednesday} 09:00-10:00 v2"]
+  })
+}
+
+fn until(last_day: Str, form: Str) -> Text { form.replace("]", "],\"last_day\":\"{last_day}\"") }
+
+test "a pupil whose class is dropped during their day keeps their sitting" with scenarios {
+  with_server(() => {
+    // Tuesday is removed on Monday evening, so b sits on Wednesday, which then opens.
+    (_, path) = set_up_week()
+    (officer, tess) = skip_to(16h)
+    _ = officer.delete("/days/{tuesday}")
+    wait(41h)
+    both = form_of([at_nine("x", monday), at_nine("y", tuesday)])
+    expect tess.put(path, until(tuesday, both)).text_at("error") == "day_under_way"
+    expect put_class(officer, "y", [], []).text_at("error") == "day_under_way"
+    expect officer.delete("/classes/y").text_at("error") == "day_under_way"
+
+    without_y = until(monday, form_of([at_nine("x", monday)]))
+    expect tess.put(path, without_y).status() == 200
+
+    // That doesn't hold up other changes, and the sitting is as fixed as it was.
+    expect tess.put(path, without_y.replace("A test", "A quiz")).status() == 200
+    expect put_pupil(officer, "c", 25).status() == 200
+    expect put_pupil(officer, "b", 25).text_at("error") == "day_under_way"
+    expect officer.delete("/pupils/b").text_at("error") == "day_under_way"
+    expect officer.delete("/rooms/hall").text_at("error") == "day_under_way"
+    expect says_begun(officer.delete(path))
+    expect sittings_in(tess.get(path))
+      == ["a {monday} 09:00-10:00 v1", "b {wednesday} 09:00-10:00 v2"]
+  })
+}
+
 table Weekday | date: Str | opens: Duration {
   mon         | monday    | 9h
   tue         | tuesday   | 33h

@@ -37,41 +37,43 @@ pub fn enrolled(state: State, exam: Exam) -> Map<Text, Candidate> {
   candidates
 }
 
-// An exam that could have a sitting on a day that isn't over. `moved` has the pupils whom a change
-// of class has just given another requested time.
-type CurrentExam { exam: Exam, enrolled: Map<Text, Candidate>, moved: Set<Text> = Set() }
+// An exam that could have a sitting on a day that isn't over, and has none before `first_day`.
+// `moved` has the pupils whose requested time a change of class has just altered or taken away.
+type CurrentExam {
+  exam: Exam,
+  first_day: Date,
+  enrolled: Map<Text, Candidate>,
+  moved: Set<Text> = Set(),
+}
 
 // Cancels the bookings that the records no longer allow, and books everyone who lacks a sitting.
-// `afresh` names an exam whose bookings are all to be made again. A change to a class has to pass
-// the state from `before` it, since a sitting with the old class looks like any alternative one.
+// `afresh` names an exam whose sittings are to be booked again, except on days that have opened. A
+// change to a class has to pass the state from `before` it, since a sitting with the old class
+// looks like any alternative one.
 pub fn update(edit state: State, now: Moment, afresh: Str? = none, before: read State? = none) {
   days = state.days.all().to_list()
   (first_open, _) = days.first_where(((_, day)) => day.phase(now) is not :over) else return
   var exams = current_exams(state, first_open)
   if before is some(earlier) { find_moved(edit exams, earlier) }
-  earliest =
-    exams.map((_, current) => min(current.exam.first_day(), first_open)).min() else first_open
+  earliest = exams.map((_, current) => min(current.first_day, first_open)).min() else first_open
   seats = state.seats()
 
   var drafts = Map<Date, Draft>(), had = Booked {}, kept = Booked {}
   for (date, day) in days {
     if date < earliest { continue }
-    if day.phase(now) is :over {
-      kept.add(date, day)
-      continue
-    }
-
-    var draft = Draft.empty(day, seats)
-    carry_over(day, date, exams, afresh, edit draft)
-    had.add(date, day)
-    kept.add(date, draft.day)
-    if day.phase(now) is :upcoming {
-      drafts[date] = draft
-    } else if draft.day != day.value {
-      fail error.conflict(
-        "That would change today's sittings. Try again once the day has closed.",
-        code: "day_under_way",
-      )
+    match day.phase(now) {
+      :over => kept.add(date, day)
+      :under_way => {
+        if not can_go_on(day, state, exams) { fail day_under_way() }
+        kept.add(date, day)
+      }
+      :upcoming => {
+        var draft = Draft.empty(day, seats)
+        carry_over(day, date, exams, afresh, edit draft)
+        had.add(date, day)
+        kept.add(date, draft.day)
+        drafts[date] = draft
+      }
     }
   }
 
@@ -98,7 +100,14 @@ pub fn update(edit state: State, now: Moment, afresh: Str? = none, before: read 
 fn current_exams(state: State, first_open: Date) -> Map<Text, CurrentExam> {
   var exams = Map<Text, CurrentExam>(), entries = 0
   for (id, exam) in state.exams.all().to_list() {
-    if exam.last_day < first_open { continue }
+    // A sitting on a day that has opened stays there, even if the exam's dates have moved since.
+    var first_day = exam.first_day(), last_day = exam.last_day
+    for date, _ in state.days_of_exam(id) {
+      first_day = min(first_day, date)
+      last_day = max(last_day, date)
+    }
+
+    if last_day < first_open { continue }
     candidates = enrolled(state, exam)
     entries += candidates.size
     if entries > max_entries {
@@ -108,7 +117,7 @@ fn current_exams(state: State, first_open: Date) -> Map<Text, CurrentExam> {
       )
     }
 
-    exams[id] = CurrentExam { exam, enrolled: candidates }
+    exams[id] = CurrentExam { exam, first_day, enrolled: candidates }
   }
 
   exams
@@ -117,10 +126,32 @@ fn current_exams(state: State, first_open: Date) -> Map<Text, CurrentExam> {
 fn find_moved(edit exams: Map<Text, CurrentExam>, before: State) {
   for _, edit current in exams {
     for pupil, was in enrolled(before, current.exam) {
-      candidate = current.enrolled.get(pupil) else continue
-      if (candidate.date, candidate.start) != (was.date, was.start) { current.moved.add(pupil) }
+      is_same_time = current.enrolled.get(pupil) is some(candidate)
+        and (candidate.date, candidate.start) == (was.date, was.start)
+      if not is_same_time { current.moved.add(pupil) }
     }
   }
+}
+
+// Returns whether the school's records still suit a day that's under way. Its sittings don't depend
+// on their exams' requests, so a pupil whose class has been dropped from one needn't be enrolled.
+fn can_go_on(day: Day, state: State, exams: Map<Text, CurrentExam>) -> Bool {
+  var draft = Draft.empty(day, state.seats())
+  day.bookings.all((id, bookings) => {
+    pupil = state.pupils.get(id) else return false
+    draft.keep(id, bookings) and bookings.all(booking => {
+      paper = booking.paper else return true
+      current = exams.get(paper.exam) else return false
+      not current.moved.has(id) and booking.span.minutes() == current.exam.minutes_for(pupil)
+    })
+  })
+}
+
+pub fn day_under_way() -> error.Error {
+  error.conflict(
+    "That would change today's sittings. Try again once the day has closed.",
+    code: "day_under_way",
+  )
 }
 
 // Copies into the draft the bookings that can stay as they are.

@@ -57,13 +57,14 @@ fn Season.set_day(edit self, number: Int) {
   @state.days.put(date_of(number), Frozen.of(Day { hours, opens_at, closes_at, bookings }))
 }
 
+fn Season.any_request(edit self, day_count: Int) -> SittingRequest {
+  start = ClockTime([540, 540, 570, 598, 600, 660][@rng.below(6)])
+  SittingRequest { class: "{@rng.below(4)}", date: date_of(@rng.below(day_count)), start }
+}
+
 fn Season.set_exam(edit self, id: Str) {
   var requests = List<SittingRequest>()
-  for _ in 0..=@rng.below(3) {
-    start = ClockTime([540, 540, 570, 598, 600, 660][@rng.below(6)])
-    requests.push(SittingRequest { class: "{@rng.below(4)}", date: date_of(@rng.below(2)), start })
-  }
-
+  for _ in 0..=@rng.below(3) { requests.push(@any_request(2)) }
   minutes = [3, 30, 45, 60, 90][@rng.below(5)]
   limit = if @rng.below(2) == 0 { some([0, 5, 20, 20, 45][@rng.below(5)]) } else { none }
   @state.exams.put(id, Exam {
@@ -75,9 +76,23 @@ fn Season.set_exam(edit self, id: Str) {
   })
 }
 
+// Replaces the requests for days that haven't opened, as may be done once the exam has begun.
+fn Season.change_requests(edit self, id: Str, exam: Exam) {
+  var requests = exam.requests.filter(request => @state.has_opened(request.date, @now))
+  for _ in 0..@rng.below(4) {
+    request = @any_request(3)
+    if not @state.has_opened(request.date, @now) {
+      requests.insert(@rng.below(requests.size + 1), request)
+    }
+  }
+
+  latest = requests.map(request => request.date).max() else return
+  @state.exams.put(id, Exam { ..exam, requests, last_day: max(latest, date_of(@rng.below(3))) })
+}
+
 table Change    | weight: Size {
   add_exam      | 8
-  rebook_exam   | 2
+  change_exam   | 4
   move_last_day | 1
   remove_exam   | 2
   set_pupil     | 2
@@ -99,13 +114,20 @@ fn Season.make(edit self, change: Change) -> Text? {
       @set_exam(@exams_made.zero_pad(3))
       @exams_made += 1
     }
-    :rebook_exam => if @state.exams.has(exam_id) and @now < Moment.epoch() + 9h {
-      @set_exam(exam_id)
+    :change_exam => if @state.exams.get(exam_id) is some(exam) {
+      if @state.has_begun(exam_id, @now) {
+        @change_requests(exam_id, exam)
+      } else {
+        @set_exam(exam_id)
+      }
+
       return exam_id
     }
     :move_last_day => {
       last_day = date_of(1 + @rng.below(2))
-      _ = @state.exams.update(exam_id, exam => exam.last_day = last_day)
+      _ = @state.exams.update(exam_id, exam => {
+        if exam.requests.all(request => request.date <= last_day) { exam.last_day = last_day }
+      })
     }
     :remove_exam => if access.may_remove_exam(@state, access.officer_role, exam_id, @now) {
       @state.exams.remove(exam_id)
@@ -139,8 +161,9 @@ fn Season.step(edit self) {
   }
 
   scheduling.update(edit @state, @now, afresh, before) catch e {
-    // Time passing or a new exam is never a reason to refuse.
-    expect e.client_code() == "day_under_way" and change is not :let_time_pass | :add_exam
+    // Time passing, a new exam or new requests are never a reason to refuse.
+    expect e.client_code() == "day_under_way"
+      and change is not :let_time_pass | :add_exam | :change_exam
     expect @opened.any((_, day) => @now < day.closes_at)
     @state = before
     return

@@ -90,6 +90,10 @@ pub fn State.seats(self) -> Map<Text, Seats> {
   Map.of(@rooms.all().to_list(), ((id, room)) => (id, room.seats))
 }
 
+pub fn State.has_opened(self, date: Date, now: Moment) -> Bool {
+  @days.get(date) is some(day) and day.phase(now) is not :upcoming
+}
+
 // Returns the days on which anyone sits this exam.
 pub fn State.days_of_exam(self, exam_id: Str) -> Map<Date, Frozen<Day>> {
   claim every date, day in result { identical(@days.row(date), some(day)) }
