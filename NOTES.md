@@ -1,9 +1,7 @@
 # Notes
 
 ## Open questions
-- **Should a better plan replace a booked one?** Assumed not, since timetables may have been handed
-  out. So a class of 30 that's booked while the only room has 2 seats keeps its 15 versions when a
-  hall is added. Only a change that books the exam afresh brings that down to one.
+None.
 
 ## What must always hold
 1. Nobody sits a version after unsupervised time in which they could have heard about it.
@@ -19,6 +17,7 @@
     that isn't over. It has begun once a day with one of its sittings has opened.
 11. A version that was used on a day that has opened is never given to anyone on another day, however
     its exam is changed or rebooked.
+12. Asking for a better plan never costs a pupil their place, or any exam an extra version.
 
 ## Other rules
 - Exams are booked in the order that they're requested, and a new one never moves a booked sitting.
@@ -34,6 +33,8 @@
   class gives them another requested time, they're booked again, unless their day is over.
 - If a change cancels one of a pupil's bookings, their others that day may move too. Other pupils keep
   theirs, even a wait or a version that's no longer needed.
+- A plan never improves unasked, since timetables may have been handed out. Rebooking an exam tries
+  just one new plan, which may move its pupils' other sittings, and place pupils who were unplaced.
 - A version keeps its number, so the numbers can have a gap once a version is no longer needed.
 - Changing more than an exam's title or last day books afresh its sittings on days that haven't opened.
   A sitting on an opened day stays, even if that change leaves it outside the exam's dates.
