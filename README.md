@@ -53,6 +53,7 @@ one version, in two copies.
 | `GET /rooms`, `GET /days` | signed in | |
 | `GET /classes`, `GET /classes/:id` | its teachers | |
 | `POST /exams`; `PUT`, `DELETE /exams/:id` | a teacher of all its classes | See below |
+| `POST /exams/:id/rebook` | a teacher of all its classes | No body. See below |
 | `GET /exams`, `GET /exams/:id` | a teacher of any of its classes | See below |
 | `GET /pupils/:id/timetable` | their teachers | Their sittings and supervised waits |
 | `GET /days/:date/timetable` | officer | Who is in each room, and when |
@@ -85,6 +86,12 @@ that a new exam reuses a paper that has been sat.
 
 A change to the school's records rebooks the pupils it affects, and tries the unplaced ones again.
 It doesn't improve on other bookings, so enter the rooms and days before any exams.
+
+To ask for a better plan, `POST /exams/:id/rebook`. That books afresh the exam's sittings on days that
+haven't opened. The new plan is kept only if this exam needs fewer versions, no other needs more, and
+everyone who had a sitting for any exam still has one. Otherwise nothing changes. Either way, the reply
+is 200 with the exam's report.
+
 NOTES.md has the finer rules.
 
 ## What's proved, checked and tested

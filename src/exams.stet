@@ -5,6 +5,7 @@ import time { Date }
 import server/http { Created, Reply, Request, Response, SignedIn }
 import server/verbs { Verbs }
 import ./access
+import ./rebooking
 import ./reports { ExamReport }
 import ./scheduling
 import ./school { Exam, ExamMinutes, Name, Requests, SittingRequest }
@@ -16,6 +17,7 @@ pub fn add_routes(edit router: http.Router<Text>) {
   router.read("GET /exams/:id", show)
   router.read("GET /exams", list)
   router.write("PUT /exams/:id", revise)
+  router.write("POST /exams/:id/rebook", rebook)
   router.write("DELETE /exams/:id", cancel)
 }
 
@@ -144,6 +146,14 @@ fn revise(caller: SignedIn<Text>, request: Request, id: Str, form: ExamForm) -> 
 
     state.exams.put(id, exam)
     scheduling.update(edit state, tx.now, afresh: if is_rebooked { id } else { none })
+    http.json_of(200, reports.exam_report(state, id, exam, tx.now))
+  })
+}
+
+fn rebook(caller: SignedIn<Text>, request: Request, id: Str) -> Response {
+  database.write(request, caller, (state, tx) => {
+    exam = access.exam_to_change(state, caller, id)
+    rebooking.improve(edit state, id, tx.now)
     http.json_of(200, reports.exam_report(state, id, exam, tx.now))
   })
 }

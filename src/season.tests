@@ -7,6 +7,7 @@ import ./access
 import ./days
 import ./printouts { Entry }
 import ./pupils as pupil_records
+import ./rebooking
 import ./reports { Clash }
 import ./scheduling
 import ./school { Class, Exam, Pupil, Room, SittingRequest }
@@ -169,17 +170,7 @@ fn Season.step(edit self) {
     return
   }
 
-  var tx = saved_state.fake_tx("officer", @now, 1)
-  saved_state.run_rules(before, @state, edit tx)
-  expect tx.broken_rule is none
-
-  for date, day in @opened {
-    if @state.days.get(date) is some(saved) {
-      expect saved == day
-    } else {
-      expect day.closes_at <= @now
-    }
-  }
+  @expect_rules_kept(since: before)
 
   // A new exam never moves a sitting that's booked.
   if change is :add_exam {
@@ -189,6 +180,46 @@ fn Season.step(edit self) {
 
   @expect_waits_within_limits(since: State {})
   @expect_requests_met(since: before)
+}
+
+fn Season.expect_rules_kept(self, since: State) {
+  var tx = saved_state.fake_tx("officer", @now, 1)
+  saved_state.run_rules(since, @state, edit tx)
+  expect tx.broken_rule is none
+
+  for date, day in @opened {
+    if @state.days.get(date) is some(saved) {
+      expect saved == day
+    } else {
+      expect day.closes_at <= @now
+    }
+  }
+}
+
+// The plan that a change to the requests would give is kept just if it's better.
+fn Season.ask_for_better_plan(edit self, id: Str) {
+  before = copy @state
+  var afresh = copy @state
+  scheduling.update(edit afresh, @now, afresh: id)
+  is_better = version_count(afresh, id) < version_count(before, id)
+    and before.exams.all()
+      .keys()
+      .all(other => version_count(afresh, other) <= version_count(before, other))
+    and places(afresh).has_all(places(before))
+
+  rebooking.improve(edit @state, id, @now)
+  expected = if is_better { afresh } else { before }
+  expect @state.days.all().to_list() == expected.days.all().to_list()
+  @expect_rules_kept(since: before)
+}
+
+fn version_count(state: State, id: Str) -> Int {
+  papers = Set.of(all_sittings(state).filter_map(((_, _, booking)) => booking.paper))
+  papers.count(paper => paper.exam == id)
+}
+
+fn places(state: State) -> Set<(Text, Text)> {
+  Set.of(all_sittings(state).filter_map(((_, pupil, booking)) => (pupil, (try booking.paper).exam)))
 }
 
 fn requested_time(state: State, exam_id: Str, pupil: Str) -> (Date, Int)? {
@@ -443,6 +474,11 @@ fn play(seed: Int) {
   for number in 0..3 { season.set_day(number) }
   for _ in 0..35 {
     season.step()
+    exam_ids = season.state.exams.all().keys()
+    if season.rng.below(3) == 0 and season.rng.choice(exam_ids) is some(id) {
+      season.ask_for_better_plan(id)
+    }
+
     expect_no_gossip_helps(season.whole_calendar())
     for day in season.state.days.all().values() { season.expect_orderly_rooms(day) }
     for (id, exam) in season.state.exams.all().to_list() { season.expect_true_report(id, exam) }

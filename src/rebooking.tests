@@ -1,0 +1,53 @@
+import time
+import ./samples { day_of, minute, sits, span }
+import ./school { Class, Exam, Pupil, Room, Seats, SittingRequest }
+import ./spans { ClockTime }
+import ./timetable { Day }
+
+const only_day = time.date(Moment.epoch())
+
+fn State.request(edit self, id: Str, start: Str, pupils: List<Text>) {
+  for pupil in pupils {
+    @pupils.put(pupil, Pupil { name: "Ann", extra_time_percent: 0 })
+  }
+
+  @classes.put(id, Class { teachers: [], pupils })
+  @exams.put(id, Exam {
+    title: "An exam",
+    minutes: 60,
+    requests: [SittingRequest { class: id, date: only_day, start: ClockTime(minute(start)) }],
+    last_day: only_day,
+    max_wait_minutes: none,
+  })
+}
+
+// Two versions of maths take up the only room for the whole of a two-hour day.
+fn with_two_versions(seats: Seats, requested: Str) -> State {
+  var state = State {}
+  state.rooms.put("hall", Room { seats })
+  state.request("maths", requested, ["p0", "p1"])
+  day = day_of([[sits("09:00-10:00", "hall", "maths")], [sits("10:00-11:00", "hall", "maths", 2)]])
+  state.days.put(only_day, Frozen.of(Day { ..day, hours: span("09:00-11:00") }))
+  state
+}
+
+fn is_rebooked(before: State) -> Bool {
+  var state = copy before
+  improve(edit state, "maths", Moment.epoch())
+  state.days.get(only_day) != before.days.get(only_day)
+}
+
+// A sitting at half past nine leaves no time for a second.
+test "a version isn't saved by leaving a pupil unplaced" {
+  expect is_rebooked(with_two_versions(2, "09:30"))
+  expect not is_rebooked(with_two_versions(1, "09:30"))
+}
+
+test "a version isn't saved if another exam would then need one more" {
+  var state = with_two_versions(2, "09:00")
+  expect is_rebooked(state)
+
+  // This pupil is unplaced, and would get the hour that's freed.
+  state.request("art", "10:00", ["p2"])
+  expect not is_rebooked(state)
+}
