@@ -109,6 +109,8 @@ exact wording.
 - Nobody sits an exam twice, or is in two places at once.
 - On days that aren't over, every sitting has the pupil's full extra time. No room holds more pupils
   than it has seats, or mixes a sitting with another or with pupils who are waiting.
+- An exam that has begun is never removed by a teacher, or while one of its sittings is on a day that
+  isn't over.
 
 That proof trusts the store to run the checks, compare a change's rows and keep its indexes, and the
 clock not to go back. It doesn't cover erased days, or bookings saved before a check was added. It's
@@ -126,9 +128,13 @@ it opens. That, and working out when a day opens and closes in `SCHOOL_ZONE`, ar
 It's also proved that the length worked out for a pupil has all their extra time, and under a minute
 more.
 
+**Checked whenever a better plan is asked for.** The check that nobody loses their place in any exam is
+proved. The check that this exam needs fewer versions, and no other needs more, is only tested.
+
 **Checked on every change, by checks that are only tested**
 
 - A day that has opened isn't rewritten, and isn't erased until it's over and its exams are removed.
+  So, as a version is used on one day only, no change to an exam moves one from an opened day.
 - Only the officer changes the school's records, and they stay within their quotas.
 
 **Only tested**
@@ -138,11 +144,12 @@ more.
   kept, and that nobody is unplaced while a room stands empty at a time that suits them. The planner
   is greedy, so a crowded season may use more versions, or place fewer pupils, than the best plan.
 - The clashes, the reasons for being unplaced, and the personal and daily timetables.
+- Which changes to an exam are allowed once it has begun.
 - Who may see and change what. No reply tells a teacher the name of a pupil they don't teach, or the
   title of an exam that none of their pupils sits.
 - That bookings survive crashes and simultaneous requests.
 - The largest season: 5,000 pupils with 20 exams each.
 
-The tests include random seasons, which add, change and remove rooms, days, pupils, classes and exams.
-After each step, a minute-by-minute model of gossip and rooms judges the bookings, and the reports and
-timetables are compared with them.
+The tests include random seasons, which add, change and remove rooms, days, pupils, classes and exams,
+and ask for better plans. After each step, a minute-by-minute model of gossip and rooms judges the
+bookings, and the reports and timetables are compared with them.

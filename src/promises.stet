@@ -236,6 +236,18 @@ pub spec fn keeps_begun_exams(before: State, after: State, role: Int, now: Momen
   }
 }
 
+pub spec fn has_place(state: State, pupil: Str, exam: Str) -> Bool {
+  not on_every_day(state, day => not has_sitting(day, pupil, exam))
+}
+
+pub spec fn nobody_loses_a_place(before: State, after: State) -> Bool {
+  every pupil: Text {
+    every exam: Text {
+      if has_place(before, pupil, exam) { has_place(after, pupil, exam) }
+    }
+  }
+}
+
 pub spec fn are_all_kept(state: State, now: Moment) -> Bool {
   opaque
   has_no_leak(state)

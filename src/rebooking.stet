@@ -1,9 +1,12 @@
 // Tries for a plan with fewer versions, when a teacher asks for one.
+import ./promises
 import ./scheduling
 import ./state { State }
 
 // Books the exam afresh, and changes nothing unless that gives a better plan.
 pub fn improve(edit state: State, exam_id: Str, now: Moment) {
+  claim promises.nobody_loses_a_place(old state, state)
+
   var trial = copy state
   scheduling.update(edit trial, now, afresh: exam_id)
   if saves_versions(state, trial, exam_id) and keeps_every_place(state, trial) { state = trial }
@@ -21,6 +24,8 @@ fn versions_needed(state: State, exam_id: Str) -> Int {
 }
 
 fn keeps_every_place(before: State, after: State) -> Bool {
+  claim if result { promises.nobody_loses_a_place(before, after) }
+
   before.days.all().to_list().all(((date, day)) => {
     after.days.get(date) == day
       or day.sitters().all(sitter => is_placed(after, sitter.pupil, sitter.paper.exam))
@@ -28,5 +33,7 @@ fn keeps_every_place(before: State, after: State) -> Bool {
 }
 
 fn is_placed(state: State, pupil: Str, exam_id: Str) -> Bool {
+  claim if result { promises.has_place(state, pupil, exam_id) }
+
   state.days.count_by(it => it.sitting, (pupil, exam_id)) > 0
 }
