@@ -1,6 +1,6 @@
-// Books the largest season that the quotas allow on the built server, and checks that it's still
-// there after a kill. It's run in an empty folder, with the program's path in PROGRAM, a free port
-// in PORT, and its address in URL.
+// Books the largest season that the quotas allow on the built server, rebooks one of its exams, and
+// checks that it's still there after a kill. It's run in an empty folder, with the program's path
+// in PROGRAM, a free port in PORT, and its address in URL.
 import exec
 import json { Json }
 import settings
@@ -11,7 +11,7 @@ data Session is Json { token: Text }
 data Class is Json { teachers: List<Text>, pupils: List<Text> }
 data Request { class: Text, date: Text, start: Text }
 data Exam is Json { title: Text, minutes: Int, requests: List<Request> }
-data Report is Json { versions_needed: Int, copies_needed: Int }
+data Report is Json { id: Text, versions_needed: Int, copies_needed: Int }
 
 const password = "a long password"
 const pupil_count = 5_000
@@ -43,7 +43,7 @@ fn set_up_school(api: web.Client) {
     put(api, "/rooms/{room}", if room < 3 { `{"seats":2000}` } else { `{"seats":30}` })
   }
 
-  for day in 10..20 {
+  for day in 10..=20 {
     put(api, "/days/2199-06-{day}", `{"opens":"09:00","closes":"16:00"}`)
   }
 
@@ -72,6 +72,18 @@ fn request_exam(api: web.Client, number: Int) -> Report {
   }))
 }
 
+// While its day is too short for them, those with extra time get a second version on the next.
+fn rebook_last_exam(api: web.Client, id: Str) {
+  put(api, "/days/2199-06-19", `{"opens":"09:00","closes":"12:30"}`)
+  put(api, "/days/2199-06-19", `{"opens":"09:00","closes":"16:00"}`)
+  before = json.decode<Report>(api.get("/exams/{id}").body)
+  reply = api.request("/exams/{id}/rebook", web.Request { method: "POST" })
+  after = json.decode<Report>(reply.body)
+  if (before.versions_needed, after.versions_needed, after.copies_needed) != (2, 1, pupil_count) {
+    panic("rebooking should win back the second version")
+  }
+}
+
 fn main() {
   url = settings.url("URL") else panic("URL isn't set")
   var api = web.Client { site: web.site(url), timeout: 2m }, server = start()
@@ -84,6 +96,8 @@ fn main() {
     if report.versions_needed != 1 or report.copies_needed != pupil_count {
       panic("one version should be enough for everyone")
     }
+
+    if number == 19 { rebook_last_exam(api, report.id) }
   }
 
   timetable = api.get("/pupils/0/timetable").body
