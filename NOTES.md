@@ -1,7 +1,9 @@
 # Notes
 
 ## Open questions
-None.
+- **Should rebooking be refused because it would place someone?** The time that a better plan frees
+  may go to another exam's unplaced pupil, on a new version. That exam would then need more, so by
+  rule 12 nothing changes: the teacher keeps the needless versions, and the pupil stays unplaced.
 
 ## What must always hold
 1. Nobody sits a version after unsupervised time in which they could have heard about it.

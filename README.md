@@ -75,7 +75,7 @@ It may have a `last_day` for alternative sittings (by default a week after the l
 An exam has begun once a day with one of its sittings has opened. From then on, only these are allowed,
 and any other change or removal gets 409 `exam_has_begun`:
 
-- Changing its title or last day.
+- Changing its title or last day, or asking for a better plan.
 - Adding, moving or dropping requests for days that haven't opened, which books afresh its sittings on
   such days. Send the other requests, `minutes` and `max_wait_minutes` unchanged. A pupil with a
   sitting on an opened day keeps it, and gets no other.
