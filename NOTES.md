@@ -1,9 +1,9 @@
 # Notes
 
 ## Open questions
-- **Should rebooking be refused because it would place someone?** The time that a better plan frees
-  may go to another exam's unplaced pupil, on a new version. That exam would then need more, so by
-  rule 12 nothing changes: the teacher keeps the needless versions, and the pupil stays unplaced.
+- **Should the officer be warned of what tighter limits cost?** They can leave pupils unplaced, or make
+  an exam need more versions, and the reply only says whose timetable changed. Loosening them again
+  moves nobody back, so after a typing mistake each exam has to be rebooked to win back its versions.
 
 ## What must always hold
 1. Nobody sits a version after unsupervised time in which they could have heard about it.
@@ -19,7 +19,10 @@
     that isn't over. It has begun once a day with one of its sittings has opened.
 11. A version that was used on a day that has opened is never given to anyone on another day, however
     its exam is changed or rebooked.
-12. Asking for a better plan never costs a pupil their place, or any exam an extra version.
+12. Asking for a better plan never costs a pupil their place, or any exam an extra version, other than
+    one that's sat only by pupils who had been unplaced for it.
+13. On every day that hasn't opened, every pupil has their rest, and nobody with more than one sitting
+    is over their daily limit. Rules 1 and 3 hold during a rest, and whatever the limits are.
 
 ## Other rules
 - Exams are booked in the order that they're requested, and a new one never moves a booked sitting.
@@ -35,6 +38,14 @@
   class gives them another requested time, they're booked again, unless their day is over.
 - If a change cancels one of a pupil's bookings, their others that day may move too. Other pupils keep
   theirs, even a wait or a version that's no longer needed.
+- When a pupil's day breaks new limits, their requested times stay, from the earliest on, if they fit
+  with those that have stayed. Their other sittings that day are booked again, even earlier ones.
+- A sitting that stays, but needs supervising before or after, has that arranged again. So it may get
+  another room, wait or version, and it moves after all if there's no room for any of those.
+- A pupil's own limits replace both of the school's, even if they're looser. Deleting them gets 200
+  even if the pupil had none.
+- `limited` goes by the timetable and limits as they are now. So once limits are loosened, a pupil whom
+  they had moved is no longer listed, though they're still not with their class.
 - A plan never improves unasked, since timetables may have been handed out. Rebooking an exam tries
   just one new plan, which may move its pupils' other sittings, and place pupils who were unplaced.
 - A version keeps its number, so the numbers can have a gap once a version is no longer needed.
@@ -62,7 +73,7 @@
 - Nobody is supervised overnight, so a version is used on one day only.
 - There are supervisors for every room and every walk between rooms, and a walk takes no time.
 - Different sittings never share a room, even if that leaves pupils unplaced.
-- Pupils need no breaks or daily limit, and a wait may take hours unless `max_wait_minutes` is set.
+- A wait may take hours unless `max_wait_minutes` is set.
 - A day is fixed once it opens, and a booked pupil counts as having sat the exam. A resit is a new
   exam, with a new paper.
 - Extra time isn't private. A teacher of one of an exam's classes sees the ids, times and clashes of
