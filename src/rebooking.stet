@@ -13,10 +13,28 @@ pub fn improve(edit state: State, exam_id: Str, now: Moment) {
 }
 
 fn saves_versions(before: State, after: State, exam_id: Str) -> Bool {
-  versions_needed(after, exam_id) < versions_needed(before, exam_id)
-    and after.exams.all()
-      .keys()
-      .all(id => versions_needed(after, id) <= versions_needed(before, id))
+  uncounted = versions_for_unplaced(before, after)
+  after.exams.all().keys().all(id => {
+    counted = versions_needed(after, id) - (uncounted.get(id) else 0)
+    saved = versions_needed(before, id) - counted
+    if id == exam_id { saved > 0 } else { saved >= 0 }
+  })
+}
+
+// Returns how many of each exam's versions are sat only by pupils who had been unplaced for it.
+// Placing a pupil matters more than a version, so these don't count against a plan.
+fn versions_for_unplaced(before: State, after: State) -> Map<Text, Int> {
+  var counts = Map<Text, Int>()
+  for (date, day) in after.days.all().to_list() {
+    if before.days.get(date) == day { continue }
+    for paper, sitters in day.sitters().group_by(sitter => copy sitter.paper) {
+      if not sitters.any(sitter => is_placed(before, sitter.pupil, paper.exam)) {
+        counts.increment(paper.exam)
+      }
+    }
+  }
+
+  counts
 }
 
 fn versions_needed(state: State, exam_id: Str) -> Int {

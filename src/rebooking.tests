@@ -43,11 +43,48 @@ test "a version isn't saved by leaving a pupil unplaced" {
   expect not is_rebooked(with_two_versions(1, "09:30"))
 }
 
-test "a version isn't saved if another exam would then need one more" {
+test "another exam may need one more version, if that's for a pupil who was unplaced" {
   var state = with_two_versions(2, "09:00")
   expect is_rebooked(state)
 
-  // This pupil is unplaced, and would get the hour that's freed.
-  state.request("art", "10:00", ["p2"])
+  // This pupil is unplaced for art, even if they sit maths, and gets the hour that's freed.
+  pupil = each("p0", "p2")
+  state.request("art", "10:00", [pupil])
+  improve(edit state, "maths", Moment.epoch())
+  expect versions_needed(state, "maths") == 1 and is_placed(state, pupil, "art")
+}
+
+test "the version that's saved may go to the exam's own unplaced pupil" {
+  var state = with_two_versions(2, "09:00")
+  state.request("maths", "09:00", ["p0", "p1", "p2"])
+  improve(edit state, "maths", Moment.epoch())
+  expect versions_needed(state, "maths") == 2 and is_placed(state, "p2", "maths")
+}
+
+test "a version counts if anyone who sits it had a place" {
+  var state = with_two_versions(2, "09:00")
+  state.request("maths", "09:00", ["p0", "p2", "p1"])
   expect not is_rebooked(state)
+}
+
+// Maths is what supervises p1 between the two sittings of art. Without it, p1 has to wait.
+test "a version isn't saved if another exam would then need one more for a pupil who had a place" {
+  may_wait = each(false, true)
+  var state = State {}
+  for id in ["hall", "lab", "office"] { state.rooms.put(id, Room { seats: 2 }) }
+  state.request("maths", "09:00", ["p0", "p1"])
+  state.request("art", "10:00", ["p2"])
+  state.classes.put("late", Class { teachers: [], pupils: ["p1"] })
+  _ = state.exams.update("art", art => {
+    late = SittingRequest { class: "late", date: only_day, start: ClockTime(minute("11:00")) }
+    art.requests = [art.requests[0], late]
+    if not may_wait { art.max_wait_minutes = 0 }
+  })
+
+  state.days.put(only_day, Frozen.of(day_of([
+    [sits("09:00-10:00", "hall", "maths")],
+    [sits("10:00-11:00", "hall", "maths", 2), sits("11:00-12:00", "hall", "art")],
+    [sits("10:00-11:00", "lab", "art")],
+  ])))
+  expect is_rebooked(state) == may_wait
 }

@@ -201,11 +201,12 @@ fn Season.ask_for_better_plan(edit self, id: Str) {
   before = copy @state
   var afresh = copy @state
   scheduling.update(edit afresh, @now, afresh: id)
-  is_better = version_count(afresh, id) < version_count(before, id)
+  placed = places(before)
+  is_better = version_count(afresh, id, placed) < version_count(before, id, placed)
     and before.exams.all()
       .keys()
-      .all(other => version_count(afresh, other) <= version_count(before, other))
-    and places(afresh).has_all(places(before))
+      .all(other => version_count(afresh, other, placed) <= version_count(before, other, placed))
+    and places(afresh).has_all(placed)
 
   rebooking.improve(edit @state, id, @now)
   expected = if is_better { afresh } else { before }
@@ -213,8 +214,10 @@ fn Season.ask_for_better_plan(edit self, id: Str) {
   @expect_rules_kept(since: before)
 }
 
-fn version_count(state: State, id: Str) -> Int {
-  papers = Set.of(all_sittings(state).filter_map(((_, _, booking)) => booking.paper))
+// Counts the exam's versions that are sat by anyone who had one of these places in it.
+fn version_count(state: State, id: Str, placed: Set<(Text, Text)>) -> Int {
+  sittings = all_sittings(state).filter(((_, pupil, _)) => placed.has((pupil, id)))
+  papers = Set.of(sittings.filter_map(((_, _, booking)) => booking.paper))
   papers.count(paper => paper.exam == id)
 }
 
