@@ -1,16 +1,21 @@
 // Chooses sittings and versions for one exam's pupils, around whatever is booked already.
 import time { Date }
 import ./draft { Draft, Opening, Sitting }
-import ./school { Exam }
+import ./rest
+import ./school { Exam, Limits }
 import ./spans { Minute, Span }
-import ./timetable { Booking, Paper }
+import ./timetable { Booking, Day, Paper }
 
 // A pupil who needs a sitting. `minutes` includes their extra time, and `date` and `start` are what
 // their teacher asked for.
-pub data Candidate { pupil: Text, minutes: Int, date: Date, start: Minute }
+pub data Candidate { pupil: Text, minutes: Int, limits: Limits, date: Date, start: Minute }
 
 // Returns none if the sitting would run past midnight.
 pub fn Candidate.span_from(self, start: Int) -> Span? { Span.between(start, start + @minutes) }
+
+pub fn Candidate.keeps_limits(self, day: Day, start: Int) -> Bool {
+  rest.broken_limit(@limits, day.bookings_of(@pupil), start, @minutes) is none
+}
 
 // `versions` has the date of each version that's in use, including those on days that have opened.
 pub data Planner { exam_id: Str, exam: read Exam, versions: Map<Int, Date> }
@@ -74,6 +79,7 @@ fn Planner.seat_as_requested(
   var left = List<Candidate>()
   for at, candidate in group {
     is_seated = candidate.span_from(candidate.start) is some(span)
+      and candidate.keeps_limits(draft.day, span.start)
       and @book(edit draft, Sitting { pupil: candidate.pupil, paper, span, party: group.size - at })
     if not is_seated { left.push(candidate) }
   }
@@ -158,11 +164,12 @@ fn Planner.seat_at_any_time(
   var left = List<Candidate>()
 
   // Both of these hold until someone is seated, and keep a full day from being searched again for
-  // each pupil. Openings are by length, and a dead end is a length with a pupil's other bookings.
-  var openings = Map<Int, List<Opening>>(), dead_ends = Set<(Int, List<Booking>)>()
+  // each pupil. Openings are by length, and a dead end is a length with a pupil's limits and other
+  // bookings.
+  var openings = Map<Int, List<Opening>>(), dead_ends = Set<(Int, Limits, List<Booking>)>()
   for at, candidate in group {
     minutes = candidate.minutes
-    situation = (minutes, copy draft.day.bookings_of(candidate.pupil))
+    situation = (minutes, candidate.limits, copy draft.day.bookings_of(candidate.pupil))
     choices = openings.get_or_insert_by(
       minutes,
       () => papers.flat_map(paper => draft.openings(paper, minutes)),
@@ -195,6 +202,7 @@ fn Planner.book_best(
   for opening in openings {
     sitting = Sitting { pupil, paper: opening.paper, span: opening.span, party }
     if not draft.day.is_free(pupil, sitting.span) { continue }
+    if not candidate.keeps_limits(draft.day, sitting.span.start) { continue }
     waiting = waiting_minutes(draft, sitting)
     delay = sitting.span.start - candidate.start
     ranked.push(((waiting, not opening.is_shared, delay < 0, delay.abs()), sitting))

@@ -18,7 +18,7 @@ fn Week.new(days: Size, rooms: [Seats]) -> Week {
 }
 
 fn wants(pupil: Str, start: Str, minutes: Int = 60, day: Int = 0) -> Candidate {
-  Candidate { pupil, minutes, date: date_of(day), start: minute(start) }
+  Candidate { pupil, minutes, limits: school.no_limits, date: date_of(day), start: minute(start) }
 }
 
 fn Week.book(
@@ -179,6 +179,31 @@ test "a pupil whose extra time fits no day isn't given less" {
   var week = Week(2, [9, 9])
   week.book("art", [wants("ann", "09:00", each(421, 2_000))])
   expect week.of("ann").is_empty()
+}
+
+test "a pupil whose limits keep them from a day doesn't keep a classmate from it" {
+  var week = Week(2, [9, 9])
+  week.book("maths", [wants("ann", "09:00"), wants("bo", "09:00")])
+  ann = Candidate {
+    ..wants("ann", "09:00"),
+    limits: Limits { rest_minutes: 0, daily_minutes: 119 },
+  }
+
+  week.book("art", [ann, wants("bo", "09:00"), wants("cy", "09:00")])
+  expect week.of("ann") == ["0 09:00-10:00 maths 1", "1 09:00-10:00 art 2"]
+  expect week.of("bo") == ["0 09:00-10:00 maths 1", "0 10:00-11:00 art 1"]
+}
+
+test "a pupil who sits a paper early is supervised through their rest" {
+  var week = Week(1, [9, 9])
+  week.book("maths", [wants("ann", "15:00")])
+  ann = Candidate {
+    ..wants("ann", "15:00"),
+    limits: Limits { rest_minutes: 30, daily_minutes: 120 },
+  }
+
+  week.book("art", [ann, wants("bo", "15:00")])
+  expect week.of("ann") == ["0 13:30-14:30 art 1", "0 14:30-15:00 wait", "0 15:00-16:00 maths 1"]
 }
 
 fn minutes_waited(bookings: [Booking]) -> Int {

@@ -28,6 +28,7 @@ pub fn enrolled(state: State, exam: Exam) -> Map<Text, Candidate> {
       candidates[id] = Candidate {
         pupil: id,
         minutes: exam.minutes_for(pupil),
+        limits: state.limits_of(pupil),
         date: request.date,
         start: request.start.minute,
       }

@@ -19,7 +19,19 @@ pub type Name = Text
 
 pub type ExtraPercent = Int where 0 <= it <= 1_000
 
-pub data Pupil { name: Name, extra_time_percent: ExtraPercent }
+pub type RestMinutes = Int where 0 <= it <= 240
+pub type DailyMinutes = Int where 1 <= it <= 1_440
+
+// The least time between two of a pupil's sittings on one day, and the most that they add up to.
+pub data Limits is Json { rest_minutes: RestMinutes, daily_minutes: DailyMinutes }
+
+pub const no_limits = Limits { rest_minutes: 0, daily_minutes: 1_440 }
+
+pub data Pupil {
+  name: Name,
+  extra_time_percent: ExtraPercent,
+  limits: Limits? = none,  // their own, in place of the school's
+}
 
 // Both lists hold ids.
 pub data Class { teachers: List<Text>, pupils: List<Text> }

@@ -5,7 +5,7 @@ import server/store
 import ./access
 import ./changes
 import ./promises
-import ./school { Class, Exam, Pupil, Room, Seats }
+import ./school { Class, Exam, Limits, Pupil, Room, Seats }
 import ./timetable { Day, Paper }
 
 pub type State {
@@ -14,6 +14,7 @@ pub type State {
   pub classes: store.Table<Text, Class> = store.Table(),
   pub days: store.Table<Date, Frozen<Day>, store.InMemory, DayIndexes> = store.Table(),
   pub exams: store.Table<Text, Exam> = store.Table(),  // in the order that they were requested
+  pub limits: Limits = school.no_limits,
 }
 
 pub State is store.Tables
@@ -90,6 +91,9 @@ pub fn State.seats(self) -> Map<Text, Seats> {
   Map.of(@rooms.all().to_list(), ((id, room)) => (id, room.seats))
 }
 
+// Returns the limits that are in force for a pupil.
+pub fn State.limits_of(self, pupil: Pupil) -> Limits { pupil.limits else @limits }
+
 pub fn State.has_opened(self, date: Date, now: Moment) -> Bool {
   @days.get(date) is some(day) and day.phase(now) is not :upcoming
 }
@@ -133,12 +137,13 @@ pub State is saved_state.Stored {
     }
 
     // A new table won't compile until it's listed here.
-    State { rooms, pupils, classes, days, exams } = after
+    State { rooms, pupils, classes, days, exams, limits } = after
 
     is_school_unchanged = rooms.all_changes(before.rooms, (_, _, _) => false)
       and pupils.all_changes(before.pupils, (_, _, _) => false)
       and classes.all_changes(before.classes, (_, _, _) => false)
       and days.all_changes(before.days, (_, was, now) => was?.hours == now?.hours)
+      and limits == before.limits
     tx.guard_rule(
       "only the exams officer changes the school's records",
       access.is_officer(tx.role) or is_school_unchanged,

@@ -58,6 +58,12 @@ test "only the exams officer changes the school's records" {
     .contains("exams officer")
 }
 
+test "only the exams officer changes the school's limits" {
+  limits = Limits { rest_minutes: 1, daily_minutes: 1_440 }
+  expect broken_rule(State {}, 1, state => state.limits = limits) == ""
+  expect broken_rule(State {}, 0, state => state.limits = limits).contains("exams officer")
+}
+
 test "each table has a quota" {
   record = each(Record.all)
   expect broken_rule(State {}, 1, state => add_records(edit state, record, record.quota)) == ""
