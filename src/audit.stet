@@ -3,7 +3,7 @@
 part proofs/audit
 
 import ./promises
-import ./school { Seats }
+import ./school { Limits, Seats }
 import ./state { State }
 import ./timetable { Booking, Day, Paper }
 
@@ -51,6 +51,28 @@ pub fn gives_full_time(day: Day, state: State) -> Bool {
       (booking.span.minutes() - minutes) * 100 >= minutes * percent
     })
   })
+}
+
+pub fn respects_limits(day: Day, state: State) -> Bool {
+  day.bookings.all((pupil_id, bookings) => {
+    limits = state.pupils.read(pupil_id, pupil => state.limits_of(pupil)) else return false
+    gives_rest(bookings, limits) and fits_daily_limit(bookings, limits)
+  })
+}
+
+fn gives_rest(bookings: [Booking], limits: Limits) -> Bool {
+  every at, later in bookings {
+    every earlier in 0..at {
+      bookings[earlier].paper is none
+        or later.paper is none
+        or later.span.start - bookings[earlier].span.end >= limits.rest_minutes
+    }
+  }
+}
+
+fn fits_daily_limit(bookings: [Booking], limits: Limits) -> Bool {
+  sittings = bookings.filter(booking => booking.paper is not none)
+  sittings.size <= 1 or sittings.sum(sitting => sitting.span.minutes()) <= limits.daily_minutes
 }
 
 // One pupil's time in a room, and all of that pupil's bookings.

@@ -37,6 +37,7 @@ pub fn guard_timetable(before: State, after: State, edit tx: Tx) {
   tx.guard_rule("every booking has a seat", keeps_everyone_seated(before, after, tx.now))
   tx.guard_rule("nobody sits an exam twice", keeps_sittings_single(before, after))
   tx.guard_rule("extra time is never shortened", keeps_extra_time(before, after, tx.now))
+  tx.guard_rule("every pupil's day is within their limits", keeps_limits(before, after, tx.now))
 }
 
 // Returns each day that a change has added or edited.
@@ -196,6 +197,13 @@ fn keeps_extra_time(before: State, after: State, now: Moment) -> Bool {
     and after.exams.all_old_rows(before.exams, _ => false)
   affected = if are_lengths_kept { saved_days(before, after) } else { days_not_over(after, now) }
   affected.all(day => audit.gives_full_time(day, after))
+}
+
+fn keeps_limits(before: State, after: State, now: Moment) -> Bool {
+  are_limits_same =
+    after.limits == before.limits and after.pupils.all_old_rows(before.pupils, _ => false)
+  affected = if are_limits_same { saved_days(before, after) } else { days_not_over(after, now) }
+  affected.all(day => day.phase(now) is not :upcoming or audit.respects_limits(day, after))
 }
 
 pub fn keeps_begun_exams(before: State, after: State, role: Int, now: Moment) -> Bool {

@@ -202,6 +202,56 @@ test "a sitting can't be short, or be left short by new extra time" {
     .contains("extra time")
 }
 
+// It has two hours of writing for p0, who spends the 20 minutes between them waiting.
+fn busy_day(wait_to_open: Duration) -> Frozen<Day> {
+  var day = day_opening_in(wait_to_open)
+  day.bookings["p0"] = [
+    sits("09:00-10:00", "hall", "maths"),
+    waits("10:00-10:20", "hall"),
+    sits("10:20-11:20", "hall", "art"),
+  ]
+  Frozen.of(day)
+}
+
+test "until a day opens, it has to be within the limits, whichever of them is saved last" {
+  (rest_minutes, daily_minutes, fits) = each((20, 120, true), (21, 120, false), (20, 119, false))
+  limits = Limits { rest_minutes, daily_minutes }
+  wait_to_open = each(1s, 0s, -7h)
+  var empty = small_school()
+  empty.exams.put("art", hour_long_exam())
+  var booked = copy empty
+  booked.days.put(date_after(0), busy_day(wait_to_open))
+
+  pupil = Pupil { name: "Ann", extra_time_percent: 0, limits }
+  for broken in [
+    broken_rule(booked, 1, state => state.limits = limits),
+    broken_rule(booked, 1, state => state.pupils.put("p0", pupil)),
+  ] {
+    expect if fits or wait_to_open <= 0s { broken == "" } else { broken.contains("limits") }
+  }
+
+  empty.limits = limits
+  broken = broken_rule(empty, 1, state => state.days.put(date_after(0), busy_day(1s)))
+  expect if fits { broken == "" } else { broken.contains("limits") }
+}
+
+test "a pupil's looser limits can't be taken from under their sittings" {
+  var before = small_school()
+  before.exams.put("art", hour_long_exam())
+  before.limits = Limits { rest_minutes: 240, daily_minutes: 1 }
+  pupil = Pupil { name: "Ann", extra_time_percent: 0 }
+  before.pupils.put("p0", Pupil { ..pupil, limits: school.no_limits })
+  expect broken_rule(before, 1, state => state.days.put(date_after(0), busy_day(1s))) == ""
+
+  before.days.put(date_after(0), busy_day(1s))
+  expect broken_rule(before, 1, state => state.pupils.put("p0", pupil)).contains("limits")
+}
+
+test "a pupil's only sitting of a day is within any limits" {
+  tightest = Limits { rest_minutes: 240, daily_minutes: 1 }
+  expect broken_rule(booked_school(), 1, state => state.limits = tightest) == ""
+}
+
 test "nobody sits an exam twice, and no version is used on two days" {
   (first, second) = (sits("09:00-10:00", "hall", "maths"), sits("11:00-12:00", "hall", "maths", 2))
   expect rule_broken_by([[first, second]]).contains("twice")
