@@ -14,7 +14,7 @@ pub type Draft { pub readonly day: Day, seals: Map<Paper, Span>, rooms: Map<Text
 // Returns a draft with this day's hours, and no bookings.
 pub fn Draft.empty(day: Day, seats: Map<Text, Seats>) -> Draft {
   Draft {
-    day: Day { hours: day.hours, opens_at: day.opens_at, closes_at: day.closes_at },
+    day: day.without_bookings(),
     seals: Map(),
     rooms: Map.of_pairs(seats.map((id, count) => (copy id, RoomUse(count)))),
   }
@@ -28,13 +28,13 @@ pub fn Draft.keep(edit self, pupil: Str, bookings: [Booking]) -> Bool {
   true
 }
 
-// Like `keep`, for one sitting, if it needs no waiting. Pass a pupil's sittings in order of time.
+// Like `keep`, for one sitting, if it needs no waiting.
 pub fn Draft.keep_if_safe(edit self, pupil: Str, booking: Booking) {
   paper = booking.paper else return
   if @still_fits(booking)
       and @waits_needed(Sitting { pupil, paper, span: booking.span }).is_empty() {
-    earlier = @release(pupil)
-    @hold(pupil, earlier + [booking])
+    bookings = @release(pupil) + [booking]
+    @hold(pupil, bookings.sorted_by(each => each.span.start))
   }
 }
 

@@ -22,6 +22,17 @@ pub data Planner { exam_id: Str, exam: read Exam, versions: Map<Int, Date> }
 
 // Books as many of the candidates as it can. `drafts` has the days that can still be changed.
 pub fn Planner.place(edit self, edit drafts: Map<Date, Draft>, candidates: [Candidate]) {
+  var left = @place_at_requested_times(edit drafts, candidates)
+  left = @place_on_versions_in_use(edit drafts, longest_first(left))
+  @place_on_new_versions(edit drafts, left)
+}
+
+// Like `place`, but gives nobody an alternative sitting, and returns those who need one.
+pub fn Planner.place_at_requested_times(
+  edit self,
+  edit drafts: Map<Date, Draft>,
+  candidates: [Candidate],
+) -> List<Candidate> {
   var left = List<Candidate>()
 
   // The largest group goes first, so that it's the smaller ones that wait.
@@ -35,8 +46,7 @@ pub fn Planner.place(edit self, edit drafts: Map<Date, Draft>, candidates: [Cand
     }
   }
 
-  left = @place_on_versions_in_use(edit drafts, longest_first(left))
-  @place_on_new_versions(edit drafts, left)
+  left
 }
 
 // A room that's free for the longest sitting is free for the others too.

@@ -19,3 +19,23 @@ pub fn broken_limit(limits: Limits, bookings: [Booking], start: Int, minutes: In
   if written > 0 and written + minutes > limits.daily_minutes { return :daily }
   if is_rested { none } else { :rest }
 }
+
+// Returns the sittings that can stay. Where two can't both, it's the later one that's left out.
+pub fn earliest_within(limits: Limits, sittings: [Booking]) -> List<Booking> {
+  var staying = List<Booking>()
+  for sitting in sittings {
+    if fits_beside(limits, staying, sitting) { staying.push(sitting) }
+  }
+
+  staying
+}
+
+pub fn is_within(limits: Limits, bookings: [Booking]) -> Bool {
+  every at, booking in bookings {
+    booking.paper is none or fits_beside(limits, bookings[..at], booking)
+  }
+}
+
+fn fits_beside(limits: Limits, bookings: [Booking], sitting: Booking) -> Bool {
+  broken_limit(limits, bookings, sitting.span.start, sitting.span.minutes()) is none
+}

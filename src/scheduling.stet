@@ -5,7 +5,8 @@ import time { Date }
 import ./draft { Draft }
 import ./planner { Candidate, Planner }
 import ./promises
-import ./school { Exam }
+import ./rest
+import ./school { Exam, Limits }
 import ./state { State }
 import ./timetable { Booking, Day }
 
@@ -59,7 +60,7 @@ pub fn update(edit state: State, now: Moment, afresh: Str? = none, before: read 
   earliest = exams.map((_, current) => min(current.first_day, first_open)).min() else first_open
   seats = state.seats()
 
-  var drafts = Map<Date, Draft>(), had = Booked {}, kept = Booked {}
+  var drafts = Map<Date, Draft>(), had = Booked {}, kept = Booked {}, staying = Booked {}
   for (date, day) in days {
     if date < earliest { continue }
     match day.phase(now) {
@@ -70,7 +71,11 @@ pub fn update(edit state: State, now: Moment, afresh: Str? = none, before: read 
       }
       :upcoming => {
         var draft = Draft.empty(day, seats)
-        carry_over(day, date, exams, afresh, edit draft)
+        overworked = over_their_limits(day, state)
+        carry_over(day, date, exams, afresh, overworked, edit draft)
+        lighter = within_limits(day, date, exams, afresh, overworked)
+        keep_safe_sittings(lighter, day, edit draft)
+        staying.add(date, lighter)
         had.add(date, day)
         kept.add(date, draft.day)
         drafts[date] = draft
@@ -78,7 +83,20 @@ pub fn update(edit state: State, now: Moment, afresh: Str? = none, before: read 
     }
   }
 
-  // Those who have just lost a sitting go first, so that their seat isn't given to someone else.
+  // A sitting that's to stay may need new supervision, which it gets before others can take its
+  // time.
+  if not staying.pupils.is_empty() {
+    book_missing(
+      edit drafts,
+      edit kept,
+      exams,
+      (exam, pupil) => staying.has(exam, pupil),
+      at_any_time: false,
+    )
+    for date, draft in drafts { kept.add(date, draft.day) }
+  }
+
+  // Those who have just lost a sitting go next, so that their seat isn't given to someone else.
   book_missing(
     edit drafts,
     edit kept,
@@ -155,16 +173,66 @@ pub fn day_under_way() -> error.Error {
   )
 }
 
-// Copies into the draft the bookings that can stay as they are.
+// Returns the pupils whose day breaks their limits, which can only be because those have changed.
+fn over_their_limits(day: Day, state: State) -> Map<Text, Limits> {
+  var overworked = Map<Text, Limits>()
+  for id, bookings in day.bookings {
+    limits = state.pupils.read(id, pupil => state.limits_of(pupil)) else continue
+    if not rest.is_within(limits, bookings) { overworked[id] = limits }
+  }
+
+  overworked
+}
+
+// Returns a day with just those of these pupils' sittings that stay at their requested times.
+fn within_limits(
+  day: Day,
+  date: Date,
+  exams: Map<Text, CurrentExam>,
+  afresh: Str?,
+  overworked: Map<Text, Limits>,
+) -> Day {
+  var lighter = day.without_bookings()
+  for pupil, limits in overworked {
+    requested = day.bookings_of(pupil)
+      .filter(booking => standing(booking, pupil, date, exams, afresh) is :as_requested)
+    lighter.bookings[pupil] = rest.earliest_within(limits, requested)
+  }
+
+  lighter
+}
+
+// Copies into the draft the sittings that need no waiting. Those during their paper's seal on the
+// `saved` day go first, or a class that used to wait for another could make that one wait instead.
+fn keep_safe_sittings(lighter: Day, saved: Day, edit draft: Draft) {
+  if lighter.bookings.is_empty() { return }
+  seals = saved.seals()
+  var others = List<(Str, Booking)>()
+  for pupil, sittings in lighter.bookings {
+    for sitting in sittings {
+      if sitting.paper is some(paper) and seals.get(paper)?.overlaps(sitting.span) == true {
+        draft.keep_if_safe(pupil, sitting)
+      } else {
+        others.push((pupil, sitting))
+      }
+    }
+  }
+
+  for (pupil, sitting) in others { draft.keep_if_safe(pupil, sitting) }
+}
+
+// Copies into the draft the bookings that can stay as they are, leaving out overworked pupils.
 fn carry_over(
   day: Day,
   date: Date,
   exams: Map<Text, CurrentExam>,
   afresh: Str?,
+  overworked: Map<Text, Limits>,
   edit draft: Draft,
 ) {
   var disturbed = List<Str>()
   for pupil, bookings in day.bookings {
+    if overworked.has(pupil) { continue }
     is_intact = bookings.all(booking => standing(booking, pupil, date, exams, afresh) is not :stale)
     if not (is_intact and draft.keep(pupil, bookings)) { disturbed.push(pupil) }
   }
@@ -231,6 +299,7 @@ fn book_missing(
   edit kept: Booked,
   exams: Map<Text, CurrentExam>,
   is_chosen: fn(Str, Str) -> Bool,
+  at_any_time: Bool = true,
 ) {
   for exam_id, current in exams {
     var missing = List<Candidate>()
@@ -244,7 +313,12 @@ fn book_missing(
       versions: kept.versions.swap_remove(exam_id) else Map(),
     }
 
-    planner.place(edit drafts, missing)
+    if at_any_time {
+      planner.place(edit drafts, missing)
+    } else {
+      _ = planner.place_at_requested_times(edit drafts, missing)
+    }
+
     kept.versions[exam_id] = planner.versions
   }
 }

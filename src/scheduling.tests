@@ -88,3 +88,80 @@ test "extra time can't change while the pupil's day is under way, and doesn't re
   expect state.booked(first, "bo") == [sits("09:00-10:00", "hall", "1-maths")]
   expect state.booked(second, "bo").is_empty()
 }
+
+// Each request is a class and its time on the first day.
+fn State.request(edit self, id: Str, requests: [(Str, Str)], max_wait: spans.Minute? = none) {
+  @exams.put(id, Exam {
+    title: id,
+    minutes: 60,
+    requests: requests.map(((class, at)) => SittingRequest {
+      class,
+      date: first,
+      start: ClockTime(minute(at)),
+    }),
+    last_day: second,
+    max_wait_minutes: max_wait,
+  })
+
+  update(edit self, Moment.epoch(), afresh: id)
+}
+
+fn State.set_limits(
+  edit self,
+  rest_minutes: school.RestMinutes,
+  daily_minutes: school.DailyMinutes,
+) {
+  @limits = Limits { rest_minutes, daily_minutes }
+  update(edit self, Moment.epoch())
+}
+
+// Returns lines such as "09:00 maths 1", which end with the version.
+fn State.lines(self, date: Date, pupil: Str) -> List<Text> {
+  @booked(date, pupil).map(booking => {
+    what = if booking.paper is some(paper) { "{paper.exam} {paper.version}" } else { "wait" }
+    "{ClockTime(booking.span.start)} {what}"
+  })
+}
+
+// Ann sits maths at nine, and is supervised until Bo and Cy have started it at eleven. Art was
+// requested first.
+fn with_early_maths(art: [(Str, Str)], max_wait: spans.Minute? = none) -> State {
+  var state = with_clash()
+  state.exams.clear()
+  state.rooms.put("office", Room { seats: 3 })
+  state.enroll("early", ["ann"])
+  state.enroll("late", ["bo", "cy"])
+  state.request("art", art)
+  state.request("maths", [("early", "09:00"), ("late", "11:00")], max_wait)
+  state
+}
+
+test "the earlier sitting stays, even if the later one was its supervision" {
+  var state = with_early_maths([("early", "10:05")])
+  expect state.lines(first, "ann") == ["09:00 maths 1", "10:00 wait", "10:05 art 1"]
+  state.set_limits(30, 1_440)
+  expect state.lines(first, "ann") == ["09:00 maths 1", "10:00 wait", "10:30 art 1"]
+}
+
+test "it stays with another version if the pupil may not wait for that long" {
+  var state = with_early_maths([("early", "10:05")], max_wait: 5)
+  state.set_limits(30, 1_440)
+  expect state.lines(first, "ann") == ["09:00 maths 2", "10:30 art 1"]
+}
+
+test "new limits for everyone don't change which class waits" {
+  var state = with_early_maths([("early", "14:00"), ("late", "14:00")])
+  state.request("art", [("early", "14:00"), ("late", "14:00")])  // Now the day lists Ann first.
+  state.set_limits(0, 60)
+  expect state.lines(first, "ann") == ["09:00 maths 1", "10:00 wait"]
+  expect state.lines(first, each("bo", "cy")) == ["11:00 maths 1"]
+  for pupil in ["ann", "bo", "cy"] { expect state.lines(second, pupil) == ["14:00 art 1"] }
+}
+
+test "an alternative sitting gives way to a requested one, even if that's later" {
+  var state = with_clash()
+  for id in ["1-maths", "2-art"] { state.request(id, [(id, "15:00")]) }
+  expect state.lines(first, "ann") == ["14:00 2-art 1", "15:00 1-maths 1"]
+  state.set_limits(30, 1_440)
+  expect state.lines(first, "ann") == ["13:30 2-art 1", "14:30 wait", "15:00 1-maths 1"]
+}

@@ -38,6 +38,10 @@ pub fn Day.phase(self, now: Moment) -> Phase {
   if now < @opens_at { :upcoming } else if now < @closes_at { :under_way } else { :over }
 }
 
+pub fn Day.without_bookings(self) -> Day {
+  Day { hours: @hours, opens_at: @opens_at, closes_at: @closes_at }
+}
+
 pub fn Day.bookings_of(self, pupil: Str) -> [Booking] {
   if @bookings.get(pupil) is some(bookings) { bookings } else { [] }
 }
