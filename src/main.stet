@@ -22,6 +22,7 @@ import ./accounts
 import ./classes
 import ./days
 import ./exams
+import ./limits
 import ./printouts
 import ./pupils
 import ./rooms
@@ -37,6 +38,7 @@ fn add_routes(edit router: http.Router<Text>) {
   router.with(http.Options { time_limit: 2m, cpu: 2s }, group => {
     rooms.add_routes(edit group)
     pupils.add_routes(edit group)
+    limits.add_routes(edit group)
     classes.add_routes(edit group)
     days.add_routes(edit group)
     exams.add_routes(edit group)

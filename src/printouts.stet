@@ -61,6 +61,20 @@ pub fn pupil_entries(state: State, id: Str) -> List<Entry> {
   entries
 }
 
+// Returns the sorted ids of the pupils whose timetables differ. Both states must have the same
+// days.
+pub fn changed_pupils(before: State, after: State) -> List<Text> {
+  var changed = Set<Text>()
+  for (date, day) in after.days.all().to_list() {
+    was = before.days.get(date) else panic("no day was added")
+    for pupil in was.bookings.keys() + day.bookings.keys() {
+      if was.bookings_of(pupil) != day.bookings_of(pupil) { changed.add(pupil) }
+    }
+  }
+
+  changed.keys().sorted()
+}
+
 data DayTimetable is Json { entries: List<Entry> }
 
 fn for_day(_: Staff<Text>, request: Request, date: Date) -> DayTimetable {

@@ -29,8 +29,9 @@ fn list(_: Staff<Text>, request: Request) -> PupilList {
 }
 
 fn save(officer: Staff<Text>, request: Request, id: Code, form: PupilForm) -> Response {
-  pupil = Pupil { name: form.name, extra_time_percent: form.extra_time_percent }
   database.write(request, officer, (state, tx) => {
+    limits = state.pupils.get(id)?.limits
+    pupil = Pupil { name: form.name, extra_time_percent: form.extra_time_percent, limits }
     state.pupils.put(id, pupil)
     scheduling.update(edit state, tx.now)
     http.json_of(200, view(id, pupil))

@@ -23,7 +23,7 @@ pub type RestMinutes = Int where 0 <= it <= 240
 pub type DailyMinutes = Int where 1 <= it <= 1_440
 
 // The least time between two of a pupil's sittings on one day, and the most that they add up to.
-pub data Limits is Json { rest_minutes: RestMinutes, daily_minutes: DailyMinutes }
+pub data Limits { rest_minutes: RestMinutes, daily_minutes: DailyMinutes }
 
 pub const no_limits = Limits { rest_minutes: 0, daily_minutes: 1_440 }
 
