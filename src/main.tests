@@ -923,7 +923,7 @@ test "a rest is supervised to save a version, unless that's too long a wait" wit
       expect times_of(officer, "ann")
         == ["09:00-10:12 sitting", "10:12-10:35 supervised_wait", "10:35-11:47 sitting"]
       expect art.json_at("versions") == `[{"version":1,"copies":2}]`
-      expect art.text_at("clashes.0.pupil") == "ann"
+      expect art.text_at("clashes.0.pupil") == "ann" and art.json_at("limited") == "[]"
     } else {
       art = officer.post("/exams", form.replace("]", `],"max_wait_minutes":10`))
       expect times_of(officer, "ann") == ["09:00-10:12 sitting", "10:35-11:47 sitting"]
@@ -942,6 +942,9 @@ test "a pupil's rest comes before the requested time, to the minute" with scenar
     art = request_mock(officer, "art", at)
     expect art.int_at("versions_needed") == 1 and times_of(officer, "bo") == ["{bo} sitting"]
     expect times_of(officer, "ann") == ["09:00-10:12 sitting", "{ann} sitting"]
+    expect art.json_at("clashes") == "[]"
+    expect art.json_at("limited")
+      == if at == "10:31" { `[{"pupil":"ann","date":"2035-06-04","limit":"rest"}]` } else { "[]" }
   })
 }
 
@@ -955,6 +958,7 @@ test "a sitting that's over the daily limit with extra time goes on another day"
     art = request_mock(officer, "art", "14:00")
     if (own else daily) == 143 {
       expect sittings_in(art) == ["bo {monday} 14:00-15:00 v1", "ann {tuesday} 14:00-15:12 v2"]
+      expect art.json_at("limited") == `[{"pupil":"ann","date":"2035-06-04","limit":"daily"}]`
     } else {
       expect sittings_in(art) == ["ann {monday} 14:00-15:12 v1", "bo {monday} 14:00-15:00 v1"]
     }
@@ -967,7 +971,7 @@ test "a pupil whom the daily limit leaves unplaced is booked once it's raised" w
     _ = put_limits(officer, 0, 60)
     expect sittings_in(request_mock(officer, "maths", "09:00")) == ["ann {monday} 09:00-10:12 v1"]
     art = officer.post("/exams", until(monday, exam_form("art", "14:00", date: monday)))
-    expect art.text_at("unplaced.0.pupil") == "ann"
+    expect art.json_at("unplaced") == `[{"pupil":"ann","reason":"needs_rest"}]`
 
     expect put_limits(officer, 0, 144).body
       == `{"rest_minutes":0,"daily_minutes":144,"changed_pupils":["ann"]}`

@@ -5,6 +5,7 @@ import json { Json }
 import time { Date }
 import ./planner { Candidate }
 import ./promises
+import ./rest { Limit }
 import ./scheduling
 import ./school { Exam, SittingRequest }
 import ./spans { ClockTime }
@@ -23,6 +24,7 @@ pub data ExamReport is Json {
   versions: List<VersionReport>,
   sittings: List<SittingReport>,
   clashes: List<Clash>,
+  limited: List<Limited>,
   unplaced: List<Unplaced>,
 }
 
@@ -40,8 +42,11 @@ pub data SittingReport {
 // The pupil is sitting another exam during the time that was requested for this one.
 pub data Clash { pupil: Text, date: Date, start: ClockTime, end: ClockTime }
 
+// The pupil has no clash, but the requested time would break a limit, given their other exams.
+pub data Limited { pupil: Text, date: Date, limit: Limit }
+
 pub data Unplaced { pupil: Text, reason: UnplacedReason }
-pub type UnplacedReason = no_day_left | no_free_time | no_room
+pub type UnplacedReason = no_day_left | no_free_time | needs_rest | no_room
 
 spec fn lists_version(lines: [VersionReport], version: Int) -> Bool {
   any line in lines { line.version == version }
@@ -129,6 +134,7 @@ pub fn exam_report(state: State, id: Str, exam: Exam, now: Moment) -> ExamReport
     versions,
     sittings,
     clashes: enrolled.values().flat_map(candidate => clashes_of(state, id, candidate)),
+    limited: enrolled.values().filter_map(candidate => why_limited(state, id, candidate, now)),
     unplaced: list_unplaced(state, exam, enrolled, sittings, now),
   }
 }
@@ -229,6 +235,17 @@ fn clashes_of(state: State, exam_id: Str, candidate: Candidate) -> List<Clash> {
   })
 }
 
+fn why_limited(state: State, exam_id: Str, candidate: Candidate, now: Moment) -> Limited? {
+  day = try state.days.get(candidate.date)
+  if day.phase(now) is not :upcoming or not clashes_of(state, exam_id, candidate).is_empty() {
+    return none
+  }
+
+  others = day.bookings_of(candidate.pupil).filter(booking => booking.paper?.exam != exam_id)
+  limit = try rest.broken_limit(candidate.limits, others, candidate.start, candidate.minutes)
+  Limited { pupil: candidate.pupil, date: candidate.date, limit }
+}
+
 fn count_copies(sittings: [SittingReport]) -> List<VersionReport> {
   claim has_line_per_version(result, sittings)
   claim result.sum(line => line.copies) == sittings.size
@@ -287,8 +304,8 @@ fn starts_by_date(sittings: [SittingReport]) -> Map<Date, Set<Int>> {
   starts
 }
 
-// A new version needs no waiting, so a pupil who has the time can only be lacking a room. The times
-// that count are those that the planner tries.
+// A new version needs no waiting, so a pupil who has a time within their limits can only be lacking
+// a room. The times that count are those that the planner tries.
 fn why_unplaced(
   state: State,
   exam: Exam,
@@ -302,14 +319,18 @@ fn why_unplaced(
     .to_list()
     .filter(((_, day)) => day.phase(now) is :upcoming)
   if days.is_empty() { return :no_day_left }
-  has_time = days.any(((date, day)) => {
+  var has_time = false
+  for (date, day) in days {
     var starts = spans.round_times(day.hours.start, day.hours.end) + [day.hours.start]
     if date == candidate.date { starts.push(candidate.start) }
     if starts_in_use.get(date) is some(shared) { starts.append(shared.keys()) }
-    starts.any(
-      start => candidate.span_from(start) is some(span) and day.is_free(candidate.pupil, span)
-    )
-  })
+    for start in starts {
+      if candidate.span_from(start) is some(span) and day.is_free(candidate.pupil, span) {
+        if candidate.keeps_limits(day, start) { return :no_room }
+        has_time = true
+      }
+    }
+  }
 
-  if has_time { :no_room } else { :no_free_time }
+  if has_time { :needs_rest } else { :no_free_time }
 }

@@ -1,5 +1,5 @@
 import ./samples { day_of }
-import ./school { Class, Pupil, Room }
+import ./school { Class, Limits, Pupil, Room }
 
 const first = time.date(Moment.epoch())
 const second = time.date(Moment.epoch() + 24h)
@@ -24,7 +24,7 @@ test "the reason is no_room just if another room would get the pupil a sitting" 
   other: FewMinutes,
   spare: FewMinutes,
 ) {
-  var state = State {}
+  var state = State { limits: Limits { rest_minutes: each(0, 2), daily_minutes: each(1_440, 418) } }
   state.rooms.put("hall", Room { seats: 1 })
   for id in ["ann", "bo"] {
     state.pupils.put(id, Pupil { name: id, extra_time_percent: 0 })
