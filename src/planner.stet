@@ -76,7 +76,10 @@ fn Planner.place_as_requested(
   (fewest_left, _, _, best) = trials.min() else panic("the new version was tried")
   if fewest_left == group.size { return group }
   @versions[best] = date
-  @seat_as_requested(edit draft, best, group)
+  unseated = @seat_as_requested(edit draft, best, group)
+
+  // Another version may suit some of those who are left.
+  @place_as_requested(edit draft, date, unseated)
 }
 
 fn Planner.seat_as_requested(

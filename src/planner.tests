@@ -90,6 +90,14 @@ test "a class gets another version if the wait would be over the exam's limit" {
   expect week.of("ann") == ["0 09:00-10:00 maths 2"]
 }
 
+// Di only has a seat beside Ann, and Ed would have to wait to share their version.
+test "classmates keep their requested time, even if no one version suits them all" {
+  var week = Week(1, [9, 9])
+  week.book("maths", [wants("ann", "09:00", 150), wants("bo", "11:00"), wants("cy", "11:00")], 0)
+  week.book("maths", [wants("di", "09:00", 150), wants("ed", "09:00")], 0)
+  expect week.of("di") == ["0 09:00-11:30 maths 1"] and week.of("ed") == ["0 09:00-10:00 maths 2"]
+}
+
 test "classes on different days get different versions" {
   var week = Week(2, [9, 9])
   week.book("maths", [wants("ann", "09:00"), wants("bo", "09:00", day: 1)])
