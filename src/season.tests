@@ -8,9 +8,10 @@ import ./days
 import ./printouts { Entry }
 import ./pupils as pupil_records
 import ./rebooking
-import ./reports { Clash }
+import ./reports { Clash, Limited, UnplacedReason }
+import ./rest { Limit }
 import ./scheduling
-import ./school { Class, Exam, Pupil, Room, SittingRequest }
+import ./school { Class, Exam, Limits, Pupil, Room, SittingRequest }
 import ./spans { ClockTime, Span }
 import ./state { State }
 import ./timetable { Booking, Day, Paper }
@@ -36,6 +37,7 @@ fn Season.set_pupil(edit self, id: Str) {
     } else {
       [0, 0, 0, 10, 25, 100][@rng.below(6)]
     },
+    limits: @state.pupils.get(id)?.limits,
   })
 }
 
@@ -182,10 +184,93 @@ fn Season.step(edit self) {
   @expect_requests_met(since: before)
 }
 
+// Changes the school's limits, or gives a pupil their own, or takes those away.
+fn Season.change_limits(edit self) {
+  before = copy @state
+  limits = Limits {
+    rest_minutes: [0, 1, 13, 30, 240][@rng.below(5)],
+    daily_minutes: [1, 63, 90, 120, 1_440, 1_440][@rng.below(6)],
+  }
+
+  if @rng.below(2) == 0 {
+    @state.limits = limits
+  } else {
+    own = if @rng.below(3) == 0 { none } else { some(limits) }
+    _ = @state.pupils.update(pupil_ids[@rng.below(8)], pupil => pupil.limits = own)
+  }
+
+  // This is never refused, even while a day is under way.
+  scheduling.update(edit @state, @now)
+  @expect_rules_kept(since: before)
+  @expect_waits_within_limits(since: State {})
+  expect printouts.changed_pupils(before, @state) == pupil_ids.filter(
+    id => printouts.pupil_entries(before, id) != printouts.pupil_entries(@state, id)
+  )
+
+  for (date, day) in before.days.all().to_list() {
+    if @opened.has(date) { continue }
+    for pupil, had in day.bookings { @expect_few_moves(date, pupil, had) }
+  }
+}
+
+// A day that's within the new limits keeps all its sittings. Any other keeps each requested time
+// that fits with the earlier ones, unless no room is left for it.
+fn Season.expect_few_moves(self, date: Date, pupil: Str, had: [Booking]) {
+  day = @state.days.get(date) else panic("limits don't remove a day")
+  has = day.bookings_of(pupil)
+  if @limit_broken_by(pupil, writing_times(had)) is none {
+    expect had.all(booking => booking.paper is none or has.has(booking))
+    expect has == had or writing_times(has).size > writing_times(had).size
+    return
+  }
+
+  var earlier = List<(Int, Int)>()
+  for Booking { span, paper, .. } in had {
+    exam_id = paper?.exam else continue
+    if requested_time(@state, exam_id, pupil) == (date, span.start)
+        and @limit_broken_by(pupil, earlier + [(span.start, span.end)]) is none {
+      earlier.push((span.start, span.end))
+      expect has.any(booking => booking.paper?.exam == exam_id and booking.span == span)
+        or not has_empty_room(@state, day, span.start, span.end)
+    }
+  }
+}
+
+// Returns the start and end of each sitting, except one of this exam.
+fn writing_times(bookings: [Booking], except: Str? = none) -> List<(Int, Int)> {
+  sittings = bookings.filter(each => each.paper is some(paper) and paper.exam != except)
+  sittings.map(each => (Int(each.span.start), Int(each.span.end)))
+}
+
+fn Season.limit_broken_by(self, pupil: Str, times: [(Int, Int)]) -> Limit? {
+  limits = @state.pupils.get(pupil)?.limits else @state.limits
+  if times.size > 1 and times.sum(((start, end)) => end - start) > limits.daily_minutes {
+    return :daily
+  }
+
+  in_order = times.sorted()
+  for at in 1..in_order.size {
+    if in_order[at - 1].1 + limits.rest_minutes > in_order[at].0 { return :rest }
+  }
+
+  none
+}
+
+// Returns the limit that the pupil would break by sitting this exam at these times.
+fn Season.limit_at(self, day: Day, pupil: Str, exam_id: Str, start: Int, end: Int) -> Limit? {
+  @limit_broken_by(pupil, writing_times(day.bookings_of(pupil), exam_id) + [(start, end)])
+}
+
 fn Season.expect_rules_kept(self, since: State) {
   var tx = saved_state.fake_tx("officer", @now, 1)
   saved_state.run_rules(since, @state, edit tx)
   expect tx.broken_rule is none
+
+  for day in @state.days.all().values().filter(each => @now < each.opens_at) {
+    for pupil, bookings in day.bookings {
+      expect @limit_broken_by(pupil, writing_times(bookings)) is none
+    }
+  }
 
   for date, day in @opened {
     if @state.days.get(date) is some(saved) {
@@ -241,7 +326,8 @@ fn Season.expect_requests_met(self, since: State) {
     (date, start) = requested
     day = @state.days.get(date) else continue
     if @opened.has(date) or requested == (sat_on, booking.span.start) { continue }
-    expect not @has_empty_room_at(day, pupil, start, start + booking.span.end - booking.span.start)
+    end = start + booking.span.end - booking.span.start
+    expect not @could_sit_at(day, pupil, exam_id, start, end)
   }
 }
 
@@ -367,7 +453,7 @@ fn Season.expect_true_report(self, id: Str, exam: Exam) {
     )
   }))
 
-  var clashes = List<Clash>()
+  var clashes = List<Clash>(), limited = List<Limited>()
   for (pupil, record) in @state.pupils.all().to_list() {
     own = sittings.filter(((_, sitter, _)) => sitter == pupil)
     listed = report.unplaced.count(line => line.pupil == pupil)
@@ -377,11 +463,18 @@ fn Season.expect_true_report(self, id: Str, exam: Exam) {
     if is_enrolled { expect own.size + listed == 1 } else { expect listed == 0 }
 
     minutes = (exam.minutes * (100 + record.extra_time_percent) + 99) / 100
-    if request is some(wanted) { clashes.append(@clashes_with(id, wanted, pupil, minutes)) }
+    if request is some(wanted) {
+      clashes.append(@clashes_with(id, wanted, pupil, minutes))
+      if @limit_on_request(id, wanted, pupil, minutes) is some(limit) {
+        limited.push(Limited { pupil, date: wanted.date, limit })
+      }
+    }
+
+    reason = report.unplaced.first_where(line => line.pupil == pupil)?.reason
     for (date, day) in @state.days.all().to_list() {
       if day.opens_at <= @now { continue }
       is_in_time = exam.requests.any(each => each.date <= date) and date <= exam.last_day
-      if listed == 1 and is_in_time { expect not @has_empty_room(day, pupil, minutes) }
+      if is_in_time and reason is some(given) { @expect_no_place(day, pupil, id, minutes, given) }
       if own is [(sat_on, _, booking)] and sat_on == date {
         expect is_enrolled and is_in_time and booking.span.end - booking.span.start == minutes
       }
@@ -389,6 +482,7 @@ fn Season.expect_true_report(self, id: Str, exam: Exam) {
   }
 
   expect_same_items(clashes, report.clashes)
+  expect_same_items(limited, report.limited)
 }
 
 fn expect_same_items<T: Equal>(expected: [T], found: [T]) {
@@ -415,6 +509,21 @@ fn Season.clashes_with(
   }
 
   clashes
+}
+
+fn Season.limit_on_request(
+  self,
+  id: Str,
+  wanted: SittingRequest,
+  pupil: Str,
+  minutes: Int,
+) -> Limit? {
+  day = try @state.days.get(wanted.date)
+  if day.opens_at <= @now or not @clashes_with(id, wanted, pupil, minutes).is_empty() {
+    return none
+  }
+
+  @limit_at(day, pupil, id, wanted.start.minute, wanted.start.minute + minutes)
 }
 
 // Reads a timetable's line as a pupil or a supervisor would.
@@ -447,26 +556,45 @@ fn Season.expect_true_timetables(self) {
   }
 }
 
-// Returns whether some room stands empty at a time when the pupil could sit an exam.
-fn Season.has_empty_room(self, day: Day, pupil: Str, minutes: Int) -> Bool {
+// No room stands empty at a time when this unplaced pupil could sit the exam, and no time belies
+// the reason that's given.
+fn Season.expect_no_place(
+  self,
+  day: Day,
+  pupil: Str,
+  exam_id: Str,
+  minutes: Int,
+  reason: UnplacedReason,
+) {
   for start in 545..=day.hours.end - minutes by 5 {
-    if @has_empty_room_at(day, pupil, start, start + minutes) { return true }
+    end = start + minutes
+    if not has_time(day, pupil, start, end) { continue }
+    expect not @could_sit_at(day, pupil, exam_id, start, end)
+    expect reason is :no_room
+      or (reason is :needs_rest and @limit_at(day, pupil, exam_id, start, end) is not none)
   }
-
-  false
 }
 
-fn Season.has_empty_room_at(self, day: Day, pupil: Str, start: Int, end: Int) -> Bool {
+fn has_time(day: Day, pupil: Str, start: Int, end: Int) -> Bool {
   if start < day.hours.start or day.hours.end < end { return false }
   own = day.bookings_of(pupil).filter(each => each.paper is not none)
-  if own.any(each => each.span.start < end and start < each.span.end) { return false }
+  not own.any(each => each.span.start < end and start < each.span.end)
+}
+
+fn Season.could_sit_at(self, day: Day, pupil: Str, exam_id: Str, start: Int, end: Int) -> Bool {
+  if not has_time(day, pupil, start, end) { return false }
+  if @limit_at(day, pupil, exam_id, start, end) is not none { return false }
+  has_empty_room(@state, day, start, end)
+}
+
+fn has_empty_room(state: State, day: Day, start: Int, end: Int) -> Bool {
   everyone = day.bookings.values().flat_map(bookings => bookings)
-  @state.rooms.all().keys().any(room => {
+  state.rooms.all().keys().any(room => {
     everyone.all(each => each.room != room or each.span.end < start or end < each.span.start)
   })
 }
 
-fn play(seed: Int) {
+fn play(seed: Int, has_limits: Bool) {
   var season = Season { rng: random.new(seed) }
   for id in pupil_ids { season.set_pupil(id) }
   for number in 0..4 {
@@ -477,6 +605,7 @@ fn play(seed: Int) {
   for number in 0..3 { season.set_day(number) }
   for _ in 0..35 {
     season.step()
+    if has_limits and season.rng.below(3) == 0 { season.change_limits() }
     exam_ids = season.state.exams.all().keys()
     if season.rng.below(3) == 0 and season.rng.choice(exam_ids) is some(id) {
       season.ask_for_better_plan(id)
@@ -491,5 +620,10 @@ fn play(seed: Int) {
 
 test "every rule holds through a season of changes" (seed: Int) {
   set_time_limit(5m)
-  play(seed)
+  play(seed, has_limits: false)
+}
+
+test "every rule holds through a season in which the limits change too" (seed: Int) {
+  set_time_limit(5m)
+  play(seed, has_limits: true)
 }
