@@ -746,6 +746,26 @@ test "rebooking wins back the version that a removed exam had cost" with scenari
   })
 }
 
+test "rebooking goes ahead when the day that it frees would place another pupil" with scenarios {
+  with_server(() => {
+    officer = log_in("officer")
+    for date in [monday, tuesday] { _ = put_day(officer, date, closes: "10:00") }
+    _ = officer.put("/rooms/hall", `{"seats":1}`)
+    for id in ["a", "b", "c"] { _ = put_pupil(officer, id) }
+    _ = put_class(officer, "history", [], ["a", "b"])
+    _ = put_class(officer, "music", [], ["c"])
+    history = path_of(request_mock(officer, "history", "09:00"))
+    music = path_of(request_mock(officer, "music", "09:00", tuesday))
+    _ = officer.put("/rooms/hall", `{"seats":2}`)
+    expect versions_and_copies(officer.get(history)) == (2, 2)
+    expect officer.get(music).text_at("unplaced.0.pupil") == "c"
+
+    expect sittings_in(rebook(officer, history))
+      == ["a {monday} 09:00-10:00 v1", "b {monday} 09:00-10:00 v1"]
+    expect sittings_in(officer.get(music)) == ["c {tuesday} 09:00-10:00 v1"]
+  })
+}
+
 test "rebooking an exam that has begun keeps what's been sat, and its version" with scenarios {
   time_of_day = each(9h, 16h)
   with_server(() => {
