@@ -1,6 +1,6 @@
-// Books the largest season that the quotas allow on the built server, rebooks one of its exams, and
-// checks that it's still there after a kill. It's run in an empty folder, with the program's path
-// in PROGRAM, a free port in PORT, and its address in URL.
+// Books the largest season that the quotas allow on the built server, rebooks one of its exams,
+// changes the limits, and checks that it's still there after a kill. It's run in an empty folder,
+// with the program's path in PROGRAM, a free port in PORT, and its address in URL.
 import exec
 import json { Json }
 import settings
@@ -12,6 +12,7 @@ data Class is Json { teachers: List<Text>, pupils: List<Text> }
 data Request { class: Text, date: Text, start: Text }
 data Exam is Json { title: Text, minutes: Int, requests: List<Request> }
 data Report is Json { id: Text, versions_needed: Int, copies_needed: Int }
+data LimitsChange is Json { changed_pupils: List<Text> }
 
 const password = "a long password"
 const pupil_count = 5_000
@@ -84,6 +85,19 @@ fn rebook_last_exam(api: web.Client, id: Str) {
   }
 }
 
+// At one sitting a day, everyone is unplaced for nine exams. Then they're all placed again, and
+// those with extra time are supervised through their rest.
+fn change_limits(api: web.Client) {
+  for daily_minutes in [1, 1_440] {
+    body = json.object().put("rest_minutes", 20).put("daily_minutes", daily_minutes).finish()
+    reply =
+      api.request("/limits", web.Request { method: "PUT", body: :bytes("application/json", body) })
+    if json.decode<LimitsChange>(reply.body).changed_pupils.size != pupil_count {
+      panic("these limits should change everyone's timetable")
+    }
+  }
+}
+
 fn main() {
   url = settings.url("URL") else panic("URL isn't set")
   var api = web.Client { site: web.site(url), timeout: 2m }, server = start()
@@ -100,6 +114,7 @@ fn main() {
     if number == 19 { rebook_last_exam(api, report.id) }
   }
 
+  change_limits(api)
   timetable = api.get("/pupils/0/timetable").body
   _ = exec.stop(server, :kill, 0s)
   server = start()
