@@ -54,6 +54,8 @@ pub fn gives_full_time(day: Day, state: State) -> Bool {
 }
 
 pub fn respects_limits(day: Day, state: State) -> Bool {
+  claim if result { promises.is_within_limits(day, state) }
+
   day.bookings.all((pupil_id, bookings) => {
     limits = state.pupils.read(pupil_id, pupil => state.limits_of(pupil)) else return false
     gives_rest(bookings, limits) and fits_daily_limit(bookings, limits)
@@ -61,6 +63,9 @@ pub fn respects_limits(day: Day, state: State) -> Bool {
 }
 
 fn gives_rest(bookings: [Booking], limits: Limits) -> Bool {
+  claim if result { promises.has_rest(bookings, limits) }
+  claim if result { promises.never_writes_while_resting(bookings, limits) }
+
   every at, later in bookings {
     every earlier in 0..at {
       bookings[earlier].paper is none
@@ -71,6 +76,8 @@ fn gives_rest(bookings: [Booking], limits: Limits) -> Bool {
 }
 
 fn fits_daily_limit(bookings: [Booking], limits: Limits) -> Bool {
+  claim result == promises.is_within_daily_limit(bookings, limits)
+
   sittings = bookings.filter(booking => booking.paper is not none)
   sittings.size <= 1 or sittings.sum(sitting => sitting.span.minutes()) <= limits.daily_minutes
 }

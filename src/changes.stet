@@ -200,6 +200,10 @@ fn keeps_extra_time(before: State, after: State, now: Moment) -> Bool {
 }
 
 fn keeps_limits(before: State, after: State, now: Moment) -> Bool {
+  claim if result and is_one_change(before, after) and promises.overworks_nobody(before, now) {
+    promises.overworks_nobody(after, now)
+  }
+
   are_limits_same =
     after.limits == before.limits and after.pupils.all_old_rows(before.pupils, _ => false)
   affected = if are_limits_same { saved_days(before, after) } else { days_not_over(after, now) }

@@ -2,7 +2,7 @@
 // enforce these, so they mustn't share any code with them.
 import time { Date }
 import ./access { officer_role }
-import ./school { Exam }
+import ./school { Exam, Limits }
 import ./state { State }
 import ./timetable { Booking, Day, Paper }
 
@@ -70,6 +70,45 @@ pub spec fn has_full_time(day: Day, state: State) -> Bool {
             >= exam.minutes * (100 + pupil.extra_time_percent)
       }
     }
+  }
+}
+
+// No sitting starts until the rest after every earlier one is over. Waits count as rest.
+pub spec fn has_rest(bookings: [Booking], limits: Limits) -> Bool {
+  every first in bookings {
+    every next in bookings {
+      if first.paper is not none and next.paper is not none and first.span.start < next.span.start {
+        first.span.end + limits.rest_minutes <= next.span.start
+      }
+    }
+  }
+}
+
+pub spec fn never_writes_while_resting(bookings: [Booking], limits: Limits) -> Bool {
+  every sat in bookings {
+    every minute in sat.span.end..sat.span.end + limits.rest_minutes {
+      sat.paper is none
+        or every other in bookings { other.paper is none or not covers(other, minute) }
+    }
+  }
+}
+
+pub spec fn minutes_written(booking: Booking) -> Int {
+  if booking.paper is none { 0 } else { booking.span.end - booking.span.start }
+}
+
+pub spec fn is_within_daily_limit(bookings: [Booking], limits: Limits) -> Bool {
+  if bookings.count(booking => booking.paper is not none) > 1 {
+    bookings.sum(booking => minutes_written(booking)) <= limits.daily_minutes
+  }
+}
+
+// A pupil's own limits take the place of the school's.
+pub spec fn is_within_limits(day: Day, state: State) -> Bool {
+  every pupil_id, bookings in day.bookings {
+    state.pupils.row(pupil_id) is some(pupil)
+      and has_rest(bookings, pupil.limits else state.limits)
+      and is_within_daily_limit(bookings, pupil.limits else state.limits)
   }
 }
 
@@ -217,6 +256,11 @@ pub spec fn seats_everyone(state: State, now: Moment) -> Bool {
   )
 }
 
+// A day that has opened keeps its timetable, whatever the limits have become.
+pub spec fn overworks_nobody(state: State, now: Moment) -> Bool {
+  on_every_day(state, day => day.opens_at <= now or is_within_limits(day, state))
+}
+
 pub spec fn is_over(day: Day, now: Moment) -> Bool { day.opens_at <= now and day.closes_at <= now }
 
 pub spec fn has_begun(state: State, exam: Str, now: Moment) -> Bool {
@@ -255,6 +299,7 @@ pub spec fn are_all_kept(state: State, now: Moment) -> Bool {
     and can_be_supervised(state)
     and gives_all_extra_time(state, now)
     and seats_everyone(state, now)
+    and overworks_nobody(state, now)
 }
 
 // With the claim on `State.rules`, these two cover every season that the service can save.
