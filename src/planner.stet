@@ -79,6 +79,7 @@ fn Planner.place_as_requested(
   unseated = @seat_as_requested(edit draft, best, group)
 
   // Another version may suit some of those who are left.
+  // allow(may-not-terminate): each call seats at least one of the group, on another version.
   @place_as_requested(edit draft, date, unseated)
 }
 
