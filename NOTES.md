@@ -48,6 +48,8 @@
   they had moved is no longer listed, though they're still not with their class.
 - A plan never improves unasked, since timetables may have been handed out. Rebooking an exam tries
   just one new plan, which may move its pupils' other sittings, and place pupils who were unplaced.
+- Rebooking may leave an exam with as many versions as it had, or more, if the ones that it saves are
+  made up for by new ones for its own unplaced pupils.
 - A version keeps its number, so the numbers can have a gap once a version is no longer needed.
 - Changing more than an exam's title or last day books afresh its sittings on days that haven't opened.
   A sitting on an opened day stays, even if that change leaves it outside the exam's dates.

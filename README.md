@@ -1,7 +1,7 @@
 # Exam sittings without leaks
 
-An HTTP service that books one school's exams around pupils' clashes and extra time, and tells each
-teacher how many versions to write and how many copies to print.
+An HTTP service that books one school's exams around pupils' clashes, extra time and rest, and tells
+each teacher how many versions to write and how many copies to print.
 
 Pupils sit at the time that their teacher asked for if they can, and otherwise get an alternative
 sitting. They share a version if supervision can keep it secret: early sitters are kept until the
@@ -50,12 +50,14 @@ one version, in two copies.
 | `PUT`, `DELETE /days/:date` | officer | `opens`, `closes`: when exams can be held and supervised |
 | `PUT`, `DELETE /pupils/:id`; `GET /pupils` | officer | `name`, `extra_time_percent` |
 | `PUT`, `DELETE /classes/:id` | officer | `teachers` and `pupils`, as lists of ids |
-| `GET /rooms`, `GET /days` | signed in | |
+| `PUT /limits`; `PUT`, `DELETE /pupils/:id/limits` | officer | `rest_minutes`, `daily_minutes`. See below |
+| `GET /rooms`, `GET /days`, `GET /limits` | signed in | |
 | `GET /classes`, `GET /classes/:id` | its teachers | |
 | `POST /exams`; `PUT`, `DELETE /exams/:id` | a teacher of all its classes | See below |
 | `POST /exams/:id/rebook` | a teacher of all its classes | No body. See below |
 | `GET /exams`, `GET /exams/:id` | a teacher of any of its classes | See below |
 | `GET /pupils/:id/timetable` | their teachers | Their sittings and supervised waits |
+| `GET /pupils/:id/limits` | their teachers | The limits in force for them |
 | `GET /days/:date/timetable` | officer | Who is in each room, and when |
 | `GET /healthz` | anyone | |
 
@@ -70,7 +72,10 @@ It may have a `last_day` for alternative sittings (by default a week after the l
 - `versions_needed`, `copies_needed`, and `versions` with the copies of each.
 - `sittings`: each pupil's date, times, room and version.
 - `clashes`: who is in another exam at the requested time, and when.
-- `unplaced`: who has no sitting, because of `no_day_left`, `no_free_time` or `no_room`.
+- `limited`: who has no clash, but would break a `limit` at the requested time, on a day that hasn't
+  opened. That's `daily` if they'd break that one, and otherwise `rest`.
+- `unplaced`: who has no sitting, because of `no_day_left`, `no_free_time`, `needs_rest` (each of their
+  free times would break a limit) or `no_room`.
 
 An exam has begun once a day with one of its sittings has opened. From then on, only these are allowed,
 and any other change or removal gets 409 `exam_has_begun`:
@@ -89,8 +94,26 @@ It doesn't improve on other bookings, so enter the rooms and days before any exa
 
 To ask for a better plan, `POST /exams/:id/rebook`. That books afresh the exam's sittings on days that
 haven't opened. The new plan is kept only if this exam needs fewer versions, no other needs more, and
-everyone who had a sitting for any exam still has one. Otherwise nothing changes. Either way, the reply
-is 200 with the exam's report.
+everyone who had a sitting for any exam still has one. A version that's sat only by pupils who had been
+unplaced for its exam isn't counted. If the plan isn't kept, nothing changes. Either way, the reply is
+200 with the exam's report.
+
+## Rest and daily limits
+
+- `rest_minutes` (0 to 240) is the least time from the end of a pupil's sitting to the start of their
+  next that day. Supervised waiting counts as rest, and a rest that has to be supervised is an ordinary
+  wait, with a seat and within `max_wait_minutes`.
+- `daily_minutes` (1 to 1440) is the most that their sittings on one day add up to, with extra time but
+  without waits. Their only sitting of a day is allowed however long it is.
+
+A school starts with 0 and 1440, which change nothing. A pupil's own limits replace the school's, until
+they or the pupil are deleted. Limits come before a requested time, and before saving a version.
+
+New limits apply to days that haven't opened. Only pupils whose timetables break them are rebooked, and
+of two requested times that can't both stay, the later one moves. Looser limits move nobody. Either
+way, unplaced pupils are tried again. The reply has the limits now in force, and `changed_pupils`,
+whose timetables need reprinting. Check the exams' reports too, since versions and copies may change,
+and pupils may be left unplaced.
 
 NOTES.md has the finer rules.
 
@@ -109,6 +132,8 @@ exact wording.
 - Nobody sits an exam twice, or is in two places at once.
 - On days that aren't over, every sitting has the pupil's full extra time. No room holds more pupils
   than it has seats, or mixes a sitting with another or with pupils who are waiting.
+- On days that haven't opened, every pupil has their rest, and nobody with more than one sitting is
+  over their daily limit.
 - An exam that has begun is never removed by a teacher, or while one of its sittings is on a day that
   isn't over.
 
@@ -135,7 +160,7 @@ proved. The check that this exam needs fewer versions, and no other needs more, 
 
 - A day that has opened isn't rewritten, and isn't erased until it's over and its exams are removed.
   So, as a version is used on one day only, no change to an exam moves one from an opened day.
-- Only the officer changes the school's records, and they stay within their quotas.
+- Only the officer changes the school's records and limits, and the records stay within their quotas.
 
 **Only tested**
 
@@ -143,7 +168,9 @@ proved. The check that this exam needs fewer versions, and no other needs more, 
 - Which sittings are chosen, that only enrolled pupils are given one, that `max_wait_minutes` is
   kept, and that nobody is unplaced while a room stands empty at a time that suits them. The planner
   is greedy, so a crowded season may use more versions, or place fewer pupils, than the best plan.
-- The clashes, the reasons for being unplaced, and the personal and daily timetables.
+- The clashes, `limited`, the reasons for being unplaced, and the personal and daily timetables.
+- Who moves when limits change, `changed_pupils`, and that an opened day which breaks the new limits
+  holds nothing up.
 - Which changes to an exam are allowed once it has begun.
 - Who may see and change what. No reply tells a teacher the name of a pupil they don't teach, or the
   title of an exam that none of their pupils sits.
@@ -151,5 +178,5 @@ proved. The check that this exam needs fewer versions, and no other needs more, 
 - The largest season: 5,000 pupils with 20 exams each.
 
 The tests include random seasons, which add, change and remove rooms, days, pupils, classes and exams,
-and ask for better plans. After each step, a minute-by-minute model of gossip and rooms judges the
-bookings, and the reports and timetables are compared with them.
+change the limits, and ask for better plans. After each step, a minute-by-minute model of gossip and
+rooms judges the bookings, and the reports and timetables are compared with them.
