@@ -1,9 +1,9 @@
 # Notes
 
 ## Open questions
-- **Should the officer be warned of what tighter limits cost?** They can leave pupils unplaced, or make
-  an exam need more versions, and the reply only says whose timetable changed. Loosening them again
-  moves nobody back, so after a typing mistake each exam has to be rebooked to win back its versions.
+- **Is an alternative sitting's time worth another version?** If time away cuts a sitting off from its
+  supervision without overlapping it, the sitting keeps its time and gets another version. That disturbs
+  the timetable least, but moving it might have saved the teacher a paper, as rebooking the exam will try.
 
 ## What must always hold
 1. Nobody sits a version after unsupervised time in which they could have heard about it.
@@ -23,6 +23,9 @@
     one that's sat only by pupils who had been unplaced for it.
 13. On every day that hasn't opened, every pupil has their rest, and nobody with more than one sitting
     is over their daily limit. Rules 1 and 3 hold during a rest, and whatever the limits are.
+14. No sitting, with its extra time, overlaps its pupil's time away. Nor does a wait: a pupil who is
+    away isn't supervised, so rule 1 counts that time as unsupervised.
+15. Marking one pupil away never moves another pupil's sitting, or changes its room or version.
 
 ## Other rules
 - Exams are booked in the order that they're requested, and a new one never moves a booked sitting.
@@ -42,6 +45,10 @@
   with those that have stayed. Their other sittings that day are booked again, even earlier ones.
 - A sitting that stays, but needs supervising before or after, has that arranged again. So it may get
   another room, wait or version, and it moves after all if there's no room for any of those.
+- A sitting that doesn't overlap new time away stays, even an alternative one. It keeps its room and
+  version if it can still be supervised within `max_wait_minutes`. Where time away breaks into a run of
+  sittings and waits, the pupil keeps only the waiting in that run that's still needed.
+- A pupil who is back at 10:22 may sit at 10:22 only if a sitting could start then anyway.
 - A pupil's own limits replace both of the school's, even if they're looser. Deleting them gets 200
   even if the pupil had none.
 - `limited` goes by the timetable and limits as they are now. So once limits are loosened, a pupil whom
@@ -61,7 +68,7 @@
   a day that isn't over would.
 - After a start with another `SCHOOL_ZONE`, a day that wasn't over counts as open whenever it's open on
   either clock. Saving it again before then puts it on the new clock alone.
-- A past day keeps the ids of removed pupils and exams.
+- A past day keeps the ids of removed pupils and exams, but not a removed pupil's time away.
 - Removing a pupil or a teacher takes them out of their classes, and removing a class withdraws its
   pupils from its exams. Those can then be changed by a teacher of all their remaining classes.
 - A teacher sees their pupils' whole timetables, with other teachers' exams.
@@ -76,6 +83,7 @@
 - There are supervisors for every room and every walk between rooms, and a walk takes no time.
 - Different sittings never share a room, even if that leaves pupils unplaced.
 - A wait may take hours unless `max_wait_minutes` is set.
+- Tighter limits need no warning, though they can leave pupils unplaced or cost versions.
 - A day is fixed once it opens, and a booked pupil counts as having sat the exam. A resit is a new
   exam, with a new paper.
 - Extra time isn't private. A teacher of one of an exam's classes sees the ids, times and clashes of
