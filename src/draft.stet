@@ -9,15 +9,27 @@ import ./timetable { Booking, Day, Paper }
 // can't meet in a corridor.
 const handover_minutes = 5
 
-pub type Draft { pub readonly day: Day, seals: Map<Paper, Span>, rooms: Map<Text, RoomUse> }
+pub type Draft {
+  pub readonly day: Day,
+  seals: Map<Paper, Span>,
+  rooms: Map<Text, RoomUse>,
+  away: Map<Text, Span>,
+}
 
-// Returns a draft with this day's hours, and no bookings.
-pub fn Draft.empty(day: Day, seats: Map<Text, Seats>) -> Draft {
+// Returns a draft with this day's hours, and no bookings. `away` has its pupils' time away.
+pub fn Draft.empty(day: Day, seats: Map<Text, Seats>, take away: Map<Text, Span>) -> Draft {
   Draft {
     day: day.without_bookings(),
     seals: Map(),
     rooms: Map.of_pairs(seats.map((id, count) => (copy id, RoomUse(count)))),
+    away,
   }
+}
+
+pub fn Draft.time_away(self, pupil: Str) -> Span? { @away.get(pupil) }
+
+pub fn Draft.is_away_during(self, pupil: Str, span: Span) -> Bool {
+  @away.get(pupil) is some(away) and away.overlaps(span)
 }
 
 // Takes over all of a pupil's bookings from the saved day, or returns false if one no longer has a
@@ -73,7 +85,11 @@ pub data Sitting { pupil: Str, paper: read Paper, span: Span, party: Int = 1 }
 // Returns false, and changes nothing, if the sitting or its waiting can't be arranged.
 pub fn Draft.book(edit self, sitting: Sitting) -> Bool {
   if not @day.is_free(sitting.pupil, sitting.span) { return false }
+  if @is_away_during(sitting.pupil, sitting.span) { return false }
   waits = @waits_needed(sitting)
+
+  // Nobody supervises a pupil who is out of school, so they could tell or hear of the paper.
+  if waits.any(wait => @is_away_during(sitting.pupil, wait)) { return false }
 
   // The pupil is taken out first, so that their own waiting doesn't block a room.
   before = @release(sitting.pupil)

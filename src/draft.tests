@@ -1,7 +1,7 @@
 import ./samples { day_of, sits, span, waits }
 
 fn with_rooms(rooms: [(Text, Seats)]) -> Draft {
-  Draft.empty(day_of([]), Map.of(rooms, room => room))
+  Draft.empty(day_of([]), Map.of(rooms, room => room), away: Map())
 }
 
 fn Draft.tries(edit self, pupil: Str, exam: Str, times: Str, party: Int = 1) -> Bool {

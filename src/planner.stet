@@ -178,12 +178,13 @@ fn Planner.seat_at_any_time(
   var left = List<Candidate>()
 
   // Both of these hold until someone is seated, and keep a full day from being searched again for
-  // each pupil. Openings are by length, and a dead end is a length with a pupil's limits and other
-  // bookings.
-  var openings = Map<Int, List<Opening>>(), dead_ends = Set<(Int, Limits, List<Booking>)>()
+  // each pupil. Openings are by length, and a dead end is a length with a pupil's limits, time
+  // away and other bookings.
+  var openings = Map<Int, List<Opening>>(), dead_ends = Set<(Int, Limits, Span?, List<Booking>)>()
   for at, candidate in group {
     minutes = candidate.minutes
-    situation = (minutes, candidate.limits, copy draft.day.bookings_of(candidate.pupil))
+    away = draft.time_away(candidate.pupil)
+    situation = (minutes, candidate.limits, away, copy draft.day.bookings_of(candidate.pupil))
     choices = openings.get_or_insert_by(
       minutes,
       () => papers.flat_map(paper => draft.openings(paper, minutes)),
@@ -216,6 +217,7 @@ fn Planner.book_best(
   for opening in openings {
     sitting = Sitting { pupil, paper: opening.paper, span: opening.span, party }
     if not draft.day.is_free(pupil, sitting.span) { continue }
+    if draft.is_away_during(pupil, sitting.span) { continue }
     if not candidate.keeps_limits(draft.day, sitting.span.start) { continue }
     waiting = waiting_minutes(draft, sitting)
     delay = sitting.span.start - candidate.start

@@ -1,5 +1,5 @@
 import random
-import ./samples { day_of, minute }
+import ./samples { day_of, minute, span }
 import ./school { Seats, SittingRequest }
 import ./spans { ClockTime }
 
@@ -8,11 +8,13 @@ type Week { drafts: Map<Date, Draft> }
 
 fn date_of(day: Int) -> Date { time.date(Moment.epoch() + 24h * day) }
 
-fn Week.new(days: Size, rooms: [Seats]) -> Week {
+// Each of `away` is a pupil, and the times when they're away every day.
+fn Week.new(days: Size, rooms: [Seats], away: [(Str, Str)] = []) -> Week {
+  times_away: Map<Text, Span> = Map.of(away, ((pupil, times)) => (pupil, span(times)))
   seats = Map.of_pairs(List.filled_by(rooms.size, at => ("room{at}", rooms[at])))
   Week {
     drafts: Map.of_pairs(
-      List.filled_by(days, day => (date_of(day), Draft.empty(day_of([]), seats)))
+      List.filled_by(days, day => (date_of(day), Draft.empty(day_of([]), seats, times_away)))
     ),
   }
 }
@@ -212,6 +214,24 @@ test "a pupil who sits a paper early is supervised through their rest" {
 
   week.book("art", [ann, wants("bo", "15:00")])
   expect week.of("ann") == ["0 13:30-14:30 art 1", "0 14:30-15:00 wait", "0 15:00-16:00 maths 1"]
+}
+
+test "a pupil whose time away keeps them from a day doesn't keep a classmate from it" {
+  var week = Week(1, [9, 9], away: [("ann", "09:00-16:00"), ("bo", "09:00-09:20")])
+  week.book("art", [wants("ann", "09:00"), wants("bo", "09:00"), wants("cy", "09:00")])
+  expect week.of("ann").is_empty() and week.of("bo") == ["0 09:20-10:20 art 1"]
+}
+
+test "a pupil who is away when they'd have to wait gets another version" {
+  var week = Week(1, [9, 9], away: [("ann", each("10:00-10:01", "11:04-12:00"))])
+  week.book("maths", two_classes())
+  expect week.of("ann") == ["0 09:00-10:00 maths 2"]
+}
+
+test "a pupil who is still away when their class is let go doesn't get its version" {
+  var week = Week(1, [9, 9], away: [("ann", "08:00-10:22")])
+  week.book("art", [wants("ann", "09:00"), wants("bo", "09:00")])
+  expect week.of("ann") == ["0 10:25-11:25 art 2"]
 }
 
 fn minutes_waited(bookings: [Booking]) -> Int {

@@ -324,8 +324,10 @@ fn why_unplaced(
     var starts = spans.round_times(day.hours.start, day.hours.end) + [day.hours.start]
     if date == candidate.date { starts.push(candidate.start) }
     if starts_in_use.get(date) is some(shared) { starts.append(shared.keys()) }
+    away = state.away.get((date, candidate.pupil))
     for start in starts {
-      if candidate.span_from(start) is some(span) and day.is_free(candidate.pupil, span) {
+      span = candidate.span_from(start) else continue
+      if day.is_free(candidate.pupil, span) and away?.overlaps(span) != true {
         if candidate.keeps_limits(day, start) { return :no_room }
         has_time = true
       }

@@ -1,4 +1,4 @@
-import ./samples { day_of }
+import ./samples { day_of, span }
 import ./school { Class, Limits, Pupil, Room }
 
 const first = time.date(Moment.epoch())
@@ -46,4 +46,30 @@ test "the reason is no_room just if another room would get the pupil a sitting" 
   for line in before.unplaced {
     expect (line.reason is :no_room) == after.sittings.any(sitting => sitting.pupil == line.pupil)
   }
+}
+
+// Ann is writing until ten, and then needs an hour's rest. Bo has the only room from ten.
+test "time away isn't free time, in the reason for being unplaced" {
+  (away, reason) = each(
+    ("10:59-16:00", UnplacedReason.no_free_time),
+    ("11:00-16:00", UnplacedReason.needs_rest),
+    ("11:59-16:00", UnplacedReason.needs_rest),
+    ("12:00-16:00", UnplacedReason.no_room),
+  )
+  var state = State { limits: Limits { rest_minutes: 60, daily_minutes: 1_440 } }
+  state.rooms.put("hall", Room { seats: 1 })
+  for id in ["ann", "bo"] {
+    state.pupils.put(id, Pupil { name: id, extra_time_percent: 0 })
+    state.classes.put(id, Class { teachers: [], pupils: [id] })
+  }
+
+  state.days.put(first, Frozen.of(day_of([])))
+  state.away.put((first, "ann"), span(away))
+  _ = state.request("1", 60, [asks("ann", first, 540)])
+  _ = state.request("2", 360, [asks("bo", first, 600)])
+  exam = state.request("3", 60, [asks("ann", first, 600)])
+  report = exam_report(state, "3", exam, Moment.epoch())
+  expect report.unplaced == [Unplaced { pupil: "ann", reason }]
+  expect report.clashes.is_empty()
+  expect report.limited == [Limited { pupil: "ann", date: first, limit: :rest }]
 }

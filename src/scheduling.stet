@@ -66,11 +66,11 @@ pub fn update(edit state: State, now: Moment, afresh: Str? = none, before: read 
     match day.phase(now) {
       :over => kept.add(date, day)
       :under_way => {
-        if not can_go_on(day, state, exams) { fail day_under_way() }
+        if not can_go_on(day, date, state, exams) { fail day_under_way() }
         kept.add(date, day)
       }
       :upcoming => {
-        var draft = Draft.empty(day, seats)
+        var draft = Draft.empty(day, seats, state.away_on(date))
         overworked = over_their_limits(day, state)
         carry_over(day, date, exams, afresh, overworked, edit draft)
         lighter = within_limits(day, date, exams, afresh, overworked)
@@ -154,8 +154,8 @@ fn find_moved(edit exams: Map<Text, CurrentExam>, before: State) {
 
 // Returns whether the school's records still suit a day that's under way. Its sittings don't depend
 // on their exams' requests, so a pupil whose class has been dropped from one needn't be enrolled.
-fn can_go_on(day: Day, state: State, exams: Map<Text, CurrentExam>) -> Bool {
-  var draft = Draft.empty(day, state.seats())
+fn can_go_on(day: Day, date: Date, state: State, exams: Map<Text, CurrentExam>) -> Bool {
+  var draft = Draft.empty(day, state.seats(), state.away_on(date))
   day.bookings.all((id, bookings) => {
     pupil = state.pupils.get(id) else return false
     draft.keep(id, bookings) and bookings.all(booking => {

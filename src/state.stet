@@ -6,6 +6,7 @@ import ./access
 import ./changes
 import ./promises
 import ./school { Class, Exam, Limits, Pupil, Room, Seats }
+import ./spans { Span }
 import ./timetable { Day, Paper }
 
 pub type State {
@@ -15,6 +16,8 @@ pub type State {
   pub days: store.Table<Date, Frozen<Day>, store.InMemory, DayIndexes> = store.Table(),
   pub exams: store.Table<Text, Exam> = store.Table(),  // in the order that they were requested
   pub limits: Limits = school.no_limits,
+  // when a pupil is out of school, by date and pupil
+  pub away: store.Table<(Date, Text), Span, store.InMemory, AwayIndexes> = store.Table(),
 }
 
 pub State is store.Tables
@@ -77,6 +80,12 @@ pub DayIndexes is store.Indexes<Date, Frozen<Day>> {
   }
 }
 
+pub data AwayIndexes { pupil: store.Index<Text> }
+
+pub AwayIndexes is store.Indexes<(Date, Text), Span> {
+  fn add_keys(edit self, key: (Date, Text), _away: Span) { @pupil.add(key.1) }
+}
+
 pub const database = saved_state.Database<State>.new()
 
 // Returns the ids of the classes that match.
@@ -93,6 +102,11 @@ pub fn State.seats(self) -> Map<Text, Seats> {
 
 // Returns the limits that are in force for a pupil.
 pub fn State.limits_of(self, pupil: Pupil) -> Limits { pupil.limits else @limits }
+
+// Returns the time away of each pupil who has one on this day.
+pub fn State.away_on(self, date: Date) -> Map<Text, Span> {
+  Map.of(@away.all().under(date).to_list(), (((_, pupil), away)) => (pupil, away))
+}
 
 pub fn State.has_opened(self, date: Date, now: Moment) -> Bool {
   @days.get(date) is some(day) and day.phase(now) is not :upcoming
@@ -137,13 +151,14 @@ pub State is saved_state.Stored {
     }
 
     // A new table won't compile until it's listed here.
-    State { rooms, pupils, classes, days, exams, limits } = after
+    State { rooms, pupils, classes, days, exams, limits, away } = after
 
     is_school_unchanged = rooms.all_changes(before.rooms, (_, _, _) => false)
       and pupils.all_changes(before.pupils, (_, _, _) => false)
       and classes.all_changes(before.classes, (_, _, _) => false)
       and days.all_changes(before.days, (_, was, now) => was?.hours == now?.hours)
       and limits == before.limits
+      and away.all_changes(before.away, (_, _, _) => false)
     tx.guard_rule(
       "only the exams officer changes the school's records",
       access.is_officer(tx.role) or is_school_unchanged,

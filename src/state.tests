@@ -64,6 +64,16 @@ test "only the exams officer changes the school's limits" {
   expect broken_rule(State {}, 0, state => state.limits = limits).contains("exams officer")
 }
 
+test "only the exams officer marks a pupil away" {
+  role = each(0, 1)
+  broken = broken_rule(booked_school(), role, state => state.mark_away("p0", "12:00-13:00"))
+  expect if role == 1 { broken == "" } else { broken.contains("exams officer") }
+}
+
+fn State.mark_away(edit self, pupil: Str, times: Str) {
+  @away.put((date_after(0), pupil), span(times))
+}
+
 test "each table has a quota" {
   record = each(Record.all)
   expect broken_rule(State {}, 1, state => add_records(edit state, record, record.quota)) == ""
