@@ -2,7 +2,7 @@
 // waiting that make it safe. planner.stet chooses which sittings to try.
 import ./room_use { RoomUse, Use }
 import ./school { Seats }
-import ./spans { Span }
+import ./spans { Minute, Span }
 import ./timetable { Booking, Day, Paper }
 
 // Those who sit a paper later are called in this long before the others are let go, so that the two
@@ -50,6 +50,75 @@ pub fn Draft.keep_if_safe(edit self, pupil: Str, booking: Booking) {
   }
 }
 
+// Takes over as much of a pupil's day as their new time away allows, and returns the sittings that
+// it doesn't overlap, but has cut off from their seals. This may add waits, so call it after
+// `keep`.
+pub fn Draft.keep_around_time_away(
+  edit self,
+  pupil: Str,
+  had: [Booking],
+  max_wait: fn(Paper) -> Minute?,
+) -> List<Booking> {
+  var untouched = List<Booking>(), exposed = List<Booking>(), cut_off = List<Booking>()
+  for at, booking in had {
+    if not @is_away_during(pupil, timetable.unbroken_stretch(had, at)) {
+      untouched.push(booking)
+    } else if booking.paper is not none and not @is_away_during(pupil, booking.span) {
+      exposed.push(booking)
+    }
+  }
+
+  loop {
+    var bookings = untouched + exposed, unsupervised = copy exposed, at = 0
+    while unsupervised.get(at) is some(sitting) {
+      if @restore_waits(pupil, sitting, bookings, had, max_wait) is some(waits) {
+        bookings.append(waits)
+        _ = unsupervised.remove(at)
+        at = 0  // These waits may also serve a sitting that was passed over.
+      } else {
+        at += 1
+      }
+    }
+
+    if unsupervised.is_empty() {
+      @hold(pupil, bookings.sorted_by(booking => booking.span.start))
+      return cut_off
+    }
+
+    // The others may have counted on these as supervision, so they're tried again.
+    exposed.retain(sitting => not unsupervised.has(sitting))
+    cut_off.append(unsupervised)
+  }
+}
+
+// Returns the waits that a sitting needs beside these `bookings`, or none if it can't have them.
+// Those that the pupil `had` already stay in their rooms.
+fn Draft.restore_waits(
+  self,
+  pupil: Str,
+  sitting: Booking,
+  bookings: [Booking],
+  had: [Booking],
+  max_wait: fn(Paper) -> Minute?,
+) -> List<Booking>? {
+  paper = sitting.paper else panic("a sitting has a paper")
+  gaps = @gaps_to_seal(Sitting { pupil, paper, span: sitting.span }, bookings)
+  if max_wait(paper) is some(limit) and gaps.sum(gap => gap.minutes()) > limit { return none }
+  var waits = List<Booking>()
+  for gap in gaps {
+    if @is_away_during(pupil, gap) { return none }
+    old_waits = had
+      .filter(booking => booking.paper is none)
+      .filter_map(wait => Booking { ..wait, span: try wait.span.intersection(gap) })
+    is_covered = old_waits.sum(wait => wait.span.minutes()) == gap.minutes()
+    waits.append(
+      if is_covered { old_waits } else { try @find_waiting(gap, sittings_in(bookings), party: 1) }
+    )
+  }
+
+  waits
+}
+
 fn Draft.still_fits(self, booking: Booking) -> Bool {
   @day.hours.contains(booking.span)
     and @rooms.get(booking.room) is some(room)
@@ -79,8 +148,8 @@ pub fn Draft.openings(self, paper: Paper, minutes: Int) -> List<Opening> {
 }
 
 // A sitting to be booked. `party` is how many pupils may need the same, which guides the choice of
-// rooms.
-pub data Sitting { pupil: Str, paper: read Paper, span: Span, party: Int = 1 }
+// rooms unless `room` can be had.
+pub data Sitting { pupil: Str, paper: read Paper, span: Span, party: Int = 1, room: Str? = none }
 
 // Returns false, and changes nothing, if the sitting or its waiting can't be arranged.
 pub fn Draft.book(edit self, sitting: Sitting) -> Bool {
@@ -105,6 +174,10 @@ pub fn Draft.book(edit self, sitting: Sitting) -> Bool {
 // Returns the waiting that would join this sitting to its paper's seal. Time that the pupil already
 // spends in other sittings or waits counts as supervised.
 pub fn Draft.waits_needed(self, sitting: Sitting) -> List<Span> {
+  @gaps_to_seal(sitting, @day.bookings_of(sitting.pupil))
+}
+
+fn Draft.gaps_to_seal(self, sitting: Sitting, bookings: [Booking]) -> List<Span> {
   seal = @seals.get(sitting.paper) else return []
   overlap = min(handover_minutes, min(seal.minutes(), sitting.span.minutes()))
   supervised = Span {
@@ -113,9 +186,7 @@ pub fn Draft.waits_needed(self, sitting: Sitting) -> List<Span> {
   }
 
   var gaps = supervised.without(sitting.span)
-  for booking in @day.bookings_of(sitting.pupil) {
-    gaps = gaps.flat_map(gap => gap.without(booking.span))
-  }
+  for booking in bookings { gaps = gaps.flat_map(gap => gap.without(booking.span)) }
 
   gaps
 }
@@ -123,8 +194,8 @@ pub fn Draft.waits_needed(self, sitting: Sitting) -> List<Span> {
 // Returns the pupil's whole day, with rooms for the new sitting and its waits.
 fn Draft.arrange(self, before: [Booking], sitting: Sitting, waits: [Span]) -> List<Booking>? {
   use = Use { span: sitting.span, paper: sitting.paper }
-  sittings = before.filter(booking => booking.paper is not none).map(use_of) + [use]
-  room = try @find_room(use, sittings, sitting.party)
+  sittings = sittings_in(before) + [use]
+  room = try @find_room(use, sittings, sitting.party, sitting.room)
 
   // The sitting replaces any waiting that it overlaps.
   var after = before.flat_map(booking => {
@@ -161,9 +232,15 @@ fn Draft.find_waiting(self, wait: Span, sittings: [Use], party: Int) -> List<Boo
   stays
 }
 
-// Prefers a room that's already in this use, then the smallest that holds the party, and then the
-// largest.
-fn Draft.find_room(self, use: Use, sittings: [Use], party: Int) -> Text? {
+// Prefers the `wanted` room, then one that's already in this use, then the smallest that holds the
+// party, and then the largest.
+fn Draft.find_room(self, use: Use, sittings: [Use], party: Int, wanted: Str? = none) -> Text? {
+  if wanted is some(id)
+      and @room(id).has_seat(use)
+      and not @would_meet(@room(id), use.span, sittings) {
+    return id
+  }
+
   var ranked = List<(Bool, Bool, Int, Str)>()
   for id, room in @rooms {
     if room.has_seat(use) {
@@ -197,6 +274,10 @@ fn Draft.would_meet(self, room: RoomUse, span: Span, sittings: [Use]) -> Bool {
 }
 
 fn use_of(booking: Booking) -> Use { Use { span: booking.span, paper: booking.paper } }
+
+fn sittings_in(bookings: [Booking]) -> List<Use> {
+  bookings.filter(booking => booking.paper is not none).map(use_of)
+}
 
 fn Draft.room(self, id: Str) -> edit RoomUse {
   @rooms.get(id) else panic("a draft only holds bookings in its own rooms")

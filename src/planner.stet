@@ -7,8 +7,16 @@ import ./spans { Minute, Span }
 import ./timetable { Booking, Day, Paper }
 
 // A pupil who needs a sitting. `minutes` includes their extra time, and `date` and `start` are what
-// their teacher asked for.
-pub data Candidate { pupil: Text, minutes: Int, limits: Limits, date: Date, start: Minute }
+// their teacher asked for. A sitting that's to stay as it was has its own time instead, and its
+// `room`.
+pub data Candidate {
+  pupil: Text,
+  minutes: Int,
+  limits: Limits,
+  date: Date,
+  start: Minute,
+  room: Text? = none,
+}
 
 // Returns none if the sitting would run past midnight.
 pub fn Candidate.span_from(self, start: Int) -> Span? { Span.between(start, start + @minutes) }
@@ -94,7 +102,14 @@ fn Planner.seat_as_requested(
   for at, candidate in group {
     is_seated = candidate.span_from(candidate.start) is some(span)
       and candidate.keeps_limits(draft.day, span.start)
-      and @book(edit draft, Sitting { pupil: candidate.pupil, paper, span, party: group.size - at })
+      and @book(edit draft, Sitting {
+        pupil: candidate.pupil,
+        paper,
+        span,
+        party: group.size - at,
+        room: candidate.room,
+      })
+
     if not is_seated { left.push(candidate) }
   }
 

@@ -61,6 +61,7 @@ pub fn update(edit state: State, now: Moment, afresh: Str? = none, before: read 
   seats = state.seats()
 
   var drafts = Map<Date, Draft>(), had = Booked {}, kept = Booked {}, staying = Booked {}
+  var cut_off = List<CutOff>()
   for (date, day) in days {
     if date < earliest { continue }
     match day.phase(now) {
@@ -75,6 +76,7 @@ pub fn update(edit state: State, now: Moment, afresh: Str? = none, before: read 
         carry_over(day, date, exams, afresh, overworked, edit draft)
         lighter = within_limits(day, date, exams, afresh, overworked)
         keep_safe_sittings(lighter, day, edit draft)
+        cut_off.append(keep_around_time_away(day, date, exams, edit draft))
         staying.add(date, lighter)
         had.add(date, day)
         kept.add(date, draft.day)
@@ -85,6 +87,7 @@ pub fn update(edit state: State, now: Moment, afresh: Str? = none, before: read 
 
   // A sitting that's to stay may need new supervision, which it gets before others can take its
   // time.
+  for sitting in cut_off { book_in_place(sitting, edit drafts, edit kept, exams) }
   if not staying.pupils.is_empty() {
     book_missing(
       edit drafts,
@@ -221,7 +224,8 @@ fn keep_safe_sittings(lighter: Day, saved: Day, edit draft: Draft) {
   for (pupil, sitting) in others { draft.keep_if_safe(pupil, sitting) }
 }
 
-// Copies into the draft the bookings that can stay as they are, leaving out overworked pupils.
+// Copies into the draft the bookings that can stay as they are, leaving out pupils who are
+// overworked or interrupted.
 fn carry_over(
   day: Day,
   date: Date,
@@ -232,7 +236,7 @@ fn carry_over(
 ) {
   var disturbed = List<Str>()
   for pupil, bookings in day.bookings {
-    if overworked.has(pupil) { continue }
+    if overworked.has(pupil) or is_interrupted(draft, pupil, bookings) { continue }
     is_intact = bookings.all(booking => standing(booking, pupil, date, exams, afresh) is not :stale)
     if not (is_intact and draft.keep(pupil, bookings)) { disturbed.push(pupil) }
   }
@@ -246,6 +250,61 @@ fn carry_over(
       }
     }
   }
+}
+
+// Returns whether time away overlaps a sitting or a wait, which can only be because it's new.
+fn is_interrupted(draft: Draft, pupil: Str, bookings: [Booking]) -> Bool {
+  draft.time_away(pupil) is some(away) and bookings.any(booking => booking.span.overlaps(away))
+}
+
+// A sitting whose pupil will be in school for it, but has lost the supervision for its version.
+type CutOff { pupil: Text, date: Date, booking: Booking }
+
+// Copies into the draft what can stay of an interrupted pupil's day. Nothing else in the records
+// changes along with time away, so none of it is stale.
+fn keep_around_time_away(
+  day: Day,
+  date: Date,
+  exams: Map<Text, CurrentExam>,
+  edit draft: Draft,
+) -> List<CutOff> {
+  var cut_off = List<CutOff>()
+  for pupil, bookings in day.bookings {
+    if not is_interrupted(draft, pupil, bookings) { continue }
+    sittings = draft.keep_around_time_away(
+      pupil,
+      bookings,
+      paper => exams.get(paper.exam)?.exam.max_wait_minutes,
+    )
+    for booking in sittings { cut_off.push(CutOff { pupil, date, booking }) }
+  }
+
+  cut_off
+}
+
+// Books the sitting at the time that it had, with whichever version allows that, if there's a room.
+fn book_in_place(
+  sitting: CutOff,
+  edit drafts: Map<Date, Draft>,
+  edit kept: Booked,
+  exams: Map<Text, CurrentExam>,
+) {
+  CutOff { pupil, date, booking } = sitting
+  exam_id = booking.paper?.exam else panic("a sitting has a paper")
+  current = exams.get(exam_id) else panic("the sitting isn't stale")
+  candidate = current.enrolled.get(pupil) else panic("the sitting isn't stale")
+  in_place = Candidate { ..candidate, date, start: booking.span.start, room: booking.room }
+  var planner = Planner {
+    exam_id,
+    exam: current.exam,
+    versions: kept.versions.swap_remove(exam_id) else Map(),
+  }
+
+  if planner.place_at_requested_times(edit drafts, [in_place]).is_empty() {
+    kept.pupils.get_or_insert(exam_id, Set()).add(pupil)
+  }
+
+  kept.versions[exam_id] = planner.versions
 }
 
 // A booking that's `arranged` is a wait or an alternative sitting.

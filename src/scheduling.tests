@@ -1,4 +1,4 @@
-import ./samples { day_of, minute, sits }
+import ./samples { day_of, minute, sits, span, waits }
 import ./school { Class, ExtraPercent, Pupil, Room, SittingRequest }
 import ./spans { ClockTime }
 
@@ -164,4 +164,67 @@ test "an alternative sitting gives way to a requested one, even if that's later"
   expect state.lines(first, "ann") == ["14:00 2-art 1", "15:00 1-maths 1"]
   state.set_limits(30, 1_440)
   expect state.lines(first, "ann") == ["13:30 2-art 1", "14:30 wait", "15:00 1-maths 1"]
+}
+
+// Ann is away on the first day, and nobody else's timetable changes.
+fn State.mark_ann_away(edit self, times: Str) {
+  others = ["bo", "cy", "di"]
+  before = others.map(pupil => @booked(first, pupil))
+  @away.put((first, "ann"), span(times))
+  update(edit self, Moment.epoch())
+  expect others.map(pupil => @booked(first, pupil)) == before
+}
+
+test "an alternative sitting stays, with a wait in place of the sitting that time away moves" {
+  var state = with_clash()
+  state.rooms.put("office", Room { seats: 1 })
+  state.mark_ann_away("09:00-09:30")
+  expect state.booked(first, "ann") == [
+    waits("09:55-10:00", "office"),
+    sits("10:00-11:00", "hall", "2-art"),
+    sits("11:00-12:00", "office", "1-maths", 2),  // She passes Bo at the hall's door.
+  ]
+}
+
+test "it stays with another version if that wait has no room, is too long, or is time away" {
+  (has_office, max_wait, away) =
+    each((false, 5, "09:00-09:30"), (true, 4, "09:00-09:30"), (true, 5, "09:00-09:56"))
+  var state = with_clash()
+  if has_office { state.rooms.put("office", Room { seats: 1 }) }
+  _ = state.exams.update("2-art", art => art.max_wait_minutes = max_wait)
+  state.mark_ann_away(away)
+  expect state.booked(first, "ann").has(sits("10:00-11:00", "hall", "2-art", 2))
+}
+
+test "time away during a wait costs a version, and not the requested time" {
+  var state = with_early_maths([("early", "14:00")])
+  expect state.lines(first, "ann") == ["09:00 maths 1", "10:00 wait", "14:00 art 1"]
+  state.mark_ann_away(each("10:00-10:01", "10:30-10:40", "11:04-14:00"))
+  expect state.lines(first, "ann") == ["09:00 maths 2", "14:00 art 1"]
+}
+
+test "a wait goes with the sitting that time away moves" {
+  var state = with_early_maths([("early", "14:00")])
+  state.mark_ann_away("09:00-09:30")
+  expect state.lines(first, "ann") == ["11:00 maths 1", "14:00 art 1"]
+}
+
+test "a sitting and its wait keep their rooms when the next sitting moves" {
+  var state = with_early_maths([("early", each("11:05", "11:30"))])
+  state.rooms.put("booth", Room { seats: 1 })  // A new booking would be given this one.
+  before = state.booked(first, "ann")
+  state.mark_ann_away("12:00-13:00")
+  expect state.booked(first, "ann") == before[..2] + [sits("13:00-14:00", "booth", "art")]
+}
+
+// Ann's art is at eleven, and her maths is what supervises her while Di is let go from art.
+test "a sitting that only changes its version still supervises the next" {
+  var state = with_early_maths([("early", "14:00")])
+  state.enroll("other", ["di"])
+  state.rooms.put("gym", Room { seats: 3 })
+  state.request("maths", [("late", "09:00"), ("early", "10:00")])
+  state.request("art", [("other", "09:30"), ("early", "11:00")], max_wait: each(none, some(0)))
+  expect state.lines(first, "ann") == ["09:55 wait", "10:00 maths 1", "11:00 art 1"]
+  state.mark_ann_away("09:00-10:00")
+  expect state.lines(first, "ann") == ["10:00 maths 2", "11:00 art 1"]
 }

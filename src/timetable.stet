@@ -104,7 +104,7 @@ pub fn narrow_seals(edit seals: Map<Paper, Span>, bookings: [Booking]) {
 }
 
 // Returns the time around one booking during which the pupil is never unsupervised.
-fn unbroken_stretch(bookings: [Booking], at: Size) -> Span {
+pub fn unbroken_stretch(bookings: [Booking], at: Size) -> Span {
   var first = at, last = at
   while first > 0 and bookings[first - 1].span.end == bookings[first].span.start { first -= 1 }
   while last + 1 < bookings.size and bookings[last].span.end == bookings[last + 1].span.start {
