@@ -73,7 +73,7 @@ pub fn allow_for_zone(edit state: State, school_zone: zone.Zone, now: Moment) {
   }
 }
 
-// Removes a day with its bookings, or fails if it has to be kept.
+// Removes a day with its bookings and time away, or fails if it has to be kept.
 pub fn erase(edit state: State, date: Date, now: Moment) {
   day = error.found(state.days.get(date))
   match day.phase(now) {
@@ -86,6 +86,7 @@ pub fn erase(edit state: State, date: Date, now: Moment) {
   }
 
   state.days.remove(date)
+  for key in state.away.all().under(date).keys() { state.away.remove(key) }
 }
 
 fn has_remaining_exam(state: State, day: Day) -> Bool {

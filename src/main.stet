@@ -19,6 +19,7 @@ import server/rules
 import server/saved_state
 import ./access
 import ./accounts
+import ./away
 import ./classes
 import ./days
 import ./exams
@@ -39,6 +40,7 @@ fn add_routes(edit router: http.Router<Text>) {
     rooms.add_routes(edit group)
     pupils.add_routes(edit group)
     limits.add_routes(edit group)
+    away.add_routes(edit group)
     classes.add_routes(edit group)
     days.add_routes(edit group)
     exams.add_routes(edit group)

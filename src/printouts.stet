@@ -43,12 +43,24 @@ fn entry(state: State, date: Date, booking: Booking) -> Entry {
   }
 }
 
-data PupilTimetable is Json { pupil: Text, name: Text, entries: List<Entry> }
+data TimeAway { date: Date, start: ClockTime, end: ClockTime }
+data PupilTimetable is Json { pupil: Text, name: Text, entries: List<Entry>, away: List<TimeAway> }
 
 fn for_pupil(caller: SignedIn<Text>, request: Request, id: Code) -> PupilTimetable {
   database.read(request, state => {
     pupil = access.pupil_to_see(state, caller, id)
-    PupilTimetable { pupil: id, name: pupil.name, entries: pupil_entries(state, id) }
+    PupilTimetable {
+      pupil: id,
+      name: pupil.name,
+      entries: pupil_entries(state, id),
+      away: times_away(state, id),
+    }
+  })
+}
+
+fn times_away(state: State, id: Str) -> List<TimeAway> {
+  state.away.all_with_key(it => it.pupil, id).to_list().map((((date, _), away)) => {
+    TimeAway { date, start: ClockTime(away.start), end: ClockTime(away.end) }
   })
 }
 

@@ -47,9 +47,10 @@ fn remove(officer: Staff<Text>, request: Request, id: Code) -> Response {
   })
 }
 
-// Removes a pupil from the school, and from their classes.
+// Removes a pupil from the school, and from their classes, along with their time away.
 pub fn erase(edit state: State, id: Str) {
   state.pupils.remove(id)
+  for key in state.away.all_with_key(it => it.pupil, id).keys() { state.away.remove(key) }
   for class_id in state.classes_where(class => class.pupils.has(id)) {
     _ = state.classes.update(class_id, class => class.pupils.retain(pupil => pupil != id))
   }
