@@ -4,6 +4,7 @@ import random
 import time { Date }
 import server/saved_state
 import ./access
+import ./away
 import ./days
 import ./printouts { Entry }
 import ./pupils as pupil_records
@@ -25,6 +26,7 @@ type Season {
   exams_made: Int = 0,
   // each day as it opened, even if it has been erased since
   opened: Map<Date, Frozen<Day>> = Map(),
+  times_away: Map<(Date, Text), Span> = Map(),
 }
 
 fn date_of(day: Int) -> Date { time.date(Moment.epoch() + 24h * day) }
@@ -172,6 +174,7 @@ fn Season.step(edit self) {
     return
   }
 
+  @times_away.retain(((date, pupil), _) => @state.days.has(date) and @state.pupils.has(pupil))
   @expect_rules_kept(since: before)
 
   // A new exam never moves a sitting that's booked.
@@ -236,6 +239,54 @@ fn Season.expect_few_moves(self, date: Date, pupil: Str, had: [Booking]) {
   }
 }
 
+// Gives a pupil time away on one day, or takes it from them.
+fn Season.change_time_away(edit self) {
+  before = copy @state
+  (pupil, date) = (pupil_ids[@rng.below(8)], date_of(@rng.below(3)))
+  start = 530 + @rng.below(200)
+  span = Span.between(start, start + [0, 1, 5, 20, 60, 300][@rng.below(6)])
+  changed = away.set(edit @state, pupil, date, span, @now) catch _ {
+    expect @opened.has(date) or not (@state.days.has(date) and @state.pupils.has(pupil))
+    return
+  }
+
+  _ = @times_away.swap_remove((date, pupil))
+  if span is some(times) { @times_away[(date, pupil)] = times }
+  @expect_rules_kept(since: before)
+  @expect_waits_within_limits(since: State {})
+  expect changed == pupil_ids.filter(
+    id => printouts.pupil_entries(before, id) != printouts.pupil_entries(@state, id)
+  )
+
+  for (sat_on, sitter, sitting) in all_sittings(before) {
+    day = @state.days.get(sat_on) else panic("time away doesn't remove a day")
+    if day.bookings_of(sitter).has(sitting) { continue }
+    expect (sat_on, sitter) == (date, pupil)
+    @expect_reason_to_change(date, pupil, sitting, since: before)
+  }
+}
+
+// A sitting that time away doesn't overlap only changes if the pupil was supervised from one to the
+// other. Even then it keeps its time, unless no room is left for it.
+fn Season.expect_reason_to_change(self, date: Date, pupil: Str, sitting: Booking, since: State) {
+  Booking { span, paper, .. } = sitting
+  if @is_away(date, pupil, span.start, span.end) { return }
+  times = @times_away.get((date, pupil)) else panic("deleting time away moves nobody")
+  was = since.days.get(date) else panic("the sitting was on this day")
+  for minute in min(span.end, times.end - 1)..max(span.start, times.start + 1) {
+    expect was.bookings_of(pupil).any(each => each.span.start <= minute < each.span.end)
+  }
+
+  day = @state.days.get(date) else panic("time away doesn't remove a day")
+  expect day.bookings_of(pupil).any(each => each.paper?.exam == paper?.exam and each.span == span)
+    or not has_empty_room(@state, day, span.start, span.end)
+}
+
+fn Season.is_away(self, date: Date, pupil: Str, start: Int, end: Int) -> Bool {
+  times = @times_away.get((date, pupil)) else return false
+  any minute in start..end { times.start <= minute < times.end }
+}
+
 // Returns the start and end of each sitting, except one of this exam.
 fn writing_times(bookings: [Booking], except: Str? = none) -> List<(Int, Int)> {
   sittings = bookings.filter(each => each.paper is some(paper) and paper.exam != except)
@@ -269,6 +320,14 @@ fn Season.expect_rules_kept(self, since: State) {
   for day in @state.days.all().values().filter(each => @now < each.opens_at) {
     for pupil, bookings in day.bookings {
       expect @limit_broken_by(pupil, writing_times(bookings)) is none
+    }
+  }
+
+  // So the model of gossip never counts a pupil who is away as supervised.
+  expect Map.of_pairs(@state.away.all().to_list()) == @times_away
+  for (date, day) in @state.days.all().to_list() {
+    for pupil, bookings in day.bookings {
+      expect not bookings.any(each => @is_away(date, pupil, each.span.start, each.span.end))
     }
   }
 
@@ -327,7 +386,7 @@ fn Season.expect_requests_met(self, since: State) {
     day = @state.days.get(date) else continue
     if @opened.has(date) or requested == (sat_on, booking.span.start) { continue }
     end = start + booking.span.end - booking.span.start
-    expect not @could_sit_at(day, pupil, exam_id, start, end)
+    expect @is_away(date, pupil, start, end) or not @could_sit_at(day, pupil, exam_id, start, end)
   }
 }
 
@@ -474,7 +533,10 @@ fn Season.expect_true_report(self, id: Str, exam: Exam) {
     for (date, day) in @state.days.all().to_list() {
       if day.opens_at <= @now { continue }
       is_in_time = exam.requests.any(each => each.date <= date) and date <= exam.last_day
-      if is_in_time and reason is some(given) { @expect_no_place(day, pupil, id, minutes, given) }
+      if is_in_time and reason is some(given) {
+        @expect_no_place(date, day, pupil, id, minutes, given)
+      }
+
       if own is [(sat_on, _, booking)] and sat_on == date {
         expect is_enrolled and is_in_time and booking.span.end - booking.span.start == minutes
       }
@@ -560,6 +622,7 @@ fn Season.expect_true_timetables(self) {
 // the reason that's given.
 fn Season.expect_no_place(
   self,
+  date: Date,
   day: Day,
   pupil: Str,
   exam_id: Str,
@@ -568,7 +631,7 @@ fn Season.expect_no_place(
 ) {
   for start in 545..=day.hours.end - minutes by 5 {
     end = start + minutes
-    if not has_time(day, pupil, start, end) { continue }
+    if not has_time(day, pupil, start, end) or @is_away(date, pupil, start, end) { continue }
     expect not @could_sit_at(day, pupil, exam_id, start, end)
     expect reason is :no_room
       or (reason is :needs_rest and @limit_at(day, pupil, exam_id, start, end) is not none)
@@ -594,7 +657,7 @@ fn has_empty_room(state: State, day: Day, start: Int, end: Int) -> Bool {
   })
 }
 
-fn play(seed: Int, has_limits: Bool) {
+fn play(seed: Int, has_limits: Bool, has_time_away: Bool = false) {
   var season = Season { rng: random.new(seed) }
   for id in pupil_ids { season.set_pupil(id) }
   for number in 0..4 {
@@ -606,6 +669,7 @@ fn play(seed: Int, has_limits: Bool) {
   for _ in 0..35 {
     season.step()
     if has_limits and season.rng.below(3) == 0 { season.change_limits() }
+    if has_time_away { season.change_time_away() }
     exam_ids = season.state.exams.all().keys()
     if season.rng.below(3) == 0 and season.rng.choice(exam_ids) is some(id) {
       season.ask_for_better_plan(id)
@@ -626,4 +690,9 @@ test "every rule holds through a season of changes" (seed: Int) {
 test "every rule holds through a season in which the limits change too" (seed: Int) {
   set_time_limit(5m)
   play(seed, has_limits: true)
+}
+
+test "every rule holds through a season in which pupils are away" (seed: Int, has_limits: Bool) {
+  set_time_limit(5m)
+  play(seed, has_limits, has_time_away: true)
 }
