@@ -2,6 +2,7 @@
 // planner's work before it's saved, so keep them apart from its code.
 part proofs/audit
 
+import time { Date }
 import ./promises
 import ./school { Limits, Seats }
 import ./state { State }
@@ -80,6 +81,15 @@ fn fits_daily_limit(bookings: [Booking], limits: Limits) -> Bool {
 
   sittings = bookings.filter(booking => booking.paper is not none)
   sittings.size <= 1 or sittings.sum(sitting => sitting.span.minutes()) <= limits.daily_minutes
+}
+
+pub fn avoids_time_away(day: Day, date: Date, state: State) -> Bool {
+  claim result == promises.respects_time_away(day, date, state)
+
+  day.bookings.all((pupil, bookings) => {
+    away = state.away.get((date, pupil)) else return true
+    not bookings.any(booking => booking.span.overlaps(away))
+  })
 }
 
 // One pupil's time in a room, and all of that pupil's bookings.

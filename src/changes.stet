@@ -15,6 +15,7 @@ pub spec fn is_one_change(before: State, after: State) -> Bool {
     and after.rooms.has_same_origin(before.rooms)
     and after.pupils.has_same_origin(before.pupils)
     and after.exams.has_same_origin(before.exams)
+    and after.away.has_same_origin(before.away)
 }
 
 pub fn guard_timetable(before: State, after: State, edit tx: Tx) {
@@ -38,6 +39,7 @@ pub fn guard_timetable(before: State, after: State, edit tx: Tx) {
   tx.guard_rule("nobody sits an exam twice", keeps_sittings_single(before, after))
   tx.guard_rule("extra time is never shortened", keeps_extra_time(before, after, tx.now))
   tx.guard_rule("every pupil's day is within their limits", keeps_limits(before, after, tx.now))
+  tx.guard_rule("nobody is booked while they're away", keeps_time_away_clear(before, after))
 }
 
 // Returns each day that a change has added or edited.
@@ -45,6 +47,16 @@ fn saved_days(before: State, after: State) -> List<Frozen<Day>> {
   claim every date: Date {
     if is_one_change(before, after) and after.days.row(date) is some(day) {
       before.days.row(date) == day or any saved in result { identical(saved, day) }
+    }
+  }
+
+  changed_dates(before, after).filter_map(date => after.days.get(date))
+}
+
+fn changed_dates(before: State, after: State) -> List<Date> {
+  claim every date: Date {
+    if is_one_change(before, after) {
+      before.days.row(date) == after.days.row(date) or result.has(date)
     }
   }
 
@@ -59,7 +71,28 @@ fn saved_days(before: State, after: State) -> List<Frozen<Day>> {
     panic("the store lists the same changes each time")
   }
 
-  dates.filter_map(date => after.days.get(date))
+  dates
+}
+
+// Returns the date and the pupil of each time away that a change has added or replaced.
+fn marked_away(before: State, after: State) -> List<(Date, Text)> {
+  claim every key: (Date, Text) {
+    if is_one_change(before, after) and after.away.row(key) is some(away) {
+      before.away.row(key) == away or result.has(key)
+    }
+  }
+
+  var keys = List<(Date, Text)>()
+  _ = after.away.all_changes(before.away, (key, _, away) => {
+    if away is not none { keys.push(key) }
+    true
+  })
+
+  if not after.away.all_changes(before.away, (key, _, away) => away is none or keys.has(key)) {
+    panic("the store lists the same changes each time")
+  }
+
+  keys
 }
 
 // A rule that also reads another table has to test these, if any of that table's rows was altered.
@@ -208,6 +241,19 @@ fn keeps_limits(before: State, after: State, now: Moment) -> Bool {
     after.limits == before.limits and after.pupils.all_old_rows(before.pupils, _ => false)
   affected = if are_limits_same { saved_days(before, after) } else { days_not_over(after, now) }
   affected.all(day => day.phase(now) is not :upcoming or audit.respects_limits(day, after))
+}
+
+fn keeps_time_away_clear(before: State, after: State) -> Bool {
+  claim if result and is_one_change(before, after) and promises.books_nobody_while_away(before) {
+    promises.books_nobody_while_away(after)
+  }
+
+  changed_dates(before, after).all(date => is_clear_on(after, date))
+    and marked_away(before, after).all(((date, _)) => is_clear_on(after, date))
+}
+
+fn is_clear_on(state: State, date: Date) -> Bool {
+  audit.avoids_time_away(state.days.get(date) else return true, date, state)
 }
 
 pub fn keeps_begun_exams(before: State, after: State, role: Int, now: Moment) -> Bool {

@@ -3,6 +3,7 @@
 import time { Date }
 import ./access { officer_role }
 import ./school { Exam, Limits }
+import ./spans { Span }
 import ./state { State }
 import ./timetable { Booking, Day, Paper }
 
@@ -109,6 +110,26 @@ pub spec fn is_within_limits(day: Day, state: State) -> Bool {
     state.pupils.row(pupil_id) is some(pupil)
       and has_rest(bookings, pupil.limits else state.limits)
       and is_within_daily_limit(bookings, pupil.limits else state.limits)
+  }
+}
+
+pub spec fn is_clear_of(bookings: [Booking], away: Span) -> Bool {
+  every booking in bookings {
+    booking.span.end <= away.start or away.end <= booking.span.start
+  }
+}
+
+// `cannot_tell` counts every booked minute as supervised, which is false of a pupil who isn't
+// there.
+pub spec fn is_only_supervised_in_school(bookings: [Booking], away: Span) -> Bool {
+  every minute in away.start..away.end { not is_supervised(bookings, minute) }
+}
+
+pub spec fn respects_time_away(day: Day, date: Date, state: State) -> Bool {
+  every pupil, bookings in day.bookings {
+    if state.away.row((date, pupil)) is some(away) {
+      is_clear_of(bookings, away) and is_only_supervised_in_school(bookings, away)
+    }
   }
 }
 
@@ -261,6 +282,12 @@ pub spec fn overworks_nobody(state: State, now: Moment) -> Bool {
   on_every_day(state, day => day.opens_at <= now or is_within_limits(day, state))
 }
 
+pub spec fn books_nobody_while_away(state: State) -> Bool {
+  every date: Date {
+    if state.days.row(date) is some(day) { respects_time_away(day, date, state) }
+  }
+}
+
 pub spec fn is_over(day: Day, now: Moment) -> Bool { day.opens_at <= now and day.closes_at <= now }
 
 pub spec fn has_begun(state: State, exam: Str, now: Moment) -> Bool {
@@ -300,6 +327,7 @@ pub spec fn are_all_kept(state: State, now: Moment) -> Bool {
     and gives_all_extra_time(state, now)
     and seats_everyone(state, now)
     and overworks_nobody(state, now)
+    and books_nobody_while_away(state)
 }
 
 // With the claim on `State.rules`, these two cover every season that the service can save.

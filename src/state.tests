@@ -262,6 +262,28 @@ test "a pupil's only sitting of a day is within any limits" {
   expect broken_rule(booked_school(), 1, state => state.limits = tightest) == ""
 }
 
+test "no sitting or wait overlaps time away, whichever of them is saved last" {
+  (times, fits) = each(
+    ("00:00-09:00", true),
+    ("00:00-09:01", false),
+    ("10:05-10:06", false),
+    ("11:19-23:59", false),
+    ("11:20-23:59", true),
+  )
+  pupil = each("p0", "p1")
+  var empty = small_school()
+  empty.exams.put("art", hour_long_exam())
+  var booked = copy empty
+  booked.days.put(date_after(0), busy_day(1s))
+  empty.mark_away(pupil, times)
+  for broken in [
+    broken_rule(booked, 1, state => state.mark_away(pupil, times)),
+    broken_rule(empty, 1, state => state.days.put(date_after(0), busy_day(1s))),
+  ] {
+    expect if fits or pupil == "p1" { broken == "" } else { broken.contains("booked while") }
+  }
+}
+
 test "nobody sits an exam twice, and no version is used on two days" {
   (first, second) = (sits("09:00-10:00", "hall", "maths"), sits("11:00-12:00", "hall", "maths", 2))
   expect rule_broken_by([[first, second]]).contains("twice")
