@@ -92,6 +92,16 @@ pub fn avoids_time_away(day: Day, date: Date, state: State) -> Bool {
   })
 }
 
+pub fn leaves_others_in_place(was: Day, date: Date, after: State, pupil: Str) -> Bool {
+  claim if result { promises.keeps_sittings_of_others(was, date, after, pupil) }
+
+  day = after.days.get(date) else return false
+  was.bookings.all((other, had) => {
+    other == pupil
+      or had.all(booking => booking.paper is none or day.bookings_of(other).has(booking))
+  })
+}
+
 // One pupil's time in a room, and all of that pupil's bookings.
 type Visit { pupil: Str, booking: read Booking, whole_day: [Booking] }
 

@@ -256,6 +256,24 @@ fn is_clear_on(state: State, date: Date) -> Bool {
   audit.avoids_time_away(state.days.get(date) else return true, date, state)
 }
 
+pub fn time_away_moves_nobody_else(before: State, after: State) -> Bool {
+  claim if result and is_one_change(before, after) {
+    promises.time_away_moves_nobody_else(before, after)
+  }
+
+  marked_away(before, after).all(((_, pupil)) => moves_nobody_but(before, after, pupil))
+}
+
+fn moves_nobody_but(before: State, after: State, pupil: Str) -> Bool {
+  claim if result and is_one_change(before, after) {
+    promises.moves_nobody_but(before, after, pupil)
+  }
+
+  changed_dates(before, after).all(date => {
+    audit.leaves_others_in_place(before.days.get(date) else return true, date, after, pupil)
+  })
+}
+
 pub fn keeps_begun_exams(before: State, after: State, role: Int, now: Moment) -> Bool {
   claim if result and is_one_change(before, after) {
     promises.keeps_begun_exams(before, after, role, now)

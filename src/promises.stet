@@ -307,6 +307,35 @@ pub spec fn keeps_begun_exams(before: State, after: State, role: Int, now: Momen
   }
 }
 
+pub spec fn has_booking(day: Day, pupil: Str, booking: Booking) -> Bool {
+  day.bookings.get(pupil) is some(bookings) and bookings.has(booking)
+}
+
+// Every other pupil's sitting has the same times, room and version as it had.
+pub spec fn keeps_sittings_of_others(was: Day, date: Date, after: State, pupil: Str) -> Bool {
+  every other, bookings in was.bookings {
+    every booking in bookings {
+      if other != pupil and booking.paper is not none {
+        after.days.row(date) is some(day) and has_booking(day, other, booking)
+      }
+    }
+  }
+}
+
+pub spec fn moves_nobody_but(before: State, after: State, pupil: Str) -> Bool {
+  every date: Date {
+    if before.days.row(date) is some(was) { keeps_sittings_of_others(was, date, after, pupil) }
+  }
+}
+
+pub spec fn time_away_moves_nobody_else(before: State, after: State) -> Bool {
+  every key: (Date, Text) {
+    if after.away.row(key) is some(away) and before.away.row(key) != away {
+      moves_nobody_but(before, after, key.1)
+    }
+  }
+}
+
 pub spec fn has_place(state: State, pupil: Str, exam: Str) -> Bool {
   not on_every_day(state, day => not has_sitting(day, pupil, exam))
 }

@@ -150,6 +150,10 @@ pub State is saved_state.Stored {
       promises.keeps_begun_exams(before, after, tx.role, tx.now)
     }
 
+    claim if tx.broken_rule is none and changes.is_one_change(before, after) {
+      promises.time_away_moves_nobody_else(before, after)
+    }
+
     // A new table won't compile until it's listed here.
     State { rooms, pupils, classes, days, exams, limits, away } = after
 
@@ -180,6 +184,11 @@ pub State is saved_state.Stored {
     tx.guard_rule(
       "an exam that has begun is only removed by the officer, once it's over",
       changes.keeps_begun_exams(before, after, tx.role, tx.now),
+    )
+
+    tx.guard_rule(
+      "marking one pupil away never moves another's sitting",
+      changes.time_away_moves_nobody_else(before, after),
     )
 
     changes.guard_timetable(before, after, edit tx)

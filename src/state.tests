@@ -284,6 +284,24 @@ test "no sitting or wait overlaps time away, whichever of them is saved last" {
   }
 }
 
+test "a change that marks one pupil away may alter only that pupil's sittings" {
+  bookings: List<Booking> = each(
+    [sits("10:00-11:00", "hall", "maths")],
+    [sits("09:00-10:00", "lab", "maths")],
+    [sits("09:00-10:00", "hall", "maths", 2)],
+    [],
+  )
+  pupil = each("p0", "p1")
+  var before = booked_school()
+  if each(false, true) { before.mark_away(pupil, "14:00-15:00") }
+  broken = broken_rule(before, 1, state => {
+    state.mark_away(pupil, "12:00-13:00")
+    state.days.put(date_after(0), Frozen.of(day_of([bookings])))
+  })
+
+  expect if pupil == "p0" { broken == "" } else { broken.contains("another's sitting") }
+}
+
 test "nobody sits an exam twice, and no version is used on two days" {
   (first, second) = (sits("09:00-10:00", "hall", "maths"), sits("11:00-12:00", "hall", "maths", 2))
   expect rule_broken_by([[first, second]]).contains("twice")
