@@ -1,6 +1,7 @@
 // Books the largest season that the quotas allow on the built server, rebooks one of its exams,
-// changes the limits, and checks that it's still there after a kill. It's run in an empty folder,
-// with the program's path in PROGRAM, a free port in PORT, and its address in URL.
+// changes the limits, marks a pupil away, and checks that it's still there after a kill. It's run
+// in an empty folder, with the program's path in PROGRAM, a free port in PORT, and its address in
+// URL.
 import exec
 import json { Json }
 import settings
@@ -12,7 +13,7 @@ data Class is Json { teachers: List<Text>, pupils: List<Text> }
 data Request { class: Text, date: Text, start: Text }
 data Exam is Json { title: Text, minutes: Int, requests: List<Request> }
 data Report is Json { id: Text, versions_needed: Int, copies_needed: Int }
-data LimitsChange is Json { changed_pupils: List<Text> }
+data Change is Json { changed_pupils: List<Text> }
 
 const password = "a long password"
 const pupil_count = 5_000
@@ -92,9 +93,21 @@ fn change_limits(api: web.Client) {
     body = json.object().put("rest_minutes", 20).put("daily_minutes", daily_minutes).finish()
     reply =
       api.request("/limits", web.Request { method: "PUT", body: :bytes("application/json", body) })
-    if json.decode<LimitsChange>(reply.body).changed_pupils.size != pupil_count {
+    if json.decode<Change>(reply.body).changed_pupils.size != pupil_count {
       panic("these limits should change everyone's timetable")
     }
+  }
+}
+
+fn mark_away(api: web.Client) {
+  body = `{"start":"09:00","end":"09:30"}`
+  reply = api.request("/pupils/0/away/2199-06-10", web.Request {
+    method: "PUT",
+    body: :bytes("application/json", body),
+  })
+
+  if json.decode<Change>(reply.body).changed_pupils != ["0"] {
+    panic("time away should change just that pupil's timetable")
   }
 }
 
@@ -115,6 +128,7 @@ fn main() {
   }
 
   change_limits(api)
+  mark_away(api)
   timetable = api.get("/pupils/0/timetable").body
   _ = exec.stop(server, :kill, 0s)
   server = start()
