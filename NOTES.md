@@ -45,9 +45,10 @@
   with those that have stayed. Their other sittings that day are booked again, even earlier ones.
 - A sitting that stays, but needs supervising before or after, has that arranged again. So it may get
   another room, wait or version, and it moves after all if there's no room for any of those.
-- A sitting that doesn't overlap new time away stays, even an alternative one. It keeps its room and
-  version if it can still be supervised within `max_wait_minutes`. Where time away breaks into a run of
-  sittings and waits, the pupil keeps only the waiting in that run that's still needed.
+- A sitting that doesn't overlap new time away stays, even an alternative one. It keeps its version if
+  it can still be supervised within `max_wait_minutes`, and its room wherever the rules allow.
+- Where time away breaks into a run of sittings and waits, the pupil keeps only the waiting in that run
+  that's still needed.
 - A pupil who is back at 10:22 may sit at 10:22 only if a sitting could start then anyway.
 - A pupil's own limits replace both of the school's, even if they're looser. Deleting them gets 200
   even if the pupil had none.

@@ -1,7 +1,7 @@
 # Exam sittings without leaks
 
-An HTTP service that books one school's exams around pupils' clashes, extra time and rest, and tells
-each teacher how many versions to write and how many copies to print.
+An HTTP service that books one school's exams around pupils' clashes, extra time, rest and time away,
+and tells each teacher how many versions to write and how many copies to print.
 
 Pupils sit at the time that their teacher asked for if they can, and otherwise get an alternative
 sitting. They share a version if supervision can keep it secret: early sitters are kept until the
@@ -51,12 +51,13 @@ one version, in two copies.
 | `PUT`, `DELETE /pupils/:id`; `GET /pupils` | officer | `name`, `extra_time_percent` |
 | `PUT`, `DELETE /classes/:id` | officer | `teachers` and `pupils`, as lists of ids |
 | `PUT /limits`; `PUT`, `DELETE /pupils/:id/limits` | officer | `rest_minutes`, `daily_minutes`. See below |
+| `PUT`, `DELETE /pupils/:id/away/:date` | officer | `start`, `end`. See below |
 | `GET /rooms`, `GET /days`, `GET /limits` | signed in | |
 | `GET /classes`, `GET /classes/:id` | its teachers | |
 | `POST /exams`; `PUT`, `DELETE /exams/:id` | a teacher of all its classes | See below |
 | `POST /exams/:id/rebook` | a teacher of all its classes | No body. See below |
 | `GET /exams`, `GET /exams/:id` | a teacher of any of its classes | See below |
-| `GET /pupils/:id/timetable` | their teachers | Their sittings and supervised waits |
+| `GET /pupils/:id/timetable` | their teachers | Their sittings, supervised waits and time away |
 | `GET /pupils/:id/limits` | their teachers | The limits in force for them |
 | `GET /days/:date/timetable` | officer | Who is in each room, and when |
 | `GET /healthz` | anyone | |
@@ -115,6 +116,21 @@ way, unplaced pupils are tried again. The reply has the limits now in force, and
 whose timetables need reprinting. Check the exams' reports too, since versions and copies may change,
 and pupils may be left unplaced.
 
+## Time away
+
+A pupil may have one time away on each exam day, from `start` to `end`, which may be outside the day's
+hours. It can be set, replaced or deleted until the day opens, and after that gets 409 `day_has_opened`.
+Their timetable lists it under `away`, until it, the pupil or the day is removed.
+
+No sitting or wait overlaps it, though one may end as they leave or start as they're back. A pupil who
+is away isn't supervised, and that time doesn't count as free in the reason for being unplaced.
+
+A sitting that new time away overlaps is booked again. The pupil's other sittings keep their times if
+there's room, but one that loses its supervision may need a new wait or another version, so check the
+exams' reports. Nobody else's sitting moves. Shortening or deleting time away moves nobody back.
+Unplaced pupils are always tried again, and the reply's `changed_pupils` has everyone whose sittings
+or waits changed.
+
 NOTES.md has the finer rules.
 
 ## What's proved, checked and tested
@@ -134,6 +150,9 @@ exact wording.
   than it has seats, or mixes a sitting with another or with pupils who are waiting.
 - On days that haven't opened, every pupil has their rest, and nobody with more than one sitting is
   over their daily limit.
+- No sitting or wait overlaps its pupil's time away, so nobody who is away counts as supervised.
+- A change that gives a pupil time away, or replaces it, leaves every other pupil's sittings with the
+  same times, rooms and versions.
 - An exam that has begun is never removed by a teacher, or while one of its sittings is on a day that
   isn't over.
 
@@ -160,7 +179,8 @@ proved. The check that this exam needs fewer versions, and no other needs more, 
 
 - A day that has opened isn't rewritten, and isn't erased until it's over and its exams are removed.
   So, as a version is used on one day only, no change to an exam moves one from an opened day.
-- Only the officer changes the school's records and limits, and the records stay within their quotas.
+- Only the officer changes the school's records, limits and time away, and the records stay within
+  their quotas.
 
 **Only tested**
 
@@ -171,6 +191,8 @@ proved. The check that this exam needs fewer versions, and no other needs more, 
 - The clashes, `limited`, the reasons for being unplaced, and the personal and daily timetables.
 - Who moves when limits change, `changed_pupils`, and that an opened day which breaks the new limits
   holds nothing up.
+- Which of a pupil's own bookings stay when they're marked away, that deleting time away moves nobody,
+  and that it's fixed once its day opens, and removed with its pupil or day.
 - Which changes to an exam are allowed once it has begun.
 - Who may see and change what. No reply tells a teacher the name of a pupil they don't teach, or the
   title of an exam that none of their pupils sits.
@@ -178,5 +200,5 @@ proved. The check that this exam needs fewer versions, and no other needs more, 
 - The largest season: 5,000 pupils with 20 exams each.
 
 The tests include random seasons, which add, change and remove rooms, days, pupils, classes and exams,
-change the limits, and ask for better plans. After each step, a minute-by-minute model of gossip and
-rooms judges the bookings, and the reports and timetables are compared with them.
+change the limits, mark pupils away, and ask for better plans. After each step, a minute-by-minute
+model of gossip and rooms judges the bookings, and the reports and timetables are compared with them.
