@@ -141,9 +141,9 @@ The planner isn't proved. Its work is checked on every change, which isn't saved
 change that passes the checks keeps them true of the whole saved season. src/promises.stet has their
 exact wording.
 
-- No paper leaks. A version is used on one day only. After a pupil starts it, no unsupervised minute
-  of theirs comes at or before an unsupervised minute of a pupil who has yet to start it.
-- A pupil who has seen a paper is never in a room, or at its door, with one who has yet to sit it.
+- No paper leaks. A version is used on one day only. Once anyone who has seen it is unsupervised,
+  everyone who has yet to sit it is supervised until they start.
+- A pupil who has seen a version is never in a room, or at its door, with one who has yet to sit it.
 - Every sitting and wait is within its day's hours.
 - Nobody sits an exam twice, or is in two places at once.
 - On days that aren't over, every sitting has the pupil's full extra time. No room holds more pupils
@@ -156,12 +156,17 @@ exact wording.
 - An exam that has begun is never removed by a teacher, or while one of its sittings is on a day that
   isn't over.
 
-That proof trusts the store to run the checks, compare a change's rows and keep its indexes, and the
-clock not to go back. It doesn't cover erased days, or bookings saved before a check was added. It's
-about the timetable as it's saved, so it only speaks for what pupils really sat if a day is fixed once
-it opens. That, and working out when a day opens and closes in `SCHOOL_ZONE`, are only tested.
+Those proofs have limits:
 
-**Proved of an exam's report,** from the saved records up to its encoding as JSON:
+- They don't promise anyone a sitting, or a teacher the fewest versions.
+- A pupil counts as supervised during any booked sitting or wait, and is assumed not to talk then.
+- They're about what's saved now, so they leave out days that have been removed. It's only tested that
+  what you send is saved correctly, that a day opens and closes at the right time in `SCHOOL_ZONE`, and
+  that its timetable is fixed once it opens.
+- They assume that Stet's store works correctly, and that the clock never goes back. They don't cover
+  bookings that were saved before a check was added.
+
+**Proved of an exam's report,** apart from writing it out as JSON:
 
 - Each sitting that it lists is a saved one, and everyone who has a saved sitting is listed.
 - `unplaced` has just the enrolled pupils who have no sitting, once each. So in a season that keeps
@@ -169,30 +174,33 @@ it opens. That, and working out when a day opens and closes in `SCHOOL_ZONE`, ar
 - `versions` has one line for each version that's sat, and `versions_needed` is how many there are.
   A line has one copy for each sitting of its version, and they add up to `copies_needed`.
 
-It's also proved that the length worked out for a pupil has all their extra time, and under a minute
-more.
+It's also proved that a pupil's extra time is worked out correctly, rounded up to a whole minute.
 
 **Checked whenever a better plan is asked for.** The check that nobody loses their place in any exam is
-proved. The check that this exam needs fewer versions, and no other needs more, is only tested.
+proved. The check that this exam needs fewer versions, and no other needs more, is only tested. Other
+changes have neither check, so even removing one exam can cost a place or a version in another.
 
 **Checked on every change, by checks that are only tested**
 
-- A day that has opened isn't rewritten, and isn't erased until it's over and its exams are removed.
-  So, as a version is used on one day only, no change to an exam moves one from an opened day.
+- A day that has opened doesn't change, and can't be removed until it's over and its exams are gone.
+  So a version that has been sat is never given out on another day.
 - Only the officer changes the school's records, limits and time away, and the records stay within
   their quotas.
 
 **Only tested**
 
 - That the planner's work passes the checks, so that a valid request is accepted.
-- Which sittings are chosen, that only enrolled pupils are given one, that `max_wait_minutes` is
-  kept, and that nobody is unplaced while a room stands empty at a time that suits them. The planner
-  is greedy, so a crowded season may use more versions, or place fewer pupils, than the best plan.
+- Which sittings are chosen, and that only enrolled pupils are given one. The planner doesn't try every
+  plan, so a crowded season may use more versions, or place fewer pupils, than the best one would.
+- That nobody is unplaced while a room stands empty at a time that suits them. A room doesn't count if
+  they'd meet other pupils at its door.
+- That `max_wait_minutes` is kept, and that late sitters are called in five minutes before the early
+  ones are let go.
 - The clashes, `limited`, the reasons for being unplaced, and the personal and daily timetables.
 - Who moves when limits change, `changed_pupils`, and that an opened day which breaks the new limits
   holds nothing up.
 - Which of a pupil's own bookings stay when they're marked away, that deleting time away moves nobody,
-  and that it's fixed once its day opens, and removed with its pupil or day.
+  that it can't change once its day opens, and that it's removed with its pupil or day.
 - Which changes to an exam are allowed once it has begun.
 - Who may see and change what. No reply tells a teacher the name of a pupil they don't teach, or the
   title of an exam that none of their pupils sits.
