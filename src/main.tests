@@ -1307,6 +1307,93 @@ test "time away that's entered while an exam is requested and the pupil is saved
   })
 }
 
+// Each room has 30 seats, and the only exam day is Monday. Each class is its id and its pupils, who
+// have no extra time. Returns the officer.
+fn set_up_monday(
+  room_ids: [Str],
+  members: [(Str, List<Text>)],
+  closes: Str = "13:00",
+) -> TestClient {
+  officer = log_in("officer")
+  for id in room_ids { _ = officer.put("/rooms/{id}", `{"seats":30}`) }
+  _ = put_day(officer, monday, closes: closes)
+  for (class, pupil_ids) in members {
+    for id in pupil_ids { _ = put_pupil(officer, id) }
+    _ = put_class(officer, class, [], pupil_ids)
+  }
+
+  officer
+}
+
+// Each request is a class and its time on Monday.
+fn monday_form(minutes: Int, requests: [(Str, Str)]) -> Text {
+  form_of(requests.map(((class, at)) => request_form(class, at, monday)), minutes)
+}
+
+// The pupils of class a are a0, a1 and so on.
+fn full_classes(requests: [(Str, Str)]) -> List<(Str, List<Text>)> {
+  requests.map(((class, _)) => (class, List.filled_by(30, number => "{class}{number}")))
+}
+
+fn sits_as_requested(report: Reply, requests: [(Str, Str)]) -> Bool {
+  lines = sittings_in(report)
+  requests.all(((class, at)) => {
+    lines.count(line => line.starts_with(class) and line.contains(" {at}-")) == 30
+  })
+}
+
+test "five classes that fit in two rooms get their times, in whatever order they're listed"
+    with scenarios {
+  set_time_limit(5m)
+  listed: List<(Str, Str)> = [
+    ("a", "09:00"),
+    ("b", "12:00"),
+    ("c", "09:30"),
+    ("d", "10:30"),
+    ("e", "11:00"),
+  ]
+  with_server(() => {
+    officer = set_up_monday(["hall", "lab"], full_classes(listed))
+    for order in 0..120 {
+      var left = copy listed, requests = List<(Str, Str)>(), choices = order
+      while left.size > 0 {
+        at = choices % left.size
+        choices /= left.size
+        requests.push(left.remove(at))
+      }
+
+      exam = officer.post("/exams", monday_form(60, requests))
+      expect sits_as_requested(exam, listed)
+      if order == 0 { expect versions_and_copies(exam) == (3, 150) }
+      expect officer.delete(path_of(exam)).status() == 204
+    }
+  })
+}
+
+test "a class waits to share a version, unless that costs another class its time" with scenarios {
+  requests: List<(Str, Str)> = [("a", "09:00"), ("b", "14:00"), ("c", "09:30")]
+  with_server(() => {
+    officer = set_up_monday(["hall", "lab"], full_classes(requests), closes: "16:00")
+    three = officer.post("/exams", monday_form(60, requests))
+    expect sits_as_requested(three, requests) and versions_and_copies(three) == (2, 90)
+    expect times_of(officer, "b0") == ["14:00-15:00 sitting"]
+
+    two = officer.put(path_of(three), monday_form(60, requests[..2]))
+    expect versions_and_copies(two) == (1, 60)
+    expect times_of(officer, "b0") == ["09:55-14:00 supervised_wait", "14:00-15:00 sitting"]
+  })
+}
+
+test "a class still waits when it's only another's wait that would cost a time" with scenarios {
+  requests: List<(Str, Str)> = [("a", "09:00"), ("b", "13:00"), ("c", "09:30"), ("d", "14:30")]
+  with_server(() => {
+    officer = set_up_monday(["hall", "lab"], full_classes(requests), closes: "16:00")
+    exam = officer.post("/exams", monday_form(60, requests))
+    expect sits_as_requested(exam, requests) and versions_and_copies(exam) == (2, 120)
+    expect times_of(officer, "d0") == ["13:55-14:30 supervised_wait", "14:30-15:30 sitting"]
+  })
+}
+
 fn request_once(teacher: TestClient, class: Str) -> Reply {
   teacher.with_header("idempotency-key", class).post("/exams", exam_form(class))
 }
