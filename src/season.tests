@@ -161,6 +161,12 @@ fn Season.step(edit self) {
   changes = Change.all.flat_map(change => List.filled(change.weight, change))
   change = changes[@rng.below(changes.size)]
   afresh = @make(change)
+  @follow_up(change, afresh, before)
+}
+
+// Updates the timetable for a change that has been made to the records, and judges the result.
+fn Season.follow_up(edit self, change: Change, afresh: Str?, before: State) {
+  unbooked = copy @state
   for (date, day) in before.days.all().to_list() {
     if day.opens_at <= @now and not @opened.has(date) { @opened[date] = day }
   }
@@ -170,7 +176,7 @@ fn Season.step(edit self) {
     expect e.client_code() == "day_under_way"
       and change is not :let_time_pass | :add_exam | :change_exam
     expect @opened.any((_, day) => @now < day.closes_at)
-    @state = before
+    @state = copy before
     return
   }
 
@@ -185,6 +191,25 @@ fn Season.step(edit self) {
 
   @expect_waits_within_limits(since: State {})
   @expect_requests_met(since: before)
+  newest = (@exams_made - 1).zero_pad(3)
+  if change is :add_exam { @expect_no_time_lost_to_waits(newest, unbooked, afresh) }
+  if afresh is some(id) { @expect_no_time_lost_to_waits(id, unbooked, afresh) }
+}
+
+// Whoever would have had their requested time if this exam allowed no waiting has it now.
+fn Season.expect_no_time_lost_to_waits(self, id: Str, unbooked: State, afresh: Str?) {
+  var hurried = copy unbooked
+  _ = hurried.exams.update(id, exam => exam.max_wait_minutes = 0)
+  scheduling.update(edit hurried, @now, afresh)
+  expect on_time(@state, id).has_all(on_time(hurried, id))
+}
+
+fn on_time(state: State, id: Str) -> Set<Text> {
+  Set.of(all_sittings(state).filter_map(((date, pupil, booking)) => {
+    is_on_time =
+      booking.paper?.exam == id and requested_time(state, id, pupil) == (date, booking.span.start)
+    if is_on_time { pupil } else { none }
+  }))
 }
 
 // Changes the school's limits, or gives a pupil their own, or takes those away.
@@ -675,11 +700,15 @@ fn play(seed: Int, has_limits: Bool, has_time_away: Bool = false) {
       season.ask_for_better_plan(id)
     }
 
-    expect_no_gossip_helps(season.whole_calendar())
-    for day in season.state.days.all().values() { season.expect_orderly_rooms(day) }
-    for (id, exam) in season.state.exams.all().to_list() { season.expect_true_report(id, exam) }
-    season.expect_true_timetables()
+    season.expect_all_is_well()
   }
+}
+
+fn Season.expect_all_is_well(self) {
+  expect_no_gossip_helps(@whole_calendar())
+  for day in @state.days.all().values() { @expect_orderly_rooms(day) }
+  for (id, exam) in @state.exams.all().to_list() { @expect_true_report(id, exam) }
+  @expect_true_timetables()
 }
 
 test "every rule holds through a season of changes" (seed: Int) {
@@ -695,4 +724,70 @@ test "every rule holds through a season in which the limits change too" (seed: I
 test "every rule holds through a season in which pupils are away" (seed: Int, has_limits: Bool) {
   set_time_limit(5m)
   play(seed, has_limits, has_time_away: true)
+}
+
+// The seasons above seldom have a long wait where rooms are short, so the tests below each play
+// many small schools that do. Their exams are all requested for the first day, at any half hour.
+fn Season.busy(seed: Int) -> Season {
+  var season = Season { rng: random.new(seed) }
+  for id in pupil_ids {
+    percent = [0, 0, 0, 0, 0, 12, 25][season.rng.below(7)]
+    season.state.pupils.put(id, Pupil { name: id, extra_time_percent: percent })
+  }
+
+  for number in 0..2 + season.rng.below(3) { season.set_room(number) }
+  for number in 0..4 {
+    var pupils = copy pupil_ids
+    season.rng.shuffle(edit pupils)
+    class = Class { teachers: [], pupils: pupils.first_items(1 + season.rng.below(3)) }
+    season.state.classes.put("{number}", class)
+  }
+
+  for number in 0..=season.rng.below(2) {
+    midnight = Moment.epoch() + 24h * number
+    day = Day {
+      hours: Span { start: 540, end: 780 },
+      opens_at: midnight + 9h,
+      closes_at: midnight + 13h,
+    }
+
+    season.state.days.put(date_of(number), Frozen.of(day))
+  }
+
+  for _ in 0..2 + season.rng.below(4) { season.add_busy_exam() }
+  season
+}
+
+fn Season.busy_exam(edit self) -> Exam {
+  minutes = [30, 30, 45, 60, 120][@rng.below(5)]
+  requests = List.filled_by(1 + @rng.below(4), _ => SittingRequest {
+    class: "{@rng.below(4)}",
+    date: date_of(0),
+    start: ClockTime(540 + 30 * @rng.below((240 - minutes) / 30 + 1)),
+  })
+
+  limit = [none, none, none, some(0), some(35)][@rng.below(5)]
+  Exam { title: "An exam", minutes, requests, last_day: date_of(1), max_wait_minutes: limit }
+}
+
+fn Season.add_busy_exam(edit self) {
+  before = copy @state
+  exam = @busy_exam()
+  @state.exams.put(@exams_made.zero_pad(3), exam)
+  @exams_made += 1
+  @follow_up(:add_exam, none, before)
+}
+
+// Judges each school once `change` has been made to it.
+fn play_busy_days(seed: Int, change: fn(edit Season)) {
+  for number in 0..20 {
+    var season = Season.busy(seed +% number *% 1_000_003)
+    change(edit season)
+    season.expect_all_is_well()
+  }
+}
+
+test "on a busy day, an exam's waits cost none of its pupils their time" (seed: Int) {
+  set_time_limit(5m)
+  play_busy_days(seed, season => season.add_busy_exam())
 }
