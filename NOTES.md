@@ -26,11 +26,15 @@
 14. No sitting, with its extra time, overlaps its pupil's time away. Nor does a wait: a pupil who is
     away isn't supervised, so rule 1 counts that time as unsupervised.
 15. Marking one pupil away never moves another pupil's sitting, or changes its room or version.
+16. When an exam is booked, waiting to save a version never costs one of its pupils their requested
+    time: whoever would get it with `max_wait_minutes` 0 gets it.
 
 ## Other rules
 - Exams are booked in the order that they're requested, and a new one never moves a booked sitting.
 - A class's requested time comes before saving a version. Where two classes share one, the smaller
   class waits. A pupil who is booked later gets the version in use that needs the least waiting.
+- If a wait would cost a requested time, the exam's pupils wait only in rooms that those times leave
+  free, and only if that places more of them or saves a version.
 - An alternative sitting falls between the exam's first requested day and its last day, so it may be
   earlier than the pupil's class. It starts on a multiple of five minutes, as the day opens, or with
   another sitting of that paper. On each day, the time with the least waiting is chosen.

@@ -125,6 +125,12 @@ fn Draft.still_fits(self, booking: Booking) -> Bool {
     and room.has_seat(use_of(booking))
 }
 
+// Keeps these sittings' rooms for them, in place of any that were reserved before.
+pub fn Draft.reserve(edit self, sittings: [Booking]) {
+  for _, edit room in @rooms { room.reserved.clear() }
+  for sitting in sittings { @room(sitting.room).reserved.add(sitting.span) }
+}
+
 // A time when there may be a seat. It's shared if others start the same paper then.
 pub data Opening { paper: Paper, span: Span, is_shared: Bool }
 
@@ -298,20 +304,25 @@ fn Draft.release(edit self, pupil: Str) -> List<Booking> {
   bookings
 }
 
-// What's needed to undo a trial that books sittings for some pupils, without copying the whole day.
-pub type SavePoint { seals: Map<Paper, Span>, bookings: Map<Text, List<Booking>> }
+// What's needed to undo or redo a trial that books sittings for some pupils, without copying the
+// whole day.
+pub type SavePoint { seals: Map<Paper, Span>, pupils: [Text], bookings: Map<Text, List<Booking>> }
 
 pub fn Draft.save_point(self, pupils: [Text]) -> SavePoint {
-  SavePoint {
-    seals: @seals,
-    bookings: Map.of(pupils, pupil => (pupil, copy @day.bookings_of(pupil))),
+  from pupils
+
+  var bookings = Map<Text, List<Booking>>()
+  for pupil in pupils {
+    if @day.bookings.get(pupil) is some(own) { bookings[pupil] = own }
   }
+
+  SavePoint { seals: @seals, pupils, bookings }
 }
 
 pub fn Draft.roll_back(edit self, point: SavePoint) {
-  for pupil, bookings in point.bookings {
+  for pupil in point.pupils {
     _ = @release(pupil)
-    @hold(pupil, bookings)
+    if point.bookings.get(pupil) is some(bookings) { @hold(pupil, bookings) }
   }
 
   @seals = point.seals

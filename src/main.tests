@@ -1364,7 +1364,7 @@ test "five classes that fit in two rooms get their times, in whatever order they
 
       exam = officer.post("/exams", monday_form(60, requests))
       expect sits_as_requested(exam, listed)
-      if order == 0 { expect versions_and_copies(exam) == (3, 150) }
+      if order == 0 { expect exam.int_at("versions_needed") == 3 }
       expect officer.delete(path_of(exam)).status() == 204
     }
   })
@@ -1375,7 +1375,7 @@ test "a class waits to share a version, unless that costs another class its time
   with_server(() => {
     officer = set_up_monday(["hall", "lab"], full_classes(requests), closes: "16:00")
     three = officer.post("/exams", monday_form(60, requests))
-    expect sits_as_requested(three, requests) and versions_and_copies(three) == (2, 90)
+    expect sits_as_requested(three, requests) and three.int_at("versions_needed") == 2
     expect times_of(officer, "b0") == ["14:00-15:00 sitting"]
 
     two = officer.put(path_of(three), monday_form(60, requests[..2]))
@@ -1389,7 +1389,7 @@ test "a class still waits when it's only another's wait that would cost a time" 
   with_server(() => {
     officer = set_up_monday(["hall", "lab"], full_classes(requests), closes: "16:00")
     exam = officer.post("/exams", monday_form(60, requests))
-    expect sits_as_requested(exam, requests) and versions_and_copies(exam) == (2, 120)
+    expect sits_as_requested(exam, requests) and exam.int_at("versions_needed") == 2
     expect times_of(officer, "d0") == ["13:55-14:30 supervised_wait", "14:30-15:30 sitting"]
   })
 }

@@ -1,6 +1,6 @@
 // Chooses sittings and versions for one exam's pupils, around whatever is booked already.
 import time { Date }
-import ./draft { Draft, Opening, Sitting }
+import ./draft { Draft, Opening, SavePoint, Sitting }
 import ./rest
 import ./school { Exam, Limits }
 import ./spans { Minute, Span }
@@ -25,17 +25,114 @@ pub fn Candidate.keeps_limits(self, day: Day, start: Int) -> Bool {
   rest.broken_limit(@limits, day.bookings_of(@pupil), start, @minutes) is none
 }
 
-// `versions` has the date of each version that's in use, including those on days that have opened.
-pub data Planner { exam_id: Str, exam: read Exam, versions: Map<Int, Date> }
-
-// Books as many of the candidates as it can. `drafts` has the days that can still be changed.
-pub fn Planner.place(edit self, edit drafts: Map<Date, Draft>, candidates: [Candidate]) {
-  var left = @place_at_requested_times(edit drafts, candidates)
-  left = @place_on_versions_in_use(edit drafts, longest_first(left))
-  @place_on_new_versions(edit drafts, left)
+// Returns whether the pupil could sit at this time, if there were a room.
+pub fn Candidate.has_time(self, draft: Draft, start: Int) -> Bool {
+  @span_from(start) is some(span)
+    and draft.day.is_free(@pupil, span)
+    and not draft.is_away_during(@pupil, span)
+    and @keeps_limits(draft.day, start)
 }
 
-// Like `place`, but gives nobody an alternative sitting, and returns those who need one.
+// `versions` has the date of each version that's in use, including those on days that have opened.
+pub data Planner { exam_id: Str, exam: read Exam, versions: Map<Int, Date>, may_wait: Bool = true }
+
+// Books as many of the candidates as it can, and gives nobody an alternative sitting unless
+// `at_any_time`. `drafts` has the days that can still be changed. Whoever would get their requested
+// time if nobody waited gets it.
+pub fn Planner.place(
+  edit self,
+  edit drafts: Map<Date, Draft>,
+  candidates: [Candidate],
+  at_any_time: Bool = true,
+) {
+  if candidates.is_empty() { return }
+  pupils = candidates.map(candidate => candidate.pupil)
+  untouched = @save_point(drafts, pupils)
+  could_be_on_time = candidates.count(candidate => {
+    drafts.get(candidate.date) is some(draft) and candidate.has_time(draft, candidate.start)
+  })
+
+  eager = @place_in_turn(edit drafts, candidates, at_any_time)
+  if eager.on_time.size == could_be_on_time or eager.unplaced == candidates.size { return }
+  with_waits = @save_point(drafts, pupils)
+
+  @roll_back(edit drafts, untouched)
+  @may_wait = false
+  hurried = @place_in_turn(edit drafts, candidates, at_any_time)
+  @may_wait = true
+  if eager.keeps_times_of(hurried) { return @roll_back(edit drafts, with_waits) }
+  without_waits = @save_point(drafts, pupils)
+
+  // A wait has cost somebody their time. Others may still wait, where no such sitting needs the
+  // room.
+  @roll_back(edit drafts, untouched)
+  reserve(edit drafts, hurried.on_time.values())
+  careful = @place_in_turn(edit drafts, candidates, at_any_time)
+  reserve(edit drafts, [])
+  is_better = (careful.unplaced, careful.versions) < (hurried.unplaced, hurried.versions)
+  if not (is_better and careful.keeps_times_of(hurried)) { @roll_back(edit drafts, without_waits) }
+}
+
+// How a plan turned out. `on_time` has the sittings that are at their requested times, by pupil.
+type Outcome { on_time: Map<Text, (Date, Booking)>, unplaced: Int, versions: Int }
+
+fn Outcome.keeps_times_of(self, other: Outcome) -> Bool {
+  other.on_time.all((pupil, _) => @on_time.has(pupil))
+}
+
+fn reserve(edit drafts: Map<Date, Draft>, sittings: [(Date, Booking)]) {
+  for date, edit draft in drafts {
+    draft.reserve(sittings.filter_map(((on, sitting)) => if on == date { sitting } else { none }))
+  }
+}
+
+// Like a draft's SavePoint, for all of the exam's days and its versions.
+type ExamSavePoint { days: Map<Date, SavePoint>, versions: Map<Int, Date> }
+
+fn Planner.save_point(self, drafts: Map<Date, Draft>, pupils: [Text]) -> ExamSavePoint {
+  from pupils
+
+  var days = Map<Date, SavePoint>()
+  first_day = @exam.first_day()
+  for date, draft in drafts {
+    if first_day <= date <= @exam.last_day { days[date] = draft.save_point(pupils) }
+  }
+
+  ExamSavePoint { days, versions: @versions }
+}
+
+fn Planner.roll_back(edit self, edit drafts: Map<Date, Draft>, point: ExamSavePoint) {
+  for date, saved in point.days {
+    edit draft = drafts.get(date) else panic("the dates came from the drafts")
+    draft.roll_back(saved)
+  }
+
+  @versions = point.versions
+}
+
+// Books one group after another, without a thought for those that come later.
+fn Planner.place_in_turn(
+  edit self,
+  edit drafts: Map<Date, Draft>,
+  candidates: [Candidate],
+  at_any_time: Bool,
+) -> Outcome {
+  var left = @place_at_requested_times(edit drafts, candidates)
+  if at_any_time {
+    left = @place_on_versions_in_use(edit drafts, longest_first(left))
+    left = @place_on_new_versions(edit drafts, left)
+  }
+
+  var on_time = Map<Text, (Date, Booking)>()
+  for Candidate { pupil, date, start, .. } in candidates {
+    sitting = drafts.get(date)?.day.sitting_of(pupil, @exam_id) else continue
+    if sitting.span.start == start { on_time[pupil] = (date, sitting) }
+  }
+
+  Outcome { on_time, unplaced: left.size, versions: @versions.size }
+}
+
+// Gives nobody an alternative sitting, and returns those who need one.
 pub fn Planner.place_at_requested_times(
   edit self,
   edit drafts: Map<Date, Draft>,
@@ -136,13 +233,14 @@ fn Planner.place_on_versions_in_use(
   left
 }
 
-// Adds one version at a time, each on the day where it seats the most pupils.
+// Adds one version at a time, each on the day where it seats the most pupils, and returns those who
+// are left.
 fn Planner.place_on_new_versions(
   edit self,
   edit drafts: Map<Date, Draft>,
   candidates: [Candidate],
-) {
-  requested = candidates.first()?.date else return
+) -> List<Candidate> {
+  requested = candidates.first()?.date else return []
   dates = drafts.keys().filter(date => @exam.first_day() <= date <= @exam.last_day)
 
   // Each day's count from its last trial. Days only fill up, so one that's behind needn't be tried
@@ -154,7 +252,8 @@ fn Planner.place_on_new_versions(
   while best_prospect(prospects, left.size) is some(at) {
     date = prospects[at].date
     edit draft = drafts.get(date) else panic("the dates came from the drafts")
-    untouched = draft.save_point(left.map(candidate => candidate.pupil))
+    pupils = left.map(candidate => candidate.pupil)
+    untouched = draft.save_point(pupils)
     version = @unused_version()
     unseated = @seat_at_any_time(edit draft, [version], left)
     prospects[at].seated = left.size - unseated.size
@@ -165,6 +264,8 @@ fn Planner.place_on_new_versions(
       draft.roll_back(untouched)
     }
   }
+
+  left
 }
 
 type Prospect { date: Date, seated: Int }
@@ -231,9 +332,7 @@ fn Planner.book_best(
   var ranked = List<((Int, Bool, Bool, Int), Sitting)>()
   for opening in openings {
     sitting = Sitting { pupil, paper: opening.paper, span: opening.span, party }
-    if not draft.day.is_free(pupil, sitting.span) { continue }
-    if draft.is_away_during(pupil, sitting.span) { continue }
-    if not candidate.keeps_limits(draft.day, sitting.span.start) { continue }
+    if not candidate.has_time(draft, sitting.span.start) { continue }
     waiting = waiting_minutes(draft, sitting)
     delay = sitting.span.start - candidate.start
     ranked.push(((waiting, not opening.is_shared, delay < 0, delay.abs()), sitting))
@@ -247,10 +346,8 @@ fn Planner.book_best(
 }
 
 fn Planner.book(self, edit draft: Draft, sitting: Sitting) -> Bool {
-  if @exam.max_wait_minutes is some(limit) and waiting_minutes(draft, sitting) > limit {
-    return false
-  }
-
+  max_wait = if @may_wait { @exam.max_wait_minutes } else { 0 }
+  if max_wait is some(limit) and waiting_minutes(draft, sitting) > limit { return false }
   draft.book(sitting)
 }
 

@@ -7,9 +7,13 @@ import ./timetable { Paper }
 pub data Use { span: Span, paper: Paper? }
 
 // Pupils with the same use are grouped, so that looking for a seat doesn't visit each of them.
-pub type RoomUse { pub readonly seats: Seats, pub readonly groups: Map<Use, Set<Text>> }
+pub type RoomUse {
+  pub readonly seats: Seats,
+  pub readonly groups: Map<Use, Set<Text>>,
+  pub reserved: Set<Span>,  // Each is only for a sitting that starts when it does.
+}
 
-pub fn RoomUse.new(seats: Seats) -> RoomUse { RoomUse { seats, groups: Map() } }
+pub fn RoomUse.new(seats: Seats) -> RoomUse { RoomUse { seats, groups: Map(), reserved: Set() } }
 
 pub fn RoomUse.add(edit self, use: Use, pupil: Str) { @groups.get_or_insert(use, Set()).add(pupil) }
 
@@ -24,6 +28,11 @@ pub fn RoomUse.is_empty_during(self, span: Span) -> Bool {
 }
 
 pub fn RoomUse.has_seat(self, wanted: Use) -> Bool {
+  for span in @reserved {
+    is_for_this = wanted.paper is not none and wanted.span.start == span.start
+    if span.overlaps(wanted.span) and not is_for_this { return false }
+  }
+
   @groups.all((use, _) => {
     if not use.span.overlaps(wanted.span) { return true }
     can_share(use, wanted) and @count_at(max(use.span.start, wanted.span.start)) < @seats

@@ -372,12 +372,7 @@ fn book_missing(
       versions: kept.versions.swap_remove(exam_id) else Map(),
     }
 
-    if at_any_time {
-      planner.place(edit drafts, missing)
-    } else {
-      _ = planner.place_at_requested_times(edit drafts, missing)
-    }
-
+    planner.place(edit drafts, missing, at_any_time)
     kept.versions[exam_id] = planner.versions
   }
 }

@@ -46,6 +46,10 @@ pub fn Day.bookings_of(self, pupil: Str) -> [Booking] {
   if @bookings.get(pupil) is some(bookings) { bookings } else { [] }
 }
 
+pub fn Day.sitting_of(self, pupil: Str, exam: Str) -> read Booking? {
+  @bookings_of(pupil).first_where(booking => booking.paper?.exam == exam)
+}
+
 pub fn Day.minutes_waited(self, pupil: Str) -> Int {
   @bookings_of(pupil).sum(booking => if booking.paper is none { booking.span.minutes() } else { 0 })
 }
