@@ -228,3 +228,27 @@ test "a sitting that only changes its version still supervises the next" {
   state.mark_ann_away("09:00-10:00")
   expect state.lines(first, "ann") == ["10:00 maths 2", "11:00 art 1"]
 }
+
+// The hall is in use all morning, and Ann waits in the lab from 09:55 until her maths at 11:15.
+test "an unplaced pupil gets the room that another leaves, to sit an exam in place of a wait" {
+  var state = with_clash()
+  state.exams.clear()
+  state.days.remove(second)
+  state.days.put(first, Frozen.of(Day { ..day_of([]), hours: span("09:00-12:15") }))
+  state.rooms.put("lab", Room { seats: 1 })
+  state.enroll("early", ["bo", "cy"])
+  state.enroll("late", ["ann"])
+  state.set_extra_time("ed", 0)
+  state.enroll("art", ["ed"])
+  state.request("maths", [("early", "09:00"), ("late", "11:15")])
+  state.request("1-music", [("music", "10:05")])
+  state.request("art", [("art", "10:05")])
+  state.request("bio", [("early", "11:15")])
+  state.enroll("music", ["di"])
+  update(edit state, Moment.epoch())
+  expect state.lines(first, "di").is_empty()
+
+  state.enroll("art", ["ann", "ed"])
+  update(edit state, Moment.epoch())
+  expect state.lines(first, "di") == ["10:05 1-music 1"]
+}
