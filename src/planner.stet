@@ -36,16 +36,16 @@ pub fn Candidate.has_time(self, draft: Draft, start: Int) -> Bool {
 // `versions` has the date of each version that's in use, including those on days that have opened.
 pub data Planner { exam_id: Str, exam: read Exam, versions: Map<Int, Date>, may_wait: Bool = true }
 
-// Books as many of the candidates as it can, and gives nobody an alternative sitting unless
-// `at_any_time`. `drafts` has the days that can still be changed. Whoever would get their requested
-// time if nobody waited gets it.
+// Books as many of the candidates as it can, and returns those who are left. Whoever would get
+// their requested time if nobody waited gets it, and the others get alternatives if `at_any_time`.
+// `drafts` has the days that can still be changed.
 pub fn Planner.place(
   edit self,
   edit drafts: Map<Date, Draft>,
   candidates: [Candidate],
   at_any_time: Bool = true,
-) {
-  if candidates.is_empty() { return }
+) -> ignorable List<Candidate> {
+  if candidates.is_empty() { return [] }
   pupils = candidates.map(candidate => candidate.pupil)
   untouched = @save_point(drafts, pupils)
   could_be_on_time = candidates.count(candidate => {
@@ -53,14 +53,21 @@ pub fn Planner.place(
   })
 
   eager = @place_in_turn(edit drafts, candidates, at_any_time)
-  if eager.on_time.size == could_be_on_time or eager.unplaced == candidates.size { return }
+  if eager.on_time.size == could_be_on_time or eager.left.size == candidates.size {
+    return eager.left
+  }
+
   with_waits = @save_point(drafts, pupils)
 
   @roll_back(edit drafts, untouched)
   @may_wait = false
   hurried = @place_in_turn(edit drafts, candidates, at_any_time)
   @may_wait = true
-  if eager.keeps_times_of(hurried) { return @roll_back(edit drafts, with_waits) }
+  if eager.keeps_times_of(hurried) {
+    @roll_back(edit drafts, with_waits)
+    return eager.left
+  }
+
   without_waits = @save_point(drafts, pupils)
 
   // A wait has cost somebody their time. Others may still wait, where no such sitting needs the
@@ -69,12 +76,14 @@ pub fn Planner.place(
   reserve(edit drafts, hurried.on_time.values())
   careful = @place_in_turn(edit drafts, candidates, at_any_time)
   reserve(edit drafts, [])
-  is_better = (careful.unplaced, careful.versions) < (hurried.unplaced, hurried.versions)
-  if not (is_better and careful.keeps_times_of(hurried)) { @roll_back(edit drafts, without_waits) }
+  is_better = (careful.left.size, careful.versions) < (hurried.left.size, hurried.versions)
+  if is_better and careful.keeps_times_of(hurried) { return careful.left }
+  @roll_back(edit drafts, without_waits)
+  hurried.left
 }
 
 // How a plan turned out. `on_time` has the sittings that are at their requested times, by pupil.
-type Outcome { on_time: Map<Text, (Date, Booking)>, unplaced: Int, versions: Int }
+type Outcome { on_time: Map<Text, (Date, Booking)>, left: List<Candidate>, versions: Int }
 
 fn Outcome.keeps_times_of(self, other: Outcome) -> Bool {
   other.on_time.all((pupil, _) => @on_time.has(pupil))
@@ -129,7 +138,7 @@ fn Planner.place_in_turn(
     if sitting.span.start == start { on_time[pupil] = (date, sitting) }
   }
 
-  Outcome { on_time, unplaced: left.size, versions: @versions.size }
+  Outcome { on_time, left, versions: @versions.size }
 }
 
 // Gives nobody an alternative sitting, and returns those who need one.

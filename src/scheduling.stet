@@ -96,22 +96,28 @@ pub fn update(edit state: State, now: Moment, afresh: Str? = none, before: read 
       (exam, pupil) => staying.has(exam, pupil),
       at_any_time: false,
     )
-    for date, draft in drafts { kept.add(date, draft.day) }
   }
 
   // Those who have just lost a sitting go next, so that their seat isn't given to someone else.
-  book_missing(
+  var has_booked = book_missing(
     edit drafts,
     edit kept,
     exams,
     (exam, pupil) => exam != afresh and had.has(exam, pupil),
   )
-  book_missing(
+  if book_missing(
     edit drafts,
     edit kept,
     exams,
     (exam, pupil) => exam == afresh or not had.has(exam, pupil),
-  )
+  ) {
+    has_booked = true
+  }
+
+  // A sitting that replaces a wait may free a room for someone who was tried before it.
+  while has_booked {
+    has_booked = book_missing(edit drafts, edit kept, exams, (_, _) => true)
+  }
 
   for (date, day) in days {
     draft = drafts.get(date) else continue
@@ -352,14 +358,16 @@ fn Booked.has(self, exam: Str, pupil: Str) -> Bool {
 }
 
 // Goes through the exams in the order that they were requested, and books the chosen pupils, unless
-// they kept a sitting. It adds any new versions to `kept`.
+// they have a sitting. It adds them and any new versions to `kept`, and returns whether it booked
+// anyone.
 fn book_missing(
   edit drafts: Map<Date, Draft>,
   edit kept: Booked,
   exams: Map<Text, CurrentExam>,
   is_chosen: fn(Str, Str) -> Bool,
   at_any_time: Bool = true,
-) {
+) -> ignorable Bool {
+  var has_booked = false
   for exam_id, current in exams {
     var missing = List<Candidate>()
     for pupil, candidate in current.enrolled {
@@ -372,7 +380,13 @@ fn book_missing(
       versions: kept.versions.swap_remove(exam_id) else Map(),
     }
 
-    planner.place(edit drafts, missing, at_any_time)
+    left = Set.of(planner.place(edit drafts, missing, at_any_time).map(each => each.pupil))
     kept.versions[exam_id] = planner.versions
+    for candidate in missing.filter(each => not left.has(each.pupil)) {
+      kept.pupils.get_or_insert(exam_id, Set()).add(candidate.pupil)
+      has_booked = true
+    }
   }
+
+  has_booked
 }
