@@ -1394,6 +1394,76 @@ test "a class still waits when it's only another's wait that would cost a time" 
   })
 }
 
+fn request_on_monday(officer: TestClient, minutes: Int, class: Str, at: Str) -> Text {
+  path_of(officer.post("/exams", monday_form(minutes, [(class, at)])))
+}
+
+type Cancellation = deleted | left_class | moved
+
+// Ann sits oral at eleven, and that keeps her from her class's art and bio. Returns the officer,
+// and the paths of those three exams.
+fn set_up_three_clashes(oral_minutes: Int) -> (TestClient, Text, Text, Text) {
+  officer = set_up_monday(
+    ["gym", "hall", "lab"],
+    [("oral", ["ann"]), ("art", ["ann", "bo"]), ("bio", ["ann", "cy"])],
+  )
+  oral = request_on_monday(officer, oral_minutes, "oral", "11:00")
+  art = request_on_monday(officer, 60, "art", "10:30")
+  bio = request_on_monday(officer, 120, "bio", "10:00")
+  (officer, oral, art, bio)
+}
+
+test "a pupil keeps their other sittings and versions when one exam is taken from their day"
+    with scenarios {
+  (cancellation, has_tuesday) = each(
+    (Cancellation.deleted, false),
+    (Cancellation.left_class, false),
+    (Cancellation.deleted, true),
+    (Cancellation.moved, true),
+  )
+  with_server(() => {
+    (officer, oral, art, bio) = set_up_three_clashes(30)
+    if has_tuesday { _ = put_day(officer, tuesday, closes: "13:00") }
+    expect times_of(officer, "ann")
+      == ["09:00-11:00 sitting", "11:00-11:30 sitting", "11:30-12:30 sitting"]
+    others = ["bo", "cy"].map(id => officer.get("/pupils/{id}/timetable").body)
+
+    _ = match cancellation {
+      :deleted => officer.delete(oral)
+      :left_class => put_class(officer, "oral", [], [])
+      :moved => officer.put(oral, exam_form("oral", "11:00", 30, tuesday))
+    }
+
+    for exam in [art, bio] {
+      expect versions_and_copies(officer.get(exam)) == (1, 2)
+      expect sittings_in(officer.get(exam)).all(line => line.contains(monday))
+    }
+
+    expect ["bo", "cy"].map(id => officer.get("/pupils/{id}/timetable").body) == others
+  })
+}
+
+test "a pupil goes back to their class's time once the clash is deleted" with scenarios {
+  with_server(() => {
+    officer = set_up_monday(["gym", "hall", "lab"], [("maths", ["ann"]), ("art", ["ann", "bo"])])
+    maths = request_on_monday(officer, 60, "maths", "09:00")
+    art = request_on_monday(officer, 60, "art", "09:00")
+    expect times_of(officer, "ann") == ["09:00-10:00 sitting", "10:00-11:00 sitting"]
+    expect officer.delete(maths).status() == 204
+    expect times_of(officer, "ann") == ["09:00-10:00 sitting"]
+    expect versions_and_copies(officer.get(art)) == (1, 2)
+  })
+}
+
+test "a pupil goes back for the one exam where that costs nothing" with scenarios {
+  with_server(() => {
+    (officer, oral, art, bio) = set_up_three_clashes(60)
+    expect officer.delete(oral).status() == 204
+    expect times_of(officer, "ann") == ["10:00-12:00 sitting", "12:00-13:00 sitting"]
+    for exam in [art, bio] { expect versions_and_copies(officer.get(exam)) == (1, 2) }
+  })
+}
+
 fn request_once(teacher: TestClient, class: Str) -> Reply {
   teacher.with_header("idempotency-key", class).post("/exams", exam_form(class))
 }
