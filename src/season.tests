@@ -1,11 +1,14 @@
 // Plays random exam seasons in a small, crowded school. After each step it walks through the days a
 // minute at a time, as the spec describes them, and uses none of the planner's or the audit's code.
+// Only the question of whether some better day was possible is put to the audit.
 import random
 import time { Date }
 import server/saved_state
 import ./access
+import ./audit
 import ./away
 import ./days
+import ./leaks
 import ./printouts { Entry }
 import ./pupils as pupil_records
 import ./rebooking
@@ -194,6 +197,84 @@ fn Season.follow_up(edit self, change: Change, afresh: Str?, before: State) {
   newest = (@exams_made - 1).zero_pad(3)
   if change is :add_exam { @expect_no_time_lost_to_waits(newest, unbooked, afresh) }
   if afresh is some(id) { @expect_no_time_lost_to_waits(id, unbooked, afresh) }
+  if change is :remove_exam | :change_exam | :set_class | :remove_class {
+    for (date, was) in before.days.all().to_list() {
+      if not @opened.has(date) {
+        @expect_other_sittings_kept(date, was, afresh, since: before)
+      }
+    }
+  }
+}
+
+fn is_possible(day: Day, state: State) -> Bool {
+  audit.fits_rooms(day, state.seats())
+    and audit.keeps_pupils_apart(day)
+    and audit.has_no_double_booking(day)
+    and audit.respects_limits(day, state)
+    and leaks.is_leak_free(day)
+}
+
+// If the day would work with a wait in place of each sitting that was canceled, their pupils still
+// have all their others, on versions that there were already.
+fn Season.expect_other_sittings_kept(self, date: Date, was: Day, afresh: Str?, since: State) {
+  canceled = all_sittings(since).filter(((sat_on, pupil, sitting)) => {
+    id = sitting.paper?.exam else panic("a sitting has a paper")
+    sat_on == date
+      and @state.pupils.has(pupil)
+      and (id == afresh or requested_time(@state, id, pupil) != requested_time(since, id, pupil))
+  })
+
+  // The waits are all where the sittings were, or else all in one room.
+  rooms: List<Text?> = [none] + @state.rooms.all().keys().map(room => some(room))
+  stand_in = rooms
+      .map(room => {
+        var day = copy was
+        for (_, pupil, sitting) in canceled {
+          wait = Booking { span: sitting.span, room: room else sitting.room, paper: none }
+          day.bookings[pupil] =
+            day.bookings_of(pupil).map(each => if each == sitting { wait } else { each })
+        }
+
+        day
+      })
+      .first_where(day => is_possible(day, @state))
+    else return
+
+  papers = Set.of(all_sittings(since).filter_map(((_, _, sitting)) => sitting.paper))
+  for (_, pupil, _) in canceled {
+    ids = stand_in.bookings_of(pupil).filter_map(each => copy each.paper?.exam)
+    waiting = stand_in.minutes_waited(pupil)
+    if ids.any(id => waiting > (@state.exams.get(id)?.max_wait_minutes else 1_440)) { continue }
+    for id in ids {
+      expect all_sittings(@state).any(((_, sitter, sitting)) => {
+        sitter == pupil and sitting.paper is some(paper) and paper.exam == id and papers.has(paper)
+      })
+
+      @expect_reason_not_to_go_back(date, pupil, id, papers)
+    }
+  }
+}
+
+// A pupil doesn't sit apart if they could join their class on one of these papers, with no waiting
+// that day.
+fn Season.expect_reason_not_to_go_back(self, date: Date, pupil: Str, id: Str, papers: Set<Paper>) {
+  day = @state.days.get(date) else panic("the day wasn't removed")
+  own = day.bookings_of(pupil).first_where(each => each.paper?.exam == id) else return
+  others = day.bookings_of(pupil).filter(each => each.paper is not none and each != own)
+  for (sat_on, _, theirs) in all_sittings(@state) {
+    paper = theirs.paper else panic("a sitting has a paper")
+    start = theirs.span.start
+    if paper.exam != id or not papers.has(paper) or sat_on != date { continue }
+    if requested_time(@state, id, pupil) != (date, start) or start == own.span.start { continue }
+    span = Span.between(start, start + own.span.minutes()) else continue
+    var joined = copy day.value
+    joined.bookings[pupil] =
+      (others + [Booking { ..theirs, span }]).sorted_by(each => each.span.start)
+    expect @is_away(date, pupil, span.start, span.end)
+      or span.end > day.hours.end
+      or not is_possible(joined, @state)
+      or joined.seals().any((_, seal) => seal.minutes() < 5)
+  }
 }
 
 // Whoever would have had their requested time if this exam allowed no waiting has it now.
@@ -790,4 +871,32 @@ fn play_busy_days(seed: Int, change: fn(edit Season)) {
 test "on a busy day, an exam's waits cost none of its pupils their time" (seed: Int) {
   set_time_limit(5m)
   play_busy_days(seed, season => season.add_busy_exam())
+}
+
+// Deletes or moves an exam, or takes a pupil out of a class.
+fn Season.cancel_sittings(edit self) {
+  before = copy @state
+  id = @rng.below(@exams_made).zero_pad(3)
+  match @rng.below(3) {
+    0 => {
+      @state.exams.remove(id)
+      @follow_up(:remove_exam, none, before)
+    }
+    1 => {
+      exam = @busy_exam()
+      @state.exams.put(id, exam)
+      @follow_up(:change_exam, id, before)
+    }
+    else => {
+      _ = @state.classes.update("{@rng.below(4)}", class => _ = class.pupils.pop())
+      @follow_up(:set_class, none, before)
+    }
+  }
+}
+
+test "on a busy day, a canceled sitting costs its pupil no other that could have stayed" (
+  seed: Int,
+) {
+  set_time_limit(5m)
+  play_busy_days(seed, season => season.cancel_sittings())
 }
