@@ -43,8 +43,10 @@
 - A room holds one sitting (one version with one start time), or else pupils who are waiting.
 - A pupil who is in several of an exam's classes goes with the first one listed. If a change of
   class gives them another requested time, they're booked again, unless their day is over.
-- If a change cancels one of a pupil's bookings, their others that day may move too. Other pupils keep
-  theirs, even a wait or a version that's no longer needed.
+- If a change cancels one of a pupil's sittings, their others that day are booked again, and so may
+  move. But they stay as they were, if they all can with waiting, where booking them again would lose
+  one, need another version, give up a requested time, or move one to an alternative on another day.
+  Other pupils keep theirs, even a wait or a version that's no longer needed.
 - When a pupil's day breaks new limits, their requested times stay, from the earliest on, if they fit
   with those that have stayed. Their other sittings that day are booked again, even earlier ones.
 - A sitting that stays, but needs supervising before or after, has that arranged again. So it may get

@@ -1,5 +1,7 @@
 // A day that's being planned. It books one sitting at a time, with the rooms and the supervised
 // waiting that make it safe. planner.stet chooses which sittings to try.
+part mending
+
 import ./room_use { RoomUse, Use }
 import ./school { Seats }
 import ./spans { Minute, Span }
@@ -69,19 +71,9 @@ pub fn Draft.keep_around_time_away(
   }
 
   loop {
-    var bookings = untouched + exposed, unsupervised = copy exposed, at = 0
-    while unsupervised.get(at) is some(sitting) {
-      if @restore_waits(pupil, sitting, bookings, had, max_wait) is some(waits) {
-        bookings.append(waits)
-        _ = unsupervised.remove(at)
-        at = 0  // These waits may also serve a sitting that was passed over.
-      } else {
-        at += 1
-      }
-    }
-
+    (bookings, unsupervised) = @supervise(pupil, untouched, exposed, had, max_wait)
     if unsupervised.is_empty() {
-      @hold(pupil, bookings.sorted_by(booking => booking.span.start))
+      @hold(pupil, bookings)
       return cut_off
     }
 
@@ -89,6 +81,30 @@ pub fn Draft.keep_around_time_away(
     exposed.retain(sitting => not unsupervised.has(sitting))
     cut_off.append(unsupervised)
   }
+}
+
+// Returns all these bookings in order, with the waits that the `exposed` sittings need, and then
+// the sittings that can't have theirs.
+fn Draft.supervise(
+  self,
+  pupil: Str,
+  untouched: [Booking],
+  exposed: [Booking],
+  had: [Booking],
+  max_wait: fn(Paper) -> Minute?,
+) -> (List<Booking>, List<Booking>) {
+  var bookings = untouched + exposed, unsupervised = copy exposed, at = 0
+  while unsupervised.get(at) is some(sitting) {
+    if @restore_waits(pupil, sitting, bookings, had, max_wait) is some(waits) {
+      bookings.append(waits)
+      _ = unsupervised.remove(at)
+      at = 0  // These waits may also serve a sitting that was passed over.
+    } else {
+      at += 1
+    }
+  }
+
+  (bookings.sorted_by(booking => booking.span.start), unsupervised)
 }
 
 // Returns the waits that a sitting needs beside these `bookings`, or none if it can't have them.
@@ -291,9 +307,14 @@ fn Draft.room(self, id: Str) -> edit RoomUse {
 
 // Adds all of a pupil's bookings.
 fn Draft.hold(edit self, pupil: Str, take bookings: List<Booking>) {
+  timetable.narrow_seals(edit @seals, bookings)
+  @seat(pupil, bookings)
+}
+
+// Like `hold`, for bookings whose supervision has yet to be settled.
+fn Draft.seat(edit self, pupil: Str, take bookings: List<Booking>) {
   if bookings.is_empty() { return }
   for booking in bookings { @room(booking.room).add(use_of(booking), pupil) }
-  timetable.narrow_seals(edit @seals, bookings)
   @day.bookings[pupil] = bookings
 }
 

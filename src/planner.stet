@@ -21,6 +21,10 @@ pub data Candidate {
 // Returns none if the sitting would run past midnight.
 pub fn Candidate.span_from(self, start: Int) -> Span? { Span.between(start, start + @minutes) }
 
+pub fn Candidate.is_for(self, date: Date, sitting: Booking) -> Bool {
+  date == @date and sitting.span.start == @start
+}
+
 pub fn Candidate.keeps_limits(self, day: Day, start: Int) -> Bool {
   rest.broken_limit(@limits, day.bookings_of(@pupil), start, @minutes) is none
 }

@@ -7,8 +7,9 @@ import ./planner { Candidate, Planner }
 import ./promises
 import ./rest
 import ./school { Exam, Limits }
+import ./spans { Minute }
 import ./state { State }
-import ./timetable { Booking, Day }
+import ./timetable { Booking, Day, Paper }
 
 // An entry is one pupil enrolled for one exam. Every update visits those of all current exams.
 const max_entries = 100_000
@@ -53,76 +54,125 @@ type CurrentExam {
 // change to a class has to pass the state from `before` it, since a sitting with the old class
 // looks like any alternative one.
 pub fn update(edit state: State, now: Moment, afresh: Str? = none, before: read State? = none) {
-  days = state.days.all().to_list()
+  var days = state.days.all().to_list()
   (first_open, _) = days.first_where(((_, day)) => day.phase(now) is not :over) else return
   var exams = current_exams(state, first_open)
   if before is some(earlier) { find_moved(edit exams, earlier) }
   earliest = exams.map((_, current) => min(current.first_day, first_open)).min() else first_open
-  seats = state.seats()
+  days.retain(((date, _)) => date >= earliest)
+  var plan = redraft_without_loss(state, days, now, exams, afresh)
 
-  var drafts = Map<Date, Draft>(), had = Booked {}, kept = Booked {}, staying = Booked {}
-  var cut_off = List<CutOff>()
+  // A sitting that replaces a wait may free a room for someone who was tried before it.
+  while plan.book_missing(exams, (_, _) => true) {}
+
   for (date, day) in days {
-    if date < earliest { continue }
+    draft = plan.drafts.get(date) else continue
+    if draft.day != day.value { state.days.put(date, Frozen.of(draft.day)) }
+  }
+}
+
+// The days that haven't opened, as they're being planned. `had` is what was booked on those, and
+// `booked` is what is now, on any day. `spared` has the other sittings, that day, of each pupil who
+// has had one canceled.
+type Plan {
+  drafts: Map<Date, Draft> = Map(),
+  had: Booked = Booked {},
+  booked: Booked = Booked {},
+  spared: List<SavedSitting> = [],
+}
+
+type SavedSitting { pupil: Text, date: Date, booking: Booking }
+
+fn SavedSitting.paper(self) -> read Paper { @booking.paper else panic("a sitting has a paper") }
+
+// Returns what the pupil's teacher asked for. The sitting mustn't be stale.
+fn SavedSitting.request(self, exams: Map<Text, CurrentExam>) -> read Candidate {
+  from exams
+
+  exams.get(@paper().exam)?.enrolled.get(@pupil) else panic("the sitting isn't stale")
+}
+
+// Booking a pupil's spared sittings again may take them back to their class, but may also lose them
+// one. Then it starts over, and that pupil's stay as they were. If that harms anyone else,
+// everyone's do, so there are three tries at most.
+fn redraft_without_loss(
+  state: State,
+  days: [(Date, Frozen<Day>)],
+  now: Moment,
+  exams: Map<Text, CurrentExam>,
+  afresh: Str?,
+) -> Plan {
+  var staying = Set<(Date, Text)>()
+  loop {
+    plan = redraft(state, days, now, exams, afresh, staying)
+    harmed = plan.spared.filter(sitting => {
+      not staying.has((sitting.date, sitting.pupil)) and not plan.is_as_good(sitting, exams)
+    })
+
+    if harmed.is_empty() { return plan }
+    chosen = if staying.is_empty() { harmed } else { plan.spared }
+    for sitting in chosen { staying.add((sitting.date, sitting.pupil)) }
+  }
+}
+
+// Returns whether the pupil now sits that exam on a version that it had already, at their requested
+// time, or else on the same day in place of another alternative.
+fn Plan.is_as_good(self, was: SavedSitting, exams: Map<Text, CurrentExam>) -> Bool {
+  (exam_id, request) = (was.paper().exam[..], was.request(exams))
+  [was.date, request.date].any(date => {
+    sitting = @drafts.get(date)?.day.sitting_of(was.pupil, exam_id) else return false
+    is_known = sitting.paper is some(paper) and @had.has_paper(paper)
+    is_known
+      and (request.is_for(date, sitting)
+        or (date == was.date and not request.is_for(date, was.booking)))
+  })
+}
+
+// Keeps what it can of the saved days, and books the pupils who have lost a sitting. Those who are
+// `staying` on a day keep their spared sittings there, if they can keep them all.
+fn redraft(
+  state: State,
+  days: [(Date, Frozen<Day>)],
+  now: Moment,
+  exams: Map<Text, CurrentExam>,
+  afresh: Str?,
+  staying: Set<(Date, Text)>,
+) -> Plan {
+  seats = state.seats()
+  var plan = Plan {}, had = Booked {}, in_place = Booked {}, cut_off = List<SavedSitting>()
+  for (date, day) in days {
     match day.phase(now) {
-      :over => kept.add(date, day)
+      :over => plan.booked.add(date, day)
       :under_way => {
         if not can_go_on(day, date, state, exams) { fail day_under_way() }
-        kept.add(date, day)
+        plan.booked.add(date, day)
       }
       :upcoming => {
         var draft = Draft.empty(day, seats, state.away_on(date))
         overworked = over_their_limits(day, state)
-        carry_over(day, date, exams, afresh, overworked, edit draft)
+        plan.spared.append(carry_over(day, date, exams, afresh, overworked, staying, edit draft))
         lighter = within_limits(day, date, exams, afresh, overworked)
         keep_safe_sittings(lighter, day, edit draft)
         cut_off.append(keep_around_time_away(day, date, exams, edit draft))
-        staying.add(date, lighter)
+        in_place.add(date, lighter)
         had.add(date, day)
-        kept.add(date, draft.day)
-        drafts[date] = draft
+        plan.booked.add(date, draft.day)
+        plan.drafts[date] = draft
       }
     }
   }
 
   // A sitting that's to stay may need new supervision, which it gets before others can take its
   // time.
-  for sitting in cut_off { book_in_place(sitting, edit drafts, edit kept, exams) }
-  if not staying.pupils.is_empty() {
-    book_missing(
-      edit drafts,
-      edit kept,
-      exams,
-      (exam, pupil) => staying.has(exam, pupil),
-      at_any_time: false,
-    )
+  for sitting in cut_off { plan.book_in_place(sitting, exams) }
+  if not in_place.pupils.is_empty() {
+    plan.book_missing(exams, (exam, pupil) => in_place.has(exam, pupil), at_any_time: false)
   }
 
   // Those who have just lost a sitting go next, so that their seat isn't given to someone else.
-  var has_booked = book_missing(
-    edit drafts,
-    edit kept,
-    exams,
-    (exam, pupil) => exam != afresh and had.has(exam, pupil),
-  )
-  if book_missing(
-    edit drafts,
-    edit kept,
-    exams,
-    (exam, pupil) => exam == afresh or not had.has(exam, pupil),
-  ) {
-    has_booked = true
-  }
-
-  // A sitting that replaces a wait may free a room for someone who was tried before it.
-  while has_booked {
-    has_booked = book_missing(edit drafts, edit kept, exams, (_, _) => true)
-  }
-
-  for (date, day) in days {
-    draft = drafts.get(date) else continue
-    if draft.day != day.value { state.days.put(date, Frozen.of(draft.day)) }
-  }
+  plan.book_missing(exams, (exam, pupil) => exam != afresh and had.has(exam, pupil))
+  plan.had = had
+  plan
 }
 
 fn current_exams(state: State, first_open: Date) -> Map<Text, CurrentExam> {
@@ -231,20 +281,36 @@ fn keep_safe_sittings(lighter: Day, saved: Day, edit draft: Draft) {
 }
 
 // Copies into the draft the bookings that can stay as they are, leaving out pupils who are
-// overworked or interrupted.
+// overworked or interrupted. Returns the sittings that are spared.
 fn carry_over(
   day: Day,
   date: Date,
   exams: Map<Text, CurrentExam>,
   afresh: Str?,
   overworked: Map<Text, Limits>,
+  staying: Set<(Date, Text)>,
   edit draft: Draft,
-) {
-  var disturbed = List<Str>()
+) -> List<SavedSitting> {
+  var remains = Map<Text, List<Booking>>(), spared = List<SavedSitting>()
   for pupil, bookings in day.bookings {
     if overworked.has(pupil) or is_interrupted(draft, pupil, bookings) { continue }
     is_intact = bookings.all(booking => standing(booking, pupil, date, exams, afresh) is not :stale)
-    if not (is_intact and draft.keep(pupil, bookings)) { disturbed.push(pupil) }
+    if is_intact and draft.keep(pupil, bookings) { continue }
+    left = bookings.filter(booking => standing(booking, pupil, date, exams, afresh) is not :stale)
+    for booking in left {
+      if not is_intact and booking.paper is not none {
+        spared.push(SavedSitting { pupil, date, booking })
+      }
+    }
+
+    remains[pupil] = left
+  }
+
+  to_mend = remains.keys().filter(pupil => staying.has((date, pupil)))
+  disturbed = if to_mend.is_empty() {
+    remains.keys()
+  } else {
+    draft.mend(day, remains, to_mend, paper => max_wait_for(paper, exams))
   }
 
   // A lost booking may have been the supervision for another, so these pupils keep only the
@@ -256,6 +322,12 @@ fn carry_over(
       }
     }
   }
+
+  spared
+}
+
+fn max_wait_for(paper: Paper, exams: Map<Text, CurrentExam>) -> Minute? {
+  exams.get(paper.exam)?.exam.max_wait_minutes
 }
 
 // Returns whether time away overlaps a sitting or a wait, which can only be because it's new.
@@ -263,54 +335,56 @@ fn is_interrupted(draft: Draft, pupil: Str, bookings: [Booking]) -> Bool {
   draft.time_away(pupil) is some(away) and bookings.any(booking => booking.span.overlaps(away))
 }
 
-// A sitting whose pupil will be in school for it, but has lost the supervision for its version.
-type CutOff { pupil: Text, date: Date, booking: Booking }
-
-// Copies into the draft what can stay of an interrupted pupil's day. Nothing else in the records
-// changes along with time away, so none of it is stale.
+// Copies into the draft what can stay of an interrupted pupil's day, and returns the sittings that
+// they'll be in school for, but have lost the supervision for. Nothing else in the records changes
+// along with time away, so none of it is stale.
 fn keep_around_time_away(
   day: Day,
   date: Date,
   exams: Map<Text, CurrentExam>,
   edit draft: Draft,
-) -> List<CutOff> {
-  var cut_off = List<CutOff>()
+) -> List<SavedSitting> {
+  var cut_off = List<SavedSitting>()
   for pupil, bookings in day.bookings {
     if not is_interrupted(draft, pupil, bookings) { continue }
-    sittings = draft.keep_around_time_away(
-      pupil,
-      bookings,
-      paper => exams.get(paper.exam)?.exam.max_wait_minutes,
-    )
-    for booking in sittings { cut_off.push(CutOff { pupil, date, booking }) }
+    sittings = draft.keep_around_time_away(pupil, bookings, paper => max_wait_for(paper, exams))
+    for booking in sittings { cut_off.push(SavedSitting { pupil, date, booking }) }
   }
 
   cut_off
 }
 
 // Books the sitting at the time that it had, with whichever version allows that, if there's a room.
-fn book_in_place(
-  sitting: CutOff,
-  edit drafts: Map<Date, Draft>,
-  edit kept: Booked,
+fn Plan.book_in_place(edit self, sitting: SavedSitting, exams: Map<Text, CurrentExam>) {
+  SavedSitting { pupil, date, booking } = sitting
+  exam_id = sitting.paper().exam
+  in_place = Candidate {
+    ..sitting.request(exams),
+    date,
+    start: booking.span.start,
+    room: booking.room,
+  }
+
+  @with_planner(exam_id, exams, (planner, drafts) => {
+    if planner.place_at_requested_times(edit drafts, [in_place]).is_empty() { [pupil] } else { [] }
+  })
+}
+
+// Records the versions that `book` leaves in use, and the pupils whom it says that it has booked.
+// Returns whether there were any.
+fn Plan.with_planner(
+  edit self,
+  exam_id: Str,
   exams: Map<Text, CurrentExam>,
-) {
-  CutOff { pupil, date, booking } = sitting
-  exam_id = booking.paper?.exam else panic("a sitting has a paper")
-  current = exams.get(exam_id) else panic("the sitting isn't stale")
-  candidate = current.enrolled.get(pupil) else panic("the sitting isn't stale")
-  in_place = Candidate { ..candidate, date, start: booking.span.start, room: booking.room }
-  var planner = Planner {
-    exam_id,
-    exam: current.exam,
-    versions: kept.versions.swap_remove(exam_id) else Map(),
-  }
-
-  if planner.place_at_requested_times(edit drafts, [in_place]).is_empty() {
-    kept.pupils.get_or_insert(exam_id, Set()).add(pupil)
-  }
-
-  kept.versions[exam_id] = planner.versions
+  book: fn(edit Planner, edit Map<Date, Draft>) -> List<Text>,
+) -> ignorable Bool {
+  current = exams.get(exam_id) else panic("only a current exam is booked")
+  versions = @booked.versions.swap_remove(exam_id) else Map()
+  var planner = Planner { exam_id, exam: current.exam, versions }
+  pupils = book(edit planner, edit @drafts)
+  @booked.versions[exam_id] = planner.versions
+  @booked.pupils.get_or_insert(exam_id, Set()).extend(pupils)
+  not pupils.is_empty()
 }
 
 // A booking that's `arranged` is a wait or an alternative sitting.
@@ -333,11 +407,7 @@ fn standing(
     return :stale
   }
 
-  if date == candidate.date and booking.span.start == candidate.start {
-    :as_requested
-  } else {
-    :arranged
-  }
+  if candidate.is_for(date, booking) { :as_requested } else { :arranged }
 }
 
 // Who has a sitting, and the date of each version. Both are by exam.
@@ -357,12 +427,14 @@ fn Booked.has(self, exam: Str, pupil: Str) -> Bool {
   @pupils.get(exam) is some(pupils) and pupils.has(pupil)
 }
 
+fn Booked.has_paper(self, paper: Paper) -> Bool {
+  @versions.get(paper.exam) is some(versions) and versions.has(paper.version)
+}
+
 // Goes through the exams in the order that they were requested, and books the chosen pupils, unless
-// they have a sitting. It adds them and any new versions to `kept`, and returns whether it booked
-// anyone.
-fn book_missing(
-  edit drafts: Map<Date, Draft>,
-  edit kept: Booked,
+// they have a sitting. Returns whether it booked anyone.
+fn Plan.book_missing(
+  edit self,
   exams: Map<Text, CurrentExam>,
   is_chosen: fn(Str, Str) -> Bool,
   at_any_time: Bool = true,
@@ -371,21 +443,15 @@ fn book_missing(
   for exam_id, current in exams {
     var missing = List<Candidate>()
     for pupil, candidate in current.enrolled {
-      if not kept.has(exam_id, pupil) and is_chosen(exam_id, pupil) { missing.push(candidate) }
+      if not @booked.has(exam_id, pupil) and is_chosen(exam_id, pupil) { missing.push(candidate) }
     }
 
-    var planner = Planner {
-      exam_id,
-      exam: current.exam,
-      versions: kept.versions.swap_remove(exam_id) else Map(),
-    }
+    has_booked_here = @with_planner(exam_id, exams, (planner, drafts) => {
+      left = Set.of(planner.place(edit drafts, missing, at_any_time).map(each => each.pupil))
+      missing.map(each => each.pupil).filter(pupil => not left.has(pupil))
+    })
 
-    left = Set.of(planner.place(edit drafts, missing, at_any_time).map(each => each.pupil))
-    kept.versions[exam_id] = planner.versions
-    for candidate in missing.filter(each => not left.has(each.pupil)) {
-      kept.pupils.get_or_insert(exam_id, Set()).add(candidate.pupil)
-      has_booked = true
-    }
+    if has_booked_here { has_booked = true }
   }
 
   has_booked
