@@ -35,6 +35,41 @@ pub fn Draft.mend(
   others
 }
 
+// Takes away these pupils' sittings of the exam, and gives them those in `new`, which they have
+// time for. If that can't be arranged for them all, it returns false, and the draft has to be
+// rolled back.
+pub fn Draft.replace_sittings(
+  edit self,
+  exam: Str,
+  pupils: [Text],
+  new: Map<Text, Booking>,
+  max_wait: fn(Paper) -> Minute?,
+) -> Bool {
+  var had = Map<Text, List<Booking>>()
+  for pupil in pupils {
+    if new.has(pupil) or @day.sitting_of(pupil, exam) is not none { had[pupil] = @release(pupil) }
+  }
+
+  if had.is_empty() { return true }
+
+  // The seals of other exams stay, since these pupils' other sittings may rely on them.
+  @seals.retain((paper, _) => paper.exam != exam)
+  for paper, seal in @day.seals() {
+    if paper.exam == exam { @seals[paper] = seal }
+  }
+
+  for pupil, bookings in had {
+    var sittings = bookings.filter(booking => booking.paper is some(paper) and paper.exam != exam)
+    if new.get(pupil) is some(sitting) { sittings.push(sitting) }
+    whole_day = @day_with(pupil, sittings, bookings, max_wait) else return false
+    @hold(pupil, whole_day)
+  }
+
+  true
+}
+
+pub fn Draft.uses_paper(self, paper: Paper) -> Bool { @seals.has(paper) }
+
 // Returns a pupil's whole day, with just these sittings in place of those that they `had`, or none
 // if it can't be arranged. A run of sittings and waits that's unaffected stays as it was.
 fn Draft.day_with(
@@ -64,7 +99,7 @@ fn with_waits_instead(had: [Booking], kept: [Booking]) -> List<Booking> {
 }
 
 // Returns a pupil's whole day with other rooms for the bookings that can't have theirs, or none if
-// one can't have any.
+// one can't have any. A new sitting may have "" for its room.
 fn Draft.with_seats(self, bookings: [Booking]) -> List<Booking>? {
   sittings = sittings_in(bookings)
   var seated = List<Booking>()

@@ -145,6 +145,98 @@ fn Planner.place_in_turn(
   Outcome { on_time, left, versions: @versions.size }
 }
 
+// Moves sittings that are booked already to the candidates' times, on one of these `versions`,
+// wherever the rest of the pupil's day can stay. Returns those who have moved.
+pub fn Planner.move(
+  edit self,
+  edit drafts: Map<Date, Draft>,
+  candidates: [Candidate],
+  versions: [Int],
+  max_wait: fn(Paper) -> Minute?,
+) -> List<Text> {
+  var moved = List<Text>()
+  movable = longest_first(candidates.filter(each => @has_time_to_move(drafts, each, versions)))
+  for _, group in movable.group_by(candidate => (candidate.date, candidate.start)) {
+    // If they went one by one, the first would have to wait for those who were still to come.
+    if @move_together(edit drafts, group, versions, max_wait) {
+      moved.append(group.map(candidate => candidate.pupil))
+    } else if group.size > 1 {
+      for candidate in group {
+        if @move_together(edit drafts, [candidate], versions, max_wait) {
+          moved.push(candidate.pupil)
+        }
+      }
+    }
+  }
+
+  moved
+}
+
+// Returns false too if the pupil is there already.
+fn Planner.has_time_to_move(
+  self,
+  drafts: Map<Date, Draft>,
+  candidate: Candidate,
+  versions: [Int],
+) -> Bool {
+  Candidate { pupil, minutes, limits, date, start, .. } = candidate
+  draft = drafts.get(date) else return false
+  if draft.day.sitting_of(pupil, @exam_id) is some(own)
+      and own.span.start == start
+      and own.paper is some(paper)
+      and versions.has(paper.version) {
+    return false
+  }
+
+  // A sitting that overlaps another breaks even a rest of no minutes.
+  others = draft.day.bookings_of(pupil).filter(booking => booking.paper?.exam != @exam_id)
+  candidate.span_from(start) is some(span)
+    and draft.day.hours.contains(span)
+    and not draft.is_away_during(pupil, span)
+    and rest.broken_limit(limits, others, start, minutes) is none
+}
+
+// Moves all of a group that shares a time, or changes nothing. Prefers the least waiting.
+fn Planner.move_together(
+  edit self,
+  edit drafts: Map<Date, Draft>,
+  group: [Candidate],
+  versions: [Int],
+  max_wait: fn(Paper) -> Minute?,
+) -> Bool {
+  (date, pupils) = (group[0].date, group.map(candidate => candidate.pupil))
+  untouched = @save_point(drafts, pupils)
+  target = drafts.get(date) else panic("the group has time on this day")
+  span = group[0].span_from(group[0].start) else panic("the group has time on this day")
+  papers = @versions_on(date)
+    .filter(version => versions.has(version))
+    .map(version => Paper { exam: @exam_id, version })
+    .sorted_by(paper => waiting_minutes(target, Sitting { pupil: pupils[0], paper, span }))
+  for paper in papers {
+    new = Map.of(group, each => {
+      own = each.span_from(each.start) else panic("the group has time on this day")
+      (each.pupil, Booking { span: own, room: each.room else "", paper })
+    })
+
+    is_moved = Set.of(@versions.values()).keys().all(day => {
+      edit draft = drafts.get(day) else return true
+      draft.replace_sittings(@exam_id, pupils, if day == date { new } else { Map() }, max_wait)
+    })
+
+    if is_moved {
+      @versions = @versions.filter((version, day) => {
+        drafts.get(day)?.uses_paper(Paper { exam: @exam_id, version }) != false
+      })
+
+      return true
+    }
+
+    @roll_back(edit drafts, untouched)
+  }
+
+  false
+}
+
 // Gives nobody an alternative sitting, and returns those who need one.
 pub fn Planner.place_at_requested_times(
   edit self,

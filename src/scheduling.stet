@@ -128,6 +128,24 @@ fn Plan.is_as_good(self, was: SavedSitting, exams: Map<Text, CurrentExam>) -> Bo
   })
 }
 
+// Moves each spared sitting that has stayed to its class's time, if that needs no other sitting to
+// move, and no new version. Returns whether any did.
+fn Plan.return_to_classes(edit self, exams: Map<Text, CurrentExam>) -> Bool {
+  var has_moved = false
+  stayed = @spared.filter(sitting => @booked.has(sitting.paper().exam, sitting.pupil))
+  for exam_id, sittings in stayed.group_by(sitting => copy sitting.paper().exam) {
+    versions = @had.versions.get(exam_id)?.keys() else panic("the sittings had versions")
+    requests = sittings.map(sitting => copy sitting.request(exams))
+    has_moved_here = @with_planner(exam_id, exams, (planner, drafts) => {
+      planner.move(edit drafts, requests, versions, paper => max_wait_for(paper, exams))
+    })
+
+    if has_moved_here { has_moved = true }
+  }
+
+  has_moved
+}
+
 // Keeps what it can of the saved days, and books the pupils who have lost a sitting. Those who are
 // `staying` on a day keep their spared sittings there, if they can keep them all.
 fn redraft(
@@ -169,9 +187,11 @@ fn redraft(
     plan.book_missing(exams, (exam, pupil) => in_place.has(exam, pupil), at_any_time: false)
   }
 
+  plan.had = had
+  while plan.return_to_classes(exams) {}
+
   // Those who have just lost a sitting go next, so that their seat isn't given to someone else.
   plan.book_missing(exams, (exam, pupil) => exam != afresh and had.has(exam, pupil))
-  plan.had = had
   plan
 }
 
