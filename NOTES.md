@@ -38,6 +38,8 @@
 - An alternative sitting falls between the exam's first requested day and its last day, so it may be
   earlier than the pupil's class. It starts on a multiple of five minutes, as the day opens, or with
   another sitting of that paper. On each day, the time with the least waiting is chosen.
+- A pupil keeps an alternative sitting even if their requested time's room is freed later in the same
+  change, by pupils who sit an exam in place of waiting there.
 - Late sitters are called in five minutes before the early ones are let go, or as long before as a
   shorter exam allows.
 - A room holds one sitting (one version with one start time), or else pupils who are waiting.
