@@ -1464,6 +1464,41 @@ test "a pupil goes back for the one exam where that costs nothing" with scenario
   })
 }
 
+// Returns each pupil's timetable, with the rooms left out.
+fn times_and_versions(officer: TestClient, exam_paths: [Text], pupil_ids: [Str]) -> List<Text> {
+  exam_paths.flat_map(path => sittings_in(officer.get(path)).sorted())
+    + pupil_ids.flat_map(id => times_of(officer, id))
+}
+
+test "pupils who lose their seats to a removed or smaller room only change rooms" with scenarios {
+  is_deleted = each(true, false)
+  with_server(() => {
+    officer = set_up_monday(["hall", "lab"], [("x", ["ann", "bo"]), ("y", ["cy"])])
+    for id in ["ann", "cy"] { _ = put_pupil(officer, id, 25) }
+    art = request_on_monday(officer, 60, "x", "11:30")
+    bio = path_of(officer.post("/exams", monday_form(120, [("y", "11:00"), ("x", "09:30")])))
+    first_sittings = ["ann", "cy"].map(id => lines_of(officer.get("/pupils/{id}/timetable"))[0])
+    expect first_sittings == ["09:00-11:30 lab sitting", "09:00-11:30 lab sitting"]
+    before = times_and_versions(officer, [art, bio], ["ann", "bo", "cy"])
+    others = [art, "/pupils/bo/timetable"].map(path => officer.get(path).body)
+
+    _ = officer.put("/rooms/new", `{"seats":30}`)
+    _ = if is_deleted {
+      officer.delete("/rooms/lab")
+    } else {
+      officer.put("/rooms/lab", `{"seats":1}`)
+    }
+
+    expect times_and_versions(officer, [art, bio], ["ann", "bo", "cy"]) == before
+    expect [art, "/pupils/bo/timetable"].map(path => officer.get(path).body) == others
+    in_new_room = ["ann", "cy"].count(id => {
+      lines_of(officer.get("/pupils/{id}/timetable"))[0] == "09:00-11:30 new sitting"
+    })
+
+    expect in_new_room == if is_deleted { 2 } else { 1 }
+  })
+}
+
 fn request_once(teacher: TestClient, class: Str) -> Reply {
   teacher.with_header("idempotency-key", class).post("/exams", exam_form(class))
 }
