@@ -28,6 +28,8 @@
 15. Marking one pupil away never moves another pupil's sitting, or changes its room or version.
 16. When an exam is booked, waiting to save a version never costs one of its pupils their requested
     time: whoever would get it with `max_wait_minutes` 0 gets it.
+17. Removing a room never costs a sitting or a version on a day when another room, at least as large,
+    stands empty throughout.
 
 ## Other rules
 - Exams are booked in the order that they're requested, and a new one never moves a booked sitting.

@@ -102,6 +102,26 @@ pub fn leaves_others_in_place(was: Day, date: Date, after: State, pupil: Str) ->
   })
 }
 
+pub fn has_spare_room(day: Day, seats: Map<Text, Seats>, needed: Int) -> Bool {
+  claim every room, count in seats {
+    if count >= needed and promises.is_never_used(day, room) { result }
+  }
+
+  seats.any((room, count) => {
+    count >= needed and day.bookings.all((_, bookings) => bookings.all(each => each.room != room))
+  })
+}
+
+pub fn changes_only_rooms(was: Day, date: Date, after: State) -> Bool {
+  claim if result { promises.keeps_times_and_versions(was, date, after) }
+
+  day = after.days.get(date) else return false
+  was.bookings.all((pupil, had) => had.all(booking => {
+    booking.paper is none
+      or day.bookings_of(pupil).any(kept => kept.span == booking.span and kept.paper == booking.paper)
+  }))
+}
+
 // One pupil's time in a room, and all of that pupil's bookings.
 type Visit { pupil: Str, booking: read Booking, whole_day: [Booking] }
 

@@ -274,6 +274,25 @@ fn moves_nobody_but(before: State, after: State, pupil: Str) -> Bool {
   })
 }
 
+pub fn replaceable_room_costs_nothing(before: State, after: State) -> Bool {
+  claim if result and is_one_change(before, after) {
+    promises.replaceable_room_costs_nothing(before, after)
+  }
+
+  before.seats().all((id, seats) => after.rooms.has(id) or spare_room_saves_sittings(before, after, seats))
+}
+
+fn spare_room_saves_sittings(before: State, after: State, seats: Int) -> Bool {
+  claim if result and is_one_change(before, after) {
+    promises.spare_room_saves_sittings(before, after, seats)
+  }
+
+  changed_dates(before, after).all(date => {
+    was = before.days.get(date) else return true
+    not audit.has_spare_room(was, after.seats(), seats) or audit.changes_only_rooms(was, date, after)
+  })
+}
+
 pub fn keeps_begun_exams(before: State, after: State, role: Int, now: Moment) -> Bool {
   claim if result and is_one_change(before, after) {
     promises.keeps_begun_exams(before, after, role, now)

@@ -336,6 +336,44 @@ pub spec fn time_away_moves_nobody_else(before: State, after: State) -> Bool {
   }
 }
 
+pub spec fn is_never_used(day: Day, room: Str) -> Bool {
+  every _, bookings in day.bookings {
+    every booking in bookings { booking.room != room }
+  }
+}
+
+// Every sitting has the same times and version as it had, though perhaps not the same room.
+pub spec fn keeps_times_and_versions(was: Day, date: Date, after: State) -> Bool {
+  every pupil, had in was.bookings {
+    every booking in had {
+      if booking.paper is not none {
+        after.days.row(date) is some(day)
+          and day.bookings.get(pupil) is some(bookings)
+          and any kept in bookings { kept.span == booking.span and kept.paper == booking.paper }
+      }
+    }
+  }
+}
+
+// This holds of each day on which some room with this many seats, or more, stood empty throughout.
+pub spec fn spare_room_saves_sittings(before: State, after: State, seats: Int) -> Bool {
+  every date: Date {
+    every spare: Text {
+      if before.days.row(date) is some(was) and after.rooms.row(spare) is some(room) {
+        if room.seats >= seats and is_never_used(was, spare) { keeps_times_and_versions(was, date, after) }
+      }
+    }
+  }
+}
+
+pub spec fn replaceable_room_costs_nothing(before: State, after: State) -> Bool {
+  every id: Text {
+    if before.rooms.row(id) is some(removed) and after.rooms.row(id) is none {
+      spare_room_saves_sittings(before, after, removed.seats)
+    }
+  }
+}
+
 pub spec fn has_place(state: State, pupil: Str, exam: Str) -> Bool {
   not on_every_day(state, day => not has_sitting(day, pupil, exam))
 }

@@ -909,3 +909,41 @@ test "on a busy day, a canceled sitting costs its pupil no other that could have
   set_time_limit(5m)
   play_busy_days(seed, season => season.cancel_sittings())
 }
+
+// Removes a room or makes it smaller, and may first add another.
+fn Season.take_seats_away(edit self) {
+  if @rng.below(2) == 0 { @set_room(4) }
+  scheduling.update(edit @state, @now)
+  before = copy @state
+  id = "{@rng.below(2)}"
+  if @rng.below(2) == 0 { @state.rooms.remove(id) } else { @state.rooms.put(id, Room { seats: 1 }) }
+  @follow_up(if @state.rooms.has(id) { :set_room } else { :remove_room }, none, before)
+
+  // If one other room could have taken all that was in this one, nothing else about the day changes.
+  for (date, was) in before.days.all().to_list() {
+    has_way_out = @state.rooms.all().keys().any(room => {
+      var moved = copy was.value
+      for _, edit bookings in moved.bookings {
+        for edit booking in bookings {
+          if booking.room == id { booking.room = room }
+        }
+      }
+
+      is_possible(moved, @state)
+    })
+
+    day = @state.days.get(date) else panic("the day wasn't removed")
+    for pupil, had in was.bookings {
+      for sitting in had.filter(each => has_way_out and each.paper is not none) {
+        expect day.bookings_of(pupil).any(each => {
+          each == sitting or (sitting.room == id and each == Booking { ..sitting, room: each.room })
+        })
+      }
+    }
+  }
+}
+
+test "on a busy day, pupils who lose their seats only change rooms if another can take them" (seed: Int) {
+  set_time_limit(5m)
+  play_busy_days(seed, season => season.take_seats_away())
+}

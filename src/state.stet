@@ -154,6 +154,10 @@ pub State is saved_state.Stored {
       promises.time_away_moves_nobody_else(before, after)
     }
 
+    claim if tx.broken_rule is none and changes.is_one_change(before, after) {
+      promises.replaceable_room_costs_nothing(before, after)
+    }
+
     // A new table won't compile until it's listed here.
     State { rooms, pupils, classes, days, exams, limits, away } = after
 
@@ -189,6 +193,11 @@ pub State is saved_state.Stored {
     tx.guard_rule(
       "marking one pupil away never moves another's sitting",
       changes.time_away_moves_nobody_else(before, after),
+    )
+
+    tx.guard_rule(
+      "removing a room costs no sitting or version on a day when one as large is spare",
+      changes.replaceable_room_costs_nothing(before, after),
     )
 
     changes.guard_timetable(before, after, edit tx)

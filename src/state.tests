@@ -302,6 +302,27 @@ test "a change that marks one pupil away may alter only that pupil's sittings" {
   expect if pupil == "p0" { broken == "" } else { broken.contains("another's sitting") }
 }
 
+test "a change that removes a room alters only rooms, on a day when one as large is spare" {
+  (bookings, is_kept): (List<Booking>, Bool) = each(
+    ([sits("09:00-10:00", "lab", "maths")], true),
+    ([sits("10:00-11:00", "lab", "maths")], false),
+    ([sits("09:00-10:00", "lab", "maths", 2)], false),
+    ([], false),
+  )
+  (lab_seats, is_lab_used) = (each(1, 2, 3), each(false, true))
+  of_p1: List<Booking> = if is_lab_used { [waits("15:00-15:05", "lab")] } else { [] }
+  var before = small_school()
+  before.rooms.put("lab", Room { seats: lab_seats })
+  before.days.put(date_after(0), Frozen.of(day_of([[sits("09:00-10:00", "hall", "maths")], of_p1])))
+  broken = broken_rule(before, 1, state => {
+    state.rooms.remove("hall")
+    state.days.put(date_after(0), Frozen.of(day_of([bookings, of_p1])))
+  })
+
+  is_lab_spare = lab_seats >= 2 and not is_lab_used
+  expect if is_kept or not is_lab_spare { broken == "" } else { broken.contains("removing a room") }
+}
+
 test "nobody sits an exam twice, and no version is used on two days" {
   (first, second) = (sits("09:00-10:00", "hall", "maths"), sits("11:00-12:00", "hall", "maths", 2))
   expect rule_broken_by([[first, second]]).contains("twice")
