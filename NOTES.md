@@ -51,6 +51,8 @@
   move. But they stay as they were, if they all can with waiting, where booking them again would lose
   one, need another version, give up a requested time, or move one to an alternative on another day.
   Other pupils keep theirs, even a wait or a version that's no longer needed.
+- A pupil who loses a seat keeps their times and versions only if all their bookings that day find a
+  room. Those with the most extra time choose first, and a wait may be split between rooms.
 - When a pupil's day breaks new limits, their requested times stay, from the earliest on, if they fit
   with those that have stayed. Their other sittings that day are booked again, even earlier ones.
 - A sitting that stays, but needs supervising before or after, has that arranged again. So it may get

@@ -118,7 +118,8 @@ pub fn changes_only_rooms(was: Day, date: Date, after: State) -> Bool {
   day = after.days.get(date) else return false
   was.bookings.all((pupil, had) => had.all(booking => {
     booking.paper is none
-      or day.bookings_of(pupil).any(kept => kept.span == booking.span and kept.paper == booking.paper)
+      or day.bookings_of(pupil)
+        .any(kept => kept.span == booking.span and kept.paper == booking.paper)
   }))
 }
 

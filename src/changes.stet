@@ -279,7 +279,8 @@ pub fn replaceable_room_costs_nothing(before: State, after: State) -> Bool {
     promises.replaceable_room_costs_nothing(before, after)
   }
 
-  before.seats().all((id, seats) => after.rooms.has(id) or spare_room_saves_sittings(before, after, seats))
+  before.seats()
+    .all((id, seats) => after.rooms.has(id) or spare_room_saves_sittings(before, after, seats))
 }
 
 fn spare_room_saves_sittings(before: State, after: State, seats: Int) -> Bool {
@@ -289,7 +290,8 @@ fn spare_room_saves_sittings(before: State, after: State, seats: Int) -> Bool {
 
   changed_dates(before, after).all(date => {
     was = before.days.get(date) else return true
-    not audit.has_spare_room(was, after.seats(), seats) or audit.changes_only_rooms(was, date, after)
+    not audit.has_spare_room(was, after.seats(), seats)
+      or audit.changes_only_rooms(was, date, after)
   })
 }
 

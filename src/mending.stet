@@ -2,8 +2,9 @@
 part of draft
 
 // `remains` has what a change has left of some pupils' bookings on the `saved` day. Those who are
-// `staying` keep all those sittings, with waits where they're needed. Returns the pupils who don't,
-// who are left out of the draft, but whose seats nobody has taken. Call it after `keep`.
+// `staying` keep all those sittings, with other rooms and waits where they're needed. Returns the
+// pupils who don't, who are left out of the draft, but whose seats nobody has taken. Call it after
+// `keep`.
 pub fn Draft.mend(
   edit self,
   saved: Day,
@@ -11,28 +12,52 @@ pub fn Draft.mend(
   staying: [Text],
   max_wait: fn(Paper) -> Minute?,
 ) -> List<Text> {
-  // Each seal is narrowed to where it was, so that nobody waits outside the day that they had.
+  var seated = Map<Text, List<Booking>>(), parties = Map<(Paper?, Int), Int>()
   for pupil, bookings in remains {
-    @seat(pupil, bookings)
+    fitting = bookings.filter(booking => @still_fits(booking))
+    for booking in bookings.filter(each => not fitting.has(each)) {
+      parties.increment(party_of(booking))
+    }
+
+    @seat_for_now(pupil, fitting, bookings)
+    seated[pupil] = fitting
+
+    // Each seal is narrowed to where it was, so that nobody waits outside the day that they had.
     timetable.narrow_seals(edit @seals, with_waits_instead(saved.bookings_of(pupil), bookings))
   }
 
-  var mended = Set<Text>()
   for pupil in staying {
-    left = @release(pupil)
+    fitting = seated.get(pupil) else panic("those who are staying have remains")
+    left = @unseat(pupil, fitting)
     sittings = left.filter(booking => booking.paper is not none)
-    if @day_with(pupil, sittings, saved.bookings_of(pupil), max_wait) is some(bookings) {
+    had = saved.bookings_of(pupil)
+    if @day_with(pupil, sittings, had, max_wait, booking => parties.get(party_of(booking)) else 1)
+        is some(bookings) {
       @hold(pupil, bookings)
-      mended.add(pupil)
+      _ = seated.swap_remove(pupil)
     } else {
-      @seat(pupil, left)
+      @seat_for_now(pupil, fitting, left)
     }
   }
 
-  others = remains.keys().filter(pupil => not mended.has(pupil))
-  for pupil in others { _ = @release(pupil) }
+  for pupil, fitting in seated { _ = @unseat(pupil, fitting) }
   @seals = @day.seals()
-  others
+  remains.keys().filter(pupil => seated.has(pupil))
+}
+
+fn party_of(booking: Booking) -> (Paper?, Int) { (booking.paper, booking.span.start) }
+
+// Gives the pupil just the seats that are `fitting`. The day lists all their `bookings`, since even
+// a sitting that has no room yet limits whom they may meet.
+fn Draft.seat_for_now(edit self, pupil: Str, fitting: [Booking], bookings: [Booking]) {
+  @seat(pupil, fitting)
+  @day.bookings[pupil] = bookings
+}
+
+// Undoes `seat_for_now`, and returns all the pupil's bookings.
+fn Draft.unseat(edit self, pupil: Str, fitting: [Booking]) -> List<Booking> {
+  for booking in fitting { @room(booking.room).remove(use_of(booking), pupil) }
+  @day.bookings.swap_remove(pupil) else panic("the pupil was seated")
 }
 
 // Takes away these pupils' sittings of the exam, and gives them those in `new`, which they have
@@ -61,7 +86,7 @@ pub fn Draft.replace_sittings(
   for pupil, bookings in had {
     var sittings = bookings.filter(booking => booking.paper is some(paper) and paper.exam != exam)
     if new.get(pupil) is some(sitting) { sittings.push(sitting) }
-    whole_day = @day_with(pupil, sittings, bookings, max_wait) else return false
+    whole_day = @day_with(pupil, sittings, bookings, max_wait, _ => new.size) else return false
     @hold(pupil, whole_day)
   }
 
@@ -78,6 +103,7 @@ fn Draft.day_with(
   sittings: [Booking],
   had: [Booking],
   max_wait: fn(Paper) -> Minute?,
+  party: fn(Booking) -> Int,
 ) -> List<Booking>? {
   changed = had.filter(booking => booking.paper is not none and not sittings.has(booking))
     + sittings.filter(sitting => not had.has(sitting))
@@ -90,7 +116,7 @@ fn Draft.day_with(
   exposed = sittings.filter(sitting => not untouched.has(sitting))
   (bookings, unsupervised) =
     @supervise(pupil, untouched, exposed, with_waits_instead(had, sittings), max_wait)
-  if unsupervised.is_empty() { @with_seats(bookings) } else { none }
+  if unsupervised.is_empty() { @with_seats(bookings, party) } else { none }
 }
 
 // Turns each sitting that isn't `kept` into a wait in its room.
@@ -99,17 +125,20 @@ fn with_waits_instead(had: [Booking], kept: [Booking]) -> List<Booking> {
 }
 
 // Returns a pupil's whole day with other rooms for the bookings that can't have theirs, or none if
-// one can't have any. A new sitting may have "" for its room.
-fn Draft.with_seats(self, bookings: [Booking]) -> List<Booking>? {
+// one can't have any. A new sitting may have "" for its room. `party` is as in a Sitting.
+fn Draft.with_seats(self, bookings: [Booking], party: fn(Booking) -> Int) -> List<Booking>? {
   sittings = sittings_in(bookings)
   var seated = List<Booking>()
   for booking in bookings {
     if @still_fits(booking) and not @would_meet(@room(booking.room), booking.span, sittings) {
       seated.push(booking)
     } else if booking.paper is none {
-      seated.append(try @find_waiting(booking.span, sittings, party: 1))
+      seated.append(try @find_waiting(booking.span, sittings, party(booking)))
     } else {
-      seated.push(Booking { ..booking, room: try @find_room(use_of(booking), sittings, party: 1) })
+      seated.push(Booking {
+        ..booking,
+        room: try @find_room(use_of(booking), sittings, party(booking)),
+      })
     }
   }
 

@@ -360,7 +360,9 @@ pub spec fn spare_room_saves_sittings(before: State, after: State, seats: Int) -
   every date: Date {
     every spare: Text {
       if before.days.row(date) is some(was) and after.rooms.row(spare) is some(room) {
-        if room.seats >= seats and is_never_used(was, spare) { keeps_times_and_versions(was, date, after) }
+        if room.seats >= seats and is_never_used(was, spare) {
+          keeps_times_and_versions(was, date, after)
+        }
       }
     }
   }

@@ -168,7 +168,9 @@ fn redraft(
       :upcoming => {
         var draft = Draft.empty(day, seats, state.away_on(date))
         overworked = over_their_limits(day, state)
-        plan.spared.append(carry_over(day, date, exams, afresh, overworked, staying, edit draft))
+        plan.spared.append(
+          carry_over(day, date, state, exams, afresh, overworked, staying, edit draft)
+        )
         lighter = within_limits(day, date, exams, afresh, overworked)
         keep_safe_sittings(lighter, day, edit draft)
         cut_off.append(keep_around_time_away(day, date, exams, edit draft))
@@ -305,13 +307,14 @@ fn keep_safe_sittings(lighter: Day, saved: Day, edit draft: Draft) {
 fn carry_over(
   day: Day,
   date: Date,
+  state: State,
   exams: Map<Text, CurrentExam>,
   afresh: Str?,
   overworked: Map<Text, Limits>,
   staying: Set<(Date, Text)>,
   edit draft: Draft,
 ) -> List<SavedSitting> {
-  var remains = Map<Text, List<Booking>>(), spared = List<SavedSitting>()
+  var remains = Map<Text, List<Booking>>(), to_mend = List<Text>(), spared = List<SavedSitting>()
   for pupil, bookings in day.bookings {
     if overworked.has(pupil) or is_interrupted(draft, pupil, bookings) { continue }
     is_intact = bookings.all(booking => standing(booking, pupil, date, exams, afresh) is not :stale)
@@ -323,10 +326,16 @@ fn carry_over(
       }
     }
 
+    has_lost_seat = is_intact and bookings.all(booking => day.hours.contains(booking.span))
+    if has_lost_seat or staying.has((date, pupil)) { to_mend.push(pupil) }
     remains[pupil] = left
   }
 
-  to_mend = remains.keys().filter(pupil => staying.has((date, pupil)))
+  // A room that's free for a pupil with extra time is free for their classmates too.
+  to_mend.sort_by(
+    pupil => -(state.pupils.get(pupil)?.extra_time_percent
+      else panic("a removed pupil has no sitting to keep"))
+  )
   disturbed = if to_mend.is_empty() {
     remains.keys()
   } else {

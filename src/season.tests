@@ -919,7 +919,8 @@ fn Season.take_seats_away(edit self) {
   if @rng.below(2) == 0 { @state.rooms.remove(id) } else { @state.rooms.put(id, Room { seats: 1 }) }
   @follow_up(if @state.rooms.has(id) { :set_room } else { :remove_room }, none, before)
 
-  // If one other room could have taken all that was in this one, nothing else about the day changes.
+  // If one other room could have taken all that was in this one, nothing else about the day
+  // changes.
   for (date, was) in before.days.all().to_list() {
     has_way_out = @state.rooms.all().keys().any(room => {
       var moved = copy was.value
@@ -943,7 +944,9 @@ fn Season.take_seats_away(edit self) {
   }
 }
 
-test "on a busy day, pupils who lose their seats only change rooms if another can take them" (seed: Int) {
+test "on a busy day, pupils who lose their seats only change rooms if another can take them" (
+  seed: Int,
+) {
   set_time_limit(5m)
   play_busy_days(seed, season => season.take_seats_away())
 }
