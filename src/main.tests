@@ -1499,6 +1499,62 @@ test "pupils who lose their seats to a removed or smaller room only change rooms
   })
 }
 
+// Cy and Di wait in the lab from 09:55 until their maths at twelve, and Ed's bio has the hall.
+// Returns the officer, and the path of maths.
+fn set_up_long_wait(bio_minutes: Int = 115) -> (TestClient, Text) {
+  officer = set_up_monday(
+    ["hall", "lab"],
+    [("early", ["a", "b", "c"]), ("late", ["cy", "di"]), ("bio", ["ed"]), ("solo", ["cy"])],
+  )
+  maths = path_of(officer.post("/exams", monday_form(60, [("early", "09:00"), ("late", "12:00")])))
+  _ = request_on_monday(officer, bio_minutes, "bio", "10:00")
+  expect lines_of(officer.get("/pupils/di/timetable"))[0] == "09:55-12:00 lab supervised_wait"
+  (officer, maths)
+}
+
+test "a class sits an exam in the room where it's waiting" with scenarios {
+  has_spare_room = each(false, true)
+  with_server(() => {
+    (officer, maths) = set_up_long_wait()
+    if has_spare_room { _ = officer.put("/rooms/gym", `{"seats":30}`) }
+    art = request_on_monday(officer, 60, "late", "10:30")
+    for id in ["cy", "di"] {
+      expect lines_of(officer.get("/pupils/{id}/timetable"))[..3] == [
+        "09:55-10:30 lab supervised_wait",
+        "10:30-11:30 lab sitting",
+        "11:30-12:00 lab supervised_wait",
+      ]
+    }
+
+    expect versions_and_copies(officer.get(art)) == (1, 2)
+    expect versions_and_copies(officer.get(maths)) == (1, 5)
+  })
+}
+
+test "a pupil doesn't sit an exam in the room where another is waiting" with scenarios {
+  with_server(() => {
+    (officer, _) = set_up_long_wait()
+    art = request_on_monday(officer, 60, "solo", "10:30")
+    expect officer.get(art).json_at("unplaced") == `[{"pupil":"cy","reason":"no_room"}]`
+  })
+}
+
+test "a pupil who finishes first goes on waiting in another room, if there is one" with scenarios {
+  is_hall_free = each(false, true)
+  with_server(() => {
+    (officer, _) = set_up_long_wait(if is_hall_free { 90 } else { 115 })
+    _ = officer.put("/days/{monday}", `{"opens":"09:00","closes":"13:15"}`)
+    _ = put_pupil(officer, "di", 25)
+    art = officer.get(request_on_monday(officer, 60, "late", "10:30"))
+    if is_hall_free {
+      expect sittings_in(art) == ["cy {monday} 10:30-11:30 v1", "di {monday} 10:30-11:45 v1"]
+      expect lines_of(officer.get("/pupils/cy/timetable"))[2] == "11:30-12:00 hall supervised_wait"
+    } else {
+      expect art.int_at("unplaced.size") == 2
+    }
+  })
+}
+
 fn request_once(teacher: TestClient, class: Str) -> Reply {
   teacher.with_header("idempotency-key", class).post("/exams", exam_form(class))
 }
