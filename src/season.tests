@@ -950,3 +950,45 @@ test "on a busy day, pupils who lose their seats only change rooms if another ca
   set_time_limit(5m)
   play_busy_days(seed, season => season.take_seats_away())
 }
+
+// Requests an exam for some pupils, at a time when the first of them is waiting. If the day would
+// work with them all sitting it in that room, and nobody else's bookings changed, they get that
+// time.
+fn Season.request_during_wait(edit self) {
+  was = @state.days.get(date_of(0)) else panic("the school has this day")
+  waits = was.bookings.values().flat_map(bookings => bookings.filter(each => each.paper is none))
+  wait = copy @rng.choice(waits) else return
+  (start, minutes) = (wait.span.start + @rng.below(wait.span.minutes()), [5, 20, 40][@rng.below(3)])
+  pupils = pupil_ids.filter(id => {
+    was.bookings_of(id).any(each => each.room == wait.room and each.span.has(start))
+      or @rng.below(8) == 0
+  })
+
+  (before, id) = (copy @state, @exams_made.zero_pad(3))
+  @state.classes.put("new", Class { teachers: [], pupils })
+  request = SittingRequest { class: "new", date: date_of(0), start: ClockTime(start) }
+  exam = Exam { ..@busy_exam(), minutes, requests: [request] }
+  @state.exams.put(id, exam)
+  @exams_made += 1
+  @follow_up(:add_exam, none, before)
+
+  var together = copy was.value
+  for pupil in pupils {
+    percent = @state.pupils.get(pupil)?.extra_time_percent else panic("the pupil wasn't removed")
+    span = Span { start, end: start + (minutes * (100 + percent) + 99) / 100 }
+    if not has_time(was, pupil, span.start, span.end) { return }
+    others = was.bookings_of(pupil)
+      .flat_map(each => each.span.without(span).map(part => Booking { ..each, span: part }))
+    sitting = Booking { span, room: wait.room, paper: Paper { exam: id, version: 1 } }
+    together.bookings[pupil] = (others + [sitting]).sorted_by(each => each.span.start)
+  }
+
+  if is_possible(together, @state) { expect on_time(@state, id) == Set.of(pupils) }
+}
+
+test "on a busy day, pupils who are all that keeps a room from being free can sit there" (
+  seed: Int,
+) {
+  set_time_limit(5m)
+  play_busy_days(seed, season => season.request_during_wait())
+}
