@@ -45,6 +45,10 @@
 - Late sitters are called in five minutes before the early ones are let go, or as long before as a
   shorter exam allows.
 - A room holds one sitting (one version with one start time), or else pupils who are waiting.
+- Pupils who share a requested time sit in the room where they're waiting, if nobody else would be
+  waiting there. If they're only part of their group, they first try to join the rest. One who finishes
+  early needs another room to go on waiting in. For an alternative sitting, only a pupil who is waiting
+  alone can use that room.
 - A pupil who is in several of an exam's classes goes with the first one listed. If a change of
   class gives them another requested time, they're booked again, unless their day is over.
 - If a change cancels one of a pupil's sittings, their others that day are booked again, and so may

@@ -220,9 +220,7 @@ fn Draft.arrange(self, before: [Booking], sitting: Sitting, waits: [Span]) -> Li
   room = try @find_room(use, sittings, sitting.party, sitting.room)
 
   // The sitting replaces any waiting that it overlaps.
-  var after = before.flat_map(booking => {
-    booking.span.without(sitting.span).map(span => Booking { ..booking, span })
-  })
+  var after = without(before, sitting.span)
 
   // The new paper also limits whom the pupil may be with for the rest of the day.
   if after.any(booking => @would_meet(@room(booking.room), booking.span, sittings)) { return none }
@@ -293,6 +291,11 @@ fn Draft.would_meet(self, room: RoomUse, span: Span, sittings: [Use]) -> Bool {
       false
     })
   })
+}
+
+// Returns the parts of these bookings that are outside the span.
+fn without(bookings: [Booking], gone: Span) -> List<Booking> {
+  bookings.flat_map(booking => booking.span.without(gone).map(span => Booking { ..booking, span }))
 }
 
 fn use_of(booking: Booking) -> Use { Use { span: booking.span, paper: booking.paper } }

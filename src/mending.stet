@@ -93,6 +93,58 @@ pub fn Draft.replace_sittings(
   true
 }
 
+// Books all these sittings in a room where their pupils are waiting, or returns false and changes
+// nothing. They start together, with the longest first, and the pupils have time for them.
+pub fn Draft.book_over_waits(edit self, room: Str, sittings: [Sitting], max_wait: Minute?) -> Bool {
+  pupils = sittings.map(sitting => copy sitting.pupil)
+  untouched = @save_point(pupils)
+
+  // Their waits are all taken out of the room first, since any one would keep the others from it.
+  var seated = List<List<Booking>>()
+  for pupil in pupils {
+    had = @release(pupil)
+    elsewhere = had.filter(
+      each => each.room != room
+        or each.paper is not none
+        or not each.span.overlaps(sittings[0].span)
+    )
+    @seat_for_now(pupil, elsewhere, had)
+    seated.push(elsewhere)
+  }
+
+  var is_booked = true
+  for at, sitting in sittings {
+    had = @unseat(sitting.pupil, seated[at])
+    if not is_booked { continue }
+    match @day_with_sitting_in(room, sitting, had, max_wait) {
+      some(bookings) => @hold(sitting.pupil, bookings)
+      none => is_booked = false
+    }
+  }
+
+  if not is_booked { @roll_back(untouched) }
+  is_booked
+}
+
+// Returns the pupil's whole day. Their waits may change rooms, as one has to if it goes on while
+// others are still writing there. Their other sittings may not.
+fn Draft.day_with_sitting_in(
+  self,
+  room: Str,
+  sitting: Sitting,
+  had: [Booking],
+  max_wait: Minute?,
+) -> List<Booking>? {
+  gaps = @gaps_to_seal(sitting, had)
+  if max_wait is some(limit) and gaps.sum(gap => gap.minutes()) > limit { return none }
+  if gaps.any(gap => @is_away_during(sitting.pupil, gap)) { return none }
+  wanted = without(had, sitting.span)
+    + [Booking { span: sitting.span, room, paper: sitting.paper }]
+    + gaps.map(span => Booking { span, room, paper: none })
+  bookings = try @with_seats(wanted.sorted_by(each => each.span.start), _ => sitting.party)
+  if wanted.all(each => each.paper is none or bookings.has(each)) { bookings } else { none }
+}
+
 pub fn Draft.uses_paper(self, paper: Paper) -> Bool { @seals.has(paper) }
 
 // Returns a pupil's whole day, with just these sittings in place of those that they `had`, or none

@@ -300,6 +300,9 @@ fn Planner.seat_as_requested(
   group: [Candidate],
 ) -> List<Candidate> {
   paper = Paper { exam: @exam_id, version }
+
+  // A group that's all waiting in one room stays there. Otherwise it's better kept together.
+  if @seat_where_waiting(edit draft, paper, group, at_least: group.size).is_empty() { return [] }
   var left = List<Candidate>()
   for at, candidate in group {
     is_seated = candidate.span_from(candidate.start) is some(span)
@@ -315,7 +318,39 @@ fn Planner.seat_as_requested(
     if not is_seated { left.push(candidate) }
   }
 
-  left
+  @seat_where_waiting(edit draft, paper, left)
+}
+
+// Gives the group any room in which `at_least` this many of them, and nobody else, would be
+// waiting, and returns those who are left. `book` does as much for a pupil who is waiting alone.
+fn Planner.seat_where_waiting(
+  self,
+  edit draft: Draft,
+  paper: Paper,
+  group: [Candidate],
+  at_least: Int = 2,
+) -> List<Candidate> {
+  var by_room = Map<Text, List<Sitting>>(), longest: Span? = none
+  for candidate in group {
+    waits = draft.day.bookings_of(candidate.pupil).filter(booking => booking.paper is none)
+    if waits.is_empty() or not candidate.has_time(draft, candidate.start) { continue }
+    span = candidate.span_from(candidate.start) else panic("the pupil has time")
+    during = longest else span
+    longest = during
+    for room in Set.of(waits.filter(wait => wait.span.overlaps(during)).map(wait => wait.room)) {
+      by_room.get_or_insert(room, []).push(Sitting { pupil: candidate.pupil, paper, span })
+    }
+  }
+
+  var seated = Set<Str>()
+  for room, waiting in by_room {
+    sittings = waiting.filter(sitting => not seated.has(sitting.pupil))
+    if sittings.size >= max(at_least, 2) and draft.book_over_waits(room, sittings, @max_wait()) {
+      for sitting in sittings { seated.add(sitting.pupil) }
+    }
+  }
+
+  group.filter(candidate => not seated.has(candidate.pupil))
 }
 
 // Looks for alternative sittings that need no new paper, and returns those who are left.
@@ -451,9 +486,12 @@ fn Planner.book_best(
 }
 
 fn Planner.book(self, edit draft: Draft, sitting: Sitting) -> Bool {
-  max_wait = if @may_wait { @exam.max_wait_minutes } else { 0 }
-  if max_wait is some(limit) and waiting_minutes(draft, sitting) > limit { return false }
+  if @max_wait() is some(limit) and waiting_minutes(draft, sitting) > limit { return false }
   draft.book(sitting)
+}
+
+fn Planner.max_wait(self) -> Minute? {
+  if @may_wait { @exam.max_wait_minutes } else { 0 }
 }
 
 fn waiting_minutes(draft: Draft, sitting: Sitting) -> Int {
