@@ -1555,6 +1555,29 @@ test "a pupil who finishes first goes on waiting in another room, if there is on
   })
 }
 
+test "a sitting keeps its version if one that time away has moved supervises it" with scenarios {
+  with_server(() => {
+    officer = set_up_monday(
+      ["gym", "hall", "lab"],
+      [("maths", ["ann"]), ("both", ["ann", "bo"])],
+      closes: "16:00",
+    )
+    _ = put_day(officer, tuesday)
+    maths = request_on_monday(officer, 60, "maths", "10:00")
+    no_waiting = monday_form(45, [("both", "10:00")]).replace("]", `],"max_wait_minutes":0`)
+    art = path_of(officer.post("/exams", no_waiting))
+    bio = request_on_monday(officer, 45, "both", "09:15")
+    art_before = officer.get(art).json_at("sittings")
+
+    expect put_away(officer, "09:00-10:15").body == changed_ann
+    expect times_of(officer, "ann")
+      == ["10:15-11:00 sitting", "11:00-11:45 sitting", "11:45-12:45 sitting"]
+    expect sittings_in(officer.get(bio)).has("ann {monday} 10:15-11:00 v1")
+    expect officer.get(art).json_at("sittings") == art_before
+    for exam in [maths, art, bio] { expect officer.get(exam).int_at("versions_needed") == 1 }
+  })
+}
+
 fn request_once(teacher: TestClient, class: Str) -> Reply {
   teacher.with_header("idempotency-key", class).post("/exams", exam_form(class))
 }
