@@ -208,12 +208,15 @@ fn Season.follow_up(edit self, change: Change, afresh: Str?, before: State) {
 }
 
 fn is_possible(day: Day, state: State) -> Bool {
-  audit.fits_rooms(day, state.seats())
+  audit.fits_hours(day)
+    and audit.fits_rooms(day, state.seats())
     and audit.keeps_pupils_apart(day)
     and audit.has_no_double_booking(day)
     and audit.respects_limits(day, state)
     and leaks.is_leak_free(day)
 }
+
+fn has_full_handovers(day: Day) -> Bool { day.seals().all((_, seal) => seal.minutes() >= 5) }
 
 // If the day would work with a wait in place of each sitting that was canceled, their pupils still
 // have all their others, on versions that there were already.
@@ -272,9 +275,8 @@ fn Season.expect_reason_not_to_go_back(self, date: Date, pupil: Str, id: Str, pa
     joined.bookings[pupil] =
       (others + [Booking { ..theirs, span }]).sorted_by(each => each.span.start)
     expect @is_away(date, pupil, span.start, span.end)
-      or span.end > day.hours.end
       or not is_possible(joined, @state)
-      or joined.seals().any((_, seal) => seal.minutes() < 5)
+      or not has_full_handovers(joined)
   }
 }
 
@@ -356,10 +358,14 @@ fn Season.expect_few_moves(self, date: Date, pupil: Str, had: [Booking]) {
 
 // Gives a pupil time away on one day, or takes it from them.
 fn Season.change_time_away(edit self) {
-  before = copy @state
   (pupil, date) = (pupil_ids[@rng.below(8)], date_of(@rng.below(3)))
   start = 530 + @rng.below(200)
   span = Span.between(start, start + [0, 1, 5, 20, 60, 300][@rng.below(6)])
+  @set_time_away(pupil, date, span)
+}
+
+fn Season.set_time_away(edit self, pupil: Str, date: Date, span: Span?) {
+  before = copy @state
   changed = away.set(edit @state, pupil, date, span, @now) catch _ {
     expect @opened.has(date) or not (@state.days.has(date) and @state.pupils.has(pupil))
     return
@@ -395,6 +401,38 @@ fn Season.expect_reason_to_change(self, date: Date, pupil: Str, sitting: Booking
   day = @state.days.get(date) else panic("time away doesn't remove a day")
   expect day.bookings_of(pupil).any(each => each.paper?.exam == paper?.exam and each.span == span)
     or not has_empty_room(@state, day, span.start, span.end)
+  @expect_reason_for_new_version(date, pupil, sitting)
+}
+
+// The sitting only loses its version if the finished day wouldn't work with it, even with as much
+// waiting before or after it as its exam allows.
+fn Season.expect_reason_for_new_version(self, date: Date, pupil: Str, sitting: Booking) {
+  day = @state.days.get(date) else panic("time away doesn't remove a day")
+  (has, id) = (day.bookings_of(pupil), sitting.paper?.exam else panic("a sitting has a paper"))
+  if has.any(each => each.paper == sitting.paper and each.span == sitting.span) { return }
+  others = has.filter(each => each.paper?.exam != id)
+  (start, end) = (sitting.span.start, sitting.span.end)
+  var choices: List<List<Booking>> = [[]]
+  for room in @state.rooms.all().keys() {
+    for minutes in [5, 20, 35] {
+      for span in [
+        Span { start: start - minutes, end: start },
+        Span { start: end, end: end + minutes },
+      ] {
+        if not @is_away(date, pupil, span.start, span.end) {
+          choices.push([Booking { span, room, paper: none }])
+        }
+      }
+    }
+  }
+
+  for waits in choices {
+    var kept = copy day.value
+    kept.bookings[pupil] = (others + waits + [sitting]).sorted_by(each => each.span.start)
+    expect kept.minutes_waited(pupil) > (@state.exams.get(id)?.max_wait_minutes else 1_440)
+      or not is_possible(kept, @state)
+      or not has_full_handovers(kept)
+  }
 }
 
 fn Season.is_away(self, date: Date, pupil: Str, start: Int, end: Int) -> Bool {
@@ -991,4 +1029,33 @@ test "on a busy day, pupils who are all that keeps a room from being free can si
 ) {
   set_time_limit(5m)
   play_busy_days(seed, season => season.request_during_wait())
+}
+
+// Gives a pupil a run of short exams that clash, each shared with one other pupil, and then marks
+// them away until some time in that run, or from then on.
+fn Season.interrupt_a_run(edit self) {
+  for id in @state.exams.all().keys()[1..] { @state.exams.remove(id) }
+  for other in ["b", "c", "d", "e"] {
+    @state.classes.put(other, Class { teachers: [], pupils: ["a", other] })
+    start = ClockTime(570 + 15 * @rng.below(6))
+    exam = Exam {
+      ..@busy_exam(),
+      minutes: [30, 45][@rng.below(2)],
+      requests: [SittingRequest { class: other, date: date_of(0), start }],
+      max_wait_minutes: [none, some(0), some(0), some(20)][@rng.below(4)],
+    }
+
+    @state.exams.put(@exams_made.zero_pad(3), exam)
+    @exams_made += 1
+    scheduling.update(edit @state, @now)
+  }
+
+  minute = 555 + 15 * @rng.below(10)
+  times = [Span { start: 540, end: minute }, Span { start: minute, end: 780 }][@rng.below(2)]
+  @set_time_away("a", date_of(0), times)
+}
+
+test "on a busy day, time away costs no version that the finished day could have kept" (seed: Int) {
+  set_time_limit(5m)
+  play_busy_days(seed, season => season.interrupt_a_run())
 }
