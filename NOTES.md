@@ -1,9 +1,9 @@
 # Notes
 
 ## Open questions
-- **Is an alternative sitting's time worth another version?** If time away cuts a sitting off from its
-  supervision without overlapping it, the sitting keeps its time and gets another version. That disturbs
-  the timetable least, but moving it might have saved the teacher a paper, as rebooking the exam will try.
+- **Should a class give up a wait that it already has, for a pupil who enrolls later?** Rule 16 is
+  taken to be about the pupils who are booked together. A late pupil doesn't get their requested time
+  if another class is waiting in the only room, since freeing it would change a printed version.
 
 ## What must always hold
 1. Nobody sits a version after unsupervised time in which they could have heard about it.
@@ -62,7 +62,8 @@
 - A sitting that stays, but needs supervising before or after, has that arranged again. So it may get
   another room, wait or version, and it moves after all if there's no room for any of those.
 - A sitting that doesn't overlap new time away stays, even an alternative one. It keeps its version if
-  it can still be supervised within `max_wait_minutes`, and its room wherever the rules allow.
+  the pupil's finished day, with the sittings that were booked again, can supervise it within
+  `max_wait_minutes`, and its room wherever the rules allow.
 - Where time away breaks into a run of sittings and waits, the pupil keeps only the waiting in that run
   that's still needed.
 - A pupil who is back at 10:22 may sit at 10:22 only if a sitting could start then anyway.
@@ -99,6 +100,7 @@
 - Nobody is supervised overnight, so a version is used on one day only.
 - There are supervisors for every room and every walk between rooms, and a walk takes no time.
 - Different sittings never share a room, even if that leaves pupils unplaced.
+- A sitting that time away cuts off from its supervision keeps its time, even at the cost of a version.
 - A wait may take hours unless `max_wait_minutes` is set.
 - Tighter limits need no warning, though they can leave pupils unplaced or cost versions.
 - A day is fixed once it opens, and a booked pupil counts as having sat the exam. A resit is a new

@@ -62,8 +62,12 @@ pub fn update(edit state: State, now: Moment, afresh: Str? = none, before: read 
   days.retain(((date, _)) => date >= earliest)
   var plan = redraft_without_loss(state, days, now, exams, afresh)
 
-  // A sitting that replaces a wait may free a room for someone who was tried before it.
-  while plan.book_missing(exams, (_, _) => true) {}
+  // Each new sitting may supervise one that was cut off, or replace a wait and so free a room for
+  // someone who was tried before it.
+  loop {
+    has_restored = plan.restore_cut_off(exams)
+    if not plan.book_missing(exams, (_, _) => true) and not has_restored { break }
+  }
 
   for (date, day) in days {
     draft = plan.drafts.get(date) else continue
@@ -73,12 +77,13 @@ pub fn update(edit state: State, now: Moment, afresh: Str? = none, before: read 
 
 // The days that haven't opened, as they're being planned. `had` is what was booked on those, and
 // `booked` is what is now, on any day. `spared` has the other sittings, that day, of each pupil who
-// has had one canceled.
+// has had one canceled, and `cut_off` has those that time away has left without their supervision.
 type Plan {
   drafts: Map<Date, Draft> = Map(),
   had: Booked = Booked {},
   booked: Booked = Booked {},
   spared: List<SavedSitting> = [],
+  cut_off: List<SavedSitting> = [],
 }
 
 type SavedSitting { pupil: Text, date: Date, booking: Booking }
@@ -90,6 +95,11 @@ fn SavedSitting.request(self, exams: Map<Text, CurrentExam>) -> read Candidate {
   from exams
 
   exams.get(@paper().exam)?.enrolled.get(@pupil) else panic("the sitting isn't stale")
+}
+
+// Returns a request for the time and the room that the sitting had.
+fn SavedSitting.in_place(self, exams: Map<Text, CurrentExam>) -> Candidate {
+  Candidate { ..@request(exams), date: @date, start: @booking.span.start, room: @booking.room }
 }
 
 // Booking a pupil's spared sittings again may take them back to their class, but may also lose them
@@ -157,7 +167,7 @@ fn redraft(
   staying: Set<(Date, Text)>,
 ) -> Plan {
   seats = state.seats()
-  var plan = Plan {}, had = Booked {}, in_place = Booked {}, cut_off = List<SavedSitting>()
+  var plan = Plan {}, had = Booked {}, in_place = Booked {}
   for (date, day) in days {
     match day.phase(now) {
       :over => plan.booked.add(date, day)
@@ -173,7 +183,7 @@ fn redraft(
         )
         lighter = within_limits(day, date, exams, afresh, overworked)
         keep_safe_sittings(lighter, day, edit draft)
-        cut_off.append(keep_around_time_away(day, date, exams, edit draft))
+        plan.cut_off.append(keep_around_time_away(day, date, exams, edit draft))
         in_place.add(date, lighter)
         had.add(date, day)
         plan.booked.add(date, draft.day)
@@ -184,7 +194,7 @@ fn redraft(
 
   // A sitting that's to stay may need new supervision, which it gets before others can take its
   // time.
-  for sitting in cut_off { plan.book_in_place(sitting, exams) }
+  for sitting in copy plan.cut_off { plan.book_in_place(sitting, exams) }
   if not in_place.pupils.is_empty() {
     plan.book_missing(exams, (exam, pupil) => in_place.has(exam, pupil), at_any_time: false)
   }
@@ -385,18 +395,31 @@ fn keep_around_time_away(
 
 // Books the sitting at the time that it had, with whichever version allows that, if there's a room.
 fn Plan.book_in_place(edit self, sitting: SavedSitting, exams: Map<Text, CurrentExam>) {
-  SavedSitting { pupil, date, booking } = sitting
-  exam_id = sitting.paper().exam
-  in_place = Candidate {
-    ..sitting.request(exams),
-    date,
-    start: booking.span.start,
-    room: booking.room,
+  @with_planner(sitting.paper().exam, exams, (planner, drafts) => {
+    left = planner.place_at_requested_times(edit drafts, [sitting.in_place(exams)])
+    if left.is_empty() { [sitting.pupil] } else { [] }
+  })
+}
+
+// Gives each sitting that was cut off its old time and version back, if the pupil's day as it now
+// is can supervise it. Returns whether any got them.
+fn Plan.restore_cut_off(edit self, exams: Map<Text, CurrentExam>) -> Bool {
+  var has_restored = false
+  for sitting in copy @cut_off {
+    Paper { exam, version } = sitting.paper()
+    is_restored = @with_planner(exam, exams, (planner, drafts) => {
+      planner.move(
+        edit drafts,
+        [sitting.in_place(exams)],
+        [version],
+        paper => max_wait_for(paper, exams),
+      )
+    })
+
+    if is_restored { has_restored = true }
   }
 
-  @with_planner(exam_id, exams, (planner, drafts) => {
-    if planner.place_at_requested_times(edit drafts, [in_place]).is_empty() { [pupil] } else { [] }
-  })
+  has_restored
 }
 
 // Records the versions that `book` leaves in use, and the pupils whom it says that it has booked.
