@@ -62,11 +62,12 @@ pub fn update(edit state: State, now: Moment, afresh: Str? = none, before: read 
   days.retain(((date, _)) => date >= earliest)
   var plan = redraft_without_loss(state, days, now, exams, afresh)
 
-  // Each new sitting may supervise one that was cut off, or replace a wait and so free a room for
-  // someone who was tried before it.
+  // Each new sitting may be the supervision that lets another go back, or replace a wait and so free
+  // a room for someone who was tried before it. But nothing moves once an exam has been booked
+  // `afresh` around it, or that exam's waits could decide who gets their requested time.
   loop {
-    has_restored = plan.restore_cut_off(exams)
-    if not plan.book_missing(exams, (_, _) => true) and not has_restored { break }
+    has_moved = plan.restore_cut_off(exams) or (afresh is none and plan.return_to_classes(exams))
+    if not plan.book_missing(exams, (_, _) => true) and not has_moved { break }
   }
 
   for (date, day) in days {
@@ -138,12 +139,12 @@ fn Plan.is_as_good(self, was: SavedSitting, exams: Map<Text, CurrentExam>) -> Bo
   })
 }
 
-// Moves each spared sitting that has stayed to its class's time, if that needs no other sitting to
+// Moves each spared sitting that's booked to its class's time, if that needs no other sitting to
 // move, and no new version. Returns whether any did.
 fn Plan.return_to_classes(edit self, exams: Map<Text, CurrentExam>) -> Bool {
   var has_moved = false
-  stayed = @spared.filter(sitting => @booked.has(sitting.paper().exam, sitting.pupil))
-  for exam_id, sittings in stayed.group_by(sitting => copy sitting.paper().exam) {
+  placed = @spared.filter(sitting => @booked.has(sitting.paper().exam, sitting.pupil))
+  for exam_id, sittings in placed.group_by(sitting => copy sitting.paper().exam) {
     versions = @had.versions.get(exam_id)?.keys() else panic("the sittings had versions")
     requests = sittings.map(sitting => copy sitting.request(exams))
     has_moved_here = @with_planner(exam_id, exams, (planner, drafts) => {

@@ -245,6 +245,13 @@ fn Season.expect_other_sittings_kept(self, date: Date, was: Day, afresh: Str?, s
     else return
 
   papers = Set.of(all_sittings(since).filter_map(((_, _, sitting)) => sitting.paper))
+
+  // An exam that's moved is booked like a new one, and so moves no sitting to make use of it.
+  has_gained = all_sittings(@state).any(((sat_on, pupil, sitting)) => {
+    id = sitting.paper?.exam else panic("a sitting has a paper")
+    sat_on == date and (id == afresh or not places(since).has((pupil, id)))
+  })
+
   for (_, pupil, _) in canceled {
     ids = stand_in.bookings_of(pupil).filter_map(each => copy each.paper?.exam)
     waiting = stand_in.minutes_waited(pupil)
@@ -254,7 +261,7 @@ fn Season.expect_other_sittings_kept(self, date: Date, was: Day, afresh: Str?, s
         sitter == pupil and sitting.paper is some(paper) and paper.exam == id and papers.has(paper)
       })
 
-      @expect_reason_not_to_go_back(date, pupil, id, papers)
+      if afresh is none or not has_gained { @expect_reason_not_to_go_back(date, pupil, id, papers) }
     }
   }
 }
