@@ -77,6 +77,11 @@ pub fn Draft.replace_sittings(
 
   if had.is_empty() { return true }
 
+  // Working out the seals visits the whole day, so it's skipped if there's plainly no room.
+  if not new.all((_, sitting) => @rooms.any((_, room) => room.has_seat(use_of(sitting)))) {
+    return false
+  }
+
   // The seals of other exams stay, since these pupils' other sittings may rely on them.
   @seals.retain((paper, _) => paper.exam != exam)
   for paper, seal in @day.seals() {

@@ -62,8 +62,8 @@ pub fn update(edit state: State, now: Moment, afresh: Str? = none, before: read 
   days.retain(((date, _)) => date >= earliest)
   var plan = redraft_without_loss(state, days, now, exams, afresh)
 
-  // Each new sitting may be the supervision that lets another go back, or replace a wait and so free
-  // a room for someone who was tried before it. But nothing moves once an exam has been booked
+  // Each new sitting may be the supervision that lets another go back, or replace a wait and so
+  // free a room for someone who was tried before it. But nothing moves once an exam has been booked
   // `afresh` around it, or that exam's waits could decide who gets their requested time.
   loop {
     has_moved = plan.restore_cut_off(exams) or (afresh is none and plan.return_to_classes(exams))
