@@ -53,7 +53,7 @@
   class gives them another requested time, they're booked again, unless their day is over.
 - If a change cancels one of a pupil's sittings, their others that day are booked again, and so may
   move. But they stay as they were, if they all can with waiting, where booking them again would lose
-  one, need another version, give up a requested time, or move one to an alternative on another day.
+  one, need another version, give up a requested time, or move one to a day that wasn't requested.
   Other pupils keep theirs, even a wait or a version that's no longer needed.
 - A pupil who loses a seat keeps their times and versions only if all their bookings that day find a
   room. Those with the most extra time choose first, and a wait may be split between rooms.

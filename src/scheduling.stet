@@ -126,16 +126,15 @@ fn redraft_without_loss(
   }
 }
 
-// Returns whether the pupil now sits that exam on a version that it had already, at their requested
-// time, or else on the same day in place of another alternative.
+// Returns whether the pupil now sits that exam on a version that it had already, on the same day or
+// the requested one, and hasn't lost their requested time.
 fn Plan.is_as_good(self, was: SavedSitting, exams: Map<Text, CurrentExam>) -> Bool {
   (exam_id, request) = (was.paper().exam[..], was.request(exams))
   [was.date, request.date].any(date => {
     sitting = @drafts.get(date)?.day.sitting_of(was.pupil, exam_id) else return false
-    is_known = sitting.paper is some(paper) and @had.has_paper(paper)
-    is_known
-      and (request.is_for(date, sitting)
-        or (date == was.date and not request.is_for(date, was.booking)))
+    sitting.paper is some(paper)
+      and @had.has_paper(paper)
+      and (request.is_for(date, sitting) or not request.is_for(was.date, was.booking))
   })
 }
 

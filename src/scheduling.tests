@@ -252,3 +252,21 @@ test "an unplaced pupil gets the room that another leaves, to sit an exam in pla
   update(edit state, Moment.epoch())
   expect state.lines(first, "di") == ["10:05 1-music 1"]
 }
+
+// Ann's daily limit sends her art to the second day, and is then raised. Her music is that day too.
+test "a spared sitting may move to an alternative on the requested day, and save its version" {
+  var state = with_clash()
+  state.enroll("solo", ["ann"])
+  state.set_limits(0, 60)
+  state.set_limits(0, 1_440)
+  state.request("3-music", [("solo", "14:00")])
+  _ = state.exams.update("3-music", music => {
+    music.requests = [SittingRequest { ..music.requests[0], date: second }]
+  })
+
+  update(edit state, Moment.epoch(), afresh: "3-music")
+  expect state.lines(second, "ann") == ["09:00 2-art 2", "14:00 3-music 1"]
+  state.exams.remove("3-music")
+  update(edit state, Moment.epoch())
+  expect state.lines(first, "ann") == ["09:00 1-maths 1", "10:00 2-art 1"]
+}
