@@ -1464,7 +1464,21 @@ test "a pupil goes back for the one exam where that costs nothing" with scenario
   })
 }
 
-// Returns each pupil's timetable, with the rooms left out.
+test "classmates who go back together don't wait for each other" with scenarios {
+  with_server(() => {
+    officer = set_up_monday(["hall", "lab"], [("both", ["ann", "di"])])
+    oral = request_on_monday(officer, 60, "both", "11:00")
+    _ = request_on_monday(officer, 60, "both", "10:30")
+    _ = request_on_monday(officer, 120, "both", "10:00")
+    expect times_of(officer, "di")[0] == "09:00-11:00 sitting"
+    expect officer.delete(oral).status() == 204
+    for id in ["ann", "di"] {
+      expect times_of(officer, id) == ["10:00-12:00 sitting", "12:00-13:00 sitting"]
+    }
+  })
+}
+
+// Returns these exams' sittings and these pupils' timetables, with the rooms left out.
 fn times_and_versions(officer: TestClient, exam_paths: [Text], pupil_ids: [Str]) -> List<Text> {
   exam_paths.flat_map(path => sittings_in(officer.get(path)).sorted())
     + pupil_ids.flat_map(id => times_of(officer, id))

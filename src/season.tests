@@ -1066,3 +1066,11 @@ test "on a busy day, time away costs no version that the finished day could have
   set_time_limit(5m)
   play_busy_days(seed, season => season.interrupt_a_run())
 }
+
+test "the busy days that longer runs have found fault with" {
+  play_busy_days(each(-269_347_340_177, 585_880_217_430), season => season.add_busy_exam())
+}
+
+test "the cancellations that longer runs have found fault with" {
+  play_busy_days(each(8_589_934_592_003, -220_081_921_077_006), season => season.cancel_sittings())
+}
