@@ -1,7 +1,7 @@
 // Books the largest season that the quotas allow on the built server, rebooks one of its exams,
-// changes the limits, marks a pupil away, and checks that it's still there after a kill. It's run
-// in an empty folder, with the program's path in PROGRAM, a free port in PORT, and its address in
-// URL.
+// replaces a hall, changes the limits, deletes an exam, marks a pupil away, and checks that it's
+// still there after a kill. It's run in an empty folder, with the program's path in PROGRAM, a free
+// port in PORT, and its address in URL.
 import exec
 import json { Json }
 import settings
@@ -111,6 +111,27 @@ fn mark_away(api: web.Client) {
   }
 }
 
+// This takes a seat from 2,000 pupils in every exam. A classroom goes first, to stay within the
+// quota.
+fn replace_hall(api: web.Client, id: Str) {
+  before = json.decode<Report>(api.get("/exams/{id}").body)
+  _ = api.request("/rooms/3", web.Request { method: "DELETE" })
+  put(api, "/rooms/spare", `{"seats":2000}`)
+  _ = api.request("/rooms/0", web.Request { method: "DELETE" })
+  if json.decode<Report>(api.get("/exams/{id}").body) != before {
+    panic("an empty hall should take the old one's pupils")
+  }
+}
+
+// The exam that's deleted is what supervises everyone before the next.
+fn delete_exam(api: web.Client, id: Str, next_id: Str) {
+  _ = api.request("/exams/{id}", web.Request { method: "DELETE" })
+  next = json.decode<Report>(api.get("/exams/{next_id}").body)
+  if next.versions_needed != 1 or next.copies_needed != pupil_count {
+    panic("deleting an exam should cost the next no sitting or version")
+  }
+}
+
 fn main() {
   url = settings.url("URL") else panic("URL isn't set")
   var api = web.Client { site: web.site(url), timeout: 2m }, server = start()
@@ -118,8 +139,10 @@ fn main() {
   api.auth = web.bearer_from_secret(copy token, url)
 
   set_up_school(api)
+  var ids = List<Text>()
   for number in 0..20 {
     report = request_exam(api, number)
+    ids.push(report.id)
     if report.versions_needed != 1 or report.copies_needed != pupil_count {
       panic("one version should be enough for everyone")
     }
@@ -127,7 +150,9 @@ fn main() {
     if number == 19 { rebook_last_exam(api, report.id) }
   }
 
+  replace_hall(api, ids[19])
   change_limits(api)
+  delete_exam(api, ids[2], ids[3])
   mark_away(api)
   timetable = api.get("/pupils/0/timetable").body
   _ = exec.stop(server, :kill, 0s)
