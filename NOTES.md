@@ -55,6 +55,8 @@
   move. But they stay as they were, if they all can with waiting, where booking them again would lose
   one, need another version, give up a requested time, or move one to a day that wasn't requested.
   Other pupils keep theirs, even a wait or a version that's no longer needed.
+- A sitting that has stayed like that still goes back to its class's time, if no other has to move and
+  the exam has a version for it. An exam that's moved is booked after that, like a new one.
 - A pupil who loses a seat keeps their times and versions only if all their bookings that day find a
   room. Those with the most extra time choose first, and a wait may be split between rooms.
 - When a pupil's day breaks new limits, their requested times stay, from the earliest on, if they fit

@@ -6,7 +6,9 @@ and tells each teacher how many versions to write and how many copies to print.
 Pupils sit at the time that their teacher asked for if they can, and otherwise get an alternative
 sitting. They share a version if supervision can keep it secret: early sitters are kept until the
 others have been called in, or late sitters are called in before the others leave. Failing that they
-get another version, and if there's no time or room at all, they're listed as unplaced.
+get another version, and if there's no time or room at all, they're listed as unplaced. When an exam
+is booked, waiting never costs one of its pupils their requested time. A class that's waiting can sit
+another exam in the same room, at its requested time, if nobody else is waiting there.
 
 ## Run it
 
@@ -93,6 +95,12 @@ that a new exam reuses a paper that has been sat.
 A change to the school's records rebooks the pupils it affects, and tries the unplaced ones again.
 It doesn't improve on other bookings, so enter the rooms and days before any exams.
 
+- If an exam is deleted or moved, or a pupil leaves its class, their other sittings that day cost them
+  no place and no new version, so long as those could all stay with waiting. That needs a room, and
+  keeps to `max_wait_minutes`. They go back to their class's time where that costs neither.
+- If a room is removed or made smaller, its pupils only change rooms, so long as others are free to
+  take them. The rest are booked again.
+
 To ask for a better plan, `POST /exams/:id/rebook`. That books afresh the exam's sittings on days that
 haven't opened. The new plan is kept only if this exam needs fewer versions, no other needs more, and
 everyone who had a sitting for any exam still has one. A version that's sat only by pupils who had been
@@ -126,10 +134,22 @@ No sitting or wait overlaps it, though one may end as they leave or start as the
 is away isn't supervised, and that time doesn't count as free in the reason for being unplaced.
 
 A sitting that new time away overlaps is booked again. The pupil's other sittings keep their times if
-there's room, but one that loses its supervision may need a new wait or another version, so check the
-exams' reports. Nobody else's sitting moves. Shortening or deleting time away moves nobody back.
+there's room, and their versions if the finished day can supervise them within `max_wait_minutes`. One
+that loses its supervision may need a new wait or another version, so check the exams' reports. Nobody
+else's sitting moves. Shortening or deleting time away moves nobody back.
 Unplaced pupils are always tried again, and the reply's `changed_pupils` has everyone whose sittings
 or waits changed.
+
+## What to watch for
+
+- **Only limits and time away say whose timetables changed.** Any other change may move a pupil, even to
+  an earlier time, without saying so. Deleting an exam is one. Reprint the timetables afterwards.
+- **Time away can cost a sitting that it doesn't overlap.** If the pupil can no longer wait, and there's
+  no room for another version, they're moved or unplaced. The reply only lists them as changed.
+- **Rebooking only keeps a plan that saves a version.** It discards one that would place more pupils on
+  as many versions. Changing the exam's `max_wait_minutes` books it afresh whatever comes of it.
+- **Less extra time can cost a version.** The pupil goes back to their class's requested time, even if
+  that needs another paper. Its teacher isn't told, and rebooking may not win it back.
 
 NOTES.md has the finer rules.
 
@@ -153,6 +173,8 @@ exact wording.
 - No sitting or wait overlaps its pupil's time away, so nobody who is away counts as supervised.
 - A change that gives a pupil time away, or replaces it, leaves every other pupil's sittings with the
   same times, rooms and versions.
+- A change that removes a room leaves every sitting with the same times and version, on each day when
+  another room with at least as many seats stood empty throughout.
 - An exam that has begun is never removed by a teacher, or while one of its sittings is on a day that
   isn't over.
 
@@ -178,7 +200,8 @@ It's also proved that a pupil's extra time is worked out correctly, rounded up t
 
 **Checked whenever a better plan is asked for.** The check that nobody loses their place in any exam is
 proved. The check that this exam needs fewer versions, and no other needs more, is only tested. Other
-changes have neither check, so even removing one exam can cost a place or a version in another.
+changes have neither check. Removing one exam can still cost a place or a version in another, if it was
+a pupil's supervision and they can't wait instead.
 
 **Checked on every change, by checks that are only tested**
 
@@ -192,6 +215,10 @@ changes have neither check, so even removing one exam can cost a place or a vers
 - That the planner's work passes the checks, so that a valid request is accepted.
 - Which sittings are chosen, and that only enrolled pupils are given one. The planner doesn't try every
   plan, so a crowded season may use more versions, or place fewer pupils, than the best one would.
+- That an exam's waits cost none of its pupils their requested time, and that a class can sit an exam
+  where it's waiting.
+- That a canceled sitting costs its pupil no other that could have stayed, and that pupils who lose a
+  seat only change rooms when there's space but no empty room, or their room is only made smaller.
 - That nobody is unplaced while a room stands empty at a time that suits them. A room doesn't count if
   they'd meet other pupils at its door.
 - That `max_wait_minutes` is kept, and that late sitters are called in five minutes before the early
@@ -199,7 +226,7 @@ changes have neither check, so even removing one exam can cost a place or a vers
 - The clashes, `limited`, the reasons for being unplaced, and the personal and daily timetables.
 - Who moves when limits change, `changed_pupils`, and that an opened day which breaks the new limits
   holds nothing up.
-- Which of a pupil's own bookings stay when they're marked away, that deleting time away moves nobody,
+- Which of a pupil's own bookings and versions stay when they're marked away, that deleting time away moves nobody,
   that it can't change once its day opens, and that it's removed with its pupil or day.
 - Which changes to an exam are allowed once it has begun.
 - Who may see and change what. No reply tells a teacher the name of a pupil they don't teach, or the
@@ -210,3 +237,5 @@ changes have neither check, so even removing one exam can cost a place or a vers
 The tests include random seasons, which add, change and remove rooms, days, pupils, classes and exams,
 change the limits, mark pupils away, and ask for better plans. After each step, a minute-by-minute
 model of gossip and rooms judges the bookings, and the reports and timetables are compared with them.
+Other random schools have one busy day. Whenever a change there costs a time, a sitting or a version,
+the test looks for a simple timetable that would have kept it.
