@@ -226,8 +226,8 @@ a pupil's supervision and they can't wait instead.
 - The clashes, `limited`, the reasons for being unplaced, and the personal and daily timetables.
 - Who moves when limits change, `changed_pupils`, and that an opened day which breaks the new limits
   holds nothing up.
-- Which of a pupil's own bookings and versions stay when they're marked away, that deleting time away moves nobody,
-  that it can't change once its day opens, and that it's removed with its pupil or day.
+- Which of a pupil's own bookings and versions stay when they're marked away, that deleting time away
+  moves nobody, that it can't change once its day opens, and that it's removed with its pupil or day.
 - Which changes to an exam are allowed once it has begun.
 - Who may see and change what. No reply tells a teacher the name of a pupil they don't teach, or the
   title of an exam that none of their pupils sits.
