@@ -130,10 +130,17 @@ fn Planner.place_in_turn(
   candidates: [Candidate],
   at_any_time: Bool,
 ) -> Outcome {
-  var left = @place_at_requested_times(edit drafts, candidates)
-  if at_any_time {
-    left = @place_on_versions_in_use(edit drafts, longest_first(left))
-    left = @place_on_new_versions(edit drafts, left)
+  // A sitting that replaces a wait may free a room, so those who are left are tried again.
+  var left = copy candidates
+  loop {
+    tried = left.size
+    left = @place_at_requested_times(edit drafts, left)
+    if at_any_time {
+      left = @place_on_versions_in_use(edit drafts, longest_first(left))
+      left = @place_on_new_versions(edit drafts, left)
+    }
+
+    if left.size == tried { break }
   }
 
   var on_time = Map<Text, (Date, Booking)>()
