@@ -1,7 +1,7 @@
 // Books the largest season that the quotas allow on the built server, rebooks one of its exams,
-// replaces a hall, changes the limits, deletes an exam, marks a pupil away, and checks that it's
-// still there after a kill. It's run in an empty folder, with the program's path in PROGRAM, a free
-// port in PORT, and its address in URL.
+// replaces a hall, changes the limits, deletes an exam, marks a pupil away, checks that it's still
+// there after a kill, and goes over the quota of entries. It's run in an empty folder, with the
+// program's path in PROGRAM, a free port in PORT, and its address in URL.
 import exec
 import json { Json }
 import settings
@@ -132,6 +132,25 @@ fn delete_exam(api: web.Client, id: Str, next_id: Str) {
   }
 }
 
+// Twenty exams for everyone are as many entries as a school may have.
+fn exceed_entry_quota(api: web.Client) {
+  put(api, "/classes/one", json.encode(Class { teachers: [], pupils: ["0"] }))
+  request = Request { class: "one", date: "2199-06-20", start: "09:00" }
+  body = json.encode(Exam { title: "One more", minutes: 60, requests: [request] })
+  post = web.Request { method: "POST", body: :bytes("application/json", body) }
+  :response(refusal) = api.send("/exams", post) else panic("the server didn't reply")
+  if refusal.status != 409
+      or json.parse(refusal.body).at("error").text() != "over_quota"
+      or json.parse(api.get("/exams").body).at("exams").items().count() != 20 {
+    panic("one more entry should be refused, and change nothing")
+  }
+
+  _ = api.request("/pupils/1", web.Request { method: "DELETE" })
+  if api.request("/exams", post).status != 201 {
+    panic("removing a pupil should free their entries")
+  }
+}
+
 fn main() {
   url = settings.url("URL") else panic("URL isn't set")
   var api = web.Client { site: web.site(url), timeout: 2m }, server = start()
@@ -158,5 +177,8 @@ fn main() {
   _ = exec.stop(server, :kill, 0s)
   server = start()
   if api.get("/pupils/0/timetable").body != timetable { panic("the timetable has changed") }
+
+  _ = request_exam(api, 2)
+  exceed_entry_quota(api)
   if exec.stop(server, :term, 10s) is not :exited(0) { panic("the server didn't stop cleanly") }
 }

@@ -1,0 +1,34 @@
+// How a scene sets up its school, and the schools that several topics share.
+import server/scenarios { TestClient }
+import ./steps { add_teacher, log_in, monday, put_class, put_day, put_pupil, put_room }
+
+// Each class is its id and its pupils, and `extra_time` has the percentage of those who get any.
+// Days open at nine. The only teacher is Tess. Returns the officer.
+pub fn set_up_school(
+  classes: [(Str, List<Text>)],
+  rooms: [Str] = ["hall", "lab"],
+  seats: Int = 30,
+  days: [Str] = [monday],
+  closes: Str = "13:00",
+  extra_time: [(Str, Int)] = [],
+  tess_teaches: [Str] = [],
+) -> TestClient {
+  officer = log_in("officer")
+  tess = add_teacher(officer, "tess")
+  for id in rooms { expect put_room(officer, id, seats).status() == 200 }
+  for date in days {
+    expect put_day(officer, date, closes: closes).status() == 200
+  }
+
+  for id in Set.of(classes.flat_map(((_, pupils)) => pupils)) {
+    percent = extra_time.first_where(((pupil, _)) => pupil == id)?.1 else 0
+    expect put_pupil(officer, id, percent).status() == 200
+  }
+
+  for (id, pupils) in classes {
+    teachers: List<Text> = if tess_teaches.has(id) { [tess] } else { [] }
+    expect put_class(officer, id, teachers, pupils).status() == 200
+  }
+
+  officer
+}
