@@ -16,15 +16,25 @@ pub type Draft {
   seals: Map<Paper, Span>,
   rooms: Map<Text, RoomUse>,
   away: Map<Text, Span>,
+  max_waits: MaxWaits,
 }
 
+// The `max_wait_minutes` of each exam that has one.
+pub type MaxWaits = Frozen<Map<Text, Minute>>
+
 // Returns a draft with this day's hours, and no bookings. `away` has its pupils' time away.
-pub fn Draft.empty(day: Day, seats: Map<Text, Seats>, take away: Map<Text, Span>) -> Draft {
+pub fn Draft.empty(
+  day: Day,
+  seats: Map<Text, Seats>,
+  take away: Map<Text, Span>,
+  take max_waits: MaxWaits,
+) -> Draft {
   Draft {
     day: day.without_bookings(),
     seals: Map(),
     rooms: Map.of_pairs(seats.map((id, count) => (copy id, RoomUse(count)))),
     away,
+    max_waits,
   }
 }
 
@@ -55,12 +65,7 @@ pub fn Draft.keep_if_safe(edit self, pupil: Str, booking: Booking) {
 // Takes over as much of a pupil's day as their new time away allows, and returns the sittings that
 // it doesn't overlap, but has cut off from their seals. This may add waits, so call it after
 // `keep`.
-pub fn Draft.keep_around_time_away(
-  edit self,
-  pupil: Str,
-  had: [Booking],
-  max_wait: fn(Paper) -> Minute?,
-) -> List<Booking> {
+pub fn Draft.keep_around_time_away(edit self, pupil: Str, had: [Booking]) -> List<Booking> {
   var untouched = List<Booking>(), exposed = List<Booking>(), cut_off = List<Booking>()
   for at, booking in had {
     if not @is_away_during(pupil, timetable.unbroken_stretch(had, at)) {
@@ -71,7 +76,7 @@ pub fn Draft.keep_around_time_away(
   }
 
   loop {
-    (bookings, unsupervised) = @supervise(pupil, untouched, exposed, had, max_wait)
+    (bookings, unsupervised) = @supervise(pupil, untouched, exposed, had)
     if unsupervised.is_empty() {
       @hold(pupil, bookings)
       return cut_off
@@ -91,11 +96,10 @@ fn Draft.supervise(
   untouched: [Booking],
   exposed: [Booking],
   had: [Booking],
-  max_wait: fn(Paper) -> Minute?,
 ) -> (List<Booking>, List<Booking>) {
   var bookings = untouched + exposed, unsupervised = copy exposed, at = 0
   while unsupervised.get(at) is some(sitting) {
-    if @restore_waits(pupil, sitting, bookings, had, max_wait) is some(waits) {
+    if @restore_waits(pupil, sitting, bookings, had) is some(waits) {
       bookings.append(waits)
       _ = unsupervised.remove(at)
       at = 0  // These waits may also serve a sitting that was passed over.
@@ -115,14 +119,11 @@ fn Draft.restore_waits(
   sitting: Booking,
   bookings: [Booking],
   had: [Booking],
-  max_wait: fn(Paper) -> Minute?,
 ) -> List<Booking>? {
   paper = sitting.paper else panic("a sitting has a paper")
-  gaps = @gaps_to_seal(Sitting { pupil, paper, span: sitting.span }, bookings)
-  if max_wait(paper) is some(limit) and gaps.sum(gap => gap.minutes()) > limit { return none }
+  gaps = try @allowed_waits(Sitting { pupil, paper, span: sitting.span }, bookings)
   var waits = List<Booking>()
   for gap in gaps {
-    if @is_away_during(pupil, gap) { return none }
     old_waits = had
       .filter(booking => booking.paper is none)
       .filter_map(wait => Booking { ..wait, span: try wait.span.intersection(gap) })
@@ -171,16 +172,20 @@ pub fn Draft.openings(self, paper: Paper, minutes: Int) -> List<Opening> {
 
 // A sitting to be booked. `party` is how many pupils may need the same, which guides the choice of
 // rooms unless `room` can be had.
-pub data Sitting { pupil: Str, paper: read Paper, span: Span, party: Int = 1, room: Str? = none }
+pub data Sitting {
+  pupil: Str,
+  paper: read Paper,
+  span: Span,
+  party: Int = 1,
+  room: Str? = none,
+  may_wait: Bool = true,
+}
 
 // Returns false, and changes nothing, if the sitting or its waiting can't be arranged.
 pub fn Draft.book(edit self, sitting: Sitting) -> Bool {
   if not @day.is_free(sitting.pupil, sitting.span) { return false }
   if @is_away_during(sitting.pupil, sitting.span) { return false }
-  waits = @waits_needed(sitting)
-
-  // Nobody supervises a pupil who is out of school, so they could tell or hear of the paper.
-  if waits.any(wait => @is_away_during(sitting.pupil, wait)) { return false }
+  waits = @allowed_waits(sitting, @day.bookings_of(sitting.pupil)) else return false
 
   // The pupil is taken out first, so that their own waiting doesn't block a room.
   before = @release(sitting.pupil)
@@ -197,6 +202,18 @@ pub fn Draft.book(edit self, sitting: Sitting) -> Bool {
 // spends in other sittings or waits counts as supervised.
 pub fn Draft.waits_needed(self, sitting: Sitting) -> List<Span> {
   @gaps_to_seal(sitting, @day.bookings_of(sitting.pupil))
+}
+
+// Returns the waiting that a sitting needs beside these `bookings`, or none if that isn't allowed.
+fn Draft.allowed_waits(self, sitting: Sitting, bookings: [Booking]) -> List<Span>? {
+  waits = @gaps_to_seal(sitting, bookings)
+  if waits.is_empty() { return waits }
+  is_too_long =
+    @max_waits.get(sitting.paper.exam) is some(limit) and waits.sum(wait => wait.minutes()) > limit
+
+  // Nobody supervises a pupil who is out of school, so they could tell or hear of the paper.
+  is_away = waits.any(wait => @is_away_during(sitting.pupil, wait))
+  if sitting.may_wait and not is_too_long and not is_away { waits } else { none }
 }
 
 fn Draft.gaps_to_seal(self, sitting: Sitting, bookings: [Booking]) -> List<Span> {

@@ -1,7 +1,11 @@
 import ./samples { day_of, sits, span, waits }
 
 fn with_rooms(rooms: [(Text, Seats)]) -> Draft {
-  Draft.empty(day_of([]), Map.of(rooms, room => room), away: Map())
+  Draft.empty(day_of([]), Map.of(rooms, room => room), away: Map(), max_waits: Frozen.of(Map()))
+}
+
+pub fn set_max_wait(edit draft: Draft, exam: Str, max_wait: Minute) {
+  draft.max_waits.edit_value(limits => limits[exam] = max_wait)
 }
 
 fn Draft.tries(edit self, pupil: Str, exam: Str, times: Str, party: Int = 1) -> Bool {

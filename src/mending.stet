@@ -10,7 +10,6 @@ pub fn Draft.mend(
   saved: Day,
   remains: Map<Text, List<Booking>>,
   staying: [Text],
-  max_wait: fn(Paper) -> Minute?,
 ) -> List<Text> {
   var seated = Map<Text, List<Booking>>(), parties = Map<(Paper?, Int), Int>()
   for pupil, bookings in remains {
@@ -31,7 +30,7 @@ pub fn Draft.mend(
     left = @unseat(pupil, fitting)
     sittings = left.filter(booking => booking.paper is not none)
     had = saved.bookings_of(pupil)
-    if @day_with(pupil, sittings, had, max_wait, booking => parties.get(party_of(booking)) else 1)
+    if @day_with(pupil, sittings, had, booking => parties.get(party_of(booking)) else 1)
         is some(bookings) {
       @hold(pupil, bookings)
       _ = seated.swap_remove(pupil)
@@ -68,7 +67,6 @@ pub fn Draft.replace_sittings(
   exam: Str,
   pupils: [Text],
   new: Map<Text, Booking>,
-  max_wait: fn(Paper) -> Minute?,
 ) -> Bool {
   var had = Map<Text, List<Booking>>()
   for pupil in pupils {
@@ -91,7 +89,7 @@ pub fn Draft.replace_sittings(
   for pupil, bookings in had {
     var sittings = bookings.filter(booking => booking.paper is some(paper) and paper.exam != exam)
     if new.get(pupil) is some(sitting) { sittings.push(sitting) }
-    whole_day = @day_with(pupil, sittings, bookings, max_wait, _ => new.size) else return false
+    whole_day = @day_with(pupil, sittings, bookings, _ => new.size) else return false
     @hold(pupil, whole_day)
   }
 
@@ -100,7 +98,7 @@ pub fn Draft.replace_sittings(
 
 // Books all these sittings in a room where their pupils are waiting, or returns false and changes
 // nothing. They start together, with the longest first, and the pupils have time for them.
-pub fn Draft.book_over_waits(edit self, room: Str, sittings: [Sitting], max_wait: Minute?) -> Bool {
+pub fn Draft.book_over_waits(edit self, room: Str, sittings: [Sitting]) -> Bool {
   pupils = sittings.map(sitting => copy sitting.pupil)
   untouched = @save_point(pupils)
 
@@ -121,7 +119,7 @@ pub fn Draft.book_over_waits(edit self, room: Str, sittings: [Sitting], max_wait
   for at, sitting in sittings {
     had = @unseat(sitting.pupil, seated[at])
     if not is_booked { continue }
-    match @day_with_sitting_in(room, sitting, had, max_wait) {
+    match @day_with_sitting_in(room, sitting, had) {
       some(bookings) => @hold(sitting.pupil, bookings)
       none => is_booked = false
     }
@@ -133,16 +131,8 @@ pub fn Draft.book_over_waits(edit self, room: Str, sittings: [Sitting], max_wait
 
 // Returns the pupil's whole day. Their waits may change rooms, as one has to if it goes on while
 // others are still writing there. Their other sittings may not.
-fn Draft.day_with_sitting_in(
-  self,
-  room: Str,
-  sitting: Sitting,
-  had: [Booking],
-  max_wait: Minute?,
-) -> List<Booking>? {
-  gaps = @gaps_to_seal(sitting, had)
-  if max_wait is some(limit) and gaps.sum(gap => gap.minutes()) > limit { return none }
-  if gaps.any(gap => @is_away_during(sitting.pupil, gap)) { return none }
+fn Draft.day_with_sitting_in(self, room: Str, sitting: Sitting, had: [Booking]) -> List<Booking>? {
+  gaps = try @allowed_waits(sitting, had)
   wanted = without(had, sitting.span)
     + [Booking { span: sitting.span, room, paper: sitting.paper }]
     + gaps.map(span => Booking { span, room, paper: none })
@@ -159,7 +149,6 @@ fn Draft.day_with(
   pupil: Str,
   sittings: [Booking],
   had: [Booking],
-  max_wait: fn(Paper) -> Minute?,
   party: fn(Booking) -> Int,
 ) -> List<Booking>? {
   changed = had.filter(booking => booking.paper is not none and not sittings.has(booking))
@@ -172,7 +161,7 @@ fn Draft.day_with(
 
   exposed = sittings.filter(sitting => not untouched.has(sitting))
   (bookings, unsupervised) =
-    @supervise(pupil, untouched, exposed, with_waits_instead(had, sittings), max_wait)
+    @supervise(pupil, untouched, exposed, with_waits_instead(had, sittings))
   if unsupervised.is_empty() { @with_seats(bookings, party) } else { none }
 }
 

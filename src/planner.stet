@@ -159,19 +159,16 @@ pub fn Planner.move(
   edit drafts: Map<Date, Draft>,
   candidates: [Candidate],
   versions: [Int],
-  max_wait: fn(Paper) -> Minute?,
 ) -> List<Text> {
   var moved = List<Text>()
   movable = longest_first(candidates.filter(each => @has_time_to_move(drafts, each, versions)))
   for _, group in movable.group_by(candidate => (candidate.date, candidate.start)) {
     // If they went one by one, the first would have to wait for those who were still to come.
-    if @move_together(edit drafts, group, versions, max_wait) {
+    if @move_together(edit drafts, group, versions) {
       moved.append(group.map(candidate => candidate.pupil))
     } else if group.size > 1 {
       for candidate in group {
-        if @move_together(edit drafts, [candidate], versions, max_wait) {
-          moved.push(candidate.pupil)
-        }
+        if @move_together(edit drafts, [candidate], versions) { moved.push(candidate.pupil) }
       }
     }
   }
@@ -209,7 +206,6 @@ fn Planner.move_together(
   edit drafts: Map<Date, Draft>,
   group: [Candidate],
   versions: [Int],
-  max_wait: fn(Paper) -> Minute?,
 ) -> Bool {
   (date, pupils) = (group[0].date, group.map(candidate => candidate.pupil))
   untouched = @save_point(drafts, pupils)
@@ -227,7 +223,7 @@ fn Planner.move_together(
 
     is_moved = Set.of(@versions.values()).keys().all(day => {
       edit draft = drafts.get(day) else return true
-      draft.replace_sittings(@exam_id, pupils, if day == date { new } else { Map() }, max_wait)
+      draft.replace_sittings(@exam_id, pupils, if day == date { new } else { Map() })
     })
 
     if is_moved {
@@ -314,12 +310,13 @@ fn Planner.seat_as_requested(
   for at, candidate in group {
     is_seated = candidate.span_from(candidate.start) is some(span)
       and candidate.keeps_limits(draft.day, span.start)
-      and @book(edit draft, Sitting {
+      and draft.book(Sitting {
         pupil: candidate.pupil,
         paper,
         span,
         party: group.size - at,
         room: candidate.room,
+        may_wait: @may_wait,
       })
 
     if not is_seated { left.push(candidate) }
@@ -345,14 +342,15 @@ fn Planner.seat_where_waiting(
     during = longest else span
     longest = during
     for room in Set.of(waits.filter(wait => wait.span.overlaps(during)).map(wait => wait.room)) {
-      by_room.get_or_insert(room, []).push(Sitting { pupil: candidate.pupil, paper, span })
+      by_room.get_or_insert(room, [])
+        .push(Sitting { pupil: candidate.pupil, paper, span, may_wait: @may_wait })
     }
   }
 
   var seated = Set<Str>()
   for room, waiting in by_room {
     sittings = waiting.filter(sitting => not seated.has(sitting.pupil))
-    if sittings.size >= max(at_least, 2) and draft.book_over_waits(room, sittings, @max_wait()) {
+    if sittings.size >= max(at_least, 2) and draft.book_over_waits(room, sittings) {
       for sitting in sittings { seated.add(sitting.pupil) }
     }
   }
@@ -478,7 +476,14 @@ fn Planner.book_best(
   pupil = candidate.pupil
   var ranked = List<((Int, Bool, Bool, Int), Sitting)>()
   for opening in openings {
-    sitting = Sitting { pupil, paper: opening.paper, span: opening.span, party }
+    sitting = Sitting {
+      pupil,
+      paper: opening.paper,
+      span: opening.span,
+      party,
+      may_wait: @may_wait,
+    }
+
     if not candidate.has_time(draft, sitting.span.start) { continue }
     waiting = waiting_minutes(draft, sitting)
     delay = sitting.span.start - candidate.start
@@ -486,19 +491,10 @@ fn Planner.book_best(
   }
 
   for (_, sitting) in ranked.sorted_by(((rank, _)) => rank) {
-    if @book(edit draft, sitting) { return true }
+    if draft.book(sitting) { return true }
   }
 
   false
-}
-
-fn Planner.book(self, edit draft: Draft, sitting: Sitting) -> Bool {
-  if @max_wait() is some(limit) and waiting_minutes(draft, sitting) > limit { return false }
-  draft.book(sitting)
-}
-
-fn Planner.max_wait(self) -> Minute? {
-  if @may_wait { @exam.max_wait_minutes } else { 0 }
 }
 
 fn waiting_minutes(draft: Draft, sitting: Sitting) -> Int {

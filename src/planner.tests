@@ -1,4 +1,5 @@
 import random
+import ./draft { set_max_wait }
 import ./samples { day_of, minute, span }
 import ./school { Seats, SittingRequest }
 import ./spans { ClockTime }
@@ -14,7 +15,10 @@ fn Week.new(days: Size, rooms: [Seats], away: [(Str, Str)] = []) -> Week {
   seats = Map.of_pairs(List.filled_by(rooms.size, at => ("room{at}", rooms[at])))
   Week {
     drafts: Map.of_pairs(
-      List.filled_by(days, day => (date_of(day), Draft.empty(day_of([]), seats, times_away)))
+      List.filled_by(
+        days,
+        day => (date_of(day), Draft.empty(day_of([]), seats, times_away, Frozen.of(Map()))),
+      )
     ),
   }
 }
@@ -43,7 +47,8 @@ fn Week.book(
   }
 
   var versions = Map<Int, Date>()
-  for date, draft in @drafts {
+  for date, edit draft in @drafts {
+    if max_wait is some(limit) { set_max_wait(edit draft, exam_id, limit) }
     for sitter in draft.day.sitters() {
       if sitter.paper.exam == exam_id { versions[sitter.paper.version] = date }
     }

@@ -2,12 +2,11 @@
 // in the same change, so a saved timetable is never out of date.
 import error
 import time { Date }
-import ./draft { Draft }
+import ./draft { Draft, MaxWaits }
 import ./planner { Candidate, Planner }
 import ./promises
 import ./rest
 import ./school { Exam, Limits }
-import ./spans { Minute }
 import ./state { State }
 import ./timetable { Booking, Day, Paper }
 
@@ -147,7 +146,7 @@ fn Plan.return_to_classes(edit self, exams: Map<Text, CurrentExam>) -> Bool {
     versions = @had.versions.get(exam_id)?.keys() else panic("the sittings had versions")
     requests = sittings.map(sitting => copy sitting.request(exams))
     has_moved_here = @with_planner(exam_id, exams, (planner, drafts) => {
-      planner.move(edit drafts, requests, versions, paper => max_wait_for(paper, exams))
+      planner.move(edit drafts, requests, versions)
     })
 
     if has_moved_here { has_moved = true }
@@ -166,7 +165,7 @@ fn redraft(
   afresh: Str?,
   staying: Set<(Date, Text)>,
 ) -> Plan {
-  seats = state.seats()
+  (seats, max_waits) = (state.seats(), max_waits_of(exams))
   var plan = Plan {}, had = Booked {}, in_place = Booked {}
   for (date, day) in days {
     match day.phase(now) {
@@ -176,14 +175,14 @@ fn redraft(
         plan.booked.add(date, day)
       }
       :upcoming => {
-        var draft = Draft.empty(day, seats, state.away_on(date))
+        var draft = Draft.empty(day, seats, state.away_on(date), max_waits)
         overworked = over_their_limits(day, state)
         plan.spared.append(
           carry_over(day, date, state, exams, afresh, overworked, staying, edit draft)
         )
         lighter = within_limits(day, date, exams, afresh, overworked)
         keep_safe_sittings(lighter, day, edit draft)
-        plan.cut_off.append(keep_around_time_away(day, date, exams, edit draft))
+        plan.cut_off.append(keep_around_time_away(day, date, edit draft))
         in_place.add(date, lighter)
         had.add(date, day)
         plan.booked.add(date, draft.day)
@@ -246,7 +245,7 @@ fn find_moved(edit exams: Map<Text, CurrentExam>, before: State) {
 // Returns whether the school's records still suit a day that's under way. Its sittings don't depend
 // on their exams' requests, so a pupil whose class has been dropped from one needn't be enrolled.
 fn can_go_on(day: Day, date: Date, state: State, exams: Map<Text, CurrentExam>) -> Bool {
-  var draft = Draft.empty(day, state.seats(), state.away_on(date))
+  var draft = Draft.empty(day, state.seats(), state.away_on(date), max_waits_of(exams))
   day.bookings.all((id, bookings) => {
     pupil = state.pupils.get(id) else return false
     draft.keep(id, bookings) and bookings.all(booking => {
@@ -346,11 +345,7 @@ fn carry_over(
     pupil => -(state.pupils.get(pupil)?.extra_time_percent
       else panic("a removed pupil has no sitting to keep"))
   )
-  disturbed = if to_mend.is_empty() {
-    remains.keys()
-  } else {
-    draft.mend(day, remains, to_mend, paper => max_wait_for(paper, exams))
-  }
+  disturbed = if to_mend.is_empty() { remains.keys() } else { draft.mend(day, remains, to_mend) }
 
   // A lost booking may have been the supervision for another, so these pupils keep only the
   // requested sittings that are safe by themselves.
@@ -365,8 +360,10 @@ fn carry_over(
   spared
 }
 
-fn max_wait_for(paper: Paper, exams: Map<Text, CurrentExam>) -> Minute? {
-  exams.get(paper.exam)?.exam.max_wait_minutes
+fn max_waits_of(exams: Map<Text, CurrentExam>) -> MaxWaits {
+  Frozen.of(
+    Map.of_pairs(exams.filter_map((id, current) => (copy id, try current.exam.max_wait_minutes)))
+  )
 }
 
 // Returns whether time away overlaps a sitting or a wait, which can only be because it's new.
@@ -377,16 +374,11 @@ fn is_interrupted(draft: Draft, pupil: Str, bookings: [Booking]) -> Bool {
 // Copies into the draft what can stay of an interrupted pupil's day, and returns the sittings that
 // they'll be in school for, but have lost the supervision for. Nothing else in the records changes
 // along with time away, so none of it is stale.
-fn keep_around_time_away(
-  day: Day,
-  date: Date,
-  exams: Map<Text, CurrentExam>,
-  edit draft: Draft,
-) -> List<SavedSitting> {
+fn keep_around_time_away(day: Day, date: Date, edit draft: Draft) -> List<SavedSitting> {
   var cut_off = List<SavedSitting>()
   for pupil, bookings in day.bookings {
     if not is_interrupted(draft, pupil, bookings) { continue }
-    sittings = draft.keep_around_time_away(pupil, bookings, paper => max_wait_for(paper, exams))
+    sittings = draft.keep_around_time_away(pupil, bookings)
     for booking in sittings { cut_off.push(SavedSitting { pupil, date, booking }) }
   }
 
@@ -408,12 +400,7 @@ fn Plan.restore_cut_off(edit self, exams: Map<Text, CurrentExam>) -> Bool {
   for sitting in copy @cut_off {
     Paper { exam, version } = sitting.paper()
     is_restored = @with_planner(exam, exams, (planner, drafts) => {
-      planner.move(
-        edit drafts,
-        [sitting.in_place(exams)],
-        [version],
-        paper => max_wait_for(paper, exams),
-      )
+      planner.move(edit drafts, [sitting.in_place(exams)], [version])
     })
 
     if is_restored { has_restored = true }
