@@ -1,15 +1,15 @@
 // Changes part of a pupil's day, and finds the rooms and the waiting that let the rest of it stay.
 part of draft
 
-// `remains` has what a change has left of some pupils' bookings on the `saved` day. Those who are
-// `staying` keep all those sittings, with other rooms and waits where they're needed. Returns the
+// `remains` has what a change has left of some pupils' bookings on the `saved` day. Those in
+// `to_mend` keep all those sittings, with other rooms and waits where they're needed. Returns the
 // pupils who don't, who are left out of the draft, but whose seats nobody has taken. Call it after
 // `keep`.
 pub fn Draft.mend(
   edit self,
   saved: Day,
   remains: Map<Text, List<Booking>>,
-  staying: [Text],
+  to_mend: [Text],
 ) -> List<Text> {
   var seated = Map<Text, List<Booking>>(), parties = Map<(Paper?, Int), Int>()
   for pupil, bookings in remains {
@@ -25,8 +25,8 @@ pub fn Draft.mend(
     timetable.narrow_seals(edit @seals, with_waits_instead(saved.bookings_of(pupil), bookings))
   }
 
-  for pupil in staying {
-    fitting = seated.get(pupil) else panic("those who are staying have remains")
+  for pupil in to_mend {
+    fitting = seated.get(pupil) else panic("a pupil to mend has remains")
     left = @unseat(pupil, fitting)
     sittings = left.filter(booking => booking.paper is not none)
     had = saved.bookings_of(pupil)
