@@ -2,6 +2,7 @@
 // waiting that make it safe. planner.stet chooses which sittings to try.
 part mending
 
+import ./diary { Diary }
 import ./room_use { RoomUse, Use }
 import ./school { Seats }
 import ./spans { Minute, Span }
@@ -38,11 +39,7 @@ pub fn Draft.empty(
   }
 }
 
-pub fn Draft.time_away(self, pupil: Str) -> Span? { @away.get(pupil) }
-
-pub fn Draft.is_away_during(self, pupil: Str, span: Span) -> Bool {
-  @away.get(pupil) is some(away) and away.overlaps(span)
-}
+pub fn Draft.diary(self, pupil: Str) -> Diary { Diary.of(@day, pupil, @away.get(pupil)) }
 
 // Takes over all of a pupil's bookings from the saved day, or returns false if one no longer has a
 // seat within the day's hours. Part of a safe day is safe, so call this before any `book`.
@@ -68,9 +65,9 @@ pub fn Draft.keep_if_safe(edit self, pupil: Str, booking: Booking) {
 pub fn Draft.keep_around_time_away(edit self, pupil: Str, had: [Booking]) -> List<Booking> {
   var untouched = List<Booking>(), exposed = List<Booking>(), cut_off = List<Booking>()
   for at, booking in had {
-    if not @is_away_during(pupil, timetable.unbroken_stretch(had, at)) {
+    if not @diary(pupil).is_away_during(timetable.unbroken_stretch(had, at)) {
       untouched.push(booking)
-    } else if booking.paper is not none and not @is_away_during(pupil, booking.span) {
+    } else if booking.paper is not none and not @diary(pupil).is_away_during(booking.span) {
       exposed.push(booking)
     }
   }
@@ -183,9 +180,9 @@ pub data Sitting {
 
 // Returns false, and changes nothing, if the sitting or its waiting can't be arranged.
 pub fn Draft.book(edit self, sitting: Sitting) -> Bool {
-  if not @day.is_free(sitting.pupil, sitting.span) { return false }
-  if @is_away_during(sitting.pupil, sitting.span) { return false }
-  waits = @allowed_waits(sitting, @day.bookings_of(sitting.pupil)) else return false
+  diary = @diary(sitting.pupil)
+  if not diary.is_free(sitting.span) { return false }
+  waits = @allowed_waits(sitting, diary.bookings) else return false
 
   // The pupil is taken out first, so that their own waiting doesn't block a room.
   before = @release(sitting.pupil)
@@ -212,7 +209,7 @@ fn Draft.allowed_waits(self, sitting: Sitting, bookings: [Booking]) -> List<Span
     @max_waits.get(sitting.paper.exam) is some(limit) and waits.sum(wait => wait.minutes()) > limit
 
   // Nobody supervises a pupil who is out of school, so they could tell or hear of the paper.
-  is_away = waits.any(wait => @is_away_during(sitting.pupil, wait))
+  is_away = waits.any(wait => @diary(sitting.pupil).is_away_during(wait))
   if sitting.may_wait and not is_too_long and not is_away { waits } else { none }
 }
 

@@ -37,11 +37,11 @@ type Effect = overworked(Limits) | interrupted | canceled | outside_hours | inta
 
 fn Keeper.effect_on(self, pupil: Str, bookings: [Booking]) -> Effect {
   state = @records.state
+  diary = @kept.draft.diary(pupil)
   if state.pupils.read(pupil, record => state.limits_of(record)) is some(limits)
       and not rest.is_within(limits, bookings) {
     :overworked(limits)
-  } else if @kept.draft.time_away(pupil) is some(away)
-      and bookings.any(booking => booking.span.overlaps(away)) {
+  } else if bookings.any(booking => diary.is_away_during(booking.span)) {
     :interrupted
   } else if bookings.any(booking => @standing(pupil, booking) is :stale) {
     :canceled

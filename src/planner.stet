@@ -1,10 +1,10 @@
 // Chooses sittings and versions for one exam's pupils, around whatever is booked already.
 import time { Date }
+import ./diary { Diary }
 import ./draft { Draft, Opening, SavePoint, Sitting }
-import ./rest
 import ./school { Exam, Limits }
 import ./spans { Minute, Span }
-import ./timetable { Booking, Day, Paper }
+import ./timetable { Booking, Paper }
 
 // A pupil who needs a sitting. `minutes` includes their extra time, and `date` and `start` are what
 // their teacher asked for. A sitting that's to stay as it was has its own time instead, and its
@@ -25,16 +25,9 @@ pub fn Candidate.is_for(self, date: Date, sitting: Booking) -> Bool {
   date == @date and sitting.span.start == @start
 }
 
-pub fn Candidate.keeps_limits(self, day: Day, start: Int) -> Bool {
-  rest.broken_limit(@limits, day.bookings_of(@pupil), start, @minutes) is none
-}
-
 // Returns whether the pupil could sit at this time, if there were a room.
-pub fn Candidate.has_time(self, draft: Draft, start: Int) -> Bool {
-  @span_from(start) is some(span)
-    and draft.day.is_free(@pupil, span)
-    and not draft.is_away_during(@pupil, span)
-    and @keeps_limits(draft.day, start)
+fn Candidate.has_time(self, diary: Diary, start: Int) -> Bool {
+  diary.availability(@limits, start, @minutes) is :has_time
 }
 
 // `versions` has the date of each version that's in use, including those on days that have opened.
@@ -53,7 +46,8 @@ pub fn Planner.place(
   pupils = candidates.map(candidate => candidate.pupil)
   untouched = @save_point(drafts, pupils)
   could_be_on_time = candidates.count(candidate => {
-    drafts.get(candidate.date) is some(draft) and candidate.has_time(draft, candidate.start)
+    drafts.get(candidate.date) is some(draft)
+      and candidate.has_time(draft.diary(candidate.pupil), candidate.start)
   })
 
   eager = @place_in_turn(edit drafts, candidates, at_any_time)
@@ -183,7 +177,7 @@ fn Planner.has_time_to_move(
   candidate: Candidate,
   versions: [Int],
 ) -> Bool {
-  Candidate { pupil, minutes, limits, date, start, .. } = candidate
+  Candidate { pupil, date, start, .. } = candidate
   draft = drafts.get(date) else return false
   if draft.day.sitting_of(pupil, @exam_id) is some(own)
       and own.span.start == start
@@ -192,12 +186,9 @@ fn Planner.has_time_to_move(
     return false
   }
 
-  // A sitting that overlaps another breaks even a rest of no minutes.
-  others = draft.day.bookings_of(pupil).filter(booking => booking.paper?.exam != @exam_id)
-  candidate.span_from(start) is some(span)
-    and draft.day.hours.contains(span)
-    and not draft.is_away_during(pupil, span)
-    and rest.broken_limit(limits, others, start, minutes) is none
+  diary = draft.diary(pupil)
+  others = diary.bookings.filter(booking => booking.paper?.exam != @exam_id)
+  candidate.has_time(Diary { ..diary, bookings: others }, start)
 }
 
 // Moves all of a group that shares a time, or changes nothing. Prefers the least waiting.
@@ -309,7 +300,7 @@ fn Planner.seat_as_requested(
   var left = List<Candidate>()
   for at, candidate in group {
     is_seated = candidate.span_from(candidate.start) is some(span)
-      and candidate.keeps_limits(draft.day, span.start)
+      and candidate.has_time(draft.diary(candidate.pupil), span.start)
       and draft.book(Sitting {
         pupil: candidate.pupil,
         paper,
@@ -336,8 +327,9 @@ fn Planner.seat_where_waiting(
 ) -> List<Candidate> {
   var by_room = Map<Text, List<Sitting>>(), longest: Span? = none
   for candidate in group {
-    waits = draft.day.bookings_of(candidate.pupil).filter(booking => booking.paper is none)
-    if waits.is_empty() or not candidate.has_time(draft, candidate.start) { continue }
+    diary = draft.diary(candidate.pupil)
+    waits = diary.bookings.filter(booking => booking.paper is none)
+    if waits.is_empty() or not candidate.has_time(diary, candidate.start) { continue }
     span = candidate.span_from(candidate.start) else panic("the pupil has time")
     during = longest else span
     longest = during
@@ -444,8 +436,8 @@ fn Planner.seat_at_any_time(
   var openings = Map<Int, List<Opening>>(), dead_ends = Set<(Int, Limits, Span?, List<Booking>)>()
   for at, candidate in group {
     minutes = candidate.minutes
-    away = draft.time_away(candidate.pupil)
-    situation = (minutes, candidate.limits, away, copy draft.day.bookings_of(candidate.pupil))
+    diary = draft.diary(candidate.pupil)
+    situation = (minutes, candidate.limits, diary.away, copy diary.bookings)
     choices = openings.get_or_insert_by(
       minutes,
       () => papers.flat_map(paper => draft.openings(paper, minutes)),
@@ -474,6 +466,7 @@ fn Planner.book_best(
   party: Int,
 ) -> Bool {
   pupil = candidate.pupil
+  diary = draft.diary(pupil)
   var ranked = List<((Int, Bool, Bool, Int), Sitting)>()
   for opening in openings {
     sitting = Sitting {
@@ -484,7 +477,7 @@ fn Planner.book_best(
       may_wait: @may_wait,
     }
 
-    if not candidate.has_time(draft, sitting.span.start) { continue }
+    if not candidate.has_time(diary, sitting.span.start) { continue }
     waiting = waiting_minutes(draft, sitting)
     delay = sitting.span.start - candidate.start
     ranked.push(((waiting, not opening.is_shared, delay < 0, delay.abs()), sitting))

@@ -3,6 +3,7 @@ part proofs/reports
 
 import json { Json }
 import time { Date }
+import ./diary { Diary }
 import ./planner { Candidate }
 import ./promises
 import ./rest { Limit }
@@ -319,20 +320,20 @@ fn why_unplaced(
     .to_list()
     .filter(((_, day)) => day.phase(now) is :upcoming)
   if days.is_empty() { return :no_day_left }
-  var has_time = false
+  var reason: UnplacedReason = :no_free_time
   for (date, day) in days {
     var starts = spans.round_times(day.hours.start, day.hours.end) + [day.hours.start]
     if date == candidate.date { starts.push(candidate.start) }
     if starts_in_use.get(date) is some(shared) { starts.append(shared.keys()) }
-    away = state.away.get((date, candidate.pupil))
+    diary = Diary.of(day, candidate.pupil, state.away.get((date, candidate.pupil)))
     for start in starts {
-      span = candidate.span_from(start) else continue
-      if day.is_free(candidate.pupil, span) and away?.overlaps(span) != true {
-        if candidate.keeps_limits(day, start) { return :no_room }
-        has_time = true
+      match diary.availability(candidate.limits, start, candidate.minutes) {
+        :has_time => return :no_room
+        :needs_rest => reason = :needs_rest
+        :busy => {}
       }
     }
   }
 
-  if has_time { :needs_rest } else { :no_free_time }
+  reason
 }

@@ -81,13 +81,6 @@ pub fn Day.sitters(self) -> List<Sitter> {
   sitters
 }
 
-// Returns whether the pupil has time for a sitting. They can sit an exam while they'd be waiting.
-pub fn Day.is_free(self, pupil: Str, span: Span) -> Bool {
-  @hours.contains(span)
-    and not @bookings_of(pupil)
-      .any(booking => booking.paper is not none and booking.span.overlaps(span))
-}
-
 // A paper's seal is the time when all who sit it are under supervision together: those who have
 // sat it haven't been let go, and those who will sit it have already been called in.
 pub fn Day.seals(self) -> Map<Paper, Span> {
