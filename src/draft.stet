@@ -1,6 +1,8 @@
-// A day that's being planned. It books one sitting at a time, with the rooms and the supervised
-// waiting that make it safe. planner.stet chooses which sittings to try.
-part mending
+// A day that's being planned. It keeps saved bookings and books new sittings, with the rooms and
+// the supervised waiting that make them safe, while planner.stet chooses which sittings to try.
+// mending.stet changes what pupils have already, and pupil_day.stet works out each new day for
+// both.
+part mending, pupil_day
 
 import ./diary { Diary }
 import ./room_use { RoomUse, Use }
@@ -52,91 +54,17 @@ pub fn Draft.keep(edit self, pupil: Str, bookings: [Booking]) -> Bool {
 // Like `keep`, for one sitting, if it needs no waiting.
 pub fn Draft.keep_if_safe(edit self, pupil: Str, booking: Booking) {
   paper = booking.paper else return
-  if @still_fits(booking)
-      and @waits_needed(Sitting { pupil, paper, span: booking.span }).is_empty() {
+  if @still_fits(booking) and @minutes_to_wait(Sitting { pupil, paper, span: booking.span }) == 0 {
     bookings = @release(pupil) + [booking]
     @hold(pupil, bookings.sorted_by(each => each.span.start))
   }
 }
 
-// Takes over as much of a pupil's day as their new time away allows, and returns the sittings that
-// it doesn't overlap, but has cut off from their seals. This may add waits, so call it after
-// `keep`.
-pub fn Draft.keep_around_time_away(edit self, pupil: Str, had: [Booking]) -> List<Booking> {
-  var untouched = List<Booking>(), exposed = List<Booking>(), cut_off = List<Booking>()
-  for at, booking in had {
-    if not @diary(pupil).is_away_during(timetable.unbroken_stretch(had, at)) {
-      untouched.push(booking)
-    } else if booking.paper is not none and not @diary(pupil).is_away_during(booking.span) {
-      exposed.push(booking)
-    }
-  }
+fn Draft.still_fits(self, booking: Booking) -> Bool { @has_seat(booking.room, use_of(booking)) }
 
-  loop {
-    (bookings, unsupervised) = @supervise(pupil, untouched, exposed, had)
-    if unsupervised.is_empty() {
-      @hold(pupil, bookings)
-      return cut_off
-    }
-
-    // The others may have counted on these as supervision, so they're tried again.
-    exposed.retain(sitting => not unsupervised.has(sitting))
-    cut_off.append(unsupervised)
-  }
-}
-
-// Returns all these bookings in order, with the waits that the `exposed` sittings need, and then
-// the sittings that can't have theirs.
-fn Draft.supervise(
-  self,
-  pupil: Str,
-  untouched: [Booking],
-  exposed: [Booking],
-  had: [Booking],
-) -> (List<Booking>, List<Booking>) {
-  var bookings = untouched + exposed, unsupervised = copy exposed, at = 0
-  while unsupervised.get(at) is some(sitting) {
-    if @restore_waits(pupil, sitting, bookings, had) is some(waits) {
-      bookings.append(waits)
-      _ = unsupervised.remove(at)
-      at = 0  // These waits may also serve a sitting that was passed over.
-    } else {
-      at += 1
-    }
-  }
-
-  (bookings.sorted_by(booking => booking.span.start), unsupervised)
-}
-
-// Returns the waits that a sitting needs beside these `bookings`, or none if it can't have them.
-// Those that the pupil `had` already stay in their rooms.
-fn Draft.restore_waits(
-  self,
-  pupil: Str,
-  sitting: Booking,
-  bookings: [Booking],
-  had: [Booking],
-) -> List<Booking>? {
-  paper = sitting.paper else panic("a sitting has a paper")
-  gaps = try @allowed_waits(Sitting { pupil, paper, span: sitting.span }, bookings)
-  var waits = List<Booking>()
-  for gap in gaps {
-    old_waits = had
-      .filter(booking => booking.paper is none)
-      .filter_map(wait => Booking { ..wait, span: try wait.span.intersection(gap) })
-    is_covered = old_waits.sum(wait => wait.span.minutes()) == gap.minutes()
-    waits.append(
-      if is_covered { old_waits } else { try @find_waiting(gap, sittings_in(bookings), party: 1) }
-    )
-  }
-
-  waits
-}
-
-fn Draft.still_fits(self, booking: Booking) -> Bool {
-  @day.hours.contains(booking.span)
-    and @rooms.get(booking.room) is some(room)
-    and room.has_seat(use_of(booking))
+// A saved booking's room may have been removed, or its day shortened.
+fn Draft.has_seat(self, room: Str, use: Use) -> Bool {
+  @day.hours.contains(use.span) and @rooms.get(room)?.has_seat(use) == true
 }
 
 // Keeps these sittings' rooms for them, in place of any that were reserved before.
@@ -167,14 +95,14 @@ pub fn Draft.openings(self, paper: Paper, minutes: Int) -> List<Opening> {
   })
 }
 
-// A sitting to be booked. `party` is how many pupils may need the same, which guides the choice of
-// rooms unless `room` can be had.
+// A sitting to be booked. `party` is how many pupils may need the same, which guides the search for
+// rooms.
 pub data Sitting {
   pupil: Str,
   paper: read Paper,
   span: Span,
   party: Int = 1,
-  room: Str? = none,
+  room: RoomChoice = :anywhere,
   may_wait: Bool = true,
 }
 
@@ -182,11 +110,11 @@ pub data Sitting {
 pub fn Draft.book(edit self, sitting: Sitting) -> Bool {
   diary = @diary(sitting.pupil)
   if not diary.is_free(sitting.span) { return false }
-  waits = @allowed_waits(sitting, diary.bookings) else return false
+  waits = @allowed_waits(sitting, times_of(diary.bookings)) else return false
 
   // The pupil is taken out first, so that their own waiting doesn't block a room.
   before = @release(sitting.pupil)
-  after = @arrange(before, sitting, waits) else {
+  after = @day_with_extra(sitting, waits, before) else {
     @hold(sitting.pupil, before)
     return false
   }
@@ -195,128 +123,14 @@ pub fn Draft.book(edit self, sitting: Sitting) -> Bool {
   true
 }
 
-// Returns the waiting that would join this sitting to its paper's seal. Time that the pupil already
-// spends in other sittings or waits counts as supervised.
-pub fn Draft.waits_needed(self, sitting: Sitting) -> List<Span> {
-  @gaps_to_seal(sitting, @day.bookings_of(sitting.pupil))
+// Returns how much waiting the sitting would add to the pupil's day, whether that's allowed or not.
+pub fn Draft.minutes_to_wait(self, sitting: Sitting) -> Int {
+  @gaps_to_seal(sitting, times_of(@day.bookings_of(sitting.pupil))).sum(wait => wait.minutes())
 }
 
-// Returns the waiting that a sitting needs beside these `bookings`, or none if that isn't allowed.
-fn Draft.allowed_waits(self, sitting: Sitting, bookings: [Booking]) -> List<Span>? {
-  waits = @gaps_to_seal(sitting, bookings)
-  if waits.is_empty() { return waits }
-  is_too_long =
-    @max_waits.get(sitting.paper.exam) is some(limit) and waits.sum(wait => wait.minutes()) > limit
-
-  // Nobody supervises a pupil who is out of school, so they could tell or hear of the paper.
-  is_away = waits.any(wait => @diary(sitting.pupil).is_away_during(wait))
-  if sitting.may_wait and not is_too_long and not is_away { waits } else { none }
-}
-
-fn Draft.gaps_to_seal(self, sitting: Sitting, bookings: [Booking]) -> List<Span> {
-  seal = @seals.get(sitting.paper) else return []
-  overlap = min(handover_minutes, min(seal.minutes(), sitting.span.minutes()))
-  supervised = Span {
-    start: min(sitting.span.start, seal.end - overlap),
-    end: max(sitting.span.end, seal.start + overlap),
-  }
-
-  var gaps = supervised.without(sitting.span)
-  for booking in bookings { gaps = gaps.flat_map(gap => gap.without(booking.span)) }
-
-  gaps
-}
-
-// Returns the pupil's whole day, with rooms for the new sitting and its waits.
-fn Draft.arrange(self, before: [Booking], sitting: Sitting, waits: [Span]) -> List<Booking>? {
-  use = Use { span: sitting.span, paper: sitting.paper }
-  sittings = sittings_in(before) + [use]
-  room = try @find_room(use, sittings, sitting.party, sitting.room)
-
-  // The sitting replaces any waiting that it overlaps.
-  var after = without(before, sitting.span)
-
-  // The new paper also limits whom the pupil may be with for the rest of the day.
-  if after.any(booking => @would_meet(@room(booking.room), booking.span, sittings)) { return none }
-  after.push(Booking { span: sitting.span, room, paper: sitting.paper })
-  for wait in waits {
-    after.append(try @find_waiting(wait, sittings, sitting.party))
-  }
-
-  after.sorted_by(booking => booking.span.start)
-}
-
-// If no one room is free for the whole wait, the pupil stays in each for as long as they can.
-fn Draft.find_waiting(self, wait: Span, sittings: [Use], party: Int) -> List<Booking>? {
-  var stays = List<Booking>(), start = wait.start
-  while start < wait.end {
-    ends = spans.round_times(start + 1, wait.end - 1) + [wait.end]
-    choices = ends.map(end => Use { span: Span { start, end }, paper: none })
-    possible = choices.partition_point(use => @find_room(use, sittings, party) is not none)
-    longest = try choices[..possible].last()
-    stays.push(Booking {
-      span: longest.span,
-      room: try @find_room(longest, sittings, party),
-      paper: none,
-    })
-
-    start = longest.span.end
-  }
-
-  stays
-}
-
-// Prefers the `wanted` room, then one that's already in this use, then the smallest that holds the
-// party, and then the largest.
-fn Draft.find_room(self, use: Use, sittings: [Use], party: Int, wanted: Str? = none) -> Text? {
-  if wanted is some(id)
-      and @room(id).has_seat(use)
-      and not @would_meet(@room(id), use.span, sittings) {
-    return id
-  }
-
-  var ranked = List<(Bool, Bool, Int, Str)>()
-  for id, room in @rooms {
-    if room.has_seat(use) {
-      ranked.push(
-        (room.is_empty_during(use.span), room.seats < party, (room.seats - party).abs(), id)
-      )
-    }
-  }
-
-  ranked.sort()
-  (try ranked.first_where(((_, _, _, id)) => not @would_meet(@room(id), use.span, sittings))).3
-}
-
-// Returns whether a pupil with these sittings would meet someone in the room, or at its door, at a
-// time when just one of them has seen a paper that both sit.
-fn Draft.would_meet(self, room: RoomUse, span: Span, sittings: [Use]) -> Bool {
-  room.groups.any((use, others) => {
-    (first, last) = (max(span.start, use.span.start), min(span.end, use.span.end))
-    first <= last and others.any(other => {
-      for theirs in @day.bookings_of(other) {
-        for own in sittings {
-          (early, late) =
-            (min(own.span.start, theirs.span.start), max(own.span.start, theirs.span.start))
-          if early < min(late, last) and first <= late and own.paper == theirs.paper { return true }
-        }
-      }
-
-      false
-    })
-  })
-}
-
-// Returns the parts of these bookings that are outside the span.
-fn without(bookings: [Booking], gone: Span) -> List<Booking> {
-  bookings.flat_map(booking => booking.span.without(gone).map(span => Booking { ..booking, span }))
-}
+pub fn Draft.uses_paper(self, paper: Paper) -> Bool { @seals.has(paper) }
 
 fn use_of(booking: Booking) -> Use { Use { span: booking.span, paper: booking.paper } }
-
-fn sittings_in(bookings: [Booking]) -> List<Use> {
-  bookings.filter(booking => booking.paper is not none).map(use_of)
-}
 
 fn Draft.room(self, id: Str) -> edit RoomUse {
   @rooms.get(id) else panic("a draft only holds bookings in its own rooms")

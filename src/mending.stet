@@ -15,23 +15,30 @@ pub fn Draft.mend(
   for pupil, bookings in remains {
     fitting = bookings.filter(booking => @still_fits(booking))
     for booking in bookings.filter(each => not fitting.has(each)) {
-      parties.increment(party_of(booking))
+      parties.increment((booking.paper, booking.span.start))
     }
 
     @seat_for_now(pupil, fitting, bookings)
     seated[pupil] = fitting
 
     // Each seal is narrowed to where it was, so that nobody waits outside the day that they had.
-    timetable.narrow_seals(edit @seals, with_waits_instead(saved.bookings_of(pupil), bookings))
+    timetable.narrow_seals(
+      edit @seals,
+      with_waits_instead(saved.bookings_of(pupil), bookings.map(use_of)),
+    )
   }
 
   for pupil in to_mend {
     fitting = seated.get(pupil) else panic("a pupil to mend has remains")
     left = @unseat(pupil, fitting)
     sittings = left.filter(booking => booking.paper is not none)
-    had = saved.bookings_of(pupil)
-    if @day_with(pupil, sittings, had, booking => parties.get(party_of(booking)) else 1)
-        is some(bookings) {
+    mended = @day_with_only(
+      pupil,
+      sittings.map(sitting => preferring_its_room(sitting)),
+      saved.bookings_of(pupil),
+      slot => parties.get((slot.paper, slot.span.start)) else 1,
+    )
+    if mended is some(bookings) {
       @hold(pupil, bookings)
       _ = seated.swap_remove(pupil)
     } else {
@@ -44,7 +51,27 @@ pub fn Draft.mend(
   remains.keys().filter(pupil => seated.has(pupil))
 }
 
-fn party_of(booking: Booking) -> (Paper?, Int) { (booking.paper, booking.span.start) }
+// Takes over as much of a pupil's day as their new time away allows, and returns the sittings that
+// it doesn't overlap, but has cut off from their seals. This may add waits, so call it after
+// `keep`.
+pub fn Draft.keep_around_time_away(edit self, pupil: Str, had: [Booking]) -> List<Booking> {
+  away = @away.get(pupil) else panic("the pupil has time away")
+  var sittings =
+    had.filter(booking => booking.paper is not none and not booking.span.overlaps(away))
+  var cut_off = List<Booking>()
+  loop {
+    Supervision { waits, unsupervised } =
+      @supervise(pupil, sittings.map(use_of), had, disturbed: [away])
+    if unsupervised.is_empty() {
+      @hold(pupil, (sittings + waits).sorted_by(booking => booking.span.start))
+      return cut_off
+    }
+
+    // The others may have counted on these as supervision, so they're tried again.
+    cut_off.append(sittings.filter(sitting => unsupervised.has(use_of(sitting))))
+    sittings.retain(sitting => not cut_off.has(sitting))
+  }
+}
 
 // Gives the pupil just the seats that are `fitting`. The day lists all their `bookings`, since even
 // a sitting that has no room yet limits whom they may meet.
@@ -66,7 +93,7 @@ pub fn Draft.replace_sittings(
   edit self,
   exam: Str,
   pupils: [Text],
-  new: Map<Text, Booking>,
+  new: Map<Text, Sitting>,
 ) -> Bool {
   var had = Map<Text, List<Booking>>()
   for pupil in pupils {
@@ -76,7 +103,7 @@ pub fn Draft.replace_sittings(
   if had.is_empty() { return true }
 
   // Working out the seals visits the whole day, so it's skipped if there's plainly no room.
-  if not new.all((_, sitting) => @rooms.any((_, room) => room.has_seat(use_of(sitting)))) {
+  if not new.all((_, sitting) => @rooms.any((_, room) => room.has_seat(sitting.slot().use()))) {
     return false
   }
 
@@ -87,9 +114,10 @@ pub fn Draft.replace_sittings(
   }
 
   for pupil, bookings in had {
-    var sittings = bookings.filter(booking => booking.paper is some(paper) and paper.exam != exam)
-    if new.get(pupil) is some(sitting) { sittings.push(sitting) }
-    whole_day = @day_with(pupil, sittings, bookings, _ => new.size) else return false
+    others = bookings.filter(booking => booking.paper is some(paper) and paper.exam != exam)
+    var sittings = others.map(sitting => preferring_its_room(sitting))
+    if new.get(pupil) is some(sitting) { sittings.push(sitting.slot()) }
+    whole_day = @day_with_only(pupil, sittings, bookings, _ => new.size) else return false
     @hold(pupil, whole_day)
   }
 
@@ -118,75 +146,16 @@ pub fn Draft.book_over_waits(edit self, room: Str, sittings: [Sitting]) -> Bool 
   var is_booked = true
   for at, sitting in sittings {
     had = @unseat(sitting.pupil, seated[at])
-    if not is_booked { continue }
-    match @day_with_sitting_in(room, sitting, had) {
-      some(bookings) => @hold(sitting.pupil, bookings)
-      none => is_booked = false
+    if is_booked
+        and @allowed_waits(sitting, times_of(had)) is some(waits)
+        and @day_with_extra(Sitting { ..sitting, room: :only(room) }, waits, had)
+          is some(bookings) {
+      @hold(sitting.pupil, bookings)
+    } else {
+      is_booked = false
     }
   }
 
   if not is_booked { @roll_back(untouched) }
   is_booked
-}
-
-// Returns the pupil's whole day. Their waits may change rooms, as one has to if it goes on while
-// others are still writing there. Their other sittings may not.
-fn Draft.day_with_sitting_in(self, room: Str, sitting: Sitting, had: [Booking]) -> List<Booking>? {
-  gaps = try @allowed_waits(sitting, had)
-  wanted = without(had, sitting.span)
-    + [Booking { span: sitting.span, room, paper: sitting.paper }]
-    + gaps.map(span => Booking { span, room, paper: none })
-  bookings = try @with_seats(wanted.sorted_by(each => each.span.start), _ => sitting.party)
-  if wanted.all(each => each.paper is none or bookings.has(each)) { bookings } else { none }
-}
-
-pub fn Draft.uses_paper(self, paper: Paper) -> Bool { @seals.has(paper) }
-
-// Returns a pupil's whole day, with just these sittings in place of those that they `had`, or none
-// if it can't be arranged. A run of sittings and waits that's unaffected stays as it was.
-fn Draft.day_with(
-  self,
-  pupil: Str,
-  sittings: [Booking],
-  had: [Booking],
-  party: fn(Booking) -> Int,
-) -> List<Booking>? {
-  changed = had.filter(booking => booking.paper is not none and not sittings.has(booking))
-    + sittings.filter(sitting => not had.has(sitting))
-  var untouched = List<Booking>()
-  for at, booking in had {
-    stretch = timetable.unbroken_stretch(had, at)
-    if not changed.any(each => each.span.overlaps(stretch)) { untouched.push(booking) }
-  }
-
-  exposed = sittings.filter(sitting => not untouched.has(sitting))
-  (bookings, unsupervised) =
-    @supervise(pupil, untouched, exposed, with_waits_instead(had, sittings))
-  if unsupervised.is_empty() { @with_seats(bookings, party) } else { none }
-}
-
-// Turns each sitting that isn't `kept` into a wait in its room.
-fn with_waits_instead(had: [Booking], kept: [Booking]) -> List<Booking> {
-  had.map(booking => if kept.has(booking) { booking } else { Booking { ..booking, paper: none } })
-}
-
-// Returns a pupil's whole day with other rooms for the bookings that can't have theirs, or none if
-// one can't have any. A new sitting may have "" for its room. `party` is as in a Sitting.
-fn Draft.with_seats(self, bookings: [Booking], party: fn(Booking) -> Int) -> List<Booking>? {
-  sittings = sittings_in(bookings)
-  var seated = List<Booking>()
-  for booking in bookings {
-    if @still_fits(booking) and not @would_meet(@room(booking.room), booking.span, sittings) {
-      seated.push(booking)
-    } else if booking.paper is none {
-      seated.append(try @find_waiting(booking.span, sittings, party(booking)))
-    } else {
-      seated.push(Booking {
-        ..booking,
-        room: try @find_room(use_of(booking), sittings, party(booking)),
-      })
-    }
-  }
-
-  seated
 }

@@ -1,7 +1,7 @@
 // Chooses sittings and versions for one exam's pupils, around whatever is booked already.
 import time { Date }
 import ./diary { Diary }
-import ./draft { Draft, Opening, SavePoint, Sitting }
+import ./draft { Draft, Opening, RoomChoice, SavePoint, Sitting }
 import ./school { Exam, Limits }
 import ./spans { Minute, Span }
 import ./timetable { Booking, Paper }
@@ -20,6 +20,10 @@ pub data Candidate {
 
 // Returns none if the sitting would run past midnight.
 pub fn Candidate.span_from(self, start: Int) -> Span? { Span.between(start, start + @minutes) }
+
+fn Candidate.room_choice(self) -> RoomChoice {
+  if @room is some(room) { :preferred(room) } else { :anywhere }
+}
 
 pub fn Candidate.is_for(self, date: Date, sitting: Booking) -> Bool {
   date == @date and sitting.span.start == @start
@@ -205,11 +209,11 @@ fn Planner.move_together(
   papers = @versions_on(date)
     .filter(version => versions.has(version))
     .map(version => Paper { exam: @exam_id, version })
-    .sorted_by(paper => waiting_minutes(target, Sitting { pupil: pupils[0], paper, span }))
+    .sorted_by(paper => target.minutes_to_wait(Sitting { pupil: pupils[0], paper, span }))
   for paper in papers {
     new = Map.of(group, each => {
       own = each.span_from(each.start) else panic("the group has time on this day")
-      (each.pupil, Booking { span: own, room: each.room else "", paper })
+      (each.pupil, Sitting { pupil: each.pupil, paper, span: own, room: each.room_choice() })
     })
 
     is_moved = Set.of(@versions.values()).keys().all(day => {
@@ -306,7 +310,7 @@ fn Planner.seat_as_requested(
         paper,
         span,
         party: group.size - at,
-        room: candidate.room,
+        room: candidate.room_choice(),
         may_wait: @may_wait,
       })
 
@@ -478,7 +482,7 @@ fn Planner.book_best(
     }
 
     if not candidate.has_time(diary, sitting.span.start) { continue }
-    waiting = waiting_minutes(draft, sitting)
+    waiting = draft.minutes_to_wait(sitting)
     delay = sitting.span.start - candidate.start
     ranked.push(((waiting, not opening.is_shared, delay < 0, delay.abs()), sitting))
   }
@@ -488,10 +492,6 @@ fn Planner.book_best(
   }
 
   false
-}
-
-fn waiting_minutes(draft: Draft, sitting: Sitting) -> Int {
-  draft.waits_needed(sitting).sum(wait => wait.minutes())
 }
 
 fn Planner.versions_on(self, date: Date) -> List<Int> {
