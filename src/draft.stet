@@ -1,7 +1,6 @@
 // A day that's being planned. It keeps saved bookings and books new sittings, with the rooms and
 // the supervised waiting that make them safe, while planner.stet chooses which sittings to try.
-// mending.stet changes what pupils have already, and pupil_day.stet works out each new day for
-// both.
+// mending.stet changes the bookings that pupils have. Both get each new day from pupil_day.stet.
 part mending, pupil_day
 
 import ./diary { Diary }
@@ -20,6 +19,7 @@ pub type Draft {
   rooms: Map<Text, RoomUse>,
   away: Map<Text, Span>,
   max_waits: MaxWaits,
+  placeholder_seats: Map<Text, List<Booking>> = Map(),  // empty, except during a call
 }
 
 // The `max_wait_minutes` of each exam that has one.
@@ -47,7 +47,7 @@ pub fn Draft.diary(self, pupil: Str) -> Diary { Diary.of(@day, pupil, @away.get(
 // seat within the day's hours. Part of a safe day is safe, so call this before any `book`.
 pub fn Draft.keep(edit self, pupil: Str, bookings: [Booking]) -> Bool {
   if not bookings.all(booking => @still_fits(booking)) { return false }
-  @hold(pupil, bookings)
+  @add_pupil(pupil, bookings)
   true
 }
 
@@ -55,8 +55,8 @@ pub fn Draft.keep(edit self, pupil: Str, bookings: [Booking]) -> Bool {
 pub fn Draft.keep_if_safe(edit self, pupil: Str, booking: Booking) {
   paper = booking.paper else return
   if @still_fits(booking) and @minutes_to_wait(Sitting { pupil, paper, span: booking.span }) == 0 {
-    bookings = @release(pupil) + [booking]
-    @hold(pupil, bookings.sorted_by(each => each.span.start))
+    bookings = @remove_pupil(pupil) + [booking]
+    @add_pupil(pupil, bookings.sorted_by(each => each.span.start))
   }
 }
 
@@ -113,13 +113,13 @@ pub fn Draft.book(edit self, sitting: Sitting) -> Bool {
   waits = @allowed_waits(sitting, times_of(diary.bookings)) else return false
 
   // The pupil is taken out first, so that their own waiting doesn't block a room.
-  before = @release(sitting.pupil)
+  before = @remove_pupil(sitting.pupil)
   after = @day_with_extra(sitting, waits, before) else {
-    @hold(sitting.pupil, before)
+    @add_pupil(sitting.pupil, before)
     return false
   }
 
-  @hold(sitting.pupil, after)
+  @add_pupil(sitting.pupil, after)
   true
 }
 
@@ -136,23 +136,34 @@ fn Draft.room(self, id: Str) -> edit RoomUse {
   @rooms.get(id) else panic("a draft only holds bookings in its own rooms")
 }
 
-// Adds all of a pupil's bookings.
-fn Draft.hold(edit self, pupil: Str, take bookings: List<Booking>) {
-  timetable.narrow_seals(edit @seals, bookings)
-  @seat(pupil, bookings)
-}
-
-// Like `hold`, for bookings whose supervision has yet to be settled.
-fn Draft.seat(edit self, pupil: Str, take bookings: List<Booking>) {
+// Adds a pupil's finished day. To change one, remove the pupil and add them again.
+fn Draft.add_pupil(edit self, pupil: Str, take bookings: List<Booking>) {
   if bookings.is_empty() { return }
+  timetable.narrow_seals(edit @seals, bookings)
   for booking in bookings { @room(booking.room).add(use_of(booking), pupil) }
   @day.bookings[pupil] = bookings
 }
 
-// Removes and returns all of a pupil's bookings.
-fn Draft.release(edit self, pupil: Str) -> List<Booking> {
+// Holds a pupil's place while others' days are worked out. They get just these `seats`, and
+// the seals don't change. The day lists all their `bookings`, since even a sitting that has no room
+// yet limits whom they may meet.
+fn Draft.add_placeholder(
+  edit self,
+  pupil: Str,
+  take bookings: List<Booking>,
+  take seats: List<Booking>,
+) {
+  for booking in seats { @room(booking.room).add(use_of(booking), pupil) }
+  @placeholder_seats[pupil] = seats
+  @day.bookings[pupil] = bookings
+}
+
+// Undoes `add_pupil` or `add_placeholder`, except that the seals stay narrowed.
+// Returns all the pupil's bookings.
+fn Draft.remove_pupil(edit self, pupil: Str) -> List<Booking> {
   bookings = @day.bookings.swap_remove(pupil) else return []
-  for booking in bookings { @room(booking.room).remove(use_of(booking), pupil) }
+  seats = @placeholder_seats.swap_remove(pupil)
+  for booking in seats else bookings { @room(booking.room).remove(use_of(booking), pupil) }
   bookings
 }
 
@@ -173,8 +184,8 @@ pub fn Draft.save_point(self, pupils: [Text]) -> SavePoint {
 
 pub fn Draft.roll_back(edit self, point: SavePoint) {
   for pupil in point.pupils {
-    _ = @release(pupil)
-    if point.bookings.get(pupil) is some(bookings) { @hold(pupil, bookings) }
+    _ = @remove_pupil(pupil)
+    if point.bookings.get(pupil) is some(bookings) { @add_pupil(pupil, bookings) }
   }
 
   @seals = point.seals

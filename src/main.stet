@@ -1,10 +1,16 @@
 // An HTTP service that books one school's exams. NOTES.md lists the rules that must always hold,
 // and `State.rules` in state.stet refuses any change that would break one.
 //
-// A route edits the school's records, and then scheduling.stet finds who needs a sitting.
-// planner.stet chooses their times and versions, and draft.stet their rooms and waiting. Before the
-// result is saved, changes.stet has leaks.stet and audit.stet check it, which is proved to keep the
-// rules in promises.stet.
+// A route edits the school's records, and then:
+// - scheduling.stet keeps what it can of the timetable, and finds who needs a sitting.
+// - planner.stet chooses their times and versions.
+// - draft.stet finds their rooms and waiting. Its part mending.stet does that for a day that has
+//   lost a seat, a sitting or some time.
+// - Before the result is saved, changes.stet has leaks.stet and audit.stet check it, which is
+//   proved to keep the rules in promises.stet.
+//
+// When a teacher asks for a better plan, rebooking.stet tries all that on a copy, and keeps it if
+// it saves a version. reports.stet and printouts.stet work out the replies from what's saved.
 
 import cores
 import settings

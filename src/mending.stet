@@ -11,15 +11,15 @@ pub fn Draft.mend(
   remains: Map<Text, List<Booking>>,
   to_mend: [Text],
 ) -> List<Text> {
-  var seated = Map<Text, List<Booking>>(), parties = Map<(Paper?, Int), Int>()
+  var unmended = Map<Text, List<Booking>>(), parties = Map<(Paper?, Int), Int>()
   for pupil, bookings in remains {
     fitting = bookings.filter(booking => @still_fits(booking))
     for booking in bookings.filter(each => not fitting.has(each)) {
       parties.increment((booking.paper, booking.span.start))
     }
 
-    @seat_for_now(pupil, fitting, bookings)
-    seated[pupil] = fitting
+    @add_placeholder(pupil, bookings, seats: fitting)
+    unmended[pupil] = fitting
 
     // Each seal is narrowed to where it was, so that nobody waits outside the day that they had.
     timetable.narrow_seals(
@@ -29,8 +29,8 @@ pub fn Draft.mend(
   }
 
   for pupil in to_mend {
-    fitting = seated.get(pupil) else panic("a pupil to mend has remains")
-    left = @unseat(pupil, fitting)
+    fitting = unmended.get(pupil) else panic("a pupil to mend has remains")
+    left = @remove_pupil(pupil)
     sittings = left.filter(booking => booking.paper is not none)
     mended = @day_with_only(
       pupil,
@@ -39,16 +39,16 @@ pub fn Draft.mend(
       slot => parties.get((slot.paper, slot.span.start)) else 1,
     )
     if mended is some(bookings) {
-      @hold(pupil, bookings)
-      _ = seated.swap_remove(pupil)
+      @add_pupil(pupil, bookings)
+      _ = unmended.swap_remove(pupil)
     } else {
-      @seat_for_now(pupil, fitting, left)
+      @add_placeholder(pupil, left, seats: fitting)
     }
   }
 
-  for pupil, fitting in seated { _ = @unseat(pupil, fitting) }
+  for pupil, _ in unmended { _ = @remove_pupil(pupil) }
   @seals = @day.seals()
-  remains.keys().filter(pupil => seated.has(pupil))
+  remains.keys().filter(pupil => unmended.has(pupil))
 }
 
 // Takes over as much of a pupil's day as their new time away allows, and returns the sittings that
@@ -63,7 +63,7 @@ pub fn Draft.keep_around_time_away(edit self, pupil: Str, had: [Booking]) -> Lis
     Supervision { waits, unsupervised } =
       @supervise(pupil, sittings.map(use_of), had, disturbed: [away])
     if unsupervised.is_empty() {
-      @hold(pupil, (sittings + waits).sorted_by(booking => booking.span.start))
+      @add_pupil(pupil, (sittings + waits).sorted_by(booking => booking.span.start))
       return cut_off
     }
 
@@ -71,19 +71,6 @@ pub fn Draft.keep_around_time_away(edit self, pupil: Str, had: [Booking]) -> Lis
     cut_off.append(sittings.filter(sitting => unsupervised.has(use_of(sitting))))
     sittings.retain(sitting => not cut_off.has(sitting))
   }
-}
-
-// Gives the pupil just the seats that are `fitting`. The day lists all their `bookings`, since even
-// a sitting that has no room yet limits whom they may meet.
-fn Draft.seat_for_now(edit self, pupil: Str, fitting: [Booking], bookings: [Booking]) {
-  @seat(pupil, fitting)
-  @day.bookings[pupil] = bookings
-}
-
-// Undoes `seat_for_now`, and returns all the pupil's bookings.
-fn Draft.unseat(edit self, pupil: Str, fitting: [Booking]) -> List<Booking> {
-  for booking in fitting { @room(booking.room).remove(use_of(booking), pupil) }
-  @day.bookings.swap_remove(pupil) else panic("the pupil was seated")
 }
 
 // Takes away these pupils' sittings of the exam, and gives them those in `new`, which they have
@@ -97,7 +84,9 @@ pub fn Draft.replace_sittings(
 ) -> Bool {
   var had = Map<Text, List<Booking>>()
   for pupil in pupils {
-    if new.has(pupil) or @day.sitting_of(pupil, exam) is not none { had[pupil] = @release(pupil) }
+    if new.has(pupil) or @day.sitting_of(pupil, exam) is not none {
+      had[pupil] = @remove_pupil(pupil)
+    }
   }
 
   if had.is_empty() { return true }
@@ -118,7 +107,7 @@ pub fn Draft.replace_sittings(
     var sittings = others.map(sitting => preferring_its_room(sitting))
     if new.get(pupil) is some(sitting) { sittings.push(sitting.slot()) }
     whole_day = @day_with_only(pupil, sittings, bookings, _ => new.size) else return false
-    @hold(pupil, whole_day)
+    @add_pupil(pupil, whole_day)
   }
 
   true
@@ -131,26 +120,24 @@ pub fn Draft.book_over_waits(edit self, room: Str, sittings: [Sitting]) -> Bool 
   untouched = @save_point(pupils)
 
   // Their waits are all taken out of the room first, since any one would keep the others from it.
-  var seated = List<List<Booking>>()
   for pupil in pupils {
-    had = @release(pupil)
+    had = @remove_pupil(pupil)
     elsewhere = had.filter(
       each => each.room != room
         or each.paper is not none
         or not each.span.overlaps(sittings[0].span)
     )
-    @seat_for_now(pupil, elsewhere, had)
-    seated.push(elsewhere)
+    @add_placeholder(pupil, had, seats: elsewhere)
   }
 
   var is_booked = true
-  for at, sitting in sittings {
-    had = @unseat(sitting.pupil, seated[at])
+  for sitting in sittings {
+    had = @remove_pupil(sitting.pupil)
     if is_booked
         and @allowed_waits(sitting, times_of(had)) is some(waits)
         and @day_with_extra(Sitting { ..sitting, room: :only(room) }, waits, had)
           is some(bookings) {
-      @hold(sitting.pupil, bookings)
+      @add_pupil(sitting.pupil, bookings)
     } else {
       is_booked = false
     }
