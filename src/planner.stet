@@ -35,9 +35,10 @@ fn Candidate.has_time(self, diary: Diary, start: Int) -> Bool {
 }
 
 // `versions` has the date of each version that's in use, including those on days that have opened.
+// Only a trial plan has a planner whose pupils may not wait.
 pub data Planner { exam_id: Str, exam: read Exam, versions: Map<Int, Date>, may_wait: Bool = true }
 
-// Books as many of the candidates as it can, and returns those who are left. Whoever would get
+// Books as many of the candidates as it can, and returns those who are booked. Whoever would get
 // their requested time if nobody waited gets it, and the others get alternatives if `at_any_time`.
 // `drafts` has the days that can still be changed.
 pub fn Planner.place(
@@ -45,50 +46,94 @@ pub fn Planner.place(
   edit drafts: Map<Date, Draft>,
   candidates: [Candidate],
   at_any_time: Bool = true,
-) -> ignorable List<Candidate> {
+) -> ignorable List<Text> {
   if candidates.is_empty() { return [] }
   pupils = candidates.map(candidate => candidate.pupil)
-  untouched = @save_point(drafts, pupils)
-  could_be_on_time = candidates.count(candidate => {
+  job = Job { candidates, pupils, at_any_time, untouched: @save_point(drafts, pupils) }
+  Plan { versions, left, .. } = @best_plan(edit drafts, job)
+  @versions = versions
+  unplaced = Set.of(left.map(candidate => candidate.pupil))
+  pupils.filter(pupil => not unplaced.has(pupil))
+}
+
+// What each trial plan has to do, and the drafts as they were before any.
+type Job {
+  candidates: [Candidate],
+  pupils: [Text],
+  at_any_time: Bool,
+  untouched: Map<Date, SavePoint>,
+}
+
+// Where a plan's pupils may wait. `around` keeps these sittings' rooms for them.
+type Waiting = anywhere | nowhere | around(List<(Date, Booking)>)
+
+// `on_time` has the sittings that are at their requested times, by pupil.
+type Plan { on_time: Map<Text, (Date, Booking)>, left: List<Candidate>, versions: Map<Int, Date> }
+
+fn Plan.keeps_times_of(self, other: Plan) -> Bool {
+  other.on_time.all((pupil, _) => @on_time.has(pupil))
+}
+
+// It has to place more pupils, or as many on fewer versions.
+fn Plan.improves_on(self, other: Plan) -> Bool {
+  (@left.size, @versions.size) < (other.left.size, other.versions.size) and @keeps_times_of(other)
+}
+
+// Makes up to three plans, and leaves the one that it returns in the drafts.
+fn Planner.best_plan(self, edit drafts: Map<Date, Draft>, job: Job) -> Plan {
+  could_be_on_time = job.candidates.count(candidate => {
     drafts.get(candidate.date) is some(draft)
       and candidate.has_time(draft.diary(candidate.pupil), candidate.start)
   })
 
-  eager = @place_in_turn(edit drafts, candidates, at_any_time)
-  if eager.on_time.size == could_be_on_time or eager.left.size == candidates.size {
-    return eager.left
+  eager = @make_plan(edit drafts, job, :anywhere)
+  if eager.on_time.size == could_be_on_time or eager.left.size == job.candidates.size {
+    return eager
   }
 
-  with_waits = @save_point(drafts, pupils)
-
-  @roll_back(edit drafts, untouched)
-  @may_wait = false
-  hurried = @place_in_turn(edit drafts, candidates, at_any_time)
-  @may_wait = true
-  if eager.keeps_times_of(hurried) {
-    @roll_back(edit drafts, with_waits)
-    return eager.left
-  }
-
-  without_waits = @save_point(drafts, pupils)
+  hurried = @try_instead(edit drafts, job, :nowhere, plan => not eager.keeps_times_of(plan))
+    else return eager
 
   // A wait has cost somebody their time. Others may still wait, where no such sitting needs the
   // room.
-  @roll_back(edit drafts, untouched)
-  reserve(edit drafts, hurried.on_time.values())
-  careful = @place_in_turn(edit drafts, candidates, at_any_time)
-  reserve(edit drafts, [])
-  is_better = (careful.left.size, careful.versions) < (hurried.left.size, hurried.versions)
-  if is_better and careful.keeps_times_of(hurried) { return careful.left }
-  @roll_back(edit drafts, without_waits)
-  hurried.left
+  careful = @try_instead(
+    edit drafts,
+    job,
+    :around(hurried.on_time.values()),
+    plan => plan.improves_on(hurried),
+  )
+  careful else hurried
 }
 
-// How a plan turned out. `on_time` has the sittings that are at their requested times, by pupil.
-type Outcome { on_time: Map<Text, (Date, Booking)>, left: List<Candidate>, versions: Int }
+// Replaces the plan that's in the drafts with a new one, or returns none and puts it back.
+fn Planner.try_instead(
+  self,
+  edit drafts: Map<Date, Draft>,
+  job: Job,
+  waiting: Waiting,
+  is_better: fn(Plan) -> Bool,
+) -> Plan? {
+  earlier = @save_point(drafts, job.pupils)
+  roll_back(edit drafts, job.untouched)
+  plan = @make_plan(edit drafts, job, waiting)
+  if is_better(plan) { return plan }
+  roll_back(edit drafts, earlier)
+  none
+}
 
-fn Outcome.keeps_times_of(self, other: Outcome) -> Bool {
-  other.on_time.all((pupil, _) => @on_time.has(pupil))
+fn Planner.make_plan(self, edit drafts: Map<Date, Draft>, job: Job, waiting: Waiting) -> Plan {
+  var planner = Planner { ..self, may_wait: waiting is not :nowhere }
+  if waiting is :around(sittings) { reserve(edit drafts, sittings) }
+  left = planner.place_in_turn(edit drafts, job.candidates, job.at_any_time)
+  if waiting is :around(_) { reserve(edit drafts, []) }
+
+  var on_time = Map<Text, (Date, Booking)>()
+  for Candidate { pupil, date, start, .. } in job.candidates {
+    sitting = drafts.get(date)?.day.sitting_of(pupil, @exam_id) else continue
+    if sitting.span.start == start { on_time[pupil] = (date, sitting) }
+  }
+
+  Plan { on_time, left, versions: planner.versions }
 }
 
 fn reserve(edit drafts: Map<Date, Draft>, sittings: [(Date, Booking)]) {
@@ -97,57 +142,54 @@ fn reserve(edit drafts: Map<Date, Draft>, sittings: [(Date, Booking)]) {
   }
 }
 
-// Like a draft's SavePoint, for all of the exam's days and its versions.
-type ExamSavePoint { days: Map<Date, SavePoint>, versions: Map<Int, Date> }
-
-fn Planner.save_point(self, drafts: Map<Date, Draft>, pupils: [Text]) -> ExamSavePoint {
+// Returns a save point for each of the exam's days.
+fn Planner.save_point(self, drafts: Map<Date, Draft>, pupils: [Text]) -> Map<Date, SavePoint> {
   from pupils
 
-  var days = Map<Date, SavePoint>()
+  var points = Map<Date, SavePoint>()
   first_day = @exam.first_day()
   for date, draft in drafts {
-    if first_day <= date <= @exam.last_day { days[date] = draft.save_point(pupils) }
+    if first_day <= date <= @exam.last_day { points[date] = draft.save_point(pupils) }
   }
 
-  ExamSavePoint { days, versions: @versions }
+  points
 }
 
-fn Planner.roll_back(edit self, edit drafts: Map<Date, Draft>, point: ExamSavePoint) {
-  for date, saved in point.days {
+fn roll_back(edit drafts: Map<Date, Draft>, points: Map<Date, SavePoint>) {
+  for date, point in points {
     edit draft = drafts.get(date) else panic("the dates came from the drafts")
-    draft.roll_back(saved)
+    draft.roll_back(point)
   }
-
-  @versions = point.versions
 }
 
-// Books one group after another, without a thought for those that come later.
+// Books one group after another, without a thought for those that come later, and returns those
+// who are left.
 fn Planner.place_in_turn(
   edit self,
   edit drafts: Map<Date, Draft>,
   candidates: [Candidate],
   at_any_time: Bool,
-) -> Outcome {
+) -> List<Candidate> {
   // A sitting that replaces a wait may free a room, so those who are left are tried again.
-  var left = copy candidates
-  loop {
+  var tried = candidates.size, left = @place_once(edit drafts, candidates, at_any_time)
+  while 0 < left.size < tried {
     tried = left.size
-    left = @place_at_requested_times(edit drafts, left)
-    if at_any_time {
-      left = @place_on_versions_in_use(edit drafts, longest_first(left))
-      left = @place_on_new_versions(edit drafts, left)
-    }
-
-    if left.size == tried { break }
+    left = @place_once(edit drafts, left, at_any_time)
   }
 
-  var on_time = Map<Text, (Date, Booking)>()
-  for Candidate { pupil, date, start, .. } in candidates {
-    sitting = drafts.get(date)?.day.sitting_of(pupil, @exam_id) else continue
-    if sitting.span.start == start { on_time[pupil] = (date, sitting) }
-  }
+  left
+}
 
-  Outcome { on_time, left, versions: @versions.size }
+fn Planner.place_once(
+  edit self,
+  edit drafts: Map<Date, Draft>,
+  candidates: [Candidate],
+  at_any_time: Bool,
+) -> List<Candidate> {
+  not_on_time = @place_at_requested_times(edit drafts, candidates)
+  if not at_any_time { return not_on_time }
+  without_version = @place_on_versions_in_use(edit drafts, longest_first(not_on_time))
+  @place_on_new_versions(edit drafts, without_version)
 }
 
 // Moves sittings that are booked already to the candidates' times, on one of these `versions`,
@@ -229,7 +271,7 @@ fn Planner.move_together(
       return true
     }
 
-    @roll_back(edit drafts, untouched)
+    roll_back(edit drafts, untouched)
   }
 
   false

@@ -182,11 +182,7 @@ fn Plan.book_missing(edit self, turn: Turn) -> ignorable Bool {
     }
 
     has_booked_here = @with_planner(exam_id, (planner, drafts) => {
-      left = Set.of(
-        planner.place(edit drafts, missing, at_any_time: turn is not :within_limits)
-          .map(each => each.pupil)
-      )
-      missing.map(each => each.pupil).filter(pupil => not left.has(pupil))
+      planner.place(edit drafts, missing, at_any_time: turn is not :within_limits)
     })
 
     if has_booked_here { has_booked = true }
