@@ -6,24 +6,26 @@ import ./school { Exam, Limits }
 import ./spans { Minute, Span }
 import ./timetable { Booking, Paper }
 
-// A pupil who needs a sitting. `minutes` includes their extra time, and `date` and `start` are what
-// their teacher asked for. A sitting that's to stay as it was has its own time instead, and its
-// `room`.
-pub data Candidate {
-  pupil: Text,
-  minutes: Int,
-  limits: Limits,
-  date: Date,
-  start: Minute,
-  room: Text? = none,
-}
+// What a teacher has asked for, for one pupil. `minutes` includes their extra time.
+pub data Candidate { pupil: Text, minutes: Int, limits: Limits, date: Date, start: Minute }
+
+// One exact time to give a sitting, with no alternative.
+pub data Target { pupil: Str, limits: Limits, date: Date, span: Span, room: RoomChoice }
 
 // Returns none if the sitting would run past midnight.
-pub fn Candidate.span_from(self, start: Int) -> Span? { Span.between(start, start + @minutes) }
-
-fn Candidate.room_choice(self) -> RoomChoice {
-  if @room is some(room) { :preferred(room) } else { :anywhere }
+pub fn Candidate.requested_time(self) -> Target? {
+  Target { pupil: @pupil, limits: @limits, date: @date, span: try @span(), room: :anywhere }
 }
+
+fn Target.has_time(self, diary: Diary) -> Bool {
+  diary.availability(@limits, @span.start, @span.minutes()) is :has_time
+}
+
+fn Target.sitting(self, paper: Paper) -> Sitting {
+  Sitting { pupil: @pupil, paper, span: @span, room: @room }
+}
+
+fn Candidate.span(self) -> Span? { Span.between(@start, @start + @minutes) }
 
 pub fn Candidate.is_for(self, date: Date, sitting: Booking) -> Bool {
   date == @date and sitting.span.start == @start
@@ -192,23 +194,37 @@ fn Planner.place_once(
   @place_on_new_versions(edit drafts, without_version)
 }
 
-// Moves sittings that are booked already to the candidates' times, on one of these `versions`,
-// wherever the rest of the pupil's day can stay. Returns those who have moved.
+// Books a sitting at the target, on whichever version suits it best, if there's a room. Like
+// `place`, it returns those who are booked.
+pub fn Planner.place_at(edit self, edit drafts: Map<Date, Draft>, target: Target) -> List<Text> {
+  edit draft = drafts.get(target.date) else return []
+  paper = @best_paper(edit draft, target.date, [target.pupil], (trial, tried) => {
+    Int(target.has_time(trial.diary(target.pupil)) and trial.book(target.sitting(tried)))
+  }) else return []
+
+  @versions[paper.version] = target.date
+  if draft.book(target.sitting(paper)) { [target.pupil] } else { [] }
+}
+
+// Moves sittings that are booked already to their targets, on one of these `versions`, wherever the
+// rest of the pupil's day can stay. Returns those who have moved.
 pub fn Planner.move(
   edit self,
   edit drafts: Map<Date, Draft>,
-  candidates: [Candidate],
+  targets: [Target],
   versions: [Int],
 ) -> List<Text> {
   var moved = List<Text>()
-  movable = longest_first(candidates.filter(each => @has_time_to_move(drafts, each, versions)))
-  for _, group in movable.group_by(candidate => (candidate.date, candidate.start)) {
+  movable = targets
+    .filter(target => @can_try_moving(drafts, target, versions))
+    .sorted_by(target => -target.span.minutes())  // as for `longest_first`
+  for _, group in movable.group_by(target => (target.date, target.span.start)) {
     // If they went one by one, the first would have to wait for those who were still to come.
     if @move_together(edit drafts, group, versions) {
-      moved.append(group.map(candidate => candidate.pupil))
+      moved.append(group.map(target => copy target.pupil))
     } else if group.size > 1 {
-      for candidate in group {
-        if @move_together(edit drafts, [candidate], versions) { moved.push(candidate.pupil) }
+      for target in group {
+        if @move_together(edit drafts, [target], versions) { moved.push(target.pupil) }
       }
     }
   }
@@ -216,58 +232,45 @@ pub fn Planner.move(
   moved
 }
 
-// Returns false too if the pupil is there already.
-fn Planner.has_time_to_move(
-  self,
-  drafts: Map<Date, Draft>,
-  candidate: Candidate,
-  versions: [Int],
-) -> Bool {
-  Candidate { pupil, date, start, .. } = candidate
-  draft = drafts.get(date) else return false
-  if draft.day.sitting_of(pupil, @exam_id) is some(own)
-      and own.span.start == start
+// Returns whether the pupil isn't there already, and would have time without their present sitting.
+fn Planner.can_try_moving(self, drafts: Map<Date, Draft>, target: Target, versions: [Int]) -> Bool {
+  draft = drafts.get(target.date) else return false
+  if draft.day.sitting_of(target.pupil, @exam_id) is some(own)
+      and own.span.start == target.span.start
       and own.paper is some(paper)
       and versions.has(paper.version) {
     return false
   }
 
-  diary = draft.diary(pupil)
+  diary = draft.diary(target.pupil)
   others = diary.bookings.filter(booking => booking.paper?.exam != @exam_id)
-  candidate.has_time(Diary { ..diary, bookings: others }, start)
+  target.has_time(Diary { ..diary, bookings: others })
 }
 
 // Moves all of a group that shares a time, or changes nothing. Prefers the least waiting.
 fn Planner.move_together(
   edit self,
   edit drafts: Map<Date, Draft>,
-  group: [Candidate],
+  group: [Target],
   versions: [Int],
 ) -> Bool {
-  (date, pupils) = (group[0].date, group.map(candidate => candidate.pupil))
+  (date, pupils) = (group[0].date, group.map(target => copy target.pupil))
   untouched = @save_point(drafts, pupils)
-  target = drafts.get(date) else panic("the group has time on this day")
-  span = group[0].span_from(group[0].start) else panic("the group has time on this day")
+  destination = drafts.get(date) else panic("the group has time on this day")
   papers = @versions_on(date)
     .filter(version => versions.has(version))
-    .map(version => Paper { exam: @exam_id, version })
-    .sorted_by(paper => target.minutes_to_wait(Sitting { pupil: pupils[0], paper, span }))
+    .map(version => @paper(version))
+    .sorted_by(paper => destination.minutes_to_wait(group[0].sitting(paper)))
   for paper in papers {
-    new = Map.of(group, each => {
-      own = each.span_from(each.start) else panic("the group has time on this day")
-      (each.pupil, Sitting { pupil: each.pupil, paper, span: own, room: each.room_choice() })
-    })
-
+    new: Map<Text, Sitting> = Map.of(group, target => (target.pupil, target.sitting(paper)))
     is_moved = Set.of(@versions.values()).keys().all(day => {
       edit draft = drafts.get(day) else return true
       draft.replace_sittings(@exam_id, pupils, if day == date { new } else { Map() })
     })
 
     if is_moved {
-      @versions = @versions.filter((version, day) => {
-        drafts.get(day)?.uses_paper(Paper { exam: @exam_id, version }) != false
-      })
-
+      @versions =
+        @versions.filter((version, day) => drafts.get(day)?.uses_paper(@paper(version)) != false)
       return true
     }
 
@@ -278,7 +281,7 @@ fn Planner.move_together(
 }
 
 // Gives nobody an alternative sitting, and returns those who need one.
-pub fn Planner.place_at_requested_times(
+fn Planner.place_at_requested_times(
   edit self,
   edit drafts: Map<Date, Draft>,
   candidates: [Candidate],
@@ -304,55 +307,72 @@ fn longest_first(candidates: [Candidate]) -> List<Candidate> {
   candidates.sorted_by(candidate => -candidate.minutes)
 }
 
-// Seats a group at the time that they share, and returns those who are left. Prefers the version
-// that seats the most of them, then one that's in use, and then the least waiting.
+// Seats a group at the time that they share, and returns those who are left.
 fn Planner.place_as_requested(
   edit self,
   edit draft: Draft,
   date: Date,
-  group: [Candidate],
+  take group: List<Candidate>,
 ) -> List<Candidate> {
-  pupils = group.map(candidate => candidate.pupil)
+  // Another version may suit some of those whom the first leaves.
+  var left = group
+  while not left.is_empty() {
+    pupils = left.map(candidate => candidate.pupil)
+    paper = @best_paper(edit draft, date, pupils, (trial, tried) => {
+      left.size - @seat_as_requested(edit trial, tried, left).size
+    }) else break
+
+    @versions[paper.version] = date
+    left = @seat_as_requested(edit draft, paper, left)
+  }
+
+  left
+}
+
+// How one version would suit a group. The least is the best, going by the fields in order.
+type VersionTrial { unseated: Int, is_new: Bool, minutes_waited: Int, version: Int }
+VersionTrial is Ordered
+
+// Tries each of the day's versions and a new one, and changes nothing. `seat` returns how many of
+// the pupils it has seated. Returns none if no version seats any.
+fn Planner.best_paper(
+  self,
+  edit draft: Draft,
+  date: Date,
+  pupils: [Text],
+  seat: fn(edit Draft, Paper) -> Int,
+) -> Paper? {
   untouched = draft.save_point(pupils)
   new_version = @unused_version()
-  var trials = List<(Int, Bool, Int, Int)>()
+  var trials = List<VersionTrial>()
   for version in @versions_on(date) + [new_version] {
-    left = @seat_as_requested(edit draft, version, group)
-    waiting = pupils.sum(pupil => draft.day.minutes_waited(pupil))
-    trials.push((left.size, version == new_version, waiting, version))
+    unseated = pupils.size - seat(edit draft, @paper(version))
+    minutes_waited = pupils.sum(pupil => draft.day.minutes_waited(pupil))
+    trials.push(VersionTrial { unseated, is_new: version == new_version, minutes_waited, version })
     draft.roll_back(untouched)
   }
 
-  (fewest_left, _, _, best) = trials.min() else panic("the new version was tried")
-  if fewest_left == group.size { return group }
-  @versions[best] = date
-  unseated = @seat_as_requested(edit draft, best, group)
-
-  // Another version may suit some of those who are left.
-  // allow(may-not-terminate): each call seats at least one of the group, on another version.
-  @place_as_requested(edit draft, date, unseated)
+  best = trials.min() else panic("the new version was tried")
+  if best.unseated < pupils.size { @paper(best.version) } else { none }
 }
 
 fn Planner.seat_as_requested(
   self,
   edit draft: Draft,
-  version: Int,
+  paper: Paper,
   group: [Candidate],
 ) -> List<Candidate> {
-  paper = Paper { exam: @exam_id, version }
-
   // A group that's all waiting in one room stays there. Otherwise it's better kept together.
   if @seat_where_waiting(edit draft, paper, group, at_least: group.size).is_empty() { return [] }
   var left = List<Candidate>()
   for at, candidate in group {
-    is_seated = candidate.span_from(candidate.start) is some(span)
+    is_seated = candidate.span() is some(span)
       and candidate.has_time(draft.diary(candidate.pupil), span.start)
       and draft.book(Sitting {
         pupil: candidate.pupil,
         paper,
         span,
         party: group.size - at,
-        room: candidate.room_choice(),
         may_wait: @may_wait,
       })
 
@@ -376,7 +396,7 @@ fn Planner.seat_where_waiting(
     diary = draft.diary(candidate.pupil)
     waits = diary.bookings.filter(booking => booking.paper is none)
     if waits.is_empty() or not candidate.has_time(diary, candidate.start) { continue }
-    span = candidate.span_from(candidate.start) else panic("the pupil has time")
+    span = candidate.span() else panic("the pupil has time")
     during = longest else span
     longest = during
     for room in Set.of(waits.filter(wait => wait.span.overlaps(during)).map(wait => wait.room)) {
@@ -473,7 +493,7 @@ fn Planner.seat_at_any_time(
   versions: [Int],
   group: [Candidate],
 ) -> List<Candidate> {
-  papers = versions.map(version => Paper { exam: @exam_id, version })
+  papers = versions.map(version => @paper(version))
   var left = List<Candidate>()
 
   // Both of these hold until someone is seated, and keep a full day from being searched again for
@@ -502,8 +522,11 @@ fn Planner.seat_at_any_time(
   left
 }
 
-// Prefers the least waiting, then a sitting that others are in, and then the first time from the
-// requested one onward.
+// The least is the best, going by the fields in order. The last two compare it with the requested
+// time.
+type OpeningRank { minutes_waited: Int, is_alone: Bool, is_early: Bool, minutes_off: Int }
+OpeningRank is Ordered
+
 fn Planner.book_best(
   self,
   edit draft: Draft,
@@ -513,7 +536,7 @@ fn Planner.book_best(
 ) -> Bool {
   pupil = candidate.pupil
   diary = draft.diary(pupil)
-  var ranked = List<((Int, Bool, Bool, Int), Sitting)>()
+  var ranked = List<(OpeningRank, Sitting)>()
   for opening in openings {
     sitting = Sitting {
       pupil,
@@ -524,9 +547,15 @@ fn Planner.book_best(
     }
 
     if not candidate.has_time(diary, sitting.span.start) { continue }
-    waiting = draft.minutes_to_wait(sitting)
     delay = sitting.span.start - candidate.start
-    ranked.push(((waiting, not opening.is_shared, delay < 0, delay.abs()), sitting))
+    rank = OpeningRank {
+      minutes_waited: draft.minutes_to_wait(sitting),
+      is_alone: not opening.is_shared,
+      is_early: delay < 0,
+      minutes_off: delay.abs(),
+    }
+
+    ranked.push((rank, sitting))
   }
 
   for (_, sitting) in ranked.sorted_by(((rank, _)) => rank) {
@@ -535,6 +564,8 @@ fn Planner.book_best(
 
   false
 }
+
+fn Planner.paper(self, version: Int) -> Paper { Paper { exam: @exam_id, version } }
 
 fn Planner.versions_on(self, date: Date) -> List<Int> {
   @versions.keys().filter(version => @versions.get(version) == date).sorted()

@@ -68,10 +68,13 @@ fn Records.request_for(self, sitting: SavedSitting) -> read Candidate {
     else panic("the sitting isn't stale")
 }
 
-// Returns a request for the time and the room that the sitting had.
-fn Records.as_it_was(self, sitting: SavedSitting) -> Candidate {
-  Booking { span, room, .. } = sitting.booking
-  Candidate { ..@request_for(sitting), date: sitting.date, start: span.start, room }
+// Returns the time and the room that the sitting had.
+fn Records.as_it_was(self, sitting: SavedSitting) -> Target {
+  from sitting
+
+  SavedSitting { pupil, date, booking } = sitting
+  limits = @request_for(sitting).limits
+  Target { pupil, limits, date, span: booking.span, room: :preferred(booking.room) }
 }
 
 // Returns whether the records still suit a day that's under way. Its sittings don't depend on their

@@ -14,7 +14,7 @@ part keeping, records
 import error
 import time { Date }
 import ./draft { Draft, MaxWaits }
-import ./planner { Candidate, Planner }
+import ./planner { Candidate, Planner, Target }
 import ./promises
 import ./rest
 import ./school { Exam, Limits, Seats }
@@ -117,10 +117,10 @@ fn Plan.keep_days(edit self, pinned: Pinned) {
 fn Plan.supervise_kept_times(edit self) {
   for sitting in copy @cut_off {
     old_place = @records.as_it_was(sitting)
-    @with_planner(sitting.paper().exam, (planner, drafts) => {
-      left = planner.place_at_requested_times(edit drafts, [old_place])
-      if left.is_empty() { [sitting.pupil] } else { [] }
-    })
+    @with_planner(
+      sitting.paper().exam,
+      (planner, drafts) => planner.place_at(edit drafts, old_place),
+    )
   }
 
   if not @within_limits.is_empty() { @book_missing(:within_limits) }
@@ -133,8 +133,8 @@ fn Plan.return_to_classes(edit self) -> Bool {
   placed = @spared.filter(sitting => @booked.has(sitting.paper().exam, sitting.pupil))
   for exam_id, sittings in placed.group_by(sitting => copy sitting.paper().exam) {
     versions = @records.had.versions.get(exam_id)?.keys() else panic("the sittings had versions")
-    requests = sittings.map(sitting => copy @records.request_for(sitting))
-    if @with_planner(exam_id, (planner, drafts) => planner.move(edit drafts, requests, versions)) {
+    targets = sittings.filter_map(sitting => @records.request_for(sitting).requested_time())
+    if @with_planner(exam_id, (planner, drafts) => planner.move(edit drafts, targets, versions)) {
       has_moved = true
     }
   }
