@@ -26,40 +26,10 @@ fn log_in(name: Str) -> TestClient {
     .with_login(anonymous().post("/login", "name={name}&password={name}+password", :form))
 }
 
-test "a room is checked, saved and survives a crash" with scenarios {
-  with_server(() => {
-    officer = log_in("officer")
-    expect anonymous().put("/rooms/hall", `{"seats":30}`).status() == 401
-    expect officer.put("/rooms/hall", `{"seats":0}`).status() == 400
-    expect officer.put("/rooms/hall", `{"seats":30}`).status() == 200
-
-    kill()
-    start([])
-    expect officer.get("/rooms").json_at("rooms") == `[{"id":"hall","seats":30}]`
-  })
-}
-
 // Returns the teacher's id.
 fn add_teacher(officer: TestClient, name: Str) -> Text {
   form = json.object().put("name", name).put("password", "{name} password").finish()
   officer.post("/teachers", form).text_at("id")
-}
-
-test "a teacher is added, changes their password and is removed" with scenarios {
-  with_server(() => {
-    officer = log_in("officer")
-    id = add_teacher(officer, "tess")
-    expect officer.get("/teachers").text_at("teachers.0.name") == "tess"
-    expect log_in("tess").put("/rooms/hall", `{"seats":30}`).status() == 403
-
-    form = `{"old_password":"tess password","new_password":"known only to tess"}`
-    tess = as_user("tess").with_login(log_in("tess").put("/password", form))
-    expect anonymous().post("/login", "name=tess&password=tess+password", :form).status() == 401
-    expect tess.get("/rooms").status() == 200
-
-    expect officer.delete("/teachers/{id}").status() == 204
-    expect tess.get("/rooms").status() == 401
-  })
 }
 
 fn put_pupil(officer: TestClient, id: Str, extra_time_percent: Int = 0) -> Reply {
@@ -76,42 +46,8 @@ fn put_class(officer: TestClient, id: Str, teachers: List<Text>, pupil_ids: List
   )
 }
 
-test "a class lists known pupils and teachers once each, until they leave" with scenarios {
-  with_server(() => {
-    officer = log_in("officer")
-    tess = add_teacher(officer, "tess")
-    for id in ["ann", "bo"] { expect put_pupil(officer, id).status() == 200 }
-    expect put_pupil(officer, "cy", -25).status() == 400
-    expect put_class(officer, "maths", [tess], ["ann", "cy"]).text_at("field") == "pupils[1]"
-    expect put_class(officer, "maths", ["nobody"], []).text_at("field") == "teachers[0]"
-    expect put_class(officer, "maths", [tess], ["ann", "bo", "ann"]).int_at("pupils.size") == 2
-    expect put_class(officer, "art", [], ["ann"]).status() == 200
-    expect log_in("tess").get("/classes").json_at("classes") == `["maths"]`
-
-    expect officer.delete("/pupils/ann").status() == 204
-    expect officer.delete("/teachers/{tess}").status() == 204
-    expect officer.get("/classes/maths").body == `{"id":"maths","teachers":[],"pupils":["bo"]}`
-  })
-}
-
 fn put_day(officer: TestClient, date: Str, opens: Str = "09:00", closes: Str = "16:00") -> Reply {
   officer.put("/days/{date}", json.object().put("opens", opens).put("closes", closes).finish())
-}
-
-test "a day's hours can be set until it opens on the school's clock" with scenarios {
-  with_server(() => {
-    var officer = log_in("officer")
-    expect put_day(officer, "2027-03-01").text_at("error") == "day_has_opened"
-    expect put_day(officer, "2027-03-29", "16:00", "09:00").text_at("field") == "closes"
-    expect put_day(officer, "2027-03-28", "00:30", "03:00").contains("clocks change")
-    expect put_day(officer, "2027-03-29", "09:30").status() == 200
-    expect officer.get("/days").json_at("days")
-      == `[{"date":"2027-03-29","opens":"09:30","closes":"16:00"}]`
-
-    wait(24h * 28)  // Summer time has begun, so it's 10:00 in London.
-    officer = log_in("officer")
-    expect put_day(officer, "2027-03-29", "13:00").text_at("error") == "day_has_opened"
-  })
 }
 
 fn request_form(class: Str, at: Str, date: Str = "2027-03-02") -> Text {
@@ -138,78 +74,6 @@ fn set_up_school() -> (TestClient, TestClient) {
   _ = put_class(officer, "maths", [tess], ["ann", "bo"])
   _ = put_class(officer, "art", [tess], ["ann", "cy"])
   (officer, log_in("tess"))
-}
-
-test "a teacher learns of a clash, and that one version is enough" with scenarios {
-  with_server(() => {
-    (_, tess) = set_up_school()
-    expect tess.post("/exams", exam_form("maths")).status() == 201
-    art = tess.post("/exams", exam_form("art"))
-    expect art.json_at("versions") == `[{"version":1,"copies":2}]`
-    expect art.json_at("clashes")
-      == `[{"pupil":"ann","date":"2027-03-02","start":"09:00","end":"10:12"}]`
-    expect art.json_at("sittings.1")
-      == `{"pupil":"ann","date":"2027-03-02","start":"10:15","end":"11:27","room":"hall","version":1}`
-
-    kill()
-    start([])
-    expect tess.get("/exams/{art.text_at("id")}").body == art.body
-  })
-}
-
-test "a clash that runs into the next day takes a second version" with scenarios {
-  with_server(() => {
-    (_, tess) = set_up_school()
-    _ = tess.post("/exams", exam_form("maths", minutes: 180))
-    art = tess.post("/exams", exam_form("art", minutes: 180))
-    expect art.int_at("versions_needed") == 2 and art.int_at("copies_needed") == 2
-    expect art.json_at("versions") == `[{"version":1,"copies":1},{"version":2,"copies":1}]`
-  })
-}
-
-test "a clash is reported even if extra time would run past midnight" with scenarios {
-  with_server(() => {
-    (officer, tess) = set_up_school()
-    _ = put_day(officer, "2027-03-02", "18:00", "23:55")
-    _ = tess.post("/exams", exam_form("maths", "22:00"))
-    art = tess.post("/exams", exam_form("art", "22:50"))
-    expect art.json_at("clashes")
-      == `[{"pupil":"ann","date":"2027-03-02","start":"22:00","end":"23:12"}]`
-  })
-}
-
-test "a pupil is unplaced until a day is long enough for their extra time" with scenarios {
-  with_server(() => {
-    (officer, tess) = set_up_school()
-    maths = tess.post("/exams", exam_form("maths", minutes: 400))
-    expect maths.json_at("unplaced") == `[{"pupil":"ann","reason":"no_free_time"}]`
-
-    _ = put_day(officer, "2027-03-02", closes: "17:00")
-    placed = tess.get("/exams/{maths.text_at("id")}")
-    expect placed.int_at("unplaced.size") == 0 and placed.text_at("sittings.0.end") == "17:00"
-  })
-}
-
-test "a gap that only fits from an odd minute isn't blamed on the rooms" with scenarios {
-  with_server(() => {
-    (officer, tess) = set_up_school()
-    _ = officer.delete("/days/2027-03-03")
-    _ = put_pupil(officer, "ann", 0)
-    _ = tess.post("/exams", exam_form("maths", minutes: 213))
-    art = tess.post("/exams", exam_form("art", minutes: 207))
-    expect art.json_at("unplaced") == `[{"pupil":"ann","reason":"no_free_time"}]`
-  })
-}
-
-test "the rooms aren't blamed if that odd minute was requested for another day" with scenarios {
-  with_server(() => {
-    (officer, tess) = set_up_school()
-    _ = put_pupil(officer, "ann", 0)
-    _ = tess.post("/exams", exam_form("maths", minutes: 420))
-    _ = tess.post("/exams", exam_form("maths", minutes: 213, date: "2027-03-03"))
-    art = tess.post("/exams", exam_form("art", "12:33", minutes: 207))
-    expect art.json_at("unplaced") == `[{"pupil":"ann","reason":"no_free_time"}]`
-  })
 }
 
 // Ann and Bo sit an exam in the hall at nine. There's nowhere for both Cy and Di to wait, so they
@@ -239,37 +103,6 @@ test "a pupil who enrolls late sits with their class, though no room is empty" w
     _ = put_pupil(officer, "ed")
     _ = put_class(officer, "art", [], ["cy", "di", "ed"])
     expect lines_of(officer.get("/pupils/ed/timetable")) == ["11:00-12:00 hall sitting"]
-  })
-}
-
-test "a request needs the teacher's own class, and a time within an exam day" with scenarios {
-  with_server(() => {
-    (officer, tess) = set_up_school()
-    _ = put_class(officer, "music", [], ["ann"])
-    for (form, field) in [
-      (exam_form("music"), "requests[0].class"),
-      (exam_form("art", date: "2027-03-04"), "requests[0].date"),
-      (exam_form("art", at: "08:59"), "requests[0].start"),
-      (exam_form("art", at: "15:01"), "requests[0].start"),
-      (exam_form("art", minutes: 0), "minutes"),
-      (exam_form("art").replace("]", `],"last_day":"2027-03-01"`), "last_day"),
-    ] {
-      expect tess.post("/exams", form).text_at("field") == field
-    }
-
-    wait(24h)
-    expect tess.post("/exams", exam_form("art", at: "14:00")).contains("already opened")
-  })
-}
-
-test "an exam is moved, and then canceled" with scenarios {
-  with_server(() => {
-    (_, tess) = set_up_school()
-    path = "/exams/{tess.post("/exams", exam_form("art")).text_at("id")}"
-    moved = tess.put(path, exam_form("art", "13:00", date: "2027-03-03"))
-    expect moved.text_at("sittings.0.start") == "13:00" and moved.int_at("copies_needed") == 2
-    expect tess.get("/exams").text_at("exams.0.first_day") == "2027-03-03"
-    expect tess.delete(path).status() == 204 and tess.get(path).status() == 404
   })
 }
 
@@ -824,16 +657,6 @@ test "an exam that has been sat can't be moved, even if SCHOOL_ZONE was correcte
   })
 }
 
-test "a start in the same zone saves nothing, so it works on a full disk" with scenarios {
-  with_server(() => {
-    (officer, _) = set_up_school()
-    kill()
-    scenarios.set_disk_fault(:full)
-    start([])
-    expect officer.get("/days").int_at("days.size") == 2
-  })
-}
-
 type HoursAhead = Int where -12 <= it <= 14
 
 // These zones' names have the opposite sign.
@@ -876,26 +699,6 @@ data PrintedEntry { start: Text, end: Text, room: Text, activity: Text }
 fn lines_of(timetable: Reply) -> List<Text> {
   entries = json.decode<Printout>(timetable.body).entries
   entries.map(entry => "{entry.start}-{entry.end} {entry.room} {entry.activity}")
-}
-
-test "timetables show each sitting and supervised wait" with scenarios {
-  with_server(() => {
-    (officer, tess) = set_up_school()
-    for class in ["maths", "art"] { _ = tess.post("/exams", exam_form(class)) }
-    ann = tess.get("/pupils/ann/timetable")
-    expect lines_of(ann) == [
-      "09:00-10:12 hall sitting",
-      "10:12-10:15 hall supervised_wait",
-      "10:15-11:27 hall sitting",
-    ]
-    expect ann.text_at("entries.2.title") == "art test" and ann.int_at("entries.2.version") == 1
-
-    day = officer.get("/days/2027-03-02/timetable")
-    expect day.int_at("entries.size") == 5 and day.json_at("entries.2.pupils") == `["cy"]`
-
-    _ = add_teacher(officer, "mo")
-    expect log_in("mo").get("/pupils/ann/timetable").status() == 404
-  })
 }
 
 fn put_limits(client: TestClient, rest: Int, daily: Int, path: Str = "/limits") -> Reply {
@@ -1589,39 +1392,6 @@ test "a sitting keeps its version if one that time away has moved supervises it"
     expect sittings_in(officer.get(bio)).has("ann {monday} 10:15-11:00 v1")
     expect officer.get(art).json_at("sittings") == art_before
     for exam in [maths, art, bio] { expect officer.get(exam).int_at("versions_needed") == 1 }
-  })
-}
-
-fn request_once(teacher: TestClient, class: Str) -> Reply {
-  teacher.with_header("idempotency-key", class).post("/exams", exam_form(class))
-}
-
-// This runs many times, with other orders of the two requests, and with crashes and disk failures.
-test "whatever fails, two exams requested at once are each booked once" with scenarios {
-  set_time_limit(5m)
-  with_server(() => {
-    (_, tess) = set_up_school()
-    subjects = ["maths", "art"]
-    replies = simulate(() => tasks.map_index(2, at => request_once(tess, subjects[at])))
-    for reply in replies {
-      if reply.end is :status(201) { expect tess.get("/exams").contains(reply.text_at("id")) }
-    }
-
-    for class in subjects { expect request_once(tess, class).status() == 201 }
-    expect tess.get("/exams").int_at("exams.size") == 2
-    times = lines_of(tess.get("/pupils/ann/timetable")).map(line => copy line[..11])
-    expect times == ["09:00-10:12", "10:12-10:15", "10:15-11:27"]
-  })
-}
-
-test "extra time that's entered while an exam is being requested is given" with scenarios {
-  with_server(() => {
-    (officer, tess) = set_up_school()
-    _ = simulate(only: [], () => tasks.map_index(2, at => {
-      if at == 0 { request_once(tess, "maths") } else { put_pupil(officer, "bo", 50) }
-    }))
-
-    expect lines_of(tess.get("/pupils/bo/timetable")) == ["09:00-10:30 hall sitting"]
   })
 }
 

@@ -1,6 +1,6 @@
 // How a scene sets up its school, and the schools that several topics share.
 import server/scenarios { TestClient }
-import ./steps { add_teacher, log_in, monday, put_class, put_day, put_pupil, put_room }
+import ./steps { add_teacher, log_in, monday, put_class, put_day, put_pupil, put_room, tuesday }
 
 // Each class is its id and its pupils, and `extra_time` has the percentage of those who get any.
 // Days open at nine. The only teacher is Tess. Returns the officer.
@@ -31,4 +31,18 @@ pub fn set_up_school(
   }
 
   officer
+}
+
+// Tess teaches maths to Ann and Bo, and art to Ann and Cy. Ann has 20% extra time. Both rooms have
+// two seats, and exams can be held on Monday and Tuesday. Returns the officer and Tess.
+pub fn set_up_maths_and_art() -> (TestClient, TestClient) {
+  officer = set_up_school(
+    [("maths", ["ann", "bo"]), ("art", ["ann", "cy"])],
+    seats: 2,
+    days: [monday, tuesday],
+    closes: "16:00",
+    extra_time: [("ann", 20)],
+    tess_teaches: ["maths", "art"],
+  )
+  (officer, log_in("tess"))
 }
