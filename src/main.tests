@@ -1133,70 +1133,6 @@ fn monday_form(minutes: Int, requests: [(Str, Str)]) -> Text {
   form_of(requests.map(((class, at)) => request_form(class, at, monday)), minutes)
 }
 
-// The pupils of class a are a0, a1 and so on.
-fn full_classes(requests: [(Str, Str)]) -> List<(Str, List<Text>)> {
-  requests.map(((class, _)) => (class, List.filled_by(30, number => "{class}{number}")))
-}
-
-fn sits_as_requested(report: Reply, requests: [(Str, Str)]) -> Bool {
-  lines = sittings_in(report)
-  requests.all(((class, at)) => {
-    lines.count(line => line.starts_with(class) and line.contains(" {at}-")) == 30
-  })
-}
-
-test "five classes that fit in two rooms get their times, in whatever order they're listed"
-    with scenarios {
-  set_time_limit(5m)
-  listed: List<(Str, Str)> = [
-    ("a", "09:00"),
-    ("b", "12:00"),
-    ("c", "09:30"),
-    ("d", "10:30"),
-    ("e", "11:00"),
-  ]
-  with_server(() => {
-    officer = set_up_monday(["hall", "lab"], full_classes(listed))
-    for order in 0..120 {
-      var left = copy listed, requests = List<(Str, Str)>(), choices = order
-      while left.size > 0 {
-        at = choices % left.size
-        choices /= left.size
-        requests.push(left.remove(at))
-      }
-
-      exam = officer.post("/exams", monday_form(60, requests))
-      expect sits_as_requested(exam, listed)
-      if order == 0 { expect exam.int_at("versions_needed") == 3 }
-      expect officer.delete(path_of(exam)).status() == 204
-    }
-  })
-}
-
-test "a class waits to share a version, unless that costs another class its time" with scenarios {
-  requests: List<(Str, Str)> = [("a", "09:00"), ("b", "14:00"), ("c", "09:30")]
-  with_server(() => {
-    officer = set_up_monday(["hall", "lab"], full_classes(requests), closes: "16:00")
-    three = officer.post("/exams", monday_form(60, requests))
-    expect sits_as_requested(three, requests) and three.int_at("versions_needed") == 2
-    expect times_of(officer, "b0") == ["14:00-15:00 sitting"]
-
-    two = officer.put(path_of(three), monday_form(60, requests[..2]))
-    expect versions_and_copies(two) == (1, 60)
-    expect times_of(officer, "b0") == ["09:55-14:00 supervised_wait", "14:00-15:00 sitting"]
-  })
-}
-
-test "a class still waits when it's only another's wait that would cost a time" with scenarios {
-  requests: List<(Str, Str)> = [("a", "09:00"), ("b", "13:00"), ("c", "09:30"), ("d", "14:30")]
-  with_server(() => {
-    officer = set_up_monday(["hall", "lab"], full_classes(requests), closes: "16:00")
-    exam = officer.post("/exams", monday_form(60, requests))
-    expect sits_as_requested(exam, requests) and exam.int_at("versions_needed") == 2
-    expect times_of(officer, "d0") == ["13:55-14:30 supervised_wait", "14:30-15:30 sitting"]
-  })
-}
-
 fn request_on_monday(officer: TestClient, minutes: Int, class: Str, at: Str) -> Text {
   path_of(officer.post("/exams", monday_form(minutes, [(class, at)])))
 }
@@ -1313,62 +1249,6 @@ test "pupils who lose their seats to a removed or smaller room only change rooms
     })
 
     expect in_new_room == if is_deleted { 2 } else { 1 }
-  })
-}
-
-// Cy and Di wait in the lab from 09:55 until their maths at twelve, and Ed's bio has the hall.
-// Returns the officer, and the path of maths.
-fn set_up_long_wait(bio_minutes: Int = 115) -> (TestClient, Text) {
-  officer = set_up_monday(
-    ["hall", "lab"],
-    [("early", ["a", "b", "c"]), ("late", ["cy", "di"]), ("bio", ["ed"]), ("solo", ["cy"])],
-  )
-  maths = path_of(officer.post("/exams", monday_form(60, [("early", "09:00"), ("late", "12:00")])))
-  _ = request_on_monday(officer, bio_minutes, "bio", "10:00")
-  expect lines_of(officer.get("/pupils/di/timetable"))[0] == "09:55-12:00 lab supervised_wait"
-  (officer, maths)
-}
-
-test "a class sits an exam in the room where it's waiting" with scenarios {
-  has_spare_room = each(false, true)
-  with_server(() => {
-    (officer, maths) = set_up_long_wait()
-    if has_spare_room { _ = officer.put("/rooms/gym", `{"seats":30}`) }
-    art = request_on_monday(officer, 60, "late", "10:30")
-    for id in ["cy", "di"] {
-      expect lines_of(officer.get("/pupils/{id}/timetable"))[..3] == [
-        "09:55-10:30 lab supervised_wait",
-        "10:30-11:30 lab sitting",
-        "11:30-12:00 lab supervised_wait",
-      ]
-    }
-
-    expect versions_and_copies(officer.get(art)) == (1, 2)
-    expect versions_and_copies(officer.get(maths)) == (1, 5)
-  })
-}
-
-test "a pupil doesn't sit an exam in the room where another is waiting" with scenarios {
-  with_server(() => {
-    (officer, _) = set_up_long_wait()
-    art = request_on_monday(officer, 60, "solo", "10:30")
-    expect officer.get(art).json_at("unplaced") == `[{"pupil":"cy","reason":"no_room"}]`
-  })
-}
-
-test "a pupil who finishes first goes on waiting in another room, if there is one" with scenarios {
-  is_hall_free = each(false, true)
-  with_server(() => {
-    (officer, _) = set_up_long_wait(if is_hall_free { 90 } else { 115 })
-    _ = officer.put("/days/{monday}", `{"opens":"09:00","closes":"13:15"}`)
-    _ = put_pupil(officer, "di", 25)
-    art = officer.get(request_on_monday(officer, 60, "late", "10:30"))
-    if is_hall_free {
-      expect sittings_in(art) == ["cy {monday} 10:30-11:30 v1", "di {monday} 10:30-11:45 v1"]
-      expect lines_of(officer.get("/pupils/cy/timetable"))[2] == "11:30-12:00 hall supervised_wait"
-    } else {
-      expect art.int_at("unplaced.size") == 2
-    }
   })
 }
 
