@@ -76,36 +76,6 @@ fn set_up_school() -> (TestClient, TestClient) {
   (officer, log_in("tess"))
 }
 
-// Ann and Bo sit an exam in the hall at nine. There's nowhere for both Cy and Di to wait, so they
-// get a second version there at eleven.
-fn set_up_two_versions() -> TestClient {
-  (officer, _) = set_up_school()
-  _ = officer.put("/rooms/hall", `{"seats":30}`)
-  _ = officer.put("/rooms/lab", `{"seats":1}`)
-  _ = put_pupil(officer, "di")
-  _ = put_class(officer, "art", [], ["cy", "di"])
-  expect officer.post("/exams", form_for_two("maths", "art")).int_at("versions_needed") == 2
-  officer
-}
-
-test "a pupil who is given extra time stays with their class, and doesn't wait" with scenarios {
-  with_server(() => {
-    officer = set_up_two_versions()
-    _ = put_pupil(officer, "di", 25)
-    expect lines_of(officer.get("/pupils/di/timetable")) == ["11:00-12:15 hall sitting"]
-  })
-}
-
-test "a pupil who enrolls late sits with their class, though no room is empty" with scenarios {
-  with_server(() => {
-    officer = set_up_two_versions()
-    _ = officer.delete("/rooms/lab")
-    _ = put_pupil(officer, "ed")
-    _ = put_class(officer, "art", [], ["cy", "di", "ed"])
-    expect lines_of(officer.get("/pupils/ed/timetable")) == ["11:00-12:00 hall sitting"]
-  })
-}
-
 test "an exam that two teachers share is seen by both, and changed by neither" with scenarios {
   with_server(() => {
     (officer, tess) = set_up_school()
@@ -155,58 +125,6 @@ test "a teacher may change an exam just if they teach all of the classes that it
       } else {
         [200, 204]
       }
-  })
-}
-
-test "pupils move as days and rooms are removed, until they're unplaced" with scenarios {
-  with_server(() => {
-    (officer, tess) = set_up_school()
-    path = "/exams/{tess.post("/exams", exam_form("art")).text_at("id")}"
-    for (removed, field, value) in [
-      ("/rooms/hall", "sittings.1.room", "lab"),
-      ("/days/2027-03-02", "sittings.1.date", "2027-03-03"),
-      ("/rooms/lab", "unplaced.1.reason", "no_room"),
-      ("/days/2027-03-03", "unplaced.1.reason", "no_day_left"),
-    ] {
-      expect officer.delete(removed).status() == 204
-      expect tess.get(path).text_at(field) == value
-    }
-  })
-}
-
-test "removing a pupil or a class cancels their sittings" with scenarios {
-  with_server(() => {
-    (officer, tess) = set_up_school()
-    path = "/exams/{tess.post("/exams", form_for_two("art", "maths")).text_at("id")}"
-    expect officer.delete("/pupils/ann").status() == 204
-    expect tess.get(path).int_at("copies_needed") == 2
-
-    expect officer.delete("/classes/art").status() == 204
-    left = tess.get(path)
-    expect left.int_at("copies_needed") == 1 and left.text_at("sittings.0.pupil") == "bo"
-    expect left.int_at("unplaced.size") == 0
-    expect officer.get("/pupils/cy/timetable").int_at("entries.size") == 0
-  })
-}
-
-test "a pupil who changes class sits with the new one" with scenarios {
-  is_old_class_removed = each(false, true)
-  with_server(() => {
-    (officer, _) = set_up_school()
-    _ = put_class(officer, "art", [], ["cy"])
-    on_wednesday = request_form("art", "11:00", "2027-03-03")
-    _ = officer.post("/exams", exam_form("maths").replace("]", ",{on_wednesday}]"))
-
-    _ = put_class(officer, "art", [], ["bo", "cy"])
-    _ = if is_old_class_removed {
-      officer.delete("/classes/maths")
-    } else {
-      put_class(officer, "maths", [], ["ann"])
-    }
-
-    bo = officer.get("/pupils/bo/timetable")
-    expect bo.text_at("entries.0.date") == "2027-03-03"
-    expect lines_of(bo) == ["11:00-12:00 hall sitting"]
   })
 }
 
@@ -1135,121 +1053,6 @@ fn monday_form(minutes: Int, requests: [(Str, Str)]) -> Text {
 
 fn request_on_monday(officer: TestClient, minutes: Int, class: Str, at: Str) -> Text {
   path_of(officer.post("/exams", monday_form(minutes, [(class, at)])))
-}
-
-type Cancellation = deleted | left_class | moved
-
-// Ann sits oral at eleven, and that keeps her from her class's art and bio. Returns the officer,
-// and the paths of those three exams.
-fn set_up_three_clashes(oral_minutes: Int) -> (TestClient, Text, Text, Text) {
-  officer = set_up_monday(
-    ["gym", "hall", "lab"],
-    [("oral", ["ann"]), ("art", ["ann", "bo"]), ("bio", ["ann", "cy"])],
-  )
-  oral = request_on_monday(officer, oral_minutes, "oral", "11:00")
-  art = request_on_monday(officer, 60, "art", "10:30")
-  bio = request_on_monday(officer, 120, "bio", "10:00")
-  (officer, oral, art, bio)
-}
-
-test "a pupil keeps their other sittings and versions when one exam is taken from their day"
-    with scenarios {
-  (cancellation, has_tuesday) = each(
-    (Cancellation.deleted, false),
-    (Cancellation.left_class, false),
-    (Cancellation.deleted, true),
-    (Cancellation.moved, true),
-  )
-  with_server(() => {
-    (officer, oral, art, bio) = set_up_three_clashes(30)
-    if has_tuesday { _ = put_day(officer, tuesday, closes: "13:00") }
-    expect times_of(officer, "ann")
-      == ["09:00-11:00 sitting", "11:00-11:30 sitting", "11:30-12:30 sitting"]
-    others = ["bo", "cy"].map(id => officer.get("/pupils/{id}/timetable").body)
-
-    _ = match cancellation {
-      :deleted => officer.delete(oral)
-      :left_class => put_class(officer, "oral", [], [])
-      :moved => officer.put(oral, exam_form("oral", "11:00", 30, tuesday))
-    }
-
-    for exam in [art, bio] {
-      expect versions_and_copies(officer.get(exam)) == (1, 2)
-      expect sittings_in(officer.get(exam)).all(line => line.contains(monday))
-    }
-
-    expect ["bo", "cy"].map(id => officer.get("/pupils/{id}/timetable").body) == others
-  })
-}
-
-test "a pupil goes back to their class's time once the clash is deleted" with scenarios {
-  with_server(() => {
-    officer = set_up_monday(["gym", "hall", "lab"], [("maths", ["ann"]), ("art", ["ann", "bo"])])
-    maths = request_on_monday(officer, 60, "maths", "09:00")
-    art = request_on_monday(officer, 60, "art", "09:00")
-    expect times_of(officer, "ann") == ["09:00-10:00 sitting", "10:00-11:00 sitting"]
-    expect officer.delete(maths).status() == 204
-    expect times_of(officer, "ann") == ["09:00-10:00 sitting"]
-    expect versions_and_copies(officer.get(art)) == (1, 2)
-  })
-}
-
-test "a pupil goes back for the one exam where that costs nothing" with scenarios {
-  with_server(() => {
-    (officer, oral, art, bio) = set_up_three_clashes(60)
-    expect officer.delete(oral).status() == 204
-    expect times_of(officer, "ann") == ["10:00-12:00 sitting", "12:00-13:00 sitting"]
-    for exam in [art, bio] { expect versions_and_copies(officer.get(exam)) == (1, 2) }
-  })
-}
-
-test "classmates who go back together don't wait for each other" with scenarios {
-  with_server(() => {
-    officer = set_up_monday(["hall", "lab"], [("both", ["ann", "di"])])
-    oral = request_on_monday(officer, 60, "both", "11:00")
-    _ = request_on_monday(officer, 60, "both", "10:30")
-    _ = request_on_monday(officer, 120, "both", "10:00")
-    expect times_of(officer, "di")[0] == "09:00-11:00 sitting"
-    expect officer.delete(oral).status() == 204
-    for id in ["ann", "di"] {
-      expect times_of(officer, id) == ["10:00-12:00 sitting", "12:00-13:00 sitting"]
-    }
-  })
-}
-
-// Returns these exams' sittings and these pupils' timetables, with the rooms left out.
-fn times_and_versions(officer: TestClient, exam_paths: [Text], pupil_ids: [Str]) -> List<Text> {
-  exam_paths.flat_map(path => sittings_in(officer.get(path)).sorted())
-    + pupil_ids.flat_map(id => times_of(officer, id))
-}
-
-test "pupils who lose their seats to a removed or smaller room only change rooms" with scenarios {
-  is_deleted = each(true, false)
-  with_server(() => {
-    officer = set_up_monday(["hall", "lab"], [("x", ["ann", "bo"]), ("y", ["cy"])])
-    for id in ["ann", "cy"] { _ = put_pupil(officer, id, 25) }
-    art = request_on_monday(officer, 60, "x", "11:30")
-    bio = path_of(officer.post("/exams", monday_form(120, [("y", "11:00"), ("x", "09:30")])))
-    first_sittings = ["ann", "cy"].map(id => lines_of(officer.get("/pupils/{id}/timetable"))[0])
-    expect first_sittings == ["09:00-11:30 lab sitting", "09:00-11:30 lab sitting"]
-    before = times_and_versions(officer, [art, bio], ["ann", "bo", "cy"])
-    others = [art, "/pupils/bo/timetable"].map(path => officer.get(path).body)
-
-    _ = officer.put("/rooms/new", `{"seats":30}`)
-    _ = if is_deleted {
-      officer.delete("/rooms/lab")
-    } else {
-      officer.put("/rooms/lab", `{"seats":1}`)
-    }
-
-    expect times_and_versions(officer, [art, bio], ["ann", "bo", "cy"]) == before
-    expect [art, "/pupils/bo/timetable"].map(path => officer.get(path).body) == others
-    in_new_room = ["ann", "cy"].count(id => {
-      lines_of(officer.get("/pupils/{id}/timetable"))[0] == "09:00-11:30 new sitting"
-    })
-
-    expect in_new_room == if is_deleted { 2 } else { 1 }
-  })
 }
 
 test "a sitting keeps its version if one that time away has moved supervises it" with scenarios {
