@@ -46,3 +46,16 @@ pub fn set_up_maths_and_art() -> (TestClient, TestClient) {
   )
   (officer, log_in("tess"))
 }
+
+// Ann, who has 20% extra time, takes maths and art, and Bo takes art. Tess teaches only maths.
+// There are three rooms, and exams can be held on Monday and Tuesday. Returns the officer.
+pub fn set_up_mocks() -> TestClient {
+  set_up_school(
+    [("maths", ["ann"]), ("art", ["ann", "bo"])],
+    rooms: ["gym", "hall", "lab"],
+    days: [monday, tuesday],
+    closes: "16:00",
+    extra_time: [("ann", 20)],
+    tess_teaches: ["maths"],
+  )
+}
