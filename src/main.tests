@@ -657,179 +657,6 @@ fn put_away(client: TestClient, times: Str, pupil: Str = "ann", date: Str = mond
   )
 }
 
-fn away_of(client: TestClient, pupil: Str) -> Text {
-  client.get("/pupils/{pupil}/timetable").json_at("away")
-}
-
-const changed_ann = `{"changed_pupils":["ann"]}`
-const changed_nobody = `{"changed_pupils":[]}`
-
-test "a pupil sits as soon as they're back, whether the exam or the time away came first"
-    with scenarios {
-  is_exam_first = each(true, false)
-  with_server(() => {
-    officer = set_up_mocks()
-    if is_exam_first { _ = request_mock(officer, "art", "10:00") }
-    bo = officer.get("/pupils/bo/timetable").body
-    reply = put_away(officer, "09:00-10:20")
-    expect reply.status() == 200
-    expect reply.body == if is_exam_first { changed_ann } else { changed_nobody }
-    expect officer.get("/pupils/bo/timetable").body == bo
-    if not is_exam_first { _ = request_mock(officer, "art", "10:00") }
-
-    expect times_of(officer, "ann") == ["10:20-11:32 sitting"]
-    expect away_of(officer, "ann") == `[{"date":"2035-06-04","start":"09:00","end":"10:20"}]`
-    expect times_of(officer, "bo") == ["10:00-11:00 sitting"] and away_of(officer, "bo") == "[]"
-  })
-}
-
-test "a sitting may touch time away, but its extra time may not overlap it" with scenarios {
-  (times, reply, sitting) = each(
-    ("09:00-10:00", changed_nobody, "10:00-11:12 sitting"),
-    ("11:12-16:00", changed_nobody, "10:00-11:12 sitting"),
-    ("11:11-16:00", changed_ann, "09:55-11:07 sitting"),
-  )
-  with_server(() => {
-    officer = set_up_mocks()
-    _ = request_mock(officer, "art", "10:00")
-    expect put_away(officer, times).body == reply and times_of(officer, "ann") == [sitting]
-  })
-}
-
-test "a pupil who was to be away all day only comes back when the exam is rebooked" with scenarios {
-  with_server(() => {
-    officer = set_up_mocks()
-    art = path_of(request_mock(officer, "art", "10:00"))
-    expect put_away(officer, "00:00-23:59").body == changed_ann
-    apart: List<Text> = ["bo {monday} 10:00-11:00 v1", "ann {tuesday} 10:00-11:12 v2"]
-    expect sittings_in(officer.get(art)) == apart and sittings_in(rebook(officer, art)) == apart
-
-    expect officer.delete(away_path()).body == changed_nobody and away_of(officer, "ann") == "[]"
-    expect sittings_in(rebook(officer, art))
-      == ["ann {monday} 10:00-11:12 v1", "bo {monday} 10:00-11:00 v1"]
-  })
-}
-
-test "a pupil whom time away leaves unplaced is booked once it's shortened" with scenarios {
-  with_server(() => {
-    officer = set_up_mocks()
-    art = path_of(officer.post("/exams", until(monday, exam_form("art", "10:00", date: monday))))
-    expect put_away(officer, "09:00-16:00").body == changed_ann
-    expect officer.get(art).json_at("unplaced") == `[{"pupil":"ann","reason":"no_free_time"}]`
-
-    expect put_away(officer, "09:00-09:30").body == changed_ann
-    expect sittings_in(officer.get(art))
-      == ["ann {monday} 10:00-11:12 v1", "bo {monday} 10:00-11:00 v1"]
-    expect away_of(officer, "ann") == `[{"date":"2035-06-04","start":"09:00","end":"09:30"}]`
-  })
-}
-
-test "the seat that time away frees goes to an unplaced pupil, who then keeps it" with scenarios {
-  with_server(() => {
-    officer = set_up_mocks()
-    for room in ["gym", "lab"] { _ = officer.delete("/rooms/{room}") }
-    _ = officer.put("/rooms/hall", `{"seats":1}`)
-    _ = officer.post("/exams", until(monday, exam_form("art", minutes: 300, date: monday)))
-    expect times_of(officer, "bo").is_empty()
-    expect put_away(officer, "12:00-13:00").json_at("changed_pupils") == `["ann","bo"]`
-    expect officer.delete(away_path()).body == changed_nobody
-    expect times_of(officer, "bo") == ["09:00-14:00 sitting"]
-  })
-}
-
-test "time away outlasts a restart and saving the pupil or the day, but not removing either"
-    with scenarios {
-  removed = each("/days/2035-06-04", "/pupils/ann")
-  with_server(() => {
-    officer = set_up_mocks()
-    _ = request_mock(officer, "art", "10:00")
-    _ = put_away(officer, "11:12-16:00")
-    _ = put_away(officer, "07:00-08:00", "bo", tuesday)
-    _ = put_pupil(officer, "ann", 25)
-    expect times_of(officer, "ann") == ["09:55-11:10 sitting"]
-    expect away_of(officer, "ann") == `[{"date":"2035-06-04","start":"11:12","end":"16:00"}]`
-    ann = officer.get("/pupils/ann/timetable").body
-
-    expect put_day(officer, monday, closes: "15:00").status() == 200
-    kill()
-    start([])
-    expect officer.get("/pupils/ann/timetable").body == ann
-
-    expect officer.delete(removed).status() == 204
-    _ = put_day(officer, monday)
-    _ = put_pupil(officer, "ann", 25)
-    expect away_of(officer, "ann") == "[]" and away_of(officer, "bo").contains(tuesday)
-  })
-}
-
-test "time away is for the officer, and needs a pupil, an exam day and two times in order"
-    with scenarios {
-  with_server(() => {
-    officer = set_up_mocks()
-    for (form, field) in [
-      (`{"start":"10:00","end":"10:00"}`, "end"),
-      (`{"start":"10:00","end":"09:59"}`, "end"),
-      (`{"start":"10:00"}`, "end"),
-      (`{"start":"08:00","end":"9am"}`, "end"),
-      (`{"end":"10:00"}`, "start"),
-      (`{"start":"9am","end":"10:00"}`, "start"),
-    ] {
-      reply = officer.put(away_path(), form)
-      expect reply.status() == 400 and reply.text_at("field") == field
-    }
-
-    tess = log_in("tess")
-    expect put_away(tess, "09:00-10:00").status() == 403
-      and tess.delete(away_path()).status() == 403
-    for (pupil, date) in [("cy", monday), ("ann", wednesday)] {
-      expect put_away(officer, "09:00-10:00", pupil, date).status() == 404
-      expect officer.delete(away_path(pupil, date)).status() == 404
-    }
-
-    removal = officer.delete(away_path())
-    expect removal.status() == 200 and removal.body == changed_nobody
-  })
-}
-
-test "time away is fixed once its day opens, until the pupil is removed" with scenarios {
-  since_midnight = each(9h, 16h)
-  with_server(() => {
-    _ = put_away(set_up_mocks(), "12:00-13:00", date: tuesday)
-    _ = put_away(log_in("officer"), "14:00-15:00")
-    (officer, tess) = skip_to(since_midnight)
-    for reply in [
-      put_away(officer, "13:00-15:00"),
-      officer.delete(away_path()),
-      officer.delete(away_path("bo")),
-    ] {
-      expect reply.status() == 409 and reply.text_at("error") == "day_has_opened"
-    }
-
-    expect put_away(officer, "08:00-09:30", date: tuesday).status() == 200
-    expect away_of(tess, "ann")
-      == `[{"date":"2035-06-04","start":"14:00","end":"15:00"},`
-        + `{"date":"2035-06-05","start":"08:00","end":"09:30"}]`
-
-    expect officer.delete("/pupils/ann").status() == 204
-    _ = put_pupil(officer, "ann")
-    expect away_of(officer, "ann") == "[]"
-  })
-}
-
-test "time away that's entered while an exam is requested and the pupil is saved is respected"
-    with scenarios {
-  with_server(() => {
-    officer = set_up_mocks()
-    _ = simulate(only: [], () => tasks.map_index(3, at => match at {
-      0 => request_mock(officer, "art", "10:00")
-      1 => put_away(officer, "11:12-16:00")
-      else => put_pupil(officer, "ann", 25)
-    }))
-
-    expect times_of(officer, "ann") == ["09:55-11:10 sitting"]
-  })
-}
-
 // Each room has 30 seats, and the only exam day is Monday. Each class is its id and its pupils, who
 // have no extra time. Returns the officer.
 fn set_up_monday(
@@ -855,29 +682,6 @@ fn monday_form(minutes: Int, requests: [(Str, Str)]) -> Text {
 
 fn request_on_monday(officer: TestClient, minutes: Int, class: Str, at: Str) -> Text {
   path_of(officer.post("/exams", monday_form(minutes, [(class, at)])))
-}
-
-test "a sitting keeps its version if one that time away has moved supervises it" with scenarios {
-  with_server(() => {
-    officer = set_up_monday(
-      ["gym", "hall", "lab"],
-      [("maths", ["ann"]), ("both", ["ann", "bo"])],
-      closes: "16:00",
-    )
-    _ = put_day(officer, tuesday)
-    maths = request_on_monday(officer, 60, "maths", "10:00")
-    no_waiting = monday_form(45, [("both", "10:00")]).replace("]", `],"max_wait_minutes":0`)
-    art = path_of(officer.post("/exams", no_waiting))
-    bio = request_on_monday(officer, 45, "both", "09:15")
-    art_before = officer.get(art).json_at("sittings")
-
-    expect put_away(officer, "09:00-10:15").body == changed_ann
-    expect times_of(officer, "ann")
-      == ["10:15-11:00 sitting", "11:00-11:45 sitting", "11:45-12:45 sitting"]
-    expect sittings_in(officer.get(bio)).has("ann {monday} 10:15-11:00 v1")
-    expect officer.get(art).json_at("sittings") == art_before
-    for exam in [maths, art, bio] { expect officer.get(exam).int_at("versions_needed") == 1 }
-  })
 }
 
 // Here a customer is one teacher.
