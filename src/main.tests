@@ -128,31 +128,6 @@ test "a teacher may change an exam just if they teach all of the classes that it
   })
 }
 
-test "a version that has been sat is never used again" with scenarios {
-  with_server(() => {
-    (officer, tess) = set_up_school()
-    one_day_only = exam_form("art").replace("]", `],"last_day":"2027-03-02"`)
-    path = "/exams/{tess.post("/exams", one_day_only).text_at("id")}"
-    wait(24h)
-    expect tess.delete(path).text_at("error") == "exam_has_begun"
-    expect officer.delete("/rooms/hall").text_at("error") == "day_under_way"
-    expect officer.delete("/days/2027-03-02").text_at("error") == "day_has_opened"
-
-    wait(8h)
-    expect officer.delete("/days/2027-03-02").text_at("error") == "day_in_use"
-    expect tess.put(path, exam_form("art", date: "2027-03-03")).text_at("error") == "exam_has_begun"
-    _ = put_class(officer, "art", [], ["ann", "bo", "cy"])
-    expect officer.get(path).json_at("unplaced") == `[{"pupil":"bo","reason":"no_day_left"}]`
-    extended = officer.put(path, exam_form("art"))
-    expect extended.json_at("versions") == `[{"version":1,"copies":2},{"version":2,"copies":1}]`
-
-    expect officer.delete(path).text_at("error") == "exam_has_begun"
-    wait(24h)
-    expect officer.delete(path).status() == 204
-    expect officer.delete("/days/2027-03-02").status() == 204
-  })
-}
-
 const monday = "2035-06-04"
 const tuesday = "2035-06-05"
 const wednesday = "2035-06-06"
@@ -197,235 +172,7 @@ fn versions_and_copies(report: Reply) -> (Int, Int) {
   (report.int_at("versions_needed"), report.int_at("copies_needed"))
 }
 
-fn says_begun(reply: Reply) -> Bool {
-  reply.status() == 409 and reply.text_at("error") == "exam_has_begun"
-}
-
-test "an exam that has begun is only removed by the officer, once it's over" with scenarios {
-  with_server(() => {
-    (_, path) = set_up_week()
-    (officer, tess) = skip_to(16h)
-    report = tess.get(path).body
-    expect says_begun(tess.delete(path)) and says_begun(officer.delete(path))
-    expect tess.get(path).body == report
-
-    wait(24h)
-    expect says_begun(tess.delete(path)) and officer.delete(path).status() == 204
-  })
-}
-
-test "a class is moved after another has sat the exam, and isn't given its version" with scenarios {
-  time_of_day = each(9h, 16h)
-  with_server(() => {
-    (_, path) = set_up_week()
-    (_, tess) = skip_to(time_of_day)
-    moved = tess.put(path, form_of([at_nine("x", monday), request_form("y", "10:00", wednesday)]))
-    expect versions_and_copies(moved) == (2, 2)
-    expect sittings_in(moved) == ["a {monday} 09:00-10:00 v1", "b {wednesday} 10:00-11:00 v2"]
-  })
-}
-
-test "once an exam has begun, only requests for the days to come can change" with scenarios {
-  with_server(() => {
-    (_, path) = set_up_week()
-    (officer, tess) = skip_to(16h)
-    (x, y) = (at_nine("x", monday), at_nine("y", tuesday))
-    for form in [
-      form_of([x, y], minutes: 45),
-      form_of([x, y]).replace("]", `],"max_wait_minutes":30`),
-      form_of([at_nine("x", wednesday), y]),
-      form_of([request_form("x", "10:00", monday), y]),
-      form_of([y]),
-      form_of([x, at_nine("y", monday)]),
-    ] {
-      expect says_begun(tess.put(path, form))
-    }
-
-    expect versions_and_copies(tess.put(path, form_of([x]))) == (1, 1)
-    expect officer.delete(path).status() == 204
-  })
-}
-
-test "a class that's added once an exam has begun leaves out those who have sat it" with scenarios {
-  time_of_day = each(9h, 16h)
-  with_server(() => {
-    (_, path) = set_up_week()
-    (_, tess) = skip_to(time_of_day)
-    added =
-      tess.put(path, form_of([at_nine("z", tuesday), at_nine("x", monday), at_nine("y", tuesday)]))
-    expect versions_and_copies(added) == (2, 3)
-    expect sittings_in(added)
-      == ["a {monday} 09:00-10:00 v1", "b {tuesday} 09:00-10:00 v2", "c {tuesday} 09:00-10:00 v2"]
-  })
-}
-
-test "the usual checks apply to requests for the days to come, and not to the others"
-    with scenarios {
-  with_server(() => {
-    (_, path) = set_up_week()
-    (officer, tess) = skip_to(16h)
-    x = at_nine("x", monday)
-    for (added, field) in [
-      (at_nine("music", tuesday), "requests[0].class"),
-      (at_nine("x", tuesday), "requests[1].class"),
-      (at_nine("y", "2035-06-07"), "requests[0].date"),
-      (request_form("y", "15:01", tuesday), "requests[0].start"),
-    ] {
-      expect tess.put(path, form_of([added, x])).text_at("field") == field
-    }
-
-    _ = officer.delete("/classes/x")
-    expect versions_and_copies(tess.put(path, form_of([x, at_nine("y", wednesday)]))) == (2, 2)
-  })
-}
-
-test "a sitting and its version still count once every request is for a later day" with scenarios {
-  with_server(() => {
-    (officer, path) = set_up_week()
-    _ = officer.put(path, form_of([at_nine("x", monday)]))
-    _ = officer.delete("/days/{monday}")
-    (_, tess) = skip_to(24h + 16h)
-    expect sittings_in(tess.put(path, form_of([at_nine("z", wednesday)])))
-      == ["a {tuesday} 09:00-10:00 v1", "c {wednesday} 09:00-10:00 v2"]
-  })
-}
-
 fn until(last_day: Str, form: Str) -> Text { form.replace("]", "],\"last_day\":\"{last_day}\"") }
-
-test "a pupil whose class is dropped during their day keeps their sitting" with scenarios {
-  with_server(() => {
-    // Tuesday is removed on Monday evening, so b sits on Wednesday, which then opens.
-    (_, path) = set_up_week()
-    (officer, tess) = skip_to(16h)
-    _ = officer.delete("/days/{tuesday}")
-    wait(41h)
-    both = form_of([at_nine("x", monday), at_nine("y", tuesday)])
-    expect tess.put(path, until(tuesday, both)).text_at("error") == "day_under_way"
-    expect put_class(officer, "y", [], []).text_at("error") == "day_under_way"
-    expect officer.delete("/classes/y").text_at("error") == "day_under_way"
-
-    without_y = until(monday, form_of([at_nine("x", monday)]))
-    expect tess.put(path, without_y).status() == 200
-
-    // That doesn't hold up other changes, and the sitting is as fixed as it was.
-    expect tess.put(path, without_y.replace("A test", "A quiz")).status() == 200
-    expect put_pupil(officer, "c", 25).status() == 200
-    expect put_pupil(officer, "b", 25).text_at("error") == "day_under_way"
-    expect officer.delete("/pupils/b").text_at("error") == "day_under_way"
-    expect officer.delete("/rooms/hall").text_at("error") == "day_under_way"
-    expect says_begun(officer.delete(path))
-    expect sittings_in(tess.get(path))
-      == ["a {monday} 09:00-10:00 v1", "b {wednesday} 09:00-10:00 v2"]
-  })
-}
-
-table Weekday | date: Str | opens: Duration {
-  mon         | monday    | 9h
-  tue         | tuesday   | 33h
-  wed         | wednesday | 57h
-}
-
-table Group | pupils: Str {
-  x         | "a"
-  y         | "b"
-  z         | "ac"
-}
-
-// `ask` puts a class's request first, or drops it. `next_bell` waits for a day to open or close.
-type WeekStep = ask(Group, Weekday?) | shorten | remove(by_officer: Bool) | next_bell
-type WeekSteps = List<WeekStep> where it.size <= 16
-
-// What the teacher knows of her exam, and the time since the start of Monday.
-type Week { requests: List<(Group, Weekday)>, sittings: List<Text>, clock: Duration }
-
-fn Week.opened(self) -> List<Weekday> { Weekday.all.filter(day => day.opens <= @clock) }
-
-fn Week.fixed_requests(self) -> Set<(Group, Weekday)> {
-  Set.of(@requests.filter(((_, day)) => @opened().has(day)))
-}
-
-fn Week.sat(self) -> List<Text> {
-  @sittings.filter(line => @opened().any(day => line.contains(day.date)))
-}
-
-fn Week.is_over(self) -> Bool {
-  Weekday.all.all(
-    day => day.opens + 7h <= @clock or not @sittings.any(line => line.contains(day.date))
-  )
-}
-
-fn Week.form(self, minutes: Int = 60) -> Text {
-  form_of(@requests.map(((group, day)) => at_nine(group.name, day.date)), minutes)
-}
-
-// Those who have sat the exam have no other sitting. The rest sit when their first class does, and
-// get a version that nobody has seen.
-fn Week.expect_fresh_papers(self) {
-  sat = @sat()
-  to_come = @sittings.filter(line => not sat.has(line))
-  for pupil in ["a", "b", "c"] {
-    own = to_come.filter(line => line.starts_with(pupil))
-    if @requests.first_where(((group, _)) => group.pupils.contains(pupil)) is some((_, day))
-        and not sat.any(line => line.starts_with(pupil)) {
-      expect own.size == 1 and own[0].contains(day.date)
-      expect not sat.any(line => line.ends_with(own[0].last_bytes(2)))
-    } else {
-      expect own.is_empty()
-    }
-  }
-}
-
-test "whatever is done to an exam that has begun, just the days to come change" (steps: WeekSteps)
-    with scenarios {
-  set_time_limit(5m)
-  with_server(() => {
-    (_, path) = set_up_week()
-    (officer, tess) = skip_to(9h)
-    var week = Week {
-      requests: [(:x, :mon), (:y, :tue)],
-      sittings: sittings_in(tess.get(path)),
-      clock: 9h,
-    }
-
-    for step in steps {
-      match step {
-        :ask(group, weekday) => {
-          var asked = copy week
-          asked.requests.retain(((other, _)) => other != group)
-          if weekday is some(day) { asked.requests.insert(0, (group, day)) }
-          reply = tess.put(path, asked.form())
-          if asked.requests.is_empty() {
-            expect reply.status() == 400
-          } else if asked.fixed_requests() != week.fixed_requests() {
-            expect says_begun(reply)
-          } else {
-            expect reply.status() == 200
-            asked.sittings = sittings_in(reply)
-            expect asked.sat() == week.sat()
-            week = asked
-          }
-        }
-        :shorten => expect says_begun(tess.put(path, week.form(45)))
-        :remove(by_officer) => {
-          reply = if by_officer { officer.delete(path) } else { tess.delete(path) }
-          if by_officer and week.is_over() {
-            expect reply.status() == 204
-            return
-          }
-
-          expect says_begun(reply)
-        }
-        :next_bell => {
-          week.clock += if Weekday.all.any(day => day.opens == week.clock) { 7h } else { 17h }
-          _ = skip_to(week.clock)
-        }
-      }
-
-      expect sittings_in(tess.get(path)) == week.sittings
-      week.expect_fresh_papers()
-    }
-  })
-}
 
 fn rebook(client: TestClient, path: Str) -> Reply { client.post("{path}/rebook", "") }
 

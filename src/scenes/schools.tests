@@ -1,6 +1,9 @@
 // How a scene sets up its school, and the schools that several topics share.
 import server/scenarios { TestClient }
-import ./steps { add_teacher, log_in, monday, put_class, put_day, put_pupil, put_room, tuesday }
+import ./steps {
+  add_teacher, ask, exam_form, log_in, monday, path_of, put_class, put_day, put_pupil, put_room,
+  tuesday, wednesday,
+}
 
 // Each class is its id and its pupils, and `extra_time` has the percentage of those who get any.
 // Days open at nine. The only teacher is Tess. Returns the officer.
@@ -58,4 +61,19 @@ pub fn set_up_mocks() -> TestClient {
     extra_time: [("ann", 20)],
     tess_teaches: ["maths"],
   )
+}
+
+// Tess teaches the classes x (pupil a), y (b) and z (a and c). Returns the officer, Tess, and the
+// path of her exam, which is for x on Monday and y on Tuesday.
+pub fn set_up_week() -> (TestClient, TestClient, Text) {
+  officer = set_up_school(
+    [("x", ["a"]), ("y", ["b"]), ("z", ["a", "c"])],
+    rooms: ["hall"],
+    seats: 100,
+    days: [monday, tuesday, wednesday],
+    closes: "16:00",
+    tess_teaches: ["x", "y", "z"],
+  )
+  tess = log_in("tess")
+  (officer, tess, path_of(tess.post("/exams", exam_form([ask("x"), ask("y", date: tuesday)]))))
 }
