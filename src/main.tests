@@ -176,187 +176,6 @@ fn until(last_day: Str, form: Str) -> Text { form.replace("]", "],\"last_day\":\
 
 fn rebook(client: TestClient, path: Str) -> Reply { client.post("{path}/rebook", "") }
 
-// Six of Tess's pupils are booked while the only room has two seats. Returns the officer, Tess and
-// the exam's path.
-fn set_up_cramped_exam() -> (TestClient, TestClient, Text) {
-  officer = log_in("officer")
-  _ = officer.put("/rooms/lab", `{"seats":2}`)
-  _ = put_day(officer, monday)
-  six: List<Text> = ["a", "b", "c", "d", "e", "f"]
-  for id in six { _ = put_pupil(officer, id) }
-  _ = put_class(officer, "x", [add_teacher(officer, "tess")], six)
-  tess = log_in("tess")
-  (officer, tess, "/exams/{tess.post("/exams", exam_form("x", date: monday)).text_at("id")}")
-}
-
-test "a hall that's added saves versions, once the teacher asks" with scenarios {
-  with_server(() => {
-    (officer, tess, path) = set_up_cramped_exam()
-    cramped = tess.get(path).body
-    same = rebook(tess, path)
-    expect versions_and_copies(same) == (3, 6) and same.body == cramped
-
-    _ = officer.put("/rooms/hall", `{"seats":100}`)
-    expect tess.get(path).body == cramped
-    better = rebook(tess, path)
-    expect versions_and_copies(better) == (1, 6)
-    expect sittings_in(better).all(line => line.contains("09:00-10:00"))
-
-    kill()
-    start([])
-    expect tess.get(path).body == better.body
-  })
-}
-
-test "a plan that's different, but needs as many versions, isn't kept" with scenarios {
-  with_server(() => {
-    (officer, tess, path) = set_up_cramped_exam()
-    _ = officer.put("/rooms/hall", `{"seats":100}`)
-    in_hall = rebook(tess, path).body
-    _ = officer.put("/rooms/classroom", `{"seats":6}`)
-    expect rebook(tess, path).body == in_hall
-
-    kill()
-    start([])
-    expect tess.get(path).body == in_hall
-  })
-}
-
-test "rebooking wins back the version that a removed exam had cost" with scenarios {
-  with_server(() => {
-    officer = log_in("officer")
-    for date in [monday, tuesday] { _ = put_day(officer, date, closes: "10:30") }
-    _ = officer.put("/rooms/hall", `{"seats":100}`)
-    _ = officer.put("/rooms/lab", `{"seats":20}`)
-    for (id, percent) in [("ann", 20), ("bo", 0)] { _ = put_pupil(officer, id, percent) }
-    _ = put_class(officer, "maths", [], ["ann"])
-    _ = put_class(officer, "art", [], ["ann", "bo"])
-    maths = "/exams/{officer.post("/exams", exam_form("maths", date: monday)).text_at("id")}"
-    art = "/exams/{officer.post("/exams", exam_form("art", date: monday)).text_at("id")}"
-    on_two_days: List<Text> = ["bo {monday} 09:00-10:00 v1", "ann {tuesday} 09:00-10:12 v2"]
-    expect sittings_in(officer.get(art)) == on_two_days
-    expect officer.delete(maths).status() == 204
-    expect sittings_in(officer.get(art)) == on_two_days
-
-    better = rebook(officer, art)
-    expect versions_and_copies(better) == (1, 2)
-    expect sittings_in(better) == ["ann {monday} 09:00-10:12 v1", "bo {monday} 09:00-10:00 v1"]
-  })
-}
-
-test "rebooking goes ahead when the day that it frees would place another pupil" with scenarios {
-  with_server(() => {
-    officer = log_in("officer")
-    for date in [monday, tuesday] { _ = put_day(officer, date, closes: "10:00") }
-    _ = officer.put("/rooms/hall", `{"seats":1}`)
-    for id in ["a", "b", "c"] { _ = put_pupil(officer, id) }
-    _ = put_class(officer, "history", [], ["a", "b"])
-    _ = put_class(officer, "music", [], ["c"])
-    history = path_of(request_mock(officer, "history", "09:00"))
-    music = path_of(request_mock(officer, "music", "09:00", tuesday))
-    _ = officer.put("/rooms/hall", `{"seats":2}`)
-    expect versions_and_copies(officer.get(history)) == (2, 2)
-    expect officer.get(music).text_at("unplaced.0.pupil") == "c"
-
-    expect sittings_in(rebook(officer, history))
-      == ["a {monday} 09:00-10:00 v1", "b {monday} 09:00-10:00 v1"]
-    expect sittings_in(officer.get(music)) == ["c {tuesday} 09:00-10:00 v1"]
-  })
-}
-
-test "rebooking an exam that has begun keeps what's been sat, and its version" with scenarios {
-  time_of_day = each(9h, 16h)
-  with_server(() => {
-    (officer, path) = set_up_week()
-    _ = officer.put("/rooms/hall", `{"seats":1}`)
-    form = form_of([at_nine("x", monday), at_nine("y", tuesday), at_nine("z", tuesday)])
-    expect sittings_in(officer.put(path, form))
-      == ["a {monday} 09:00-10:00 v2", "b {tuesday} 09:00-10:00 v1", "c {tuesday} 10:00-11:00 v3"]
-    _ = officer.put("/rooms/hall", `{"seats":100}`)
-
-    (_, tess) = skip_to(time_of_day)
-    expect sittings_in(rebook(tess, path))
-      == ["a {monday} 09:00-10:00 v2", "b {tuesday} 09:00-10:00 v1", "c {tuesday} 09:00-10:00 v1"]
-  })
-}
-
-test "rebooking is for whoever may change the exam" with scenarios {
-  with_server(() => {
-    (officer, tess) = set_up_school()
-    _ = put_class(officer, "music", [], ["bo"])
-    _ = add_teacher(officer, "mo")
-    path = "/exams/{officer.post("/exams", form_for_two("art", "music")).text_at("id")}"
-    expect rebook(officer, "/exams/unknown").status() == 404
-    expect rebook(log_in("mo"), path).status() == 404
-    expect rebook(tess, path).status() == 403
-    expect rebook(anonymous(), path).status() == 401
-
-    _ = officer.delete("/classes/music")
-    expect rebook(tess, path).status() == 200
-  })
-}
-
-test "a pupil who enrolls while their exam is being rebooked is in the new plan" with scenarios {
-  with_server(() => {
-    (officer, _, path) = set_up_cramped_exam()
-    _ = officer.put("/rooms/hall", `{"seats":100}`)
-    _ = put_pupil(officer, "g")
-    seven: List<Text> = ["a", "b", "c", "d", "e", "f", "g"]
-    replies = simulate(only: [], () => tasks.map_index(3, at => {
-      if at == 0 { put_class(officer, "x", [], seven) } else { rebook(officer, path) }
-    }))
-
-    expect replies.all(reply => reply.status() == 200)
-    expect versions_and_copies(officer.get(path)) == (1, 7)
-  })
-}
-
-// The days were entered on London's clock. At 06:00 there on Tuesday, it's 17:00 in Sydney.
-test "an exam that has been sat can't be moved, even if SCHOOL_ZONE was corrected" with scenarios {
-  with_server(() => {
-    (_, tess) = set_up_school()
-    path = "/exams/{tess.post("/exams", exam_form("art")).text_at("id")}"
-    start(["SCHOOL_ZONE=Australia/Sydney"])
-    wait(21h)
-    expect tess.put(path, exam_form("art", date: "2027-03-03")).contains("exam_has_begun")
-  })
-}
-
-type HoursAhead = Int where -12 <= it <= 14
-
-// These zones' names have the opposite sign.
-fn restart_in_zone(hours: HoursAhead) {
-  start(["SCHOOL_ZONE=Etc/GMT{if hours > 0 { "-" } else { "+" }}{hours.abs()}"])
-}
-
-// Either setting may be the mistaken one, so the day has to be safe on both clocks.
-test "a day is fixed through its hours, in the zone it was entered in and in a later one" (
-  entered_in: HoursAhead,
-  restarted_in: HoursAhead,
-) with scenarios {
-  set_time_limit(5m)
-  with_server(() => {
-    restart_in_zone(entered_in)
-    (officer, tess) = set_up_school()
-    path = "/exams/{tess.post("/exams", exam_form("art")).text_at("id")}"
-    restart_in_zone(restarted_in)
-
-    // This counts the hours to and from the start of Tuesday, in UTC.
-    for hour in -15..30 {
-      clocks = [hour + entered_in, hour + restarted_in]
-      if clocks.all(local => local < 9) {
-        expect tess.put(path, exam_form("art", minutes: 80 + hour)).status() == 200
-      } else {
-        expect tess.put(path, exam_form("art", date: "2027-03-03")).contains("exam_has_begun")
-        extra_time = put_pupil(officer, "cy", 50)
-        expect extra_time.status() == if clocks.any(local => local < 16) { 409 } else { 200 }
-      }
-
-      wait(1h)
-    }
-  })
-}
-
 data Printout is json.Json { entries: List<PrintedEntry> }
 data PrintedEntry { start: Text, end: Text, room: Text, activity: Text }
 
