@@ -11,7 +11,7 @@ pub const wednesday = "2035-06-06"
 
 // Each scene begins with no data, on the Sunday before, at 09:00 in London.
 pub fn with_server(scene: fn()) {
-  main.with_server(() => {
+  main.run_scene(() => {
     skip_to(-15h)
     scene()
   })
