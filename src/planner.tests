@@ -1,13 +1,11 @@
 import random
 import ./draft { set_max_wait }
-import ./samples { day_of, minute, span }
+import ./samples { date_of, day_of, exam_for, minute, span }
 import ./school { Seats, SittingRequest }
 import ./spans { ClockTime }
 
 // Days count from 0, and each is open from 09:00 to 16:00.
 type Week { drafts: Map<Date, Draft> }
-
-fn date_of(day: Int) -> Date { time.date(Moment.epoch() + 24h * day) }
 
 // Each of `away` is a pupil, and the times when they're away every day.
 fn Week.new(days: Size, rooms: [Seats], away: [(Str, Str)] = []) -> Week {
@@ -34,18 +32,13 @@ fn Week.book(
   max_wait: Minute? = none,
   last_day: Int = 7,
 ) {
-  exam = Exam {
-    title: "An exam",
-    minutes: 60,
-    requests: candidates.map(each => SittingRequest {
-      class: "class",
-      date: each.date,
-      start: ClockTime(each.start),
-    }),
-    last_day: date_of(last_day),
-    max_wait_minutes: max_wait,
-  }
+  requests = candidates.map(each => SittingRequest {
+    class: "class",
+    date: each.date,
+    start: ClockTime(each.start),
+  })
 
+  exam = exam_for(requests, last_day: last_day, max_wait: max_wait)
   var versions = Map<Int, Date>()
   for date, edit draft in @drafts {
     if max_wait is some(limit) { set_max_wait(edit draft, exam_id, limit) }

@@ -1,31 +1,24 @@
-import time
-import ./samples { day_of, minute, sits, span }
-import ./school { Class, Exam, Pupil, Room, Seats, SittingRequest }
-import ./spans { ClockTime }
+import ./samples { asks, date_of, day_of, exam_for, sits, span }
+import ./school { Class, Pupil, Room, Seats }
 import ./timetable { Day }
 
-const only_day = time.date(Moment.epoch())
+const only_day = date_of(0)
 
-fn State.request(edit self, id: Str, start: Str, pupils: List<Text>) {
+// Enters an exam for a class of the same name, and books nothing.
+fn State.enter(edit self, id: Str, start: Str, pupils: List<Text>) {
   for pupil in pupils {
     @pupils.put(pupil, Pupil { name: "Ann", extra_time_percent: 0 })
   }
 
   @classes.put(id, Class { teachers: [], pupils })
-  @exams.put(id, Exam {
-    title: "An exam",
-    minutes: 60,
-    requests: [SittingRequest { class: id, date: only_day, start: ClockTime(minute(start)) }],
-    last_day: only_day,
-    max_wait_minutes: none,
-  })
+  @exams.put(id, exam_for([asks(id, start)], last_day: 0))
 }
 
 // Two versions of maths take up the only room for the whole of a two-hour day.
 fn with_two_versions(seats: Seats, requested: Str) -> State {
   var state = State {}
   state.rooms.put("hall", Room { seats })
-  state.request("maths", requested, ["p0", "p1"])
+  state.enter("maths", requested, ["p0", "p1"])
   day = day_of([[sits("09:00-10:00", "hall", "maths")], [sits("10:00-11:00", "hall", "maths", 2)]])
   state.days.put(only_day, Frozen.of(Day { ..day, hours: span("09:00-11:00") }))
   state
@@ -49,21 +42,21 @@ test "another exam may need one more version, if that's for a pupil who was unpl
 
   // This pupil is unplaced for art, even if they sit maths, and gets the hour that's freed.
   pupil = each("p0", "p2")
-  state.request("art", "10:00", [pupil])
+  state.enter("art", "10:00", [pupil])
   improve(edit state, "maths", Moment.epoch())
   expect versions_needed(state, "maths") == 1 and is_placed(state, pupil, "art")
 }
 
 test "the version that's saved may go to the exam's own unplaced pupil" {
   var state = with_two_versions(2, "09:00")
-  state.request("maths", "09:00", ["p0", "p1", "p2"])
+  state.enter("maths", "09:00", ["p0", "p1", "p2"])
   improve(edit state, "maths", Moment.epoch())
   expect versions_needed(state, "maths") == 2 and is_placed(state, "p2", "maths")
 }
 
 test "a version counts if anyone who sits it had a place" {
   var state = with_two_versions(2, "09:00")
-  state.request("maths", "09:00", ["p0", "p2", "p1"])
+  state.enter("maths", "09:00", ["p0", "p2", "p1"])
   expect not is_rebooked(state)
 }
 
@@ -72,12 +65,11 @@ test "a version isn't saved if another exam would then need one more for a pupil
   may_wait = each(false, true)
   var state = State {}
   for id in ["hall", "lab", "office"] { state.rooms.put(id, Room { seats: 2 }) }
-  state.request("maths", "09:00", ["p0", "p1"])
-  state.request("art", "10:00", ["p2"])
+  state.enter("maths", "09:00", ["p0", "p1"])
+  state.enter("art", "10:00", ["p2"])
   state.classes.put("late", Class { teachers: [], pupils: ["p1"] })
   _ = state.exams.update("art", art => {
-    late = SittingRequest { class: "late", date: only_day, start: ClockTime(minute("11:00")) }
-    art.requests = [art.requests[0], late]
+    art.requests = [art.requests[0], asks("late", "11:00")]
     if not may_wait { art.max_wait_minutes = 0 }
   })
 

@@ -1,19 +1,8 @@
-import ./samples { day_of, span }
+import ./samples { asks, date_of, day_of, exam_for, request, span }
 import ./school { Class, Limits, Pupil, Room }
 
-const first = time.date(Moment.epoch())
-const second = time.date(Moment.epoch() + 24h)
-
-fn State.request(edit self, id: Str, minutes: Int, take requests: List<SittingRequest>) -> Exam {
-  exam = Exam { title: id, minutes, requests, last_day: second, max_wait_minutes: none }
-  @exams.put(id, exam)
-  scheduling.update(edit self, Moment.epoch())
-  exam
-}
-
-fn asks(class: Str, date: Date, start: Int) -> SittingRequest {
-  SittingRequest { class, date, start: ClockTime(start) }
-}
+const first = date_of(0)
+const second = date_of(1)
 
 type FewMinutes = Int where 0 <= it < 5
 
@@ -32,12 +21,13 @@ test "the reason is no_room just if another room would get the pupil a sitting" 
   }
 
   for date in [first, second] { state.days.put(date, Frozen.of(day_of([]))) }
-  _ = state.request("1", 420, [asks("ann", first, 540)])
-  _ = state.request("2", 180 + free_from, [asks("ann", second, 540)])
-  exam = state.request("3", 240 - max(own, other) - spare, [
-    asks("bo", each(first, second), 720 + other),
-    asks("ann", each(first, second), 720 + own),
-  ])
+  request(edit state, "1", exam_for([asks("ann", "09:00")], 420))
+  request(edit state, "2", exam_for([asks("ann", "09:00", day: 1)], 180 + free_from))
+  exam = exam_for(
+    [asks("bo", "12:0{other}", each(0, 1)), asks("ann", "12:0{own}", each(0, 1))],
+    240 - max(own, other) - spare,
+  )
+  request(edit state, "3", exam)
 
   before = exam_report(state, "3", exam, Moment.epoch())
   for id in ["lab", "office"] { state.rooms.put(id, Room { seats: 2 }) }
@@ -65,9 +55,10 @@ test "time away isn't free time, in the reason for being unplaced" {
 
   state.days.put(first, Frozen.of(day_of([])))
   state.away.put((first, "ann"), span(away))
-  _ = state.request("1", 60, [asks("ann", first, 540)])
-  _ = state.request("2", 360, [asks("bo", first, 600)])
-  exam = state.request("3", 60, [asks("ann", first, 600)])
+  request(edit state, "1", exam_for([asks("ann", "09:00")]))
+  request(edit state, "2", exam_for([asks("bo", "10:00")], 360))
+  exam = exam_for([asks("ann", "10:00")])
+  request(edit state, "3", exam)
   report = exam_report(state, "3", exam, Moment.epoch())
   expect report.unplaced == [Unplaced { pupil: "ann", reason }]
   expect report.clashes.is_empty()

@@ -1,9 +1,9 @@
-import ./samples { day_of, minute, sits, span, waits }
-import ./school { Class, ExtraPercent, Pupil, Room, SittingRequest }
+import ./samples { asks, date_of, day_of, exam_for, request, sits, span, waits }
+import ./school { Class, ExtraPercent, Pupil, Requests, Room, SittingRequest }
 import ./spans { ClockTime }
 
-const first = time.date(Moment.epoch())
-const second = time.date(Moment.epoch() + 24h)
+const first = date_of(0)
+const second = date_of(1)
 
 // Ann and Bo sit maths in the hall, and Ann and Cy sit art in the lab. Both exams are requested for
 // nine on the first of two days, so Ann's art is at ten.
@@ -21,14 +21,7 @@ fn with_clash() -> State {
 
   for (id, other) in [("1-maths", "bo"), ("2-art", "cy")] {
     state.enroll(id, ["ann", other])
-    request = SittingRequest { class: id, date: first, start: ClockTime(minute("09:00")) }
-    state.exams.put(id, Exam {
-      title: id,
-      minutes: 60,
-      requests: [request],
-      last_day: second,
-      max_wait_minutes: none,
-    })
+    state.exams.put(id, exam_for([asks(id, "09:00")]))
   }
 
   update(edit state, Moment.epoch())
@@ -89,23 +82,6 @@ test "extra time can't change while the pupil's day is under way, and doesn't re
   expect state.booked(second, "bo").is_empty()
 }
 
-// Each request is a class and its time on the first day.
-fn State.request(edit self, id: Str, requests: [(Str, Str)], max_wait: spans.Minute? = none) {
-  @exams.put(id, Exam {
-    title: id,
-    minutes: 60,
-    requests: requests.map(((class, at)) => SittingRequest {
-      class,
-      date: first,
-      start: ClockTime(minute(at)),
-    }),
-    last_day: second,
-    max_wait_minutes: max_wait,
-  })
-
-  update(edit self, Moment.epoch(), afresh: id)
-}
-
 fn State.set_limits(
   edit self,
   rest_minutes: school.RestMinutes,
@@ -125,33 +101,39 @@ fn State.lines(self, date: Date, pupil: Str) -> List<Text> {
 
 // Ann sits maths at nine, and is supervised until Bo and Cy have started it at eleven. Art was
 // requested first.
-fn with_early_maths(art: [(Str, Str)], max_wait: spans.Minute? = none) -> State {
+fn with_early_maths(art: Requests, max_wait: spans.Minute? = none) -> State {
   var state = with_clash()
   state.exams.clear()
   state.rooms.put("office", Room { seats: 3 })
   state.enroll("early", ["ann"])
   state.enroll("late", ["bo", "cy"])
-  state.request("art", art)
-  state.request("maths", [("early", "09:00"), ("late", "11:00")], max_wait)
+  request(edit state, "art", exam_for(art))
+  request(
+    edit state,
+    "maths",
+    exam_for([asks("early", "09:00"), asks("late", "11:00")], max_wait: max_wait),
+  )
   state
 }
 
 test "the earlier sitting stays, even if the later one was its supervision" {
-  var state = with_early_maths([("early", "10:05")])
+  var state = with_early_maths([asks("early", "10:05")])
   expect state.lines(first, "ann") == ["09:00 maths 1", "10:00 wait", "10:05 art 1"]
   state.set_limits(30, 1_440)
   expect state.lines(first, "ann") == ["09:00 maths 1", "10:00 wait", "10:30 art 1"]
 }
 
 test "it stays with another version if the pupil may not wait for that long" {
-  var state = with_early_maths([("early", "10:05")], max_wait: 5)
+  var state = with_early_maths([asks("early", "10:05")], max_wait: 5)
   state.set_limits(30, 1_440)
   expect state.lines(first, "ann") == ["09:00 maths 2", "10:30 art 1"]
 }
 
 test "new limits for everyone don't change which class waits" {
-  var state = with_early_maths([("early", "14:00"), ("late", "14:00")])
-  state.request("art", [("early", "14:00"), ("late", "14:00")])  // Now the day lists Ann first.
+  var state = with_early_maths([asks("early", "14:00"), asks("late", "14:00")])
+
+  // Now the day lists Ann first.
+  request(edit state, "art", exam_for([asks("early", "14:00"), asks("late", "14:00")]))
   state.set_limits(0, 60)
   expect state.lines(first, "ann") == ["09:00 maths 1", "10:00 wait"]
   expect state.lines(first, each("bo", "cy")) == ["11:00 maths 1"]
@@ -160,7 +142,7 @@ test "new limits for everyone don't change which class waits" {
 
 test "an alternative sitting gives way to a requested one, even if that's later" {
   var state = with_clash()
-  for id in ["1-maths", "2-art"] { state.request(id, [(id, "15:00")]) }
+  for id in ["1-maths", "2-art"] { request(edit state, id, exam_for([asks(id, "15:00")])) }
   expect state.lines(first, "ann") == ["14:00 2-art 1", "15:00 1-maths 1"]
   state.set_limits(30, 1_440)
   expect state.lines(first, "ann") == ["13:30 2-art 1", "14:30 wait", "15:00 1-maths 1"]
@@ -197,20 +179,20 @@ test "it stays with another version if that wait has no room, is too long, or is
 }
 
 test "time away during a wait costs a version, and not the requested time" {
-  var state = with_early_maths([("early", "14:00")])
+  var state = with_early_maths([asks("early", "14:00")])
   expect state.lines(first, "ann") == ["09:00 maths 1", "10:00 wait", "14:00 art 1"]
   state.mark_ann_away(each("10:00-10:01", "10:30-10:40", "11:04-14:00"))
   expect state.lines(first, "ann") == ["09:00 maths 2", "14:00 art 1"]
 }
 
 test "a wait goes with the sitting that time away moves" {
-  var state = with_early_maths([("early", "14:00")])
+  var state = with_early_maths([asks("early", "14:00")])
   state.mark_ann_away("09:00-09:30")
   expect state.lines(first, "ann") == ["11:00 maths 1", "14:00 art 1"]
 }
 
 test "a sitting and its wait keep their rooms when the next sitting moves" {
-  var state = with_early_maths([("early", each("11:05", "11:30"))])
+  var state = with_early_maths([asks("early", each("11:05", "11:30"))])
   state.rooms.put("booth", Room { seats: 1 })  // A new booking would be given this one.
   before = state.booked(first, "ann")
   state.mark_ann_away("12:00-13:00")
@@ -219,11 +201,15 @@ test "a sitting and its wait keep their rooms when the next sitting moves" {
 
 // Ann's art is at eleven, and her maths is what supervises her while Di is let go from art.
 test "a sitting that only changes its version still supervises the next" {
-  var state = with_early_maths([("early", "14:00")])
+  var state = with_early_maths([asks("early", "14:00")])
   state.enroll("other", ["di"])
   state.rooms.put("gym", Room { seats: 3 })
-  state.request("maths", [("late", "09:00"), ("early", "10:00")])
-  state.request("art", [("other", "09:30"), ("early", "11:00")], max_wait: each(none, some(0)))
+  request(edit state, "maths", exam_for([asks("late", "09:00"), asks("early", "10:00")]))
+  request(
+    edit state,
+    "art",
+    exam_for([asks("other", "09:30"), asks("early", "11:00")], max_wait: each(none, some(0))),
+  )
   expect state.lines(first, "ann") == ["09:55 wait", "10:00 maths 1", "11:00 art 1"]
   state.mark_ann_away("09:00-10:00")
   expect state.lines(first, "ann") == ["10:00 maths 2", "11:00 art 1"]
@@ -240,10 +226,10 @@ test "an unplaced pupil gets the room that another leaves, to sit an exam in pla
   state.enroll("late", ["ann"])
   state.set_extra_time("ed", 0)
   state.enroll("art", ["ed"])
-  state.request("maths", [("early", "09:00"), ("late", "11:15")])
-  state.request("1-music", [("music", "10:05")])
-  state.request("art", [("art", "10:05")])
-  state.request("bio", [("early", "11:15")])
+  request(edit state, "maths", exam_for([asks("early", "09:00"), asks("late", "11:15")]))
+  request(edit state, "1-music", exam_for([asks("music", "10:05")]))
+  request(edit state, "art", exam_for([asks("art", "10:05")]))
+  request(edit state, "bio", exam_for([asks("early", "11:15")]))
   state.enroll("music", ["di"])
   update(edit state, Moment.epoch())
   expect state.lines(first, "di").is_empty()
@@ -259,7 +245,7 @@ test "a spared sitting may move to an alternative on the requested day, and save
   state.enroll("solo", ["ann"])
   state.set_limits(0, 60)
   state.set_limits(0, 1_440)
-  state.request("3-music", [("solo", "14:00")])
+  request(edit state, "3-music", exam_for([asks("solo", "14:00")]))
   _ = state.exams.update("3-music", music => {
     music.requests = [SittingRequest { ..music.requests[0], date: second }]
   })

@@ -14,6 +14,7 @@ import ./pupils as pupil_records
 import ./rebooking
 import ./reports { Clash, Limited, UnplacedReason }
 import ./rest { Limit }
+import ./samples { date_of }
 import ./scheduling
 import ./school { Class, Exam, Limits, Pupil, Room, SittingRequest }
 import ./spans { ClockTime, Span }
@@ -32,8 +33,6 @@ type Season {
   times_away: Map<(Date, Text), Span> = Map(),
   is_busy: Bool = false,
 }
-
-fn date_of(day: Int) -> Date { time.date(Moment.epoch() + 24h * day) }
 
 fn Season.set_pupil(edit self, id: Str) {
   @state.pupils.put(id, Pupil {

@@ -1,8 +1,7 @@
 // These tests break each rule in `State.rules` on purpose. The routes never do, so nothing else
 // would notice if a rule were weakened or removed.
-import ./samples { day_of, sits, span, waits }
-import ./school { SittingRequest }
-import ./spans { ClockTime, Span }
+import ./samples { asks, date_of, day_of, exam_for, sits, span, waits }
+import ./spans { Span }
 import ./timetable { Booking }
 
 // Returns the rule that this edit breaks, or "" if it's allowed.
@@ -13,23 +12,12 @@ fn broken_rule(before: State, role: Int, make_edit: fn(edit State)) -> Text {
   if tx.broken_rule is some(broken) { "{broken.text()}" } else { "" }
 }
 
-fn date_after(days: Int) -> Date { time.date(Moment.epoch() + 24h * days) }
-
 fn day_opening_in(wait: Duration) -> Day {
   opens_at = Moment.epoch() + wait
   Day { hours: Span { start: 540, end: 960 }, opens_at, closes_at: opens_at + 7h }
 }
 
-fn hour_long_exam() -> Exam {
-  request = SittingRequest { class: "class", date: date_after(0), start: ClockTime(540) }
-  Exam {
-    title: "An exam",
-    minutes: 60,
-    requests: [request],
-    last_day: date_after(1),
-    max_wait_minutes: none,
-  }
-}
+fn hour_long_exam() -> Exam { exam_for([asks("class", "09:00")]) }
 
 table Record | quota: Int {
   room       | 200
@@ -45,7 +33,7 @@ fn add_records(edit state: State, record: Record, count: Int) {
       :room => state.rooms.put("{number}", Room { seats: 1 })
       :pupil => state.pupils.put("{number}", Pupil { name: "Ann", extra_time_percent: 0 })
       :class => state.classes.put("{number}", Class { teachers: [], pupils: [] })
-      :day => state.days.put(date_after(number), Frozen.of(day_opening_in(1h)))
+      :day => state.days.put(date_of(number), Frozen.of(day_opening_in(1h)))
       :exam => state.exams.put("{number}", hour_long_exam())
     }
   }
@@ -71,7 +59,7 @@ test "only the exams officer marks a pupil away" {
 }
 
 fn State.mark_away(edit self, pupil: Str, times: Str) {
-  @away.put((date_after(0), pupil), span(times))
+  @away.put((date_of(0), pupil), span(times))
 }
 
 test "each table has a quota" {
@@ -84,17 +72,17 @@ test "each table has a quota" {
 test "a day doesn't change once it has opened, and can be erased once it's over" {
   (wait, may_edit, may_erase) = each((1s, true, true), (0s, false, false), (-7h, false, true))
   var before = State {}
-  before.days.put(date_after(0), Frozen.of(day_opening_in(wait)))
+  before.days.put(date_of(0), Frozen.of(day_opening_in(wait)))
   later = Frozen.of(day_opening_in(2h))
-  expect (broken_rule(before, 1, state => state.days.put(date_after(0), later)) == "") == may_edit
-  expect (broken_rule(before, 1, state => state.days.remove(date_after(0))) == "") == may_erase
+  expect (broken_rule(before, 1, state => state.days.put(date_of(0), later)) == "") == may_edit
+  expect (broken_rule(before, 1, state => state.days.remove(date_of(0))) == "") == may_erase
 }
 
 test "a day that isn't over may be fixed for longer, if nothing else about it changes" {
   (wait, may_stretch) = each((1s, true), (0s, true), (-7h, false))
   day = day_opening_in(wait)
   var before = small_school()
-  before.days.put(date_after(0), Frozen.of(day))
+  before.days.put(date_of(0), Frozen.of(day))
   longer = Day { ..day, opens_at: day.opens_at - 1h, closes_at: day.closes_at + 1h }
   (changed, is_allowed) = each(
     (longer, may_stretch),
@@ -102,7 +90,7 @@ test "a day that isn't over may be fixed for longer, if nothing else about it ch
     (Day { ..longer, hours: span("09:00-17:00") }, false),
     (Day { ..longer, bookings: day_of([[sits("09:00-10:00", "hall", "maths")]]).bookings }, false),
   )
-  broken = broken_rule(before, 1, state => state.days.put(date_after(0), Frozen.of(changed)))
+  broken = broken_rule(before, 1, state => state.days.put(date_of(0), Frozen.of(changed)))
   expect (broken == "") == is_allowed
 }
 
@@ -120,20 +108,20 @@ fn small_school() -> State {
 // The same, with p0 booked for maths in the hall at nine.
 fn booked_school() -> State {
   var state = small_school()
-  state.days.put(date_after(0), Frozen.of(day_of([[sits("09:00-10:00", "hall", "maths")]])))
+  state.days.put(date_of(0), Frozen.of(day_of([[sits("09:00-10:00", "hall", "maths")]])))
   state
 }
 
 test "a past day is only erased once its exams are gone" {
   var before = booked_school()
-  expect broken_rule(before, 1, state => state.days.remove(date_after(0))) == ""
+  expect broken_rule(before, 1, state => state.days.remove(date_of(0))) == ""
 
   bookings = day_of([[sits("09:00-10:00", "hall", "maths")]]).bookings
-  before.days.put(date_after(0), Frozen.of(Day { ..day_opening_in(-7h), bookings }))
-  expect broken_rule(before, 1, state => state.days.remove(date_after(0))).contains("past day")
+  before.days.put(date_of(0), Frozen.of(Day { ..day_opening_in(-7h), bookings }))
+  expect broken_rule(before, 1, state => state.days.remove(date_of(0))).contains("past day")
 
   before.exams.remove("maths")
-  expect broken_rule(before, 1, state => state.days.remove(date_after(0))) == ""
+  expect broken_rule(before, 1, state => state.days.remove(date_of(0))) == ""
 }
 
 // Maths is sat on days that open after these waits.
@@ -142,7 +130,7 @@ fn school_with_days(waits_to_open: [Duration]) -> State {
   for at, wait in waits_to_open {
     var day = day_opening_in(wait)
     day.bookings["p{at}"] = [sits("09:00-10:00", "hall", "maths", at + 1)]
-    state.days.put(date_after(at), Frozen.of(day))
+    state.days.put(date_of(at), Frozen.of(day))
   }
 
   state
@@ -153,9 +141,7 @@ test "an exam that has begun is only removed by the officer, once it's over" {
   broken = broken_rule(school_with_days([first, second]), role, state => {
     state.exams.remove("maths")
     for at, wait in [first, second] {
-      if wait > 0s {
-        state.days.put(date_after(at), Frozen.of(day_opening_in(wait)))
-      }
+      if wait > 0s { state.days.put(date_of(at), Frozen.of(day_opening_in(wait))) }
     }
   })
 
@@ -167,7 +153,7 @@ test "an exam that has begun is only removed by the officer, once it's over" {
 }
 
 fn rule_broken_by(pupils: [List<Booking>]) -> Text {
-  broken_rule(small_school(), 1, state => state.days.put(date_after(0), Frozen.of(day_of(pupils))))
+  broken_rule(small_school(), 1, state => state.days.put(date_of(0), Frozen.of(day_of(pupils))))
 }
 
 test "a day on which a paper can leak isn't saved" {
@@ -197,7 +183,7 @@ test "a sitting or a wait may fill its day's hours, but not go outside them" {
 
 test "a day's hours can't be taken from under a booking" {
   day = Day { ..day_of([[sits("09:00-10:00", "hall", "maths")]]), hours: span("09:01-16:00") }
-  expect broken_rule(booked_school(), 1, state => state.days.put(date_after(0), Frozen.of(day)))
+  expect broken_rule(booked_school(), 1, state => state.days.put(date_of(0), Frozen.of(day)))
     .contains("hours")
 }
 
@@ -230,7 +216,7 @@ test "until a day opens, it has to be within the limits, whichever of them is sa
   var empty = small_school()
   empty.exams.put("art", hour_long_exam())
   var booked = copy empty
-  booked.days.put(date_after(0), busy_day(wait_to_open))
+  booked.days.put(date_of(0), busy_day(wait_to_open))
 
   pupil = Pupil { name: "Ann", extra_time_percent: 0, limits }
   for broken in [
@@ -241,7 +227,7 @@ test "until a day opens, it has to be within the limits, whichever of them is sa
   }
 
   empty.limits = limits
-  broken = broken_rule(empty, 1, state => state.days.put(date_after(0), busy_day(1s)))
+  broken = broken_rule(empty, 1, state => state.days.put(date_of(0), busy_day(1s)))
   expect if fits { broken == "" } else { broken.contains("limits") }
 }
 
@@ -251,9 +237,9 @@ test "a pupil's looser limits can't be taken from under their sittings" {
   before.limits = Limits { rest_minutes: 240, daily_minutes: 1 }
   pupil = Pupil { name: "Ann", extra_time_percent: 0 }
   before.pupils.put("p0", Pupil { ..pupil, limits: school.no_limits })
-  expect broken_rule(before, 1, state => state.days.put(date_after(0), busy_day(1s))) == ""
+  expect broken_rule(before, 1, state => state.days.put(date_of(0), busy_day(1s))) == ""
 
-  before.days.put(date_after(0), busy_day(1s))
+  before.days.put(date_of(0), busy_day(1s))
   expect broken_rule(before, 1, state => state.pupils.put("p0", pupil)).contains("limits")
 }
 
@@ -274,11 +260,11 @@ test "no sitting or wait overlaps time away, whichever of them is saved last" {
   var empty = small_school()
   empty.exams.put("art", hour_long_exam())
   var booked = copy empty
-  booked.days.put(date_after(0), busy_day(1s))
+  booked.days.put(date_of(0), busy_day(1s))
   empty.mark_away(pupil, times)
   for broken in [
     broken_rule(booked, 1, state => state.mark_away(pupil, times)),
-    broken_rule(empty, 1, state => state.days.put(date_after(0), busy_day(1s))),
+    broken_rule(empty, 1, state => state.days.put(date_of(0), busy_day(1s))),
   ] {
     expect if fits or pupil == "p1" { broken == "" } else { broken.contains("booked while") }
   }
@@ -296,7 +282,7 @@ test "a change that marks one pupil away may alter only that pupil's sittings" {
   if each(false, true) { before.mark_away(pupil, "14:00-15:00") }
   broken = broken_rule(before, 1, state => {
     state.mark_away(pupil, "12:00-13:00")
-    state.days.put(date_after(0), Frozen.of(day_of([bookings])))
+    state.days.put(date_of(0), Frozen.of(day_of([bookings])))
   })
 
   expect if pupil == "p0" { broken == "" } else { broken.contains("another's sitting") }
@@ -313,10 +299,10 @@ test "a change that removes a room alters only rooms, on a day when one as large
   of_p1: List<Booking> = if is_lab_used { [waits("15:00-15:05", "lab")] } else { [] }
   var before = small_school()
   before.rooms.put("lab", Room { seats: lab_seats })
-  before.days.put(date_after(0), Frozen.of(day_of([[sits("09:00-10:00", "hall", "maths")], of_p1])))
+  before.days.put(date_of(0), Frozen.of(day_of([[sits("09:00-10:00", "hall", "maths")], of_p1])))
   broken = broken_rule(before, 1, state => {
     state.rooms.remove("hall")
-    state.days.put(date_after(0), Frozen.of(day_of([bookings, of_p1])))
+    state.days.put(date_of(0), Frozen.of(day_of([bookings, of_p1])))
   })
 
   is_lab_spare = lab_seats >= 2 and not is_lab_used
@@ -328,9 +314,9 @@ test "nobody sits an exam twice, and no version is used on two days" {
   expect rule_broken_by([[first, second]]).contains("twice")
 
   days = booked_school().days
-  expect days.has_conflict(date_after(1), Frozen.of(day_of([[second]])))
-  expect days.has_conflict(date_after(1), Frozen.of(day_of([[], [first]])))
-  expect not days.has_conflict(date_after(1), Frozen.of(day_of([[], [second]])))
+  expect days.has_conflict(date_of(1), Frozen.of(day_of([[second]])))
+  expect days.has_conflict(date_of(1), Frozen.of(day_of([[], [first]])))
+  expect not days.has_conflict(date_of(1), Frozen.of(day_of([[], [second]])))
 }
 
 test "a day that repeats another day's version or sitting isn't saved" {
@@ -341,5 +327,5 @@ test "a day that repeats another day's version or sitting isn't saved" {
 }
 
 fn rule_broken_next_day(pupils: [List<Booking>]) -> Text {
-  broken_rule(booked_school(), 1, state => state.days.put(date_after(1), Frozen.of(day_of(pupils))))
+  broken_rule(booked_school(), 1, state => state.days.put(date_of(1), Frozen.of(day_of(pupils))))
 }
