@@ -220,9 +220,9 @@ fn has_full_handovers(day: Day) -> Bool { day.seals().all((_, seal) => seal.minu
 // If the day would work with a wait in place of each sitting that was canceled, their pupils still
 // have all their others, on versions that there were already.
 fn Season.expect_other_sittings_kept(self, date: Date, was: Day, afresh: Str?, since: State) {
-  canceled = all_sittings(since).filter(((sat_on, pupil, sitting)) => {
-    id = sitting.paper?.exam else panic("a sitting has a paper")
-    sat_on == date
+  canceled = all_sittings(since).filter(sitting => {
+    (id, pupil) = (sitting.paper.exam[..], sitting.pupil[..])
+    sitting.date == date
       and @state.pupils.has(pupil)
       and (id == afresh or requested_time(@state, id, pupil) != requested_time(since, id, pupil))
   })
@@ -232,10 +232,10 @@ fn Season.expect_other_sittings_kept(self, date: Date, was: Day, afresh: Str?, s
   stand_in = rooms
       .map(room => {
         var day = copy was
-        for (_, pupil, sitting) in canceled {
+        for sitting in canceled {
           wait = Booking { span: sitting.span, room: room else sitting.room, paper: none }
-          day.bookings[pupil] =
-            day.bookings_of(pupil).map(each => if each == sitting { wait } else { each })
+          day.bookings[sitting.pupil] = day.bookings_of(sitting.pupil)
+            .map(each => if each == sitting.booking() { wait } else { each })
         }
 
         day
@@ -243,21 +243,21 @@ fn Season.expect_other_sittings_kept(self, date: Date, was: Day, afresh: Str?, s
       .first_where(day => is_possible(day, @state))
     else return
 
-  papers = Set.of(all_sittings(since).filter_map(((_, _, sitting)) => sitting.paper))
+  papers = Set.of(all_sittings(since).map(sitting => sitting.paper))
 
   // An exam that's moved is booked like a new one, and so moves no sitting to make use of it.
-  has_gained = all_sittings(@state).any(((sat_on, pupil, sitting)) => {
-    id = sitting.paper?.exam else panic("a sitting has a paper")
-    sat_on == date and (id == afresh or not places(since).has((pupil, id)))
+  has_gained = all_sittings(@state).any(sitting => {
+    id = sitting.paper.exam
+    sitting.date == date and (id == afresh or not places(since).has((sitting.pupil, id)))
   })
 
-  for (_, pupil, _) in canceled {
+  for Sitting { pupil, .. } in canceled {
     ids = stand_in.bookings_of(pupil).filter_map(each => copy each.paper?.exam)
     waiting = stand_in.minutes_waited(pupil)
     if ids.any(id => waiting > (@state.exams.get(id)?.max_wait_minutes else 1_440)) { continue }
     for id in ids {
-      expect all_sittings(@state).any(((_, sitter, sitting)) => {
-        sitter == pupil and sitting.paper is some(paper) and paper.exam == id and papers.has(paper)
+      expect all_sittings(@state).any(sitting => {
+        sitting.pupil == pupil and sitting.paper.exam == id and papers.has(sitting.paper)
       })
 
       if afresh is none or not has_gained { @expect_reason_not_to_go_back(date, pupil, id, papers) }
@@ -271,15 +271,14 @@ fn Season.expect_reason_not_to_go_back(self, date: Date, pupil: Str, id: Str, pa
   day = @state.days.get(date) else panic("the day wasn't removed")
   own = day.bookings_of(pupil).first_where(each => each.paper?.exam == id) else return
   others = day.bookings_of(pupil).filter(each => each.paper is not none and each != own)
-  for (sat_on, _, theirs) in all_sittings(@state) {
-    paper = theirs.paper else panic("a sitting has a paper")
+  for theirs in all_sittings(@state) {
     start = theirs.span.start
-    if paper.exam != id or not papers.has(paper) or sat_on != date { continue }
+    if theirs.paper.exam != id or not papers.has(theirs.paper) or theirs.date != date { continue }
     if requested_time(@state, id, pupil) != (date, start) or start == own.span.start { continue }
     span = Span.between(start, start + own.span.minutes()) else continue
     var joined = copy day.value
     joined.bookings[pupil] =
-      (others + [Booking { ..theirs, span }]).sorted_by(each => each.span.start)
+      (others + [Booking { ..theirs.booking(), span }]).sorted_by(each => each.span.start)
     expect @is_away(date, pupil, span.start, span.end)
       or not is_possible(joined, @state)
       or not has_full_handovers(joined)
@@ -288,9 +287,10 @@ fn Season.expect_reason_not_to_go_back(self, date: Date, pupil: Str, id: Str, pa
 
 // That may leave a room empty at a time that another pupil has just had to do without.
 fn has_replaced_a_wait(before: State, after: State) -> Bool {
-  all_sittings(after).any(((date, pupil, sitting)) => {
-    was = before.days.get(date) else return false
-    was.bookings_of(pupil).any(each => each.paper is none and each.span.overlaps(sitting.span))
+  all_sittings(after).any(sitting => {
+    was = before.days.get(sitting.date) else return false
+    was.bookings_of(sitting.pupil)
+      .any(each => each.paper is none and each.span.overlaps(sitting.span))
   })
 }
 
@@ -303,11 +303,12 @@ fn Season.expect_no_time_lost_to_waits(self, id: Str, unbooked: State, afresh: S
 }
 
 fn on_time(state: State, id: Str) -> Set<Text> {
-  Set.of(all_sittings(state).filter_map(((date, pupil, booking)) => {
-    is_on_time =
-      booking.paper?.exam == id and requested_time(state, id, pupil) == (date, booking.span.start)
-    if is_on_time { pupil } else { none }
-  }))
+  sittings = all_sittings(state).filter(sitting => {
+    sitting.paper.exam == id
+      and requested_time(state, id, sitting.pupil) == (sitting.date, sitting.span.start)
+  })
+
+  Set.of(sittings.map(sitting => sitting.pupil))
 }
 
 // Changes the school's limits, or gives a pupil their own, or takes those away.
@@ -385,18 +386,18 @@ fn Season.set_time_away(edit self, pupil: Str, date: Date, span: Span?) {
     id => printouts.pupil_entries(before, id) != printouts.pupil_entries(@state, id)
   )
 
-  for (sat_on, sitter, sitting) in all_sittings(before) {
-    day = @state.days.get(sat_on) else panic("time away doesn't remove a day")
-    if day.bookings_of(sitter).has(sitting) { continue }
-    expect (sat_on, sitter) == (date, pupil)
-    @expect_reason_to_change(date, pupil, sitting, since: before)
+  for sitting in all_sittings(before) {
+    day = @state.days.get(sitting.date) else panic("time away doesn't remove a day")
+    if day.bookings_of(sitting.pupil).has(sitting.booking()) { continue }
+    expect sitting.date == date and sitting.pupil == pupil
+    @expect_reason_to_change(sitting, since: before)
   }
 }
 
 // A sitting that time away doesn't overlap only changes if the pupil was supervised from one to the
 // other. Even then it keeps its time, unless no room is left for it.
-fn Season.expect_reason_to_change(self, date: Date, pupil: Str, sitting: Booking, since: State) {
-  Booking { span, paper, .. } = sitting
+fn Season.expect_reason_to_change(self, sitting: Sitting, since: State) {
+  Sitting { date, pupil, span, paper, .. } = sitting
   if @is_away(date, pupil, span.start, span.end) { return }
   times = @times_away.get((date, pupil)) else panic("deleting time away moves nobody")
   was = since.days.get(date) else panic("the sitting was on this day")
@@ -405,16 +406,17 @@ fn Season.expect_reason_to_change(self, date: Date, pupil: Str, sitting: Booking
   }
 
   day = @state.days.get(date) else panic("time away doesn't remove a day")
-  expect day.bookings_of(pupil).any(each => each.paper?.exam == paper?.exam and each.span == span)
+  expect day.bookings_of(pupil).any(each => each.paper?.exam == paper.exam and each.span == span)
     or not has_empty_room(@state, day, span.start, span.end)
-  @expect_reason_for_new_version(date, pupil, sitting)
+  @expect_reason_for_new_version(sitting)
 }
 
 // The sitting only loses its version if the finished day wouldn't work with it, even with as much
 // waiting before or after it as its exam allows.
-fn Season.expect_reason_for_new_version(self, date: Date, pupil: Str, sitting: Booking) {
+fn Season.expect_reason_for_new_version(self, sitting: Sitting) {
+  Sitting { date, pupil, .. } = sitting
   day = @state.days.get(date) else panic("time away doesn't remove a day")
-  (has, id) = (day.bookings_of(pupil), sitting.paper?.exam else panic("a sitting has a paper"))
+  (has, id) = (day.bookings_of(pupil), sitting.paper.exam[..])
   if has.any(each => each.paper == sitting.paper and each.span == sitting.span) { return }
   others = has.filter(each => each.paper?.exam != id)
   (start, end) = (sitting.span.start, sitting.span.end)
@@ -434,7 +436,7 @@ fn Season.expect_reason_for_new_version(self, date: Date, pupil: Str, sitting: B
 
   for waits in choices {
     var kept = copy day.value
-    kept.bookings[pupil] = (others + waits + [sitting]).sorted_by(each => each.span.start)
+    kept.bookings[pupil] = (others + waits + [sitting.booking()]).sorted_by(each => each.span.start)
     expect kept.minutes_waited(pupil) > (@state.exams.get(id)?.max_wait_minutes else 1_440)
       or not is_possible(kept, @state)
       or not has_full_handovers(kept)
@@ -519,13 +521,13 @@ fn Season.ask_for_better_plan(edit self, id: Str) {
 
 // Counts the exam's versions that are sat by anyone who had one of these places in it.
 fn version_count(state: State, id: Str, placed: Set<(Text, Text)>) -> Int {
-  sittings = all_sittings(state).filter(((_, pupil, _)) => placed.has((pupil, id)))
-  papers = Set.of(sittings.filter_map(((_, _, booking)) => booking.paper))
-  papers.count(paper => paper.exam == id)
+  sittings = all_sittings(state).filter(sitting => placed.has((sitting.pupil, id)))
+  Set.of(sittings.map(sitting => sitting.paper)).count(paper => paper.exam == id)
 }
 
+// Returns each pupil and exam that have a sitting.
 fn places(state: State) -> Set<(Text, Text)> {
-  Set.of(all_sittings(state).filter_map(((_, pupil, booking)) => (pupil, (try booking.paper).exam)))
+  Set.of(all_sittings(state).map(sitting => (sitting.pupil, sitting.paper.exam)))
 }
 
 fn requested_time(state: State, exam_id: Str, pupil: Str) -> (Date, Int)? {
@@ -537,14 +539,14 @@ fn requested_time(state: State, exam_id: Str, pupil: Str) -> (Date, Int)? {
 
 // Whatever gave a pupil a new requested time, they don't sit at another while a room is empty then.
 fn Season.expect_requests_met(self, since: State) {
-  for (sat_on, pupil, booking) in all_sittings(@state) {
-    exam_id = booking.paper?.exam else panic("a sitting has a paper")
+  for Sitting { date: sat_on, pupil, span, paper, .. } in all_sittings(@state) {
+    exam_id = paper.exam
     requested = requested_time(@state, exam_id, pupil) else continue
     if requested == requested_time(since, exam_id, pupil) or @opened.has(sat_on) { continue }
     (date, start) = requested
     day = @state.days.get(date) else continue
-    if @opened.has(date) or requested == (sat_on, booking.span.start) { continue }
-    end = start + booking.span.end - booking.span.start
+    if @opened.has(date) or requested == (sat_on, span.start) { continue }
+    end = start + span.end - span.start
     expect @is_away(date, pupil, start, end) or not @could_sit_at(day, pupil, exam_id, start, end)
   }
 }
@@ -578,12 +580,18 @@ fn Season.whole_calendar(self) -> List<Frozen<Day>> {
   [0, 1, 2].map(date_of).filter_map(date => @state.days.get(date) else copy @opened.get(date))
 }
 
-fn all_sittings(state: State) -> List<(Date, Text, Booking)> {
-  var sittings = List<(Date, Text, Booking)>()
+data Sitting { date: Date, pupil: Text, span: Span, room: Text, paper: Paper }
+
+fn Sitting.booking(self) -> Booking { Booking { span: @span, room: @room, paper: @paper } }
+
+fn all_sittings(state: State) -> List<Sitting> {
+  var sittings = List<Sitting>()
   for (date, day) in state.days.all().to_list() {
     for pupil, bookings in day.bookings {
-      for booking in bookings {
-        if booking.paper is not none { sittings.push((date, pupil, booking)) }
+      for Booking { span, room, paper } in bookings {
+        if paper is some(sat) {
+          sittings.push(Sitting { date, pupil, span, room, paper: sat })
+        }
       }
     }
   }
@@ -658,22 +666,18 @@ fn expect_equally_informed(day: Day, pupils: [Text], minute: Int) {
 
 fn Season.expect_true_report(self, id: Str, exam: Exam) {
   report = reports.exam_report(@state, id, exam, @now)
-  sittings = all_sittings(@state).filter(((_, _, booking)) => booking.paper?.exam == id)
+  sittings = all_sittings(@state).filter(sitting => sitting.paper.exam == id)
   expect report.versions.sum(line => line.copies) == sittings.size == report.copies_needed
-  expect report.versions_needed
-    == Set.of(sittings.filter_map(((_, _, booking)) => booking.paper)).size
+  expect report.versions_needed == Set.of(sittings.map(sitting => sitting.paper)).size
   expect_same_items(sittings, report.sittings.map(line => {
     span = Span { start: line.start.minute, end: line.end.minute }
-    (
-      line.date,
-      line.pupil,
-      Booking { span, room: line.room, paper: Paper { exam: id, version: line.version } },
-    )
+    paper = Paper { exam: id, version: line.version }
+    Sitting { date: line.date, pupil: line.pupil, span, room: line.room, paper }
   }))
 
   var clashes = List<Clash>(), limited = List<Limited>()
   for (pupil, record) in @state.pupils.all().to_list() {
-    own = sittings.filter(((_, sitter, _)) => sitter == pupil)
+    own = sittings.filter(sitting => sitting.pupil == pupil)
     listed = report.unplaced.count(line => line.pupil == pupil)
     request =
       exam.requests.first_where(each => @state.classes.get(each.class)?.pupils.has(pupil) == true)
@@ -696,8 +700,8 @@ fn Season.expect_true_report(self, id: Str, exam: Exam) {
         @expect_no_place(date, day, pupil, id, minutes, given)
       }
 
-      if own is [(sat_on, _, booking)] and sat_on == date {
-        expect is_enrolled and is_in_time and booking.span.end - booking.span.start == minutes
+      if own is [sitting] and sitting.date == date {
+        expect is_enrolled and is_in_time and sitting.span.end - sitting.span.start == minutes
       }
     }
   }
@@ -722,8 +726,8 @@ fn Season.clashes_with(
   minutes: Int,
 ) -> List<Clash> {
   var clashes = List<Clash>()
-  for (date, sitter, Booking { span, paper, .. }) in all_sittings(@state) {
-    if date != wanted.date or sitter != pupil or paper?.exam == id { continue }
+  for Sitting { date, pupil: sitter, span, paper, .. } in all_sittings(@state) {
+    if date != wanted.date or sitter != pupil or paper.exam == id { continue }
     if max(span.start, wanted.start.minute) < min(span.end, wanted.start.minute + minutes) {
       clashes.push(Clash { pupil, date, start: ClockTime(span.start), end: ClockTime(span.end) })
     }
