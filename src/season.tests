@@ -31,7 +31,7 @@ type Season {
   // each day as it opened, even if it has been erased since
   opened: Map<Date, Frozen<Day>> = Map(),
   times_away: Map<(Date, Text), Span> = Map(),
-  is_busy: Bool = false,
+  excuses_freed_rooms: Bool = false,  // See `expect_requests_met`.
 }
 
 fn Season.set_pupil(edit self, id: Str) {
@@ -98,7 +98,7 @@ fn Season.change_requests(edit self, id: Str, exam: Exam) {
   @state.exams.put(id, Exam { ..exam, requests, last_day: max(latest, date_of(@rng.below(3))) })
 }
 
-table Change    | weight: Size {
+table Step      | weight: Size {
   add_exam      | 8
   change_exam   | 4
   move_last_day | 1
@@ -114,22 +114,25 @@ table Change    | weight: Size {
   let_time_pass | 3
 }
 
-// Edits the records as a route would, and returns any exam that has to be booked afresh.
-fn Season.make(edit self, change: Change) -> Text? {
+// Edits the records as a route would, and books nothing yet.
+fn Season.make(edit self, step: Step) -> Change {
   exam_id = @rng.below(@exams_made + 1).zero_pad(3)
-  match change {
+  match step {
     :add_exam => {
-      @set_exam(@exams_made.zero_pad(3))
+      new_id = @exams_made.zero_pad(3)
+      @set_exam(new_id)
       @exams_made += 1
+      return :exam_added(new_id)
     }
-    :change_exam => if @state.exams.get(exam_id) is some(exam) {
+    :change_exam => {
+      exam = @state.exams.get(exam_id) else return :records_untouched
       if @state.has_begun(exam_id, @now) {
         @change_requests(exam_id, exam)
       } else {
         @set_exam(exam_id)
       }
 
-      return exam_id
+      return :exam_replaced(exam_id)
     }
     :move_last_day => {
       last_day = date_of(1 + @rng.below(2))
@@ -137,13 +140,23 @@ fn Season.make(edit self, change: Change) -> Text? {
         if exam.requests.all(request => request.date <= last_day) { exam.last_day = last_day }
       })
     }
-    :remove_exam => if access.may_remove_exam(@state, access.officer_role, exam_id, @now) {
-      @state.exams.remove(exam_id)
+    :remove_exam => {
+      if access.may_remove_exam(@state, access.officer_role, exam_id, @now) {
+        @state.exams.remove(exam_id)
+      }
+
+      return :entries_changed
     }
     :set_pupil => @set_pupil(pupil_ids[@rng.below(8)])
     :remove_pupil => pupil_records.erase(edit @state, pupil_ids[@rng.below(8)])
-    :set_class => @set_class(@rng.below(4))
-    :remove_class => @state.classes.remove("{@rng.below(4)}")
+    :set_class => {
+      @set_class(@rng.below(4))
+      return :entries_changed
+    }
+    :remove_class => {
+      @state.classes.remove("{@rng.below(4)}")
+      return :entries_changed
+    }
     :set_room => @set_room(@rng.below(4))
     :remove_room => @state.rooms.remove("{@rng.below(4)}")
     :set_day => @set_day(@rng.below(3))
@@ -153,31 +166,46 @@ fn Season.make(edit self, change: Change) -> Text? {
         expect @opened.has(date) or not @state.days.has(date)
       }
     }
-    :let_time_pass => @now += 1h * @rng.below(12)
+    :let_time_pass => {
+      @now += 1h * @rng.below(12)
+      return :records_untouched
+    }
   }
 
-  none
+  :other_records
 }
 
 fn Season.step(edit self) {
   before = copy @state
-  changes = Change.all.flat_map(change => List.filled(change.weight, change))
-  change = changes[@rng.below(changes.size)]
-  afresh = @make(change)
-  @follow_up(change, afresh, before)
+  steps = Step.all.flat_map(step => List.filled(step.weight, step))
+  change = @make(steps[@rng.below(steps.size)])
+  @follow_up(change, before)
+}
+
+// What has been done to the records. `entries_changed` is for an exam that's removed, or a class
+// that's changed or removed. With `records_untouched`, time may have passed.
+type Change =
+  | exam_added(Text)
+  | exam_replaced(Text)
+  | entries_changed
+  | other_records
+  | records_untouched
+
+table may_be_refused(change: Change) -> Bool {
+  :entries_changed or :other_records                        => true
+  :exam_added(_) or :exam_replaced(_) or :records_untouched => false
 }
 
 // Updates the timetable for a change that has been made to the records, and judges the result.
-fn Season.follow_up(edit self, change: Change, afresh: Str?, before: State) {
+fn Season.follow_up(edit self, change: Change, before: State) {
   unbooked = copy @state
   for (date, day) in before.days.all().to_list() {
     if day.opens_at <= @now and not @opened.has(date) { @opened[date] = day }
   }
 
+  afresh = if change is :exam_replaced(id) { some(id[..]) } else { none }
   scheduling.update(edit @state, @now, afresh, before) catch e {
-    // Time passing, a new exam or new requests are never a reason to refuse.
-    expect e.client_code() == "day_under_way"
-      and change is not :let_time_pass | :add_exam | :change_exam
+    expect e.client_code() == "day_under_way" and may_be_refused(change)
     expect @opened.any((_, day) => @now < day.closes_at)
     @state = copy before
     return
@@ -185,24 +213,27 @@ fn Season.follow_up(edit self, change: Change, afresh: Str?, before: State) {
 
   @times_away.retain(((date, pupil), _) => @state.days.has(date) and @state.pupils.has(pupil))
   @expect_rules_kept(since: before)
-
-  // A new exam never moves a sitting that's booked.
-  if change is :add_exam {
-    expect Set.of(all_sittings(@state)).has_all(Set.of(all_sittings(before)))
-    @expect_waits_within_limits(since: before)
-  }
-
   @expect_waits_within_limits(since: State {})
-  if not (@is_busy and has_replaced_a_wait(before, @state)) { @expect_requests_met(since: before) }
-  newest = (@exams_made - 1).zero_pad(3)
-  if change is :add_exam { @expect_no_time_lost_to_waits(newest, unbooked, afresh) }
-  if afresh is some(id) { @expect_no_time_lost_to_waits(id, unbooked, afresh) }
-  if change is :remove_exam | :change_exam | :set_class | :remove_class {
-    for (date, was) in before.days.all().to_list() {
-      if not @opened.has(date) {
-        @expect_other_sittings_kept(date, was, afresh, since: before)
-      }
+  @expect_requests_met(since: before)
+  match change {
+    :exam_added(id) => {
+      // A new exam never moves a sitting that's booked.
+      expect Set.of(all_sittings(@state)).has_all(Set.of(all_sittings(before)))
+      @expect_waits_within_limits(since: before)
+      @expect_no_time_lost_to_waits(id, unbooked, afresh)
     }
+    :exam_replaced(id) => {
+      @expect_no_time_lost_to_waits(id, unbooked, afresh)
+      @expect_cancellations_cost_nothing(afresh, since: before)
+    }
+    :entries_changed => @expect_cancellations_cost_nothing(afresh, since: before)
+    :other_records | :records_untouched => {}
+  }
+}
+
+fn Season.expect_cancellations_cost_nothing(self, afresh: Str?, since: State) {
+  for (date, was) in since.days.all().to_list() {
+    if not @opened.has(date) { @expect_other_sittings_kept(date, was, afresh, since) }
   }
 }
 
@@ -285,7 +316,6 @@ fn Season.expect_reason_not_to_go_back(self, date: Date, pupil: Str, id: Str, pa
   }
 }
 
-// That may leave a room empty at a time that another pupil has just had to do without.
 fn has_replaced_a_wait(before: State, after: State) -> Bool {
   all_sittings(after).any(sitting => {
     was = before.days.get(sitting.date) else return false
@@ -539,6 +569,10 @@ fn requested_time(state: State, exam_id: Str, pupil: Str) -> (Date, Int)? {
 
 // Whatever gave a pupil a new requested time, they don't sit at another while a room is empty then.
 fn Season.expect_requests_met(self, since: State) {
+  // A sitting that replaces a wait may free a room after another pupil has had to do without it,
+  // and NOTES.md lets them keep their alternative. That's only been seen on busy days, so the other
+  // seasons aren't let off.
+  if @excuses_freed_rooms and has_replaced_a_wait(since, @state) { return }
   for Sitting { date: sat_on, pupil, span, paper, .. } in all_sittings(@state) {
     exam_id = paper.exam
     requested = requested_time(@state, exam_id, pupil) else continue
@@ -867,7 +901,7 @@ test "every rule holds through a season in which pupils are away" (seed: Int, ha
 // The seasons above seldom have a long wait where rooms are short, so the tests below each play
 // many small schools that do. Their exams are all requested for the first day, at any half hour.
 fn Season.busy(seed: Int) -> Season {
-  var season = Season { rng: random.new(seed), is_busy: true }
+  var season = Season { rng: random.new(seed), excuses_freed_rooms: true }
   for id in pupil_ids {
     percent = [0, 0, 0, 0, 0, 12, 25][season.rng.below(7)]
     season.state.pupils.put(id, Pupil { name: id, extra_time_percent: percent })
@@ -910,10 +944,10 @@ fn Season.busy_exam(edit self) -> Exam {
 
 fn Season.add_busy_exam(edit self) {
   before = copy @state
-  exam = @busy_exam()
-  @state.exams.put(@exams_made.zero_pad(3), exam)
+  (id, exam) = (@exams_made.zero_pad(3), @busy_exam())
+  @state.exams.put(id, exam)
   @exams_made += 1
-  @follow_up(:add_exam, none, before)
+  @follow_up(:exam_added(id), before)
 }
 
 // Judges each school once `change` has been made to it.
@@ -937,16 +971,16 @@ fn Season.cancel_sittings(edit self) {
   match @rng.below(3) {
     0 => {
       @state.exams.remove(id)
-      @follow_up(:remove_exam, none, before)
+      @follow_up(:entries_changed, before)
     }
     1 => {
       exam = @busy_exam()
       @state.exams.put(id, exam)
-      @follow_up(:change_exam, id, before)
+      @follow_up(:exam_replaced(id), before)
     }
     else => {
       _ = @state.classes.update("{@rng.below(4)}", class => _ = class.pupils.pop())
-      @follow_up(:set_class, none, before)
+      @follow_up(:entries_changed, before)
     }
   }
 }
@@ -965,7 +999,7 @@ fn Season.take_seats_away(edit self) {
   before = copy @state
   id = "{@rng.below(2)}"
   if @rng.below(2) == 0 { @state.rooms.remove(id) } else { @state.rooms.put(id, Room { seats: 1 }) }
-  @follow_up(if @state.rooms.has(id) { :set_room } else { :remove_room }, none, before)
+  @follow_up(:other_records, before)
 
   // If one other room could have taken all that was in this one, nothing else about the day
   // changes.
@@ -1018,7 +1052,7 @@ fn Season.request_during_wait(edit self) {
   exam = Exam { ..@busy_exam(), minutes, requests: [request] }
   @state.exams.put(id, exam)
   @exams_made += 1
-  @follow_up(:add_exam, none, before)
+  @follow_up(:exam_added(id), before)
 
   var together = copy was.value
   for pupil in pupils {
