@@ -187,11 +187,3 @@ test "on a busy day, time away costs no version that the finished day could have
   set_time_limit(5m)
   play_busy_days(seed, school => school.interrupt_a_run())
 }
-
-test "the busy days that longer runs have found fault with" {
-  play_busy_days(each(-269_347_340_177, 585_880_217_430), school => school.add_exam())
-}
-
-test "the cancellations that longer runs have found fault with" {
-  play_busy_days(each(8_589_934_592_003, -220_081_921_077_006), school => school.cancel_sittings())
-}

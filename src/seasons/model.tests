@@ -3,7 +3,8 @@
 // both.
 //
 // rules.tests has what must be true after every step, and judge.tests what each kind of change has
-// to keep. random_seasons.tests and busy_days.tests draw the schools.
+// to keep. random_seasons.tests and busy_days.tests draw the schools, and
+// found_faults.tests keeps those that have shown a fault.
 import time { Date }
 import ../rest { Limit }
 import ../spans { Span }
