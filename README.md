@@ -1,25 +1,36 @@
 # Exam sittings without leaks
 
-An HTTP service that books one school's exams around pupils' clashes, extra time, rest and time away,
-and tells each teacher how many versions to write and how many copies to print.
+This is an HTTP service that books one school's exams. When pupils can't all take an exam at once, those
+who go first could tell the others what's in it. The service arranges each day so that they can't, and
+tells the teacher how many different papers to write and how many copies to print.
 
-Pupils sit at the time that their teacher asked for if they can, and otherwise get an alternative
-sitting. They share a version if supervision can keep it secret: early sitters are kept until the
-others have been called in, or late sitters are called in before the others leave. Failing that they
-get another version, and if there's no time or room at all, they're listed as unplaced. When an exam
-is booked, waiting never costs one of its pupils their requested time. A class that's waiting can sit
-another exam in the same room, at its requested time, if nobody else is waiting there.
+The exams officer enters the rooms, the exam days, the pupils and their classes. Teachers then request
+a time for each class. The service books every pupil, allowing for clashes with other exams, extra time,
+rest and time out of school.
+
+- A **sitting** is the time and the room in which one pupil takes one exam.
+- A **version** is one set of questions for an exam. Pupils who could hear about one need another.
+- A **wait** is time that a pupil spends in a supervised room, outside any sitting, so that they can't
+  tell or hear what's in a version. Early sitters are kept until the others have been called in, or late
+  sitters are called in before the others leave.
+
+A pupil sits at the time that their teacher asked for if they can, even if that takes another version.
+Otherwise they get an **alternative sitting** at another time. Pupils share a version wherever waits can
+keep it secret. A pupil for whom there's no time or room at all is listed as **unplaced**.
 
 ## Run it
+
+Build the server, and start it:
 
     stet build
     OFFICER_NAME=officer OFFICER_PASSWORD='a long password' SCHOOL_ZONE=Europe/London tmp/main
 
-The first two settings create the exams officer's account. Times are on the clock of `SCHOOL_ZONE`
-(default UTC). `HOST` and `PORT` default to 127.0.0.1:8080, and the data is kept in the folder `DATA`
-(default data/).
+The first two settings create the exams officer's account. Times are on the clock of `SCHOOL_ZONE`,
+which is UTC by default. The server listens on `HOST` and `PORT`, by default 127.0.0.1:8080, and keeps
+its data in the folder `DATA`, by default data/.
 
-Here Ann, who has 20% extra time, has two exams at nine:
+In another terminal, enter a small school and request two exams. Ann, who has 20% extra time, is down
+for both maths and art at nine:
 
 ```sh
 token=$(curl -s 127.0.0.1:8080/login --json '{"name":"officer","password":"a long password"}' |
@@ -38,8 +49,14 @@ api POST /exams '{"title":"Art","minutes":60,"requests":[{"class":"art","date":"
 api GET /pupils/ann/timetable
 ```
 
-She sits maths until 10:12, waits under supervision, and sits art from 10:15 to 11:27. So art needs
-one version, in two copies.
+The reply to the request for art tells its teacher to write one version, and print two copies:
+
+```json
+"versions_needed":1,"copies_needed":2,"versions":[{"version":1,"copies":2}]
+```
+
+The last reply is Ann's timetable, which shows why one is enough. Bo sits art at nine. Ann sits maths
+until 10:12, waits under supervision, and sits art from 10:15 to 11:27, so she can't hear about it first.
 
 ## Routes
 
@@ -52,13 +69,13 @@ one version, in two copies.
 | `PUT`, `DELETE /days/:date` | officer | `opens`, `closes`: when exams can be held and supervised |
 | `PUT`, `DELETE /pupils/:id`; `GET /pupils` | officer | `name`, `extra_time_percent` |
 | `PUT`, `DELETE /classes/:id` | officer | `teachers` and `pupils`, as lists of ids |
-| `PUT /limits`; `PUT`, `DELETE /pupils/:id/limits` | officer | `rest_minutes`, `daily_minutes`. See below |
-| `PUT`, `DELETE /pupils/:id/away/:date` | officer | `start`, `end`. See below |
+| `PUT /limits`; `PUT`, `DELETE /pupils/:id/limits` | officer | `rest_minutes`, `daily_minutes`. See "Rest and daily limits" |
+| `PUT`, `DELETE /pupils/:id/away/:date` | officer | `start`, `end`. See "Time away" |
 | `GET /rooms`, `GET /days`, `GET /limits` | signed in | |
 | `GET /classes`, `GET /classes/:id` | its teachers | |
-| `POST /exams`; `PUT`, `DELETE /exams/:id` | a teacher of all its classes | See below |
-| `POST /exams/:id/rebook` | a teacher of all its classes | No body. See below |
-| `GET /exams`, `GET /exams/:id` | a teacher of any of its classes | See below |
+| `POST /exams`; `PUT`, `DELETE /exams/:id` | a teacher of all its classes | See "Requesting an exam" |
+| `POST /exams/:id/rebook` | a teacher of all its classes | No body. See "Asking for a better plan" |
+| `GET /exams`, `GET /exams/:id` | a teacher of any of its classes | The list of exams, and one exam's report |
 | `GET /pupils/:id/timetable` | their teachers | Their sittings, supervised waits and time away |
 | `GET /pupils/:id/limits` | their teachers | The limits in force for them |
 | `GET /days/:date/timetable` | officer | Who is in each room, and when |
@@ -68,32 +85,37 @@ The officer may also do all that a teacher may. Rooms, pupils and classes have t
 of up to 40 letters, digits, hyphens and underscores. An error has an `error` code, a `message`, and
 for bad input a `field`.
 
-An exam has a `title`, its `minutes`, and `requests`: a `class`, `date` and `start` for each class.
-It may have a `last_day` for alternative sittings (by default a week after the last request), and
-`max_wait_minutes`, the most waiting that it may add to a pupil's day. The reply adds:
+## Requesting an exam
 
-- `versions_needed`, `copies_needed`, and `versions` with the copies of each.
-- `sittings`: each pupil's date, times, room and version.
-- `clashes`: who is in another exam at the requested time, and when.
-- `limited`: who has no clash, but would break a `limit` at the requested time, on a day that hasn't
+Enter the rooms and the days before any exams, since a plan that's been made doesn't improve unasked.
+
+An exam has a `title`, its `minutes`, and `requests`, with a `class`, a `date` and a `start` for each
+class. It may have a `last_day` for alternative sittings, which by default is a week after the last
+request. It may also have `max_wait_minutes`, which is the most waiting that it may add to a pupil's
+day. Without that, a wait can take hours.
+
+The reply is the exam's report, which adds these fields:
+
+- `versions_needed` and `copies_needed` are the totals, and `versions` has the copies of each version.
+- `sittings` has each pupil's date, times, room and version.
+- `clashes` says who is in another exam at the requested time, and when.
+- `limited` says who has no clash, but would break a `limit` at the requested time, on a day that hasn't
   opened. That's `daily` if they'd break that one, and otherwise `rest`.
-- `unplaced`: who has no sitting, because of `no_day_left`, `no_free_time`, `needs_rest` (each of their
-  free times would break a limit) or `no_room`.
+- `unplaced` says who has no sitting, because of `no_day_left`, `no_free_time`, `needs_rest` (each of
+  their free times would break a limit) or `no_room`.
 
-An exam has begun once a day with one of its sittings has opened. From then on, only these are allowed,
-and any other change or removal gets 409 `exam_has_begun`:
-
-- Changing its title or last day, or asking for a better plan.
-- Adding, moving or dropping requests for days that haven't opened, which books afresh its sittings on
-  such days. Send the other requests, `minutes` and `max_wait_minutes` unchanged. A pupil with a
-  sitting on an opened day keeps it, and gets no other.
-- Its removal by the officer, once every day with one of its sittings is over.
+When an exam is booked, waiting never costs one of its pupils their requested time. A class that's
+waiting can sit another exam in the same room, at its requested time, if nobody else is waiting there.
 
 **Each exam needs papers of its own.** Every exam's versions count from 1, and the service can't tell
 that a new exam reuses a paper that has been sat.
 
-A change to the school's records rebooks the pupils it affects, and tries the unplaced ones again.
-It doesn't improve on other bookings, so enter the rooms and days before any exams.
+## Changing things later
+
+### What a change does to the timetable
+
+A change to the school's records books the pupils it affects again, and tries the unplaced ones again.
+It doesn't improve on other bookings, since timetables may have been handed out.
 
 - If an exam is deleted or moved, or a pupil leaves its class, their other sittings that day cost them
   no place and no new version, so long as those could all stay with waiting. That needs a room, and
@@ -101,13 +123,28 @@ It doesn't improve on other bookings, so enter the rooms and days before any exa
 - If a room is removed or made smaller, its pupils only change rooms, so long as others are free to
   take them. The rest are booked again.
 
-To ask for a better plan, `POST /exams/:id/rebook`. That books afresh the exam's sittings on days that
-haven't opened. The new plan is kept only if this exam needs fewer versions, no other needs more, and
-everyone who had a sitting for any exam still has one. A version that's sat only by pupils who had been
-unplaced for its exam isn't counted. If the plan isn't kept, nothing changes. Either way, the reply is
-200 with the exam's report.
+### Asking for a better plan
+
+After adding a room, say, send `POST /exams/:id/rebook`. That books afresh the exam's sittings on days
+that haven't opened. The new plan is kept only if this exam needs fewer versions, no other needs more,
+and everyone who had a sitting for any exam still has one. A version that's sat only by pupils who had
+been unplaced for its exam isn't counted. If the plan isn't kept, nothing changes. Either way, the reply
+is 200 with the exam's report.
+
+### Once an exam has begun
+
+An exam has begun once a day with one of its sittings has opened. From then on, only these things are
+allowed, and any other change or removal gets 409 `exam_has_begun`:
+
+- Its title or last day can be changed, and a better plan can be asked for.
+- Requests for days that haven't opened can be added, moved or dropped, which books afresh its sittings
+  on such days. Send the other requests, `minutes` and `max_wait_minutes` unchanged. A pupil with a
+  sitting on an opened day keeps it, and gets no other.
+- The officer can remove it, once every day with one of its sittings is over.
 
 ## Rest and daily limits
+
+The officer can set two limits, for the whole school or for one pupil.
 
 - `rest_minutes` (0 to 240) is the least time from the end of a pupil's sitting to the start of their
   next that day. Supervised waiting counts as rest, and a rest that has to be supervised is an ordinary
@@ -121,8 +158,8 @@ they or the pupil are deleted. Limits come before a requested time, and before s
 New limits apply to days that haven't opened. Only pupils whose timetables break them are rebooked, and
 of two requested times that can't both stay, the later one moves. Looser limits move nobody. Either
 way, unplaced pupils are tried again. The reply has the limits now in force, and `changed_pupils`,
-whose timetables need reprinting. Check the exams' reports too, since versions and copies may change,
-and pupils may be left unplaced.
+whose timetables need reprinting. Check the exams' reports too, since tighter limits can cost versions,
+or leave pupils unplaced, without a warning.
 
 ## Time away
 
@@ -136,9 +173,8 @@ is away isn't supervised, and that time doesn't count as free in the reason for 
 A sitting that new time away overlaps is booked again. The pupil's other sittings keep their times if
 there's room, and their versions if the finished day can supervise them within `max_wait_minutes`. One
 that loses its supervision may need a new wait or another version, so check the exams' reports. Nobody
-else's sitting moves. Shortening or deleting time away moves nobody back.
-Unplaced pupils are always tried again, and the reply's `changed_pupils` has everyone whose sittings
-or waits changed.
+else's sitting moves. Shortening or deleting time away moves nobody back. Unplaced pupils are always
+tried again, and the reply's `changed_pupils` has everyone whose sittings or waits changed.
 
 ## What to watch for
 
@@ -151,7 +187,7 @@ or waits changed.
 - **Less extra time can cost a version.** The pupil goes back to their class's requested time, even if
   that needs another paper. Its teacher isn't told, and rebooking may not win it back.
 
-NOTES.md has the finer rules.
+NOTES.md has the finer rules, and the top of src/main.stet has a map of the code.
 
 ## What's proved, checked and tested
 
@@ -203,39 +239,38 @@ proved. The check that this exam needs fewer versions, and no other needs more, 
 changes have neither check. Removing one exam can still cost a place or a version in another, if it was
 a pupil's supervision and they can't wait instead.
 
-**Checked on every change, by checks that are only tested**
+**Checked on every change, by checks that are only tested.**
 
 - A day that has opened doesn't change, and can't be removed until it's over and its exams are gone.
   So a version that has been sat is never given out on another day.
 - Only the officer changes the school's records, limits and time away, and the records stay within
   their quotas.
 
-**Only tested**
+**Only tested.** The planner doesn't try every plan, so a crowded season may use more versions, or place
+fewer pupils, than the best one would. These are tested, and neither proved nor checked as it runs:
 
-- That the planner's work passes the checks, so that a valid request is accepted.
-- Which sittings are chosen, and that only enrolled pupils are given one. The planner doesn't try every
-  plan, so a crowded season may use more versions, or place fewer pupils, than the best one would.
-- That an exam's waits cost none of its pupils their requested time, and that a class can sit an exam
-  where it's waiting.
-- That a canceled sitting costs its pupil no other that could have stayed, and that pupils who lose a
-  seat only change rooms when there's space but no empty room, or their room is only made smaller.
-- That nobody is unplaced while a room stands empty at a time that suits them. A room doesn't count if
-  they'd meet other pupils at its door.
-- That `max_wait_minutes` is kept, and that late sitters are called in five minutes before the early
-  ones are let go.
-- The clashes, `limited`, the reasons for being unplaced, and the personal and daily timetables.
-- Who moves when limits change, `changed_pupils`, and that an opened day which breaks the new limits
-  holds nothing up.
-- Which of a pupil's own bookings and versions stay when they're marked away, that deleting time away
-  moves nobody, that it can't change once its day opens, and that it's removed with its pupil or day.
-- Which changes to an exam are allowed once it has begun.
-- Who may see and change what. No reply tells a teacher the name of a pupil they don't teach, or the
-  title of an exam that none of their pupils sits.
-- That bookings survive crashes and simultaneous requests.
-- The largest season: 5,000 pupils with 20 exams each.
+- *Booking.* The planner's work passes the checks, so a valid request is accepted, and only enrolled
+  pupils get sittings. Nobody is unplaced while a room stands empty at a time that suits them, unless
+  they'd meet other pupils at its door. Which sittings are chosen is only tested too.
+- *Waiting.* An exam's waits cost none of its pupils their requested time, and keep to
+  `max_wait_minutes`. Late sitters are called in five minutes before the early ones are let go. A class
+  can sit an exam where it's waiting.
+- *What a change keeps.* A canceled sitting costs its pupil no other that could have stayed. Pupils who
+  lose a seat only change rooms when there's space but no empty room, or their room is only made smaller.
+  New limits and time away move just the sittings, and cost just the versions, that are described above.
+  Deleting time away moves nobody.
+- *Days that have opened.* An exam that has begun allows just the changes that are listed above, and time
+  away can't change once its day opens. An opened day that breaks new limits holds nothing up.
+- *Replies.* The clashes, `limited`, the reasons for being unplaced, `changed_pupils`, and the personal
+  and daily timetables agree with the bookings.
+- *Access.* Each caller can see and change just what the routes allow. No reply tells a teacher the name
+  of a pupil they don't teach, or the title of an exam that none of their pupils sits.
+- *Saved data.* Bookings survive crashes and simultaneous requests, and time away is removed with its
+  pupil or day. The server copes with the largest season, of 5,000 pupils with 20 exams each.
 
-The tests include random seasons, which add, change and remove rooms, days, pupils, classes and exams,
-change the limits, mark pupils away, and ask for better plans. After each step, a minute-by-minute
-model of gossip and rooms judges the bookings, and the reports and timetables are compared with them.
-Other random schools have one busy day. Whenever a change there costs a time, a sitting or a version,
-the test looks for a simple timetable that would have kept it.
+`stet prove` checks the proofs, and `stet test --scripts` runs the tests. Those in src/scenes call a
+simulated server, and test/run.stet calls the built one. Those in src/seasons play random seasons, which
+change the school's records and exams and ask for better plans. After each step, a minute-by-minute model
+of gossip and rooms judges the bookings, and the reports and timetables are compared with them. Other
+random schools have one busy day. Whenever a change there costs a time, a sitting or a version, the test
+looks for a simple timetable that would have kept it.
