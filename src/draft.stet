@@ -158,8 +158,8 @@ fn Draft.add_placeholder(
   @day.bookings[pupil] = bookings
 }
 
-// Undoes `add_pupil` or `add_placeholder`, except that the seals stay narrowed.
-// Returns all the pupil's bookings.
+// Undoes `add_pupil` or `add_placeholder`, except that the seals stay narrowed. Returns all the
+// pupil's bookings.
 fn Draft.remove_pupil(edit self, pupil: Str) -> List<Booking> {
   bookings = @day.bookings.swap_remove(pupil) else return []
   seats = @placeholder_seats.swap_remove(pupil)

@@ -8,7 +8,8 @@
 //    times where that costs nothing.
 // 4. Pupils who have just lost a sitting are booked again. If that leaves a spared sitting worse
 //    off, it all starts over, with that sitting pinned to its time and version in step 1.
-// 5. Everyone else who lacks a sitting is booked.
+// 5. Everyone else who lacks a sitting is booked. As that fills the days, step 3 is tried again,
+//    and a sitting that time away cost its version may get it back.
 part keeping, records
 
 import error
@@ -157,7 +158,7 @@ fn Plan.restore_cut_off(edit self) -> Bool {
   has_restored
 }
 
-// Whose turn it is to be booked. Those who keep a time `within_limits` get no other in theirs. The
+// Whose turn it is to be booked. Those `within_limits` are only tried at their requested times. The
 // `displaced` have just lost a sitting, other than for an exam that's booked afresh.
 type Turn = within_limits | displaced | everyone
 
