@@ -47,7 +47,7 @@ test "a day is fixed through its hours, in the zone it was entered in and in a l
         expect extra_time.status() == if clocks.any(local => local < 16) { 409 } else { 200 }
       }
 
-      wait(1h)
+      wait(1h, jumps: 1)  // The server has no work of its own to do in between.
     }
   })
 }
