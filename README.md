@@ -247,11 +247,11 @@ a pupil's supervision and they can't wait instead.
   their quotas.
 
 **Only tested.** The planner doesn't try every plan, so a crowded season may use more versions, or place
-fewer pupils, than the best one would. These are tested, and neither proved nor checked as it runs:
+fewer pupils, than the best one would. All of the following is tested, and not proved:
 
 - *Booking.* The planner's work passes the checks, so a valid request is accepted, and only enrolled
   pupils get sittings. Nobody is unplaced while a room stands empty at a time that suits them, unless
-  they'd meet other pupils at its door. Which sittings are chosen is only tested too.
+  they'd meet other pupils at its door. The tests also cover which sittings are chosen.
 - *Waiting.* An exam's waits cost none of its pupils their requested time, and keep to
   `max_wait_minutes`. Late sitters are called in five minutes before the early ones are let go. A class
   can sit an exam where it's waiting.
